@@ -1,0 +1,72 @@
+// The bytecode interpreter.
+import ./canvas { Brush, Canvas, Color, Stroke, within_unit }
+import ./picture { Picture }
+import ./program { Plan, Program }
+
+pub data Painting { picture: Picture, executed: Size }
+pub data OutOfFuel {}
+
+// Runs the program on a bare canvas. It fails rather than run more than `fuel` instructions.
+pub simd fn run(program: Program, plan: Plan, fuel: Size) -> Painting fails OutOfFuel {
+  require plan.kept.size == program.loops.size
+  claim if succeeds { result.executed <= fuel }
+  claim terminates
+
+  var canvas = Canvas(), brush = Brush {}, r = [F32(0); 256]
+  var next: Size = 0, executed: Size = 0, iteration: u32 = 0
+  while next < program.code.size {
+    decreases fuel - executed
+
+    if executed >= fuel { fail OutOfFuel {} }
+    instruction = program.code[next]
+    executed += 1
+    next += 1
+    match instruction {
+      :constant(to, value) => r[to] = value
+      :stretch(to, id) => r[to] = F32(program.loops[id].count) / F32(plan.kept[id])
+      :scatter(to, step) => r[to] = to_fraction(iteration *% step +% 0x8000_0000)
+      :noise(to, salt) => r[to] = 2.0 * to_fraction(hash(iteration, salt)) - 1.0
+      :add(to, a, b) => r[to] = r[a] + r[b]
+      :subtract(to, a, b) => r[to] = r[a] - r[b]
+      :multiply(to, a, b) => r[to] = r[a] * r[b]
+      :multiply_add(to, a, b, c) => r[to] = r[a] * r[b] + r[c]
+      :ramp(to, a, b, c) => r[to] = within_unit(r[a] * r[b] + r[c])
+      :mix(to, a, b, c) => r[to] = r[a] + (r[b] - r[a]) * r[c]
+      :minimum(to, a, b) => r[to] = if r[a] < r[b] { r[a] } else { r[b] }
+      :absolute(to, a) => r[to] = r[a].abs()
+      :square_root(to, a) => r[to] = r[a].sqrt()
+      :floor(to, a) => r[to] = r[a].floor()
+      :sine(to, a) => r[to] = sine(r[a])
+      :color(red, green, blue) => brush.color = Color {
+        red: r[red],
+        green: r[green],
+        blue: r[blue],
+      }
+      :brush(radius, opacity) => (brush.radius, brush.opacity) = (r[radius], r[opacity])
+      :stroke(x, y, dx, dy) =>
+        canvas.paint(brush, Stroke { x: r[x], y: r[y], dx: r[dx], dy: r[dy] })
+      :repeat(id, start) => {
+        iteration += 1
+        if iteration < plan.kept[id] { next = start } else { iteration = 0 }
+      }
+    }
+  }
+
+  Painting { picture: canvas.dry(), executed }
+}
+
+// Reads the top 24 bits as a number that's at least 0 and less than 1.
+inline fn to_fraction(bits: u32) -> F32 { F32(bits >> 8) / 16_777_216.0 }
+
+inline fn hash(iteration: u32, salt: u32) -> u32 {
+  first = (iteration +% salt *% 0x9e37_79b9) *% 0x85eb_ca6b
+  second = (first ^ (first >> 15)) *% 0xc2b2_ae35
+  (second ^ (second >> 13)) *% 0x27d4_eb2f
+}
+
+// Fits a parabola to each half wave, and then corrects it with its own square.
+inline fn sine(turns: F32) -> F32 {
+  phase = turns - (turns + 0.5).floor()
+  parabola = phase * (8.0 - 16.0 * phase.abs())
+  parabola * (0.775 + 0.225 * parabola.abs())
+}

@@ -1,0 +1,55 @@
+// The painter's instruction set, its programs, and the plans that say how much of one to run.
+
+// There are 256 registers, each of which holds an F32.
+pub type Register = u8
+
+// A position in a program's list of loops.
+pub type LoopId = u8
+
+// Every instruction costs the same. One that has a result puts it in its first register, and its
+// other operands are called a, b and c here.
+pub type Instruction =
+  | constant(Register, F32)
+  | stretch(Register, LoopId)  // the loop's full count, divided by the count that the plan keeps
+  | scatter(Register, u32)     // the fraction of 1/2 + iteration * a / 2^32
+  | noise(Register, u32)       // a hash of the iteration and a, from -1 to 1
+  | add(Register, Register, Register)
+  | subtract(Register, Register, Register)
+  | multiply(Register, Register, Register)
+  | multiply_add(Register, Register, Register, Register)  // a * b + c
+  | ramp(Register, Register, Register, Register)          // a * b + c, clamped from 0 to 1
+  | mix(Register, Register, Register, Register)           // a + (b - a) * c
+  | minimum(Register, Register, Register)
+  | absolute(Register, Register)
+  | square_root(Register, Register)
+  | floor(Register, Register)
+  | sine(Register, Register)  // of an angle in turns, to within 0.002
+  | color(Register, Register, Register)  // loads the brush with red, green and blue
+  | brush(Register, Register)  // sets the brush's radius and opacity
+  | stroke(Register, Register, Register, Register)  // paints at x, y, along dx, dy
+  | repeat(LoopId, u16)  // ends an iteration, and jumps to that address if the plan keeps another
+
+pub type Count = Int where 1 <= it <= 1_000_000
+
+// `fewest` is the number of iterations below which the painter won't go. `size` is the number of
+// instructions in one iteration, including its `repeat`.
+pub data Loop { name: Text, count: Count, fewest: Count, size: Count } where fewest <= count
+
+// Loops don't nest, and `repeat` is the only jump.
+pub data Program { code: List<Instruction>, loops: List<Loop> }
+
+// For each of a program's loops, how many iterations to run. The later ones are skipped.
+pub data Plan { kept: List<Count> }
+
+pub fn Program.full_plan(self) -> Plan { Plan { kept: @loops.map(each => each.count) } }
+
+pub fn Program.cheapest_plan(self) -> Plan { Plan { kept: @loops.map(each => each.fewest) } }
+
+// Returns the number of instructions that the plan will run, without running them.
+pub fn Program.price(self, plan: Plan) -> Size {
+  require plan.kept.size == @loops.size
+
+  var total = @code.size
+  for id, each in @loops { total += (plan.kept[id] - 1) * each.size }
+  total
+}

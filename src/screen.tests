@@ -1,0 +1,39 @@
+// The top half is orange, and the bottom half is black on the left and white on the right.
+fn flag() -> Picture {
+  Picture {
+    planes: List.filled_by(3 * width * height, at => {
+      (plane, x, y) = (at / (width * height), at % width, at / width % height)
+      if y < height / 2 { [u8(255), 135, 0][plane] } else if x < width / 2 { 0 } else { 255 }
+    }),
+  }
+}
+
+test "a character shows two pixels in color" {
+  expect render(flag(), 2, :true_color)
+    == "\u{1b}[38;2;255;135;0;48;2;0;0;0m▀\u{1b}[38;2;255;135;0;48;2;255;255;255m▀\u{1b}[0m\n"
+  expect render(flag(), 1, :ansi256) == "\u{1b}[38;5;208;48;5;244m▀\u{1b}[0m\n"
+}
+
+test "without enough colors, it shows shades" {
+  expect render(flag(), 5, each(:plain, :no_color, :ansi16)) == "*****\n  =@@\n"
+}
+
+test "a flat color stays flat at any width" (columns: Columns, level: u8) {
+  flat = Picture { planes: List.filled(3 * width * height, level) }
+  cell = "\u{1b}[38;2;{level};{level};{level};48;2;{level};{level};{level}m▀"
+  expect render(flat, columns, :true_color)
+    == "{cell.repeat(columns)}\u{1b}[0m\n".repeat((columns * 2 + 4) / 5)
+}
+
+test fit {
+  80, 50  => 80
+  80, 20  => 50
+  300, 90 => 160
+  80, -2  => 1
+}
+
+test "a fitted picture fits" (columns: Int, rows: Int) {
+  if columns > 0 and rows > 0 {
+    expect fit(columns, rows) <= columns and rows_for(fit(columns, rows)) <= rows
+  }
+}

@@ -47,11 +47,11 @@ pub fn Builder.repeat(
   outer_constants = copy @constants
   outer_registers = @registers_used
   @body = []
-  stretch = @compute(false, to => :stretch(to, id))
+  stretch = @compute(false, to => :begin(to, id))
   draw(edit self, stretch)
 
   var body = @body.take() else panic("only `repeat` closes a loop")
-  body.push(:repeat(id, u16(@code.size)))
+  body.push(:repeat(u16(@code.size)))
   @loops.push(Loop { name, count, fewest, size: body.size })
   @code.append(body)
   @constants = outer_constants
@@ -77,7 +77,7 @@ pub fn Builder.constant(edit self, number: F64) -> Value {
 }
 
 // Returns a number from 0 to 1 for each iteration. These are steps of the golden ratio, so the
-// numbers are evenly spread however early the loop stops.
+// numbers are evenly spread however late the loop starts.
 pub fn Builder.scatter(edit self) -> Value { @compute(true, to => :scatter(to, 0x9e37_79b9)) }
 
 // The same for a point in the unit square, by steps of the plastic ratio.

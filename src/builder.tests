@@ -10,13 +10,13 @@ test "what doesn't vary is moved ahead of the loop, and a number is loaded once"
   })
 
   expect program.code == [
-    :stretch(0, 0),
+    :begin(0, 0),
     :constant(2, 9.0),
     :square_root(4, 0),
     :scatter(1, 0x9e37_79b9),
     :multiply(3, 1, 2),
     :stroke(3, 2, 4, 2),
-    :repeat(0, 3),
+    :repeat(3),
   ]
   expect program.loops == [Loop { name: "dots", count: 8, fewest: 2, size: 4 }]
 }

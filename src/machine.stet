@@ -13,7 +13,7 @@ pub simd fn run(program: Program, plan: Plan, fuel: Size) -> Painting fails OutO
   claim terminates
 
   var canvas = Canvas(), brush = Brush {}, r = [F32(0); 256]
-  var next: Size = 0, executed: Size = 0, iteration: u32 = 0
+  var next: Size = 0, executed: Size = 0, countdown: u32 = 0
   while next < program.code.size {
     decreases fuel - executed
 
@@ -23,9 +23,12 @@ pub simd fn run(program: Program, plan: Plan, fuel: Size) -> Painting fails OutO
     next += 1
     match instruction {
       :constant(to, value) => r[to] = value
-      :stretch(to, id) => r[to] = F32(program.loops[id].count) / F32(plan.kept[id])
-      :scatter(to, step) => r[to] = to_fraction(iteration *% step +% 0x8000_0000)
-      :noise(to, salt) => r[to] = 2.0 * to_fraction(hash(iteration, salt)) - 1.0
+      :begin(to, id) => {
+        countdown = u32(plan.kept[id] - 1)
+        r[to] = F32(program.loops[id].count) / F32(plan.kept[id])
+      }
+      :scatter(to, step) => r[to] = to_fraction(countdown *% step +% 0x8000_0000)
+      :noise(to, salt) => r[to] = 2.0 * to_fraction(hash(countdown, salt)) - 1.0
       :add(to, a, b) => r[to] = r[a] + r[b]
       :subtract(to, a, b) => r[to] = r[a] - r[b]
       :multiply(to, a, b) => r[to] = r[a] * r[b]
@@ -45,9 +48,9 @@ pub simd fn run(program: Program, plan: Plan, fuel: Size) -> Painting fails OutO
       :brush(radius, opacity) => (brush.radius, brush.opacity) = (r[radius], r[opacity])
       :stroke(x, y, dx, dy) =>
         canvas.paint(brush, Stroke { x: r[x], y: r[y], dx: r[dx], dy: r[dy] })
-      :repeat(id, start) => {
-        iteration += 1
-        if iteration < plan.kept[id] { next = start } else { iteration = 0 }
+      :repeat(start) => if countdown > 0 {
+        countdown -= 1
+        next = start
       }
     }
   }
@@ -58,8 +61,8 @@ pub simd fn run(program: Program, plan: Plan, fuel: Size) -> Painting fails OutO
 // Reads the top 24 bits as a number that's at least 0 and less than 1.
 inline fn to_fraction(bits: u32) -> F32 { F32(bits >> 8) / 16_777_216.0 }
 
-inline fn hash(iteration: u32, salt: u32) -> u32 {
-  first = (iteration +% salt *% 0x9e37_79b9) *% 0x85eb_ca6b
+inline fn hash(countdown: u32, salt: u32) -> u32 {
+  first = (countdown +% salt *% 0x9e37_79b9) *% 0x85eb_ca6b
   second = (first ^ (first >> 15)) *% 0xc2b2_ae35
   (second ^ (second >> 13)) *% 0x27d4_eb2f
 }

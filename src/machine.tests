@@ -47,20 +47,20 @@ test "noise is spread evenly, and two salts have nothing in common" {
   expect cells.all(count => 880 < count < 1120)
 }
 
-// Paints a dot at x = 8, 12, 0 and 4 in turn, in a gray that's ten times the loop's stretch.
+// Paints a dot at x = 4, 0, 12 and 8 in turn, in a gray that's ten times the loop's stretch.
 fn dots() -> Program {
   Program {
     code: [
       :constant(1, 16.0),
       :constant(2, 10.0),
       :constant(3, 1.0),
-      :stretch(4, 0),
+      :begin(4, 0),
       :multiply(4, 4, 2),
       :color(4, 4, 4),
       :scatter(5, 0x4000_0000),
       :multiply(5, 5, 1),
       :stroke(5, 0, 3, 0),
-      :repeat(0, 6),
+      :repeat(6),
     ],
     loops: [Loop { name: "dots", count: 4, fewest: 1, size: 4 }],
   }
@@ -68,13 +68,13 @@ fn dots() -> Program {
 
 fn grays(kept: Count) -> List<u8> {
   painting = run(dots(), Plan { kept: [kept] }, 100) catch _ { panic("the code is short") }
-  [8, 12, 0, 4].map(x => painting.picture.pixel(x, 0).red)
+  [4, 0, 12, 8].map(x => painting.picture.pixel(x, 0).red)
 }
 
 test grays {
   4 => [10, 10, 10, 10]
-  3 => [13, 13, 13, 232]
-  1 => [40, 232, 232, 232]
+  3 => [232, 13, 13, 13]
+  1 => [232, 232, 232, 40]
 }
 
 test "a plan runs on exactly its price in fuel, and on no less" {

@@ -10,9 +10,10 @@ pub type LoopId = u8
 // other operands are called a, b and c here.
 pub type Instruction =
   | constant(Register, F32)
-  | stretch(Register, LoopId)  // the loop's full count, divided by the count that the plan keeps
-  | scatter(Register, u32)     // the fraction of 1/2 + iteration * a / 2^32
-  | noise(Register, u32)       // a hash of the iteration and a, from -1 to 1
+  // Sets the countdown for a loop, and gives its full count divided by the count that's kept.
+  | begin(Register, LoopId)
+  | scatter(Register, u32)  // the fraction of 1/2 + countdown * a / 2^32
+  | noise(Register, u32)    // a hash of the countdown and a, from -1 to 1
   | add(Register, Register, Register)
   | subtract(Register, Register, Register)
   | multiply(Register, Register, Register)
@@ -27,7 +28,7 @@ pub type Instruction =
   | color(Register, Register, Register)  // loads the brush with red, green and blue
   | brush(Register, Register)  // sets the brush's radius and opacity
   | stroke(Register, Register, Register, Register)  // paints at x, y, along dx, dy
-  | repeat(LoopId, u16)  // ends an iteration, and jumps to that address if the plan keeps another
+  | repeat(u16)  // unless the countdown is 0, lowers it and jumps to that address
 
 pub type Count = Int where 1 <= it <= 1_000_000
 
@@ -38,7 +39,8 @@ pub data Loop { name: Text, count: Count, fewest: Count, size: Count } where few
 // Loops don't nest, and `repeat` is the only jump.
 pub data Program { code: List<Instruction>, loops: List<Loop> }
 
-// For each of a program's loops, how many iterations to run. The later ones are skipped.
+// For each of a program's loops, how many iterations to run. A loop counts down to 0, so the ones
+// that are skipped are the earliest, whose paint would mostly have been covered up.
 pub data Plan { kept: List<Count> }
 
 pub fn Program.full_plan(self) -> Plan { Plan { kept: @loops.map(each => each.count) } }

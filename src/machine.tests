@@ -1,5 +1,4 @@
 import math { tau }
-import ./picture { Pixel }
 import ./program { Count, Instruction, Loop }
 
 // Runs the code with 200, 12 and 0.25 in registers 1, 2 and 3. The only way out of the machine is

@@ -15,3 +15,21 @@ pub fn Picture.pixel(self, x: Size, y: Size) -> Pixel {
   plane = width * height
   Pixel { red: @planes[at], green: @planes[plane + at], blue: @planes[2 * plane + at] }
 }
+
+// The sum, over every channel of every pixel, of the squared difference between two pictures.
+pub type Damage = Int where 0 <= it <= 3 * width * height * 255 * 255
+
+pub simd fn damage(original: Picture, other: Picture) -> Damage {
+  var total: u32 = 0  // The largest Damage is just under 2^32, so this never wraps.
+  for at in 0..3 * width * height {
+    gap = i32(original.planes[at]) - i32(other.planes[at])
+    total = total +% u32(gap * gap)
+  }
+
+  total
+}
+
+// Returns the root mean square error, as a percentage of the range from black to white.
+pub fn damage_percent(total: Damage) -> F64 {
+  (F64(total) / F64(3 * width * height)).sqrt() * 100.0 / 255.0
+}

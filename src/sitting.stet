@@ -1,0 +1,82 @@
+// The search for the cuts that bring a painting within a budget of instructions.
+import parallel
+import ./machine { Painting }
+import ./picture { Damage, Picture }
+import ./program { Count, Plan, Program }
+
+pub data Sitting { painting: Painting, plan: Plan, damage: Damage, trial_count: Size }
+
+pub data Declined {}
+
+// The shares of a loop's remaining iterations that the painter tries skipping, in quarters.
+const skipped_quarters = [2, 3]
+
+// A plan that's cheaper than the current one by `saved` instructions.
+data Cut { plan: Plan, saved: Saving }
+type Saving = Int where it >= 1
+
+// What a cut was found to do. `harm` is the damage that it adds, which can be less than none.
+data Trial { harm: Int, saved: Saving }
+
+// Paints the program in at most `budget` instructions. The trial paintings don't count toward that.
+pub fn paint_within(program: Program, budget: Size) -> Sitting fails Declined {
+  if budget < program.price(program.cheapest_plan()) { fail Declined {} }
+
+  var plan = program.full_plan(), damage: Damage = 0, trial_count: Size = 0
+  portrait = try_out(program, plan)
+  while program.price(plan) > budget {
+    cuts = possible_cuts(program, plan, program.price(plan) - budget)
+    trials = parallel.map(cuts, cut => Trial {
+      harm: picture.damage(portrait, try_out(program, cut.plan)) - damage,
+      saved: cut.saved,
+    })
+
+    best = gentlest(trials) else panic("a plan that costs more than the cheapest can be cut")
+    plan = cuts[best].plan
+    damage += trials[best].harm
+    trial_count += trials.size
+  }
+
+  painting = machine.run(program, plan, budget) catch _ { panic("the plan is within the budget") }
+  Sitting { painting, plan, damage, trial_count }
+}
+
+fn try_out(program: Program, plan: Plan) -> Picture {
+  painting = machine.run(program, plan, program.price(plan)) catch _ {
+    panic("a plan runs as many instructions as its price")
+  }
+
+  take painting.picture
+}
+
+// Lists each loop with each share skipped. No cut goes below a loop's fewest iterations, or skips
+// more than it takes to save `excess` instructions.
+fn possible_cuts(program: Program, plan: Plan, excess: Saving) -> List<Cut> {
+  var cuts = List<Cut>()
+  for id, each in program.loops {
+    most = min(plan.kept[id] - each.fewest, excess.ceil_div(each.size))
+    var previous = 0
+    for quarters in skipped_quarters {
+      skipped = min((plan.kept[id] * quarters).ceil_div(4), most)
+      if skipped == previous { continue }
+      previous = skipped
+
+      var cheaper = copy plan
+      cheaper.kept[id] -= skipped
+      cuts.push(Cut { plan: cheaper, saved: skipped * each.size })
+    }
+  }
+
+  cuts
+}
+
+// Returns the position of the first trial that does the least harm for each instruction saved.
+fn gentlest(trials: [Trial]) -> Size? {
+  if trials.is_empty() { return none }
+  var best: Size = 0
+  for at, trial in trials {
+    if i128(trial.harm) * trials[best].saved < i128(trials[best].harm) * trial.saved { best = at }
+  }
+
+  best
+}

@@ -1,22 +1,30 @@
 // The command. It's the only module that reaches the terminal.
 import cli
 import colors { ColorSupport }
+import io
+import system
 import terminal
 import ./cats { Cat }
-import ./machine
+import ./fees { Fee }
 import ./portrait
+import ./receipt
 import ./screen { Columns }
+import ./sitting
 
-// Paints a cat.
+// Paints a cat, doing only the work that you pay for.
 data Options {
+  fee: Fee,                 // in dollars, such as 0.40. A cent buys 1,000 instructions
+  itemize: Bool,            // list how much of each loop was painted
   cat: Cat = :marmalade,    // who sits for the portrait
-  width: Columns?,          // the picture's width in characters (default: fit the terminal)
+  width: Columns?,          // the picture's width in characters, if not the terminal's
   color: Coloring = :auto,  // how many colors to use
 }
 
 type Coloring = auto | full | basic | off
 
-Options is cli.Cli { cat as "--cat", width as "--width", color as "--color" }
+Options is cli.Cli {
+  fee as "FEE", cat as "--cat", width as "--width", color as "--color"
+}
 
 const piped_width = 80
 
@@ -41,10 +49,13 @@ fn color_support(coloring: Coloring) -> ColorSupport {
 fn main() -> u8 {
   options = cli.read<Options>("catpainter") catch e { return cli.report(e) }
   program = portrait.program_for(options.cat)
-  plan = program.full_plan()
-  painting = machine.run(program, plan, program.price(plan))
-  shown =
-    screen.render(painting.picture, options.width else fitted_width(), color_support(options.color))
-  Console.print("{shown}{options.cat.title}")
+  done = sitting.commission(program, options.fee) catch _ {
+    return io.report(1, "catpainter: {system.unquoted_line(receipt.refusal(options.fee, program))}")
+  }
+
+  columns = options.width else fitted_width()
+  shown = screen.render(done.painting.picture, columns, color_support(options.color))
+  Console.print(shown + receipt.caption(options.cat.title, options.fee, program, done))
+  if options.itemize { Console.print(receipt.itemize(program, done)) }
   0
 }

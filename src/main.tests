@@ -1,12 +1,54 @@
-// These tests run the real main on a simulated machine.
-import server/scenarios { run_command }
+// These tests run the real main on a simulated machine. A whole sitting is slow without the
+// optimizer, so test/run.sh has the deep cuts.
+import server/scenarios { CommandResult, run_command, start_command }
+import ./machine
 
 fn with_tool(scene: fn()) { scenarios.run(main, autostart: false, scene) }
 
-test "it shows the chosen cat at the chosen width" with scenarios {
+test "paying in full, or more, shows exactly the portrait with nothing skipped" with scenarios {
+  program = portrait.program_for(:domino)
+  full = machine.run(program, program.full_plan(), 1_000_000)
+  price = fees.cost(full.executed)
+  fee = each(price, price + 1_000_000)
   with_tool(() => {
-    lines = run_command("--cat domino --width 20").stdout.lines().map(line => Text(line))
-    expect lines.size == 9 and lines[..8].all(line => line.size == 20)
-    expect lines[8] == "Domino, a tuxedo cat"
+    expect run_command("{fee} --cat domino --width 160 --color full") == CommandResult {
+      stdout: screen.render(full.picture, 160, :true_color)
+        + "Domino, a tuxedo cat, for ${fee} (full price ${price})\n"
+        + "Paid in full: all {full.executed.with_commas()} instructions.\n",
+    }
+  })
+}
+
+test "a fee below the cheapest sketch is declined" with scenarios {
+  with_tool(() => {
+    expect run_command("0.01") == CommandResult {
+      exit_code: 1,
+      stderr: "catpainter: $0.01 is declined, as the cheapest sketch costs $0.09\n",
+    }
+  })
+}
+
+test "a bad command line paints nothing" with scenarios {
+  arguments = each("", "-1", "0.001", "free", "1e30", "0 --cat dog", "0 --width 0", "0 --width 161")
+  with_tool(() => {
+    outcome = run_command(arguments)
+    expect outcome.exit_code == 2 and outcome.stdout == ""
+  })
+}
+
+test "a pipe gets plain text, 80 characters wide" with scenarios {
+  with_tool(() => {
+    outcome = run_command("10")
+    lines = outcome.stdout.lines()
+    expect lines.size == 34 and lines[..32].all(line => line.size == 80)
+  })
+}
+
+test "a terminal gets a picture that fits it, with its caption" with scenarios {
+  with_tool(() => {
+    process = start_command("10 --color off", has_terminal: true)
+    expect process.wait_for_exit(1m) == 0
+    output = process.terminal_output()
+    expect output.lines().size == 23 and output.lines()[0].size == 52
   })
 }

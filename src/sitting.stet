@@ -1,5 +1,6 @@
 // The search for the cuts that bring a painting within a budget of instructions.
 import parallel
+import ./fees { Fee }
 import ./machine { Painting }
 import ./picture { Damage, Picture }
 import ./program { Count, Plan, Program }
@@ -18,8 +19,12 @@ type Saving = Int where it >= 1
 // What a cut was found to do. `harm` is the damage that it adds, which can be less than none.
 data Trial { harm: Int, saved: Saving }
 
+pub fn commission(program: Program, fee: Fee) -> Sitting fails Declined {
+  paint_within(program, fees.covered(fee, program.price(program.full_plan())))
+}
+
 // Paints the program in at most `budget` instructions. The trial paintings don't count toward that.
-pub fn paint_within(program: Program, budget: Size) -> Sitting fails Declined {
+fn paint_within(program: Program, budget: Size) -> Sitting fails Declined {
   if budget < program.price(program.cheapest_plan()) { fail Declined {} }
 
   var plan = program.full_plan(), damage: Damage = 0, trial_count: Size = 0

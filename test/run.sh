@@ -1,26 +1,39 @@
 #!/bin/sh
-# Tests the output and exit codes of the built program, $PROGRAM. It runs in an empty folder.
+# Runs whole sittings through the built program, $PROGRAM, in an empty folder.
 set -eu
 
-# Runs a command, saves what it prints in the files out and err, and checks its exit code.
-expect_exit() {
-  expected_code=$1
-  shift
+fail() { echo "$*"; exit 1; }
+
+# Paints a cat for a number of cents, and checks that the painting used the fee but no more.
+sit() {
+  fee=$(printf '%d.%02d' $(($2 / 100)) $(($2 % 100)))
+  timeout 10 "$PROGRAM" "$fee" --cat "$1" --color full > out || fail "$1 for $fee: exit code $?"
+  set -- "$1" "$2" $(tail -n 1 out | tr -d ',.%')
+  ran=$3 damage=$7 trials=$9
+  [ "$ran" -le $(($2 * 1000)) ] || fail "$1 for $fee ran $ran instructions"
+  [ "$ran" -gt $(($2 * 1000 - 100)) ] || fail "$1 for $fee ran only $ran instructions"
+}
+
+for cat in marmalade pewter domino mocha; do
+  "$PROGRAM" 0 --cat $cat 2> err && fail "$cat was painted for nothing"
+  cheapest=$(sed 's/.*costs \$0\.0*//' err)
+
   code=0
-  "$@" > out 2> err || code=$?
-  if [ "$code" != "$expected_code" ]; then
-    echo "$*: expected exit code $expected_code, but got $code: $(cat err)"
-    exit 1
-  fi
-}
+  "$PROGRAM" "$(printf '0.%02d' $((cheapest - 1)))" --cat $cat > out 2> err || code=$?
+  [ $code = 1 ] && [ ! -s out ] || fail "$cat wasn't declined below the cheapest sketch"
 
-expect_text() {
-  grep -qF -- "$2" "$1" || { echo "expected '$2' in $1, but got: $(cat "$1")"; exit 1; }
-}
+  last_damage=0
+  for cents in 900 300 100 25 "$cheapest"; do
+    sit $cat "$cents"
+    [ "$damage" -gt "$last_damage" ] || fail "$cat for $fee is no more damaged than for more"
+    last_damage=$damage
+  done
 
-expect_exit 0 "$PROGRAM" --cat mocha --color full
-expect_text out '▀'
-expect_text out 'Mocha, a Siamese'
+  [ "$trials" -ge 300 ] || fail "the longest sitting had only $trials trials"
+done
 
-expect_exit 2 "$PROGRAM" --cat dog
-expect_text err marmalade
+# The picture doesn't depend on how the trials are shared among cores.
+STET_CORES=1 "$PROGRAM" 0.40 --color full --itemize > one
+"$PROGRAM" 0.40 --color full --itemize > many
+cmp one many
+grep -q '^whiskers ' many

@@ -1,0 +1,29 @@
+// The exchange rate between money and work.
+
+pub type Dollars = Decimal(2)
+pub type Fee = Dollars where it >= 0, "can't be negative"
+
+const instructions_per_cent = 1000
+
+// Returns how many of a job's instructions the fee pays for.
+pub fn covered(fee: Fee, instructions: Size) -> Size {
+  if fee >= cost(instructions) { instructions } else { fee.units * instructions_per_cent }
+}
+
+// Returns the smallest fee that pays for all of the instructions.
+pub fn cost(instructions: Size) -> Fee {
+  Dollars.units(instructions.ceil_div(instructions_per_cent))
+}
+
+test covered {
+  0.00, 1500                      => 0
+  0.01, 1500                      => 1000
+  0.02, 1500                      => 1500
+  90_000_000_000_000_000.00, 1500 => 1500
+}
+
+test cost {
+  0    => 0.00
+  1000 => 0.01
+  1001 => 0.02
+}

@@ -1,0 +1,40 @@
+// The words that go under a picture.
+import ./fees { Fee }
+import ./picture
+import ./program { Program }
+import ./sitting { Sitting }
+
+pub fn caption(title: Str, fee: Fee, program: Program, sitting: Sitting) -> Text {
+  full = program.price(program.full_plan())
+  ran = sitting.painting.executed
+  offer = "{title}, for ${fee} (full price ${fees.cost(full)})"
+  if ran == full {
+    return "{offer}\nPaid in full: all {full.with_commas()} instructions."
+  }
+
+  damage = picture.damage_percent(sitting.damage).to_fixed(1)
+  trials = sitting.trial_count.with_noun("trial painting", "trial paintings")
+  "{offer}\n{ran.with_commas()} of {full.with_commas()} instructions, {damage}% damage, {trials}."
+}
+
+// Returns a line for each loop, with the iterations that were run.
+pub fn itemize(program: Program, sitting: Sitting) -> Text {
+  var lines = List<Text>()
+  for id, each in program.loops {
+    kept = sitting.plan.kept[id]
+    filled = (kept * bar_width).ceil_div(each.count)
+    bar = "#".repeat(filled) + ".".repeat(bar_width - filled)
+    lines.push(
+      "{each.name.pad_end(9)} {bar} {kept.with_commas().pad_start(6)} of {each.count.with_commas()}"
+    )
+  }
+
+  lines.join("\n")
+}
+
+const bar_width = 20
+
+pub fn refusal(fee: Fee, program: Program) -> Text {
+  cheapest = fees.cost(program.price(program.cheapest_plan()))
+  "${fee} is declined, as the cheapest sketch costs ${cheapest}"
+}

@@ -23,7 +23,7 @@ test "a fee below the cheapest sketch is declined" with scenarios {
   with_tool(() => {
     expect run_command("0.01") == CommandResult {
       exit_code: 1,
-      stderr: "catpainter: $0.01 is declined, as the cheapest sketch costs $0.09\n",
+      stderr: "catpainter: $0.01 is declined, as the cheapest sketch costs $0.06\n",
     }
   })
 }

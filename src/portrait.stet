@@ -12,16 +12,16 @@ const middle = 79.5
 pub fn program_for(cat: Cat) -> Program {
   colors = cat.colors()
   builder.build((edit studio) => {
-    studio.repeat("backdrop", 5000, 60, (edit b, stretch) => backdrop(edit b, stretch, colors))
-    studio.repeat("body fur", 6000, 32, (edit b, stretch) => body(edit b, stretch, colors))
-    studio.repeat("ears", 2000, 25, (edit b, stretch) => ears(edit b, stretch, colors))
-    studio.repeat("face fur", 12_000, 64, (edit b, stretch) => face(edit b, stretch, colors))
-    studio.repeat("stripes", 1600, 25, (edit b, stretch) => stripes(edit b, stretch, colors))
-    studio.repeat("muzzle", 800, 13, (edit b, stretch) => muzzle(edit b, stretch, colors))
-    studio.repeat("eyes", 1000, 16, (edit b, stretch) => eyes(edit b, stretch, colors))
+    studio.repeat("backdrop", 4400, 40, (edit b, stretch) => backdrop(edit b, stretch, colors))
+    studio.repeat("body fur", 5000, 20, (edit b, stretch) => body(edit b, stretch, colors))
+    studio.repeat("ears", 1800, 14, (edit b, stretch) => ears(edit b, stretch, colors))
+    studio.repeat("face fur", 10_500, 40, (edit b, stretch) => face(edit b, stretch, colors))
+    studio.repeat("stripes", 1600, 8, (edit b, stretch) => stripes(edit b, stretch, colors))
+    studio.repeat("muzzle", 800, 4, (edit b, stretch) => muzzle(edit b, stretch, colors))
+    studio.repeat("eyes", 1000, 7, (edit b, stretch) => eyes(edit b, stretch, colors))
     pupils(edit studio)
-    studio.repeat("nose", 160, 5, (edit b, stretch) => nose(edit b, stretch, colors))
-    studio.repeat("whiskers", 400, 7, (edit b, stretch) => whiskers(edit b, stretch))
+    studio.repeat("nose", 160, 2, (edit b, stretch) => nose(edit b, stretch, colors))
+    studio.repeat("whiskers", 400, 3, (edit b, stretch) => whiskers(edit b, stretch))
   })
 }
 
@@ -44,13 +44,22 @@ fn blend(edit b: Builder, from: Paint, into: Rgb, share: Value) -> Paint {
   }
 }
 
-// Loads the brush with the paint. A light of 1 leaves it as it is.
-fn dip(edit b: Builder, mixed: Paint, light: Value) {
+// Loads the brush with the paint. A light of 1 leaves it as it is. The looser the painting, the
+// less the paint is mixed, so each stroke strays further toward warm or cool, and toward green or
+// violet.
+fn dip(edit b: Builder, mixed: Paint, light: Value, stretch: Value) {
+  stray = b.minimum(loosened(edit b, stretch, 0.0, 4.5), 40.0)
+  warmth = b.noise()
   b.color(
-    b.multiply(mixed.red, light),
-    b.multiply(mixed.green, light),
-    b.multiply(mixed.blue, light),
+    b.multiply_add(warmth, stray, b.multiply(mixed.red, light)),
+    b.multiply_add(b.noise(), b.multiply(stray, 0.55), b.multiply(mixed.green, light)),
+    b.multiply_add(warmth, b.multiply(stray, -1.0), b.multiply(mixed.blue, light)),
   )
+}
+
+// Returns a coordinate that misses its mark by more, the more of the loop is skipped.
+fn hurried(edit b: Builder, stretch: Value, mark: Value) -> Value {
+  b.multiply_add(b.noise(), loosened(edit b, stretch, 0.0, 0.3), mark)
 }
 
 // Returns a different number in each iteration, up to `amount` away from the center.
@@ -98,11 +107,12 @@ fn backdrop(edit b: Builder, stretch: Value, colors: Colors) {
     edit b,
     blend(edit b, paint(edit b, colors.wall), colors.glow, glow),
     jitter(edit b, 1.0, 0.1),
+    stretch,
   )
 
   swirl = b.multiply_add(b.sine(b.multiply_add(u, 1.3, v)), 0.1, -0.06)
-  length = loosened(edit b, stretch, 6.0, 2.6)
-  b.brush(loosened(edit b, stretch, 2.0, 1.5), 0.9)
+  length = loosened(edit b, stretch, 6.0, 2.2)
+  b.brush(loosened(edit b, stretch, 2.0, 1.15), 0.9)
   b.stroke(
     b.multiply_add(u, 168.0, -4.5),
     b.multiply_add(v, 136.0, -4.5),
@@ -123,7 +133,7 @@ fn body(edit b: Builder, stretch: Value, colors: Colors) {
   coat = blend(edit b, paint(edit b, colors.coat), colors.stripes, b.multiply(band, 0.8))
   bib = b.ramp(b.multiply_add(down, 0.3, out), 0.75, 0.55)
   light = b.multiply_add(b.ramp(down, 0.25, 0.7), 0.36, b.multiply_add(side, -0.12, 0.58))
-  dip(edit b, blend(edit b, coat, colors.bib, bib), jitter(edit b, light, 0.08))
+  dip(edit b, blend(edit b, coat, colors.bib, bib), jitter(edit b, light, 0.08), stretch)
 
   length = loosened(edit b, stretch, 3.6, 1.0)
   b.brush(radius, 0.9)
@@ -148,6 +158,7 @@ fn ears(edit b: Builder, stretch: Value, colors: Colors) {
     edit b,
     blend(edit b, rim, Rgb { red: 236, green: 150, blue: 150 }, inside),
     jitter(edit b, light, 0.08),
+    stretch,
   )
 
   // These lead from the tip to a point on the ear's base.
@@ -157,7 +168,7 @@ fn ears(edit b: Builder, stretch: Value, colors: Colors) {
   b.brush(loosened(edit b, stretch, 0.8, 0.32), 0.9)
   stroke_both_sides(
     edit b,
-    b.multiply_add(run_out, down, 41.0),
+    hurried(edit b, stretch, b.multiply_add(run_out, down, 41.0)),
     b.multiply_add(run_down, down, 4.0),
     b.multiply(run_out, length),
     b.multiply(run_down, length),
@@ -174,6 +185,7 @@ fn face(edit b: Builder, stretch: Value, colors: Colors) {
     edit b,
     blend(edit b, paint(edit b, colors.coat), colors.points, mask),
     jitter(edit b, light, 0.09),
+    stretch,
   )
 
   // A long stroke starts further in, so that the head stays the same size.
@@ -185,7 +197,7 @@ fn face(edit b: Builder, stretch: Value, colors: Colors) {
     b.multiply_add(spot.x, cheeks, middle),
     b.multiply_add(spot.y, b.subtract(37.0, inset), 62.0),
     b.multiply(spot.cos, length),
-    b.multiply(jitter(edit b, spot.sin, 0.3), length),
+    b.multiply(b.multiply_add(b.noise(), loosened(edit b, stretch, 0.3, 0.03), spot.sin), length),
   )
 }
 
@@ -198,7 +210,7 @@ fn stripes(edit b: Builder, stretch: Value, colors: Colors) {
   angle = b.multiply_add(stripe, 0.052, b.multiply_add(is_on_cheek, 0.105, b.add(bend, 0.005)))
   out = b.sine(angle)
   down = b.sine(b.add(angle, 0.75))
-  dip(edit b, paint(edit b, colors.stripes), jitter(edit b, 1.0, 0.2))
+  dip(edit b, paint(edit b, colors.stripes), jitter(edit b, 1.0, 0.2), stretch)
 
   // The stripes start clear of the eyes, and get wider toward the edge of the face.
   start = b.minimum(b.multiply_add(stripe, 7.5, 13.0), 33.0)
@@ -223,7 +235,7 @@ fn stripes(edit b: Builder, stretch: Value, colors: Colors) {
 fn muzzle(edit b: Builder, stretch: Value, colors: Colors) {
   spot = scatter_in_disc(edit b)
   light = jitter(edit b, b.multiply_add(spot.y, -0.06, 0.97), 0.04)
-  dip(edit b, paint(edit b, colors.muzzle), light)
+  dip(edit b, paint(edit b, colors.muzzle), light, stretch)
   b.brush(loosened(edit b, stretch, 0.9, 0.3), b.multiply_add(spot.radius, -0.5, 1.0))
 
   length = loosened(edit b, stretch, 2.2, 0.4)
@@ -248,13 +260,13 @@ fn eyes(edit b: Builder, stretch: Value, colors: Colors) {
   spot = scatter_in_disc(edit b)
   rim = b.ramp(b.multiply_add(spot.y, -0.08, spot.radius), 0.8, 0.88)
   light = jitter(edit b, b.multiply_add(spot.y, 0.3, 0.98), 0.1)
-  dip(edit b, blend(edit b, paint(edit b, colors.eyes), ink, rim), light)
+  dip(edit b, blend(edit b, paint(edit b, colors.eyes), ink, rim), light, stretch)
 
   length = loosened(edit b, stretch, 1.4, 0.5)
   b.brush(loosened(edit b, stretch, 0.8, 0.25), 0.95)
   stroke_both_sides(
     edit b,
-    b.multiply_add(spot.x, 10.5, eye_out),
+    hurried(edit b, stretch, b.multiply_add(spot.x, 10.5, eye_out)),
     b.multiply_add(spot.y, 8.0, b.multiply_add(spot.x, -2.0, eye_y)),
     b.multiply(spot.sin, b.subtract(0.0, length)),
     b.multiply(spot.cos, length),
@@ -263,7 +275,7 @@ fn eyes(edit b: Builder, stretch: Value, colors: Colors) {
 
 // These four strokes aren't in a loop, so even the cheapest cat looks back at you.
 fn pupils(edit b: Builder) {
-  dip(edit b, paint(edit b, ink), b.constant(1.0))
+  b.color(F64(ink.red), F64(ink.green), F64(ink.blue))
   b.brush(3.6, 1.0)
   stroke_both_sides(edit b, eye_out - 0.5, eye_y, 0.0, 7.2)
 
@@ -289,7 +301,7 @@ fn nose(edit b: Builder, stretch: Value, colors: Colors) {
   )
 
   up = b.square_root(area)
-  dip(edit b, paint(edit b, colors.nose), b.multiply_add(up, 0.3, 0.75))
+  dip(edit b, paint(edit b, colors.nose), b.multiply_add(up, 0.3, 0.75), stretch)
   b.brush(loosened(edit b, stretch, 0.9, 0.2), 0.9)
   stroke_both_sides(
     edit b,
@@ -306,6 +318,7 @@ fn whiskers(edit b: Builder, stretch: Value) {
   whisker = b.floor(b.multiply(u, 4.0))
   reach = b.multiply_add(whisker, -3.0, 55.0)
   rise = b.multiply_add(whisker, 7.0, -17.0)
+  root = b.multiply_add(whisker, 1.5, 79.5)
   droop = b.multiply(along, 10.0)
   share = b.minimum(loosened(edit b, stretch, 0.04, 0.05), b.add(along, 0.04))
 
@@ -320,7 +333,7 @@ fn whiskers(edit b: Builder, stretch: Value) {
   stroke_both_sides(
     edit b,
     b.multiply_add(along, reach, 12.0),
-    b.multiply_add(b.add(rise, droop), along, b.multiply_add(whisker, 1.5, 79.5)),
+    hurried(edit b, stretch, b.multiply_add(b.add(rise, droop), along, root)),
     b.multiply(reach, share),
     b.multiply(b.multiply_add(droop, 2.0, rise), share),
   )

@@ -12,6 +12,8 @@ pub fn covered(fee: Fee, instructions: Size) -> Size {
 
 // Returns the smallest fee that pays for all of the instructions.
 pub fn cost(instructions: Size) -> Fee {
+  claim 1000 * (result.units - 1) < instructions <= 1000 * result.units
+
   Dollars.units(instructions.ceil_div(instructions_per_cent))
 }
 

@@ -50,8 +50,29 @@ pub fn Program.cheapest_plan(self) -> Plan { Plan { kept: @loops.map(each => eac
 // Returns the number of instructions that the plan will run, without running them.
 pub fn Program.price(self, plan: Plan) -> Size {
   require plan.kept.size == @loops.size
+  claim result == @code.size + repeated_work(self, plan, @loops.size)
 
   var total = @code.size
-  for id, each in @loops { total += (plan.kept[id] - 1) * each.size }
+  for id, each in @loops {
+    invariant total == @code.size + repeated_work(self, plan, id)
+
+    total += (plan.kept[id] - 1) * each.size
+  }
+
   total
+}
+
+// The instructions that the first `n` loops run after their first iterations.
+pub spec fn repeated_work(program: Program, plan: Plan, n: Int) -> Int {
+  if n <= 0 or n > program.loops.size or n > plan.kept.size { return 0 }
+  repeated_work(program, plan, n - 1) + (plan.kept[n - 1] - 1) * program.loops[n - 1].size
+}
+
+// Skipping more iterations never raises the price.
+pub proof fn fewer_is_cheaper(program: Program, fewer: Plan, more: Plan, n: Int) {
+  require 0 <= n <= program.loops.size, n <= fewer.kept.size, n <= more.kept.size
+  require every id in 0..n { fewer.kept[id] <= more.kept[id] }
+  claim repeated_work(program, fewer, n) <= repeated_work(program, more, n)
+
+  if n > 0 { fewer_is_cheaper(program, fewer, more, n - 1) }
 }

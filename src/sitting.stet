@@ -3,7 +3,7 @@ import parallel
 import ./fees { Fee }
 import ./machine { Painting }
 import ./picture { Damage, Picture }
-import ./program { Count, Plan, Program }
+import ./program { Count, Plan, Program, fewer_is_cheaper }
 
 pub data Sitting { painting: Painting, plan: Plan, damage: Damage, trial_count: Size }
 
@@ -20,11 +20,29 @@ type Saving = Int where it >= 1
 data Trial { harm: Int, saved: Saving }
 
 pub fn commission(program: Program, fee: Fee) -> Sitting fails Declined {
+  // The painting never runs more instructions than the fee covers, at 1,000 for a cent.
+  claim if succeeds { result.painting.executed <= 1000 * fee.units }
+
+  // A fee is declined exactly when it doesn't cover the cheapest sketch.
+  claim fails == (1000 * fee.units < program.price(program.cheapest_plan()))
+
+  // Paying in full gives the picture that the machine paints with nothing skipped.
+  claim if 1000 * fee.units >= program.price(program.full_plan()) {
+    succeeds and result.painting.picture == try_out(program, program.full_plan())
+  }
+
+  proof fewer_is_cheaper(program, program.cheapest_plan(), program.full_plan(), program.loops.size)
   paint_within(program, fees.covered(fee, program.price(program.full_plan())))
 }
 
 // Paints the program in at most `budget` instructions. The trial paintings don't count toward that.
 fn paint_within(program: Program, budget: Size) -> Sitting fails Declined {
+  claim if succeeds { result.painting.executed <= budget }
+  claim fails == (budget < program.price(program.cheapest_plan()))
+  claim if succeeds and budget == program.price(program.full_plan()) {
+    result.painting.picture == try_out(program, program.full_plan())
+  }
+
   if budget < program.price(program.cheapest_plan()) { fail Declined {} }
 
   var plan = program.full_plan(), damage: Damage = 0, trial_count: Size = 0
@@ -77,6 +95,13 @@ fn possible_cuts(program: Program, plan: Plan, excess: Saving) -> List<Cut> {
 
 // Returns the position of the first trial that does the least harm for each instruction saved.
 fn gentlest(trials: [Trial]) -> Size? {
+  claim (result is none) == trials.is_empty()
+  claim if result is some(chosen) {
+    chosen < trials.size and every other in trials {
+      trials[chosen].harm * other.saved <= other.harm * trials[chosen].saved
+    }
+  }
+
   if trials.is_empty() { return none }
   var best: Size = 0
   for at, trial in trials {

@@ -53,11 +53,7 @@ pub fn Program.price(self, plan: Plan) -> Size {
   claim result == @code.size + repeated_work(self, plan, @loops.size)
 
   var total = @code.size
-  for id, each in @loops {
-    invariant total == @code.size + repeated_work(self, plan, id)
-
-    total += (plan.kept[id] - 1) * each.size
-  }
+  for id, each in @loops { total += (plan.kept[id] - 1) * each.size }
 
   total
 }

@@ -1,5 +1,9 @@
 # Notes
 
+## Open questions
+- Should a higher fee always give less damage? The spec asks for a greedy search, which doesn't promise that. The trend holds, but a cent more is sometimes slightly worse, by up to 0.6 points of damage among the fees that were tried.
+- Does the fee pay for the trial paintings? The spec only limits the final painting, so they're free.
+
 ## Rules that must always hold
 1. If I pay in full, I get exactly the portrait with nothing skipped.
 2. My painting never runs more instructions than my fee covers.
@@ -7,3 +11,14 @@
 4. Each cut is the one, of those tried, that does the least damage for the work that it saves.
 5. The same cat and the same fee always give me the same picture.
 6. A sitting is over in seconds, whatever I pay.
+
+## Other rules
+- A fee is a number of dollars in whole cents, with no `$`. Paying over the full price buys nothing more.
+- Every instruction costs the same, including a stroke, however big the brush.
+- The iterations that are skipped are a loop's earliest, whose paint would mostly have been covered.
+- No loop is dropped altogether. Each has a fewest number of iterations, so that the result is still a cat, and the cheapest sketch has every loop at its fewest.
+- A cut skips no more than it takes to meet the fee, so less than one iteration's worth goes unspent.
+- If two cuts are equally good, the earlier loop's is taken, and then the smaller.
+- Damage is measured on the whole 160 by 128 canvas, so `--width` and `--color` don't change the painting.
+- A pipe, or a terminal of unknown size, gets a picture 80 characters wide.
+- With `--color auto`, a pipe, `NO_COLOR` or a terminal with fewer than 256 colors gets shades in ASCII, drawn for a dark background.

@@ -19,6 +19,7 @@ type Saving = Int where it >= 1
 // What a cut was found to do. `harm` is the damage that it adds, which can be less than none.
 data Trial { harm: Int, saved: Saving }
 
+// Paints as much of the program as the fee pays for.
 pub fn commission(program: Program, fee: Fee) -> Sitting fails Declined {
   // The painting never runs more instructions than the fee covers, at 1,000 for a cent.
   claim if succeeds { result.painting.executed <= 1000 * fee.units }

@@ -43,9 +43,19 @@ pub data Program { code: List<Instruction>, loops: List<Loop> }
 // that are skipped are the earliest, whose paint would mostly have been covered up.
 pub data Plan { kept: List<Count> }
 
-pub fn Program.full_plan(self) -> Plan { Plan { kept: @loops.map(each => each.count) } }
+pub fn Program.full_plan(self) -> Plan {
+  claim result.kept.size == @loops.size
+  claim every id, each in @loops { result.kept[id] == each.count }
 
-pub fn Program.cheapest_plan(self) -> Plan { Plan { kept: @loops.map(each => each.fewest) } }
+  Plan { kept: @loops.map(each => each.count) }
+}
+
+pub fn Program.cheapest_plan(self) -> Plan {
+  claim result.kept.size == @loops.size
+  claim every id, each in @loops { result.kept[id] == each.fewest }
+
+  Plan { kept: @loops.map(each => each.fewest) }
+}
 
 // Returns the number of instructions that the plan will run, without running them.
 pub fn Program.price(self, plan: Plan) -> Size {

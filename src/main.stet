@@ -54,8 +54,8 @@ fn main() -> u8 {
   }
 
   columns = options.width else fitted_width()
-  shown = screen.render(done.painting.picture, columns, color_support(options.color))
-  Console.print(shown + receipt.caption(options.cat.title, options.fee, program, done))
+  screen.render(done.painting.picture, columns, color_support(options.color), Stdout.write)
+  Console.print(receipt.caption(options.cat.title, options.fee, program, done))
   if options.itemize { Console.print(receipt.itemize(program, done)) }
   0
 }

@@ -2,6 +2,7 @@
 // optimizer, so test/run.sh has the deep cuts.
 import server/scenarios { CommandResult, run_command, start_command }
 import ./machine
+import ./plain_screen
 
 fn with_tool(scene: fn()) { scenarios.run(main, autostart: false, scene) }
 
@@ -12,7 +13,7 @@ test "paying in full, or more, shows exactly the portrait with nothing skipped" 
   fee = each(price, price + 1_000_000)
   with_tool(() => {
     expect run_command("{fee} --cat domino --width 160 --color full") == CommandResult {
-      stdout: screen.render(full.picture, 160, :true_color)
+      stdout: plain_screen.render(full.picture, 160, :true_color)
         + "Domino, a tuxedo cat, for ${fee} (full price ${price})\n"
         + "Paid in full: all {full.executed.with_commas()} instructions.\n",
     }

@@ -16,6 +16,14 @@ pub fn Picture.pixel(self, x: Size, y: Size) -> Pixel {
   Pixel { red: @planes[at], green: @planes[plane + at], blue: @planes[2 * plane + at] }
 }
 
+// Returns one channel of a row of pixels.
+pub fn Picture.row(self, channel: Size, y: Size) -> [u8] {
+  require channel < 3, y < height
+
+  start = (channel * height + y) * width
+  @planes[start..start + width]
+}
+
 // The sum, over every channel of every pixel, of the squared difference between two pictures.
 pub type Damage = Int where 0 <= it <= 3 * width * height * 255 * 255
 

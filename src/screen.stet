@@ -12,42 +12,123 @@ pub fn fit(columns: Int, rows: Int) -> Columns {
   min(columns, rows.clamp(0, height) * 2 * width / height).clamp(1, width)
 }
 
-// With 256 colors or more, each character shows two pixels. With fewer, it shows one shade.
-pub fn render(picture: Picture, columns: Columns, support: ColorSupport) -> Text {
+// Passes the text to `write` in pieces. With 256 colors or more, each character shows two pixels.
+// With fewer, it shows one shade.
+pub fn render(picture: Picture, columns: Columns, support: ColorSupport, write: fn([u8])) {
   rows = rows_for(columns)
-  var text = ""
+  var piece = [u8(0); piece_size], used: Size = 0
   for row in 0..rows {
-    for column in 0..columns {
-      upper = average(picture, column, columns, 2 * row, 2 * rows)
-      lower = average(picture, column, columns, 2 * row + 1, 2 * rows)
-      match support {
-        :true_color => text.add("\u{1b}[38;2;{rgb_code(upper)};48;2;{rgb_code(lower)}m▀")
-        :ansi256 => text.add("\u{1b}[38;5;{palette_code(upper)};48;5;{palette_code(lower)}m▀")
-        :ansi16 | :no_color | :plain => text.add(shade(upper, lower))
-      }
+    upper = shrink(picture, columns, 2 * row, 2 * rows)
+    lower = shrink(picture, columns, 2 * row + 1, 2 * rows)
+    edit line = piece[used..used + longest_line]
+    used += match support {
+      :true_color => write_true_color(edit line, upper, lower, columns)
+      :ansi256 => write_palette(edit line, upper, lower, columns)
+      :ansi16 | :no_color | :plain => write_shades(edit line, upper, lower, columns)
     }
 
-    text.add(if support is :true_color | :ansi256 { "\u{1b}[0m\n" } else { "\n" })
+    if used + longest_line > piece_size or row == rows - 1 {
+      write(piece[..used])
+      used = 0
+    }
   }
-
-  text
 }
 
-// Lays a grid over the picture, and returns the average color of one of its cells.
-fn average(picture: Picture, column: Int, columns: Int, row: Int, rows: Int) -> Pixel {
-  var red = 0, green = 0, blue = 0
-  for y in row * height / rows..((row + 1) * height).ceil_div(rows) {
-    for x in column * width / columns..((column + 1) * width).ceil_div(columns) {
-      weight = overlap(x, width, column, columns) * overlap(y, height, row, rows)
-      pixel = picture.pixel(x, y)
-      red += weight * pixel.red
-      green += weight * pixel.green
-      blue += weight * pixel.blue
+// This is half of what a pipe holds, so that its reader can work while the next piece is made.
+const piece_size = 32 * 1024
+
+const longest_line = width * "\u{1b}[38;2;255;255;255;48;2;255;255;255m▀".size + line_end.size
+const line_end = "\u{1b}[0m\n"
+
+// Each of these fills the line from its start, and returns its size.
+fn write_true_color(edit line: [u8], upper: Row, lower: Row, columns: Columns) -> Size {
+  var at: Size = 0
+  for x in 0..columns {
+    at = put(edit line, at, "\u{1b}[38;2;")
+    for channel in 0..3 { at = put_code(edit line, at, upper[channel][x]) }
+    at = put(edit line, at, "48;2;")
+    for channel in 0..3 { at = put_code(edit line, at, lower[channel][x]) }
+    at = put(edit line, at - 1, "m▀")
+  }
+
+  put(edit line, at, line_end)
+}
+
+fn write_palette(edit line: [u8], upper: Row, lower: Row, columns: Columns) -> Size {
+  var at: Size = 0
+  for x in 0..columns {
+    at = put(edit line, at, "\u{1b}[38;5;")
+    at = put_code(edit line, at, palette_code(pixel_of(upper, x)))
+    at = put(edit line, at, "48;5;")
+    at = put_code(edit line, at, palette_code(pixel_of(lower, x)))
+    at = put(edit line, at - 1, "m▀")
+  }
+
+  put(edit line, at, line_end)
+}
+
+fn write_shades(edit line: [u8], upper: Row, lower: Row, columns: Columns) -> Size {
+  for x in 0..columns { line[x] = shade(pixel_of(upper, x), pixel_of(lower, x)) }
+  put(edit line, columns, "\n")
+}
+
+inline fn put(edit line: [u8], at: Size, text: [u8]) -> Size {
+  line[at..at + text.size].copy_from(text)
+  at + text.size
+}
+
+// A number's digits and the semicolon after them, padded so that all are copied in the same way.
+type Code { bytes: [u8; 4], size: u8 }
+
+const codes = List.filled_by(256, number => {
+  text = "{number};"
+  var bytes = [u8(0); 4]
+  bytes[..text.size].copy_from(text)
+  Code { bytes, size: u8(text.size) }
+})
+
+inline fn put_code(edit line: [u8], at: Size, number: u8) -> Size {
+  code = codes[number]
+  _ = put(edit line, at, code.bytes)
+  at + code.size
+}
+
+// The red, green and blue of each cell in a row.
+type Row = [[u8; width]; 3]
+
+fn pixel_of(row: Row, x: Size) -> Pixel {
+  Pixel { red: row[0][x], green: row[1][x], blue: row[2][x] }
+}
+
+// Lays a grid over the picture, and returns the average colors of one row of its cells.
+fn shrink(picture: Picture, columns: Columns, row: Size, rows: Size) -> Row {
+  var cells = [[u8(0); width]; 3]
+  for channel in 0..3 {
+    if columns == width and rows == height {
+      cells[channel].copy_from(picture.row(channel, row))
+      continue
+    }
+
+    var sums = [0; width]
+    for y in row * height / rows..((row + 1) * height).ceil_div(rows) {
+      weight = overlap(y, height, row, rows)
+      for x, level in picture.row(channel, y) { sums[x] += weight * level }
+    }
+
+    // No cell is narrower than a pixel, so each pixel is in one cell or two.
+    var column: Size = 0, sum = 0
+    for x in 0..width {
+      weight = overlap(x, width, column, columns)
+      sum += weight * sums[x]
+      if (x + 1) * columns >= (column + 1) * width {
+        cells[channel][column] = u8(sum / (width * height))
+        sum = (columns - weight) * sums[x]
+        column += 1
+      }
     }
   }
 
-  total = width * height
-  Pixel { red: u8(red / total), green: u8(green / total), blue: u8(blue / total) }
+  cells
 }
 
 // Returns how much of a cell a pixel covers along one axis, where the whole cell is `pixels`.
@@ -55,32 +136,30 @@ fn overlap(pixel: Int, pixels: Int, cell: Int, cells: Int) -> Int {
   min((pixel + 1) * cells, (cell + 1) * pixels) - max(pixel * cells, cell * pixels)
 }
 
-fn rgb_code(pixel: Pixel) -> Text { "{pixel.red};{pixel.green};{pixel.blue}" }
-
 // The 256 colors have a cube of these levels from code 16, and 24 grays from code 232.
 const cube_levels = [0, 95, 135, 175, 215, 255]
 
-fn palette_code(pixel: Pixel) -> Int {
-  (r, g, b) = (nearest_level(pixel.red), nearest_level(pixel.green), nearest_level(pixel.blue))
+fn palette_code(pixel: Pixel) -> u8 {
+  (r, g, b) = (nearest_level[pixel.red], nearest_level[pixel.green], nearest_level[pixel.blue])
   gray_step = ((Int(pixel.red) + pixel.green + pixel.blue - 9) / 30).clamp(0, 23)
   gray = 8 + 10 * gray_step
   is_grayer = distance(pixel, gray, gray, gray)
     < distance(pixel, cube_levels[r], cube_levels[g], cube_levels[b])
-  if is_grayer { 232 + gray_step } else { 16 + 36 * r + 6 * g + b }
+  u8(if is_grayer { 232 + gray_step } else { 16 + 36 * r + 6 * g + b })
 }
 
-fn nearest_level(channel: u8) -> Int {
+const nearest_level = List.filled_by(256, channel => {
   cube_levels.find_min_by(level => (level - channel).abs()) else panic("there are six levels")
-}
+})
 
 fn distance(pixel: Pixel, red: Int, green: Int, blue: Int) -> Int {
   (red - pixel.red).pow(2) + (green - pixel.green).pow(2) + (blue - pixel.blue).pow(2)
 }
 
 // These go from dark to bright, on a terminal with a dark background.
-const shades = [" ", ".", ":", "-", "=", "+", "*", "#", "%", "@"]
+const shades = " .:-=+*#%@"
 
-fn shade(upper: Pixel, lower: Pixel) -> Str {
+fn shade(upper: Pixel, lower: Pixel) -> u8 {
   shades[(brightness(upper) + brightness(lower)) * shades.size / 512]
 }
 

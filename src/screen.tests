@@ -1,3 +1,12 @@
+import random
+import ./plain_screen
+
+fn rendered(picture: Picture, columns: Columns, support: ColorSupport) -> Text {
+  var bytes = List<u8>()
+  render(picture, columns, support, piece => bytes.extend(piece))
+  bytes.into_text() else panic("the text is UTF-8")
+}
+
 // The top half is orange, and the bottom half is black on the left and white on the right.
 fn flag() -> Picture {
   Picture {
@@ -9,20 +18,41 @@ fn flag() -> Picture {
 }
 
 test "a character shows two pixels in color" {
-  expect render(flag(), 2, :true_color)
+  expect rendered(flag(), 2, :true_color)
     == "\u{1b}[38;2;255;135;0;48;2;0;0;0m▀\u{1b}[38;2;255;135;0;48;2;255;255;255m▀\u{1b}[0m\n"
-  expect render(flag(), 1, :ansi256) == "\u{1b}[38;5;208;48;5;244m▀\u{1b}[0m\n"
+  expect rendered(flag(), 1, :ansi256) == "\u{1b}[38;5;208;48;5;244m▀\u{1b}[0m\n"
 }
 
 test "without enough colors, it shows shades" {
-  expect render(flag(), 5, each(:plain, :no_color, :ansi16)) == "*****\n  =@@\n"
+  expect rendered(flag(), 5, each(:plain, :no_color, :ansi16)) == "*****\n  =@@\n"
 }
 
 test "a flat color stays flat at any width" (columns: Columns, level: u8) {
   flat = Picture { planes: List.filled(3 * width * height, level) }
   cell = "\u{1b}[38;2;{level};{level};{level};48;2;{level};{level};{level}m▀"
-  expect render(flat, columns, :true_color)
+  expect rendered(flat, columns, :true_color)
     == "{cell.repeat(columns)}\u{1b}[0m\n".repeat((columns * 2 + 4) / 5)
+}
+
+fn speckled(seed: u8) -> Picture {
+  var rng = random.new(seed)
+  Picture { planes: List.filled_by(3 * width * height, _ => u8(rng.below(256))) }
+}
+
+test "any width is shown as the plain version shows it" (
+  columns: Columns,
+  support: ColorSupport,
+  seed: u8,
+) {
+  picture = speckled(seed)
+  expect rendered(picture, columns, support) == plain_screen.render(picture, columns, support)
+}
+
+test "so are the widest pictures, and the longest lines" {
+  picture = each(speckled(1), Picture { planes: List.filled(3 * width * height, 255) })
+  columns = each(159, 160)
+  support = each(ColorSupport.true_color, :ansi256, :plain)
+  expect rendered(picture, columns, support) == plain_screen.render(picture, columns, support)
 }
 
 test fit {

@@ -1,0 +1,121 @@
+// Splits a program into stages that can be painted apart from each other. That lets the painter run
+// many iterations at once, and try a cut by repainting just one loop.
+import bitset { BitSet }
+import ./program { Instruction, LoopId, Program, Register }
+
+// A loop, or a run of code between loops that has strokes. A stage's strokes depend on nothing in
+// the plan but its own loop's count, and no iteration uses what another computed.
+pub data Stage {
+  loop_id: LoopId?,
+  setup: List<Instruction>,  // the earlier instructions that the body relies on
+  body: List<Instruction>,   // one iteration, without its `repeat`
+}
+
+// Returns the stages in the order that they paint, or none if the program can't be split. Each loop
+// is one of them.
+pub fn split(program: Program) -> List<Stage>? {
+  code = program.code[..]
+  var stages = List<Stage>(), is_looped = List.filled(code.size, false), at: Size = 0
+  for id in 0..=program.loops.size {
+    begin = first_control(code, at)
+    if code[at..begin].any(is_stroke) {
+      stages.push(try stage_of(none, code[..at], is_looped, code[at..begin]))
+    }
+
+    if id == program.loops.size {
+      return if begin == code.size { stages } else { none }
+    }
+
+    end = first_control(code, min(begin + 1, code.size))
+    some(:begin(_, loop_id)) = code.get(begin) else return none
+    some(:repeat(start)) = code.get(end) else return none
+    if loop_id != id or start <= begin or end + 1 - start != program.loops[id].size { return none }
+    if code[begin..start].any(is_stroke) { return none }
+
+    stages.push(try stage_of(loop_id, code[..start], is_looped, code[start..end]))
+    is_looped[start..end].fill(true)
+    at = end + 1
+  }
+
+  none
+}
+
+// Returns the address of the next `begin` or `repeat`, or else the end of the code.
+fn first_control(code: [Instruction], from: Size) -> Size {
+  from + (code[from..].find_where(each => each is :begin(_, _) | :repeat(_)) else code.size - from)
+}
+
+fn is_stroke(instruction: Instruction) -> Bool { instruction is :stroke(_, _, _, _) }
+
+// Works backward from the body, and collects the instructions that set what it reads.
+fn stage_of(
+  loop_id: LoopId?,
+  before: [Instruction],
+  is_looped: [Bool],
+  body: [Instruction],
+) -> Stage? {
+  var needed = BitSet(), written = BitSet()
+  for instruction in reverse body {
+    if output(instruction) is some(place) {
+      needed.remove(place)
+      written.add(place)
+    }
+
+    add_inputs(edit needed, instruction)
+  }
+
+  if loop_id is not none and needed.has_any(written) { return none }
+
+  var setup = List<Instruction>()
+  for address, instruction in reverse before {
+    place = output(instruction) else continue
+    if not needed.remove(place) { continue }
+    if is_looped[address] or instruction is :scatter(_, _) | :noise(_, _) { return none }
+    if instruction is :begin(_, id) and id != loop_id { return none }
+    setup.push(instruction)
+    add_inputs(edit needed, instruction)
+  }
+
+  // A register starts at 0, but another stage may have left something in it.
+  for place in needed.iter() {
+    if Register.of(place) is some(register) { setup.push(:constant(register, 0.0)) }
+  }
+
+  setup.reverse()
+  Stage { loop_id, setup, body: copy body }
+}
+
+// A place is a register, or one of these parts of the brush.
+const brush_color = 256
+const brush_shape = 257
+
+fn output(instruction: Instruction) -> Size? {
+  match instruction {
+    :constant(to, _) | :begin(to, _) | :scatter(to, _) | :noise(to, _) => to
+    :absolute(to, _) | :square_root(to, _) | :floor(to, _) | :sine(to, _) => to
+    :add(to, _, _) | :subtract(to, _, _) | :multiply(to, _, _) | :minimum(to, _, _) => to
+    :multiply_add(to, _, _, _) | :ramp(to, _, _, _) | :mix(to, _, _, _) => to
+    :color(_, _, _) => brush_color
+    :brush(_, _) => brush_shape
+    :stroke(_, _, _, _) | :repeat(_) => none
+  }
+}
+
+fn add_inputs(edit places: BitSet, instruction: Instruction) {
+  match instruction {
+    :constant(_, _) | :begin(_, _) | :scatter(_, _) | :noise(_, _) | :repeat(_) => {}
+    :absolute(_, a) | :square_root(_, a) | :floor(_, a) | :sine(_, a) => places.add(a)
+    :add(_, a, b)
+      | :subtract(_, a, b)
+      | :multiply(_, a, b)
+      | :minimum(_, a, b)
+      | :brush(a, b) => for place in [a, b] { places.add(place) }
+    :multiply_add(_, a, b, c)
+      | :ramp(_, a, b, c)
+      | :mix(_, a, b, c)
+      | :color(a, b, c) => for place in [a, b, c] { places.add(place) }
+    :stroke(x, y, dx, dy) => for place in [Int(x), y, dx, dy, brush_color, brush_shape] {
+      places.add(place)
+    }
+  }
+}

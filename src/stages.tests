@@ -1,0 +1,68 @@
+import ./cats { Cat }
+import ./portrait
+import ./program { Loop }
+
+// Makes a program whose loops have these sizes.
+fn program_of(code: List<Instruction>, sizes: List<Int>) -> Program {
+  Program { code, loops: sizes.map(size => Loop { name: "loop", count: 9, fewest: 1, size }) }
+}
+
+test "a stage gets just the earlier instructions that it relies on" {
+  program = program_of(
+    [
+      :constant(1, 5.0),
+      :constant(2, 6.0),
+      :brush(2, 2),
+      :stroke(1, 1, 1, 1),
+      :begin(3, 0),
+      :constant(4, 7.0),
+      :scatter(1, 99),
+      :stroke(1, 3, 9, 3),
+      :repeat(6),
+    ],
+    [3],
+  )
+
+  expect split(program) == [
+    Stage { loop_id: none, setup: [], body: copy program.code[..4] },
+    Stage {
+      loop_id: 0,
+      setup: [:constant(9, 0.0), :constant(2, 6.0), :brush(2, 2), :begin(3, 0)],
+      body: copy program.code[6..8],
+    },
+  ]
+}
+
+test "each cat is its nine loops and its pupils" {
+  stages = split(portrait.program_for(each(Cat.all))) else panic("a cat can't be split")
+  expect stages.map(stage => stage.loop_id) == [0, 1, 2, 3, 4, 5, 6, none, 7, 8]
+}
+
+fn can_split(code: List<Instruction>, sizes: List<Int>) -> Bool {
+  split(program_of(code, sizes)) is not none
+}
+
+test can_split {
+  [], []                                         => true
+  [:begin(0, 0), :repeat(1)], [1]                => true
+
+  // An iteration uses the one before.
+  [:begin(0, 0), :add(1, 1, 0), :repeat(1)], [2] => false
+  [:begin(0, 0), :stroke(0, 0, 0, 0), :color(0, 0, 0), :repeat(1)], [3] => false
+
+  // A stage uses what another loop left.
+  [:begin(0, 0), :repeat(1), :stroke(0, 0, 0, 0)], [1] => false
+  [:begin(0, 0), :brush(0, 0), :repeat(1), :stroke(1, 1, 1, 1)], [2] => false
+
+  // Something between `begin` and the loop paints, or uses the countdown.
+  [:begin(0, 0), :stroke(0, 0, 0, 0), :repeat(2)], [1] => false
+  [:begin(0, 0), :noise(1, 1), :stroke(1, 1, 1, 1), :repeat(2)], [2] => false
+
+  // The code doesn't match the list of loops.
+  [:begin(0, 0), :repeat(1)], [2]                => false
+  [:begin(0, 0), :repeat(1)], []                 => false
+  [:begin(0, 0), :repeat(0)], [2]                => false
+  [:begin(0, 1), :repeat(1)], [1]                => false
+  [:begin(0, 0)], [1]                            => false
+  [], [1]                                        => false
+}

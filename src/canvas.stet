@@ -95,4 +95,4 @@ pub simd fn Canvas.dry(self) -> Picture {
   Picture { planes }
 }
 
-inline fn to_byte(channel: F32) -> u8 { u8((channel + 0.5).to_int_clamped(0, 255)) }
+pub inline fn to_byte(channel: F32) -> u8 { u8((channel + 0.5).to_int_clamped(0, 255)) }

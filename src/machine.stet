@@ -59,16 +59,16 @@ pub simd fn run(program: Program, plan: Plan, fuel: Size) -> Painting fails OutO
 }
 
 // Reads the top 24 bits as a number that's at least 0 and less than 1.
-inline fn to_fraction(bits: u32) -> F32 { F32(bits >> 8) / 16_777_216.0 }
+pub inline fn to_fraction(bits: u32) -> F32 { F32(bits >> 8) / 16_777_216.0 }
 
-inline fn hash(countdown: u32, salt: u32) -> u32 {
+pub inline fn hash(countdown: u32, salt: u32) -> u32 {
   first = (countdown +% salt *% 0x9e37_79b9) *% 0x85eb_ca6b
   second = (first ^ (first >> 15)) *% 0xc2b2_ae35
   (second ^ (second >> 13)) *% 0x27d4_eb2f
 }
 
 // Fits a parabola to each half wave, and then corrects it with its own square.
-inline fn sine(turns: F32) -> F32 {
+pub inline fn sine(turns: F32) -> F32 {
   phase = turns - (turns + 0.5).floor()
   parabola = phase * (8.0 - 16.0 * phase.abs())
   parabola * (0.775 + 0.225 * parabola.abs())

@@ -2,6 +2,7 @@
 import parallel
 import ./fees { Fee }
 import ./machine { Painting }
+import ./painter
 import ./picture { Damage, Picture }
 import ./program { Count, Plan, Program, fewer_is_cheaper }
 
@@ -61,12 +62,12 @@ fn paint_within(program: Program, budget: Size) -> Sitting fails Declined {
     trial_count += trials.size
   }
 
-  painting = machine.run(program, plan, budget) catch _ { panic("the plan is within the budget") }
+  painting = painter.run(program, plan, budget) catch _ { panic("the plan is within the budget") }
   Sitting { painting, plan, damage, trial_count }
 }
 
 fn try_out(program: Program, plan: Plan) -> Picture {
-  painting = machine.run(program, plan, program.price(plan)) catch _ {
+  painting = painter.run(program, plan, program.price(plan)) catch _ {
     panic("a plan runs as many instructions as its price")
   }
 

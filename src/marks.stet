@@ -1,0 +1,173 @@
+// The vector interpreter. It runs each instruction of a stage for a batch of iterations at once,
+// one in each lane, and gets the very same numbers as `machine` does.
+import cpu/simd512
+import ./canvas { Brush, within_unit }
+import ./machine { hash, sine, to_fraction }
+import ./picture { height, width }
+import ./program { Count, Instruction }
+import ./stages { Stage }
+
+pub const lanes = 32
+type Lane = Int where 0 <= it < lanes
+type Row = [F32; lanes]
+
+// What one `stroke` instruction paints in each iteration of a batch.
+pub data Marks {
+  x: Row,
+  y: Row,
+
+  // These turn an offset from (x, y) into a point (u, v), where the oval is a circle of radius 1.
+  u_per_x: Row,
+  u_per_y: Row,
+  v_per_x: Row,
+  v_per_y: Row,
+  color: [Row; 3],
+  opacity: Row,
+
+  // The box around the oval, in pixels. One that leaves no mark has a `right` of 0.
+  left: [u32; lanes],
+  right: [u32; lanes],
+  top: [u32; lanes],
+  bottom: [u32; lanes],
+}
+
+// Layers are only good for paint that's within these bounds, and has an opacity from 0 to 1.
+const darkest: F32 = -128.0
+const brightest: F32 = 384.0
+
+pub data WildPaint {}
+
+pub type Interpreter {
+  registers: [Row; 256] = [[0.0; lanes]; 256],
+  color: [Row; 3] = [[0.0; lanes]; 3],
+  radius: Row = [0.0; lanes],
+  opacity: Row = [0.0; lanes],
+  marks: List<Marks> = [],
+}
+
+pub fn Interpreter.new() -> Interpreter { Interpreter {} }
+
+// Runs `kept` of a stage's `count` iterations. For each batch, `paint` gets the marks of each
+// stroke in the body, and the number of lanes that are in use.
+pub fn Interpreter.run(edit self, stage: Stage, count: Count, kept: Count, paint: fn([Marks], Size))
+    fails WildPaint {
+  Brush { color, radius, opacity } = Brush {}
+  @color = [[color.red; lanes], [color.green; lanes], [color.blue; lanes]]
+  (@radius, @opacity) = ([radius; lanes], [opacity; lanes])
+
+  stretch = F32(count) / F32(kept)
+  _ = @execute(stage.setup, stretch, 0)
+  for done in 0..kept by lanes {
+    strokes = @execute(stage.body, stretch, u32(kept - 1 - done))
+    paint(@marks[..strokes], min(kept - done, lanes))
+  }
+}
+
+// Runs the code, whose countdown is `first` in lane 0. Returns how many `marks` it has filled.
+simd fn Interpreter.execute(edit self, code: [Instruction], stretch: F32, first: u32) -> Size {
+  simd512.enable()
+  edit r = @registers
+  var countdown = [u32(0); lanes], strokes: Size = 0
+
+  // It wraps only in lanes that aren't in use.
+  for k in 0..lanes { countdown[k] = first -% u32(k) }
+
+  for instruction in code {
+    match instruction {
+      :constant(to, value) => r[to] = [value; lanes]
+      :begin(to, _) => r[to] = [stretch; lanes]
+      :scatter(to, step) => r[to] = row(k => to_fraction(countdown[k] *% step +% 0x8000_0000))
+      :noise(to, salt) => r[to] = row(k => 2.0 * to_fraction(hash(countdown[k], salt)) - 1.0)
+      :add(to, a, b) => r[to] = row(k => r[a][k] + r[b][k])
+      :subtract(to, a, b) => r[to] = row(k => r[a][k] - r[b][k])
+      :multiply(to, a, b) => r[to] = row(k => r[a][k] * r[b][k])
+      :multiply_add(to, a, b, c) => r[to] = row(k => r[a][k] * r[b][k] + r[c][k])
+      :ramp(to, a, b, c) => r[to] = row(k => within_unit(r[a][k] * r[b][k] + r[c][k]))
+      :mix(to, a, b, c) => r[to] = row(k => r[a][k] + (r[b][k] - r[a][k]) * r[c][k])
+      :minimum(to, a, b) => r[to] = row(k => if r[a][k] < r[b][k] { r[a][k] } else { r[b][k] })
+      :absolute(to, a) => r[to] = row(k => r[a][k].abs())
+      :square_root(to, a) => r[to] = row(k => r[a][k].sqrt())
+      :floor(to, a) => r[to] = row(k => r[a][k].floor())
+      :sine(to, a) => r[to] = row(k => sine(r[a][k]))
+      :color(red, green, blue) => @color = [r[red], r[green], r[blue]]
+      :brush(radius, opacity) => (@radius, @opacity) = (r[radius], r[opacity])
+      :stroke(x, y, dx, dy) => {
+        if not is_tame(@color, @opacity) { fail WildPaint {} }
+        if strokes == @marks.size { @marks.push(no_marks) }
+        edit marks = @marks[strokes]
+        (marks.x, marks.y, marks.color, marks.opacity) = (r[x], r[y], @color, @opacity)
+        marks.shape(r[dx], r[dy], @radius)
+        strokes += 1
+      }
+      :repeat(_) => panic("a stage has no jumps")
+    }
+  }
+
+  strokes
+}
+
+inline fn row(value: fn(Lane) -> F32) -> Row {
+  var values = [F32(0); lanes]
+  for k in 0..lanes { values[k] = value(k) }
+  values
+}
+
+inline fn is_tame(color: [Row; 3], opacity: Row) -> Bool {
+  var wild: u32 = 0
+  for k in 0..lanes {
+    is_within = (0.0 <= opacity[k])
+      & (opacity[k] <= 1.0)
+      & (darkest <= color[0][k])
+      & (color[0][k] <= brightest)
+      & (darkest <= color[1][k])
+      & (color[1][k] <= brightest)
+      & (darkest <= color[2][k])
+      & (color[2][k] <= brightest)
+    wild |= if is_within { 0 } else { u32(1) << k }
+  }
+
+  wild == 0
+}
+
+// Works out each oval and its box. The operations and their order are those of `Canvas.paint`.
+inline fn Marks.shape(edit self, dx: Row, dy: Row, radius: Row) {
+  length_squared = row(k => dx[k] * dx[k] + dy[k] * dy[k])
+  along = row(k => 1.0 / length_squared[k])
+  across = row(k => 1.0 / (length_squared[k].sqrt() * radius[k]))
+  @u_per_x = row(k => dx[k] * along[k])
+  @u_per_y = row(k => dy[k] * along[k])
+  @v_per_x = row(k => dy[k] * across[k])
+  @v_per_y = row(k => dx[k] * across[k])
+
+  slimness = row(k => radius[k] * radius[k] * along[k])
+  reach_x = row(k => (dx[k] * dx[k] + dy[k] * dy[k] * slimness[k]).sqrt())
+  reach_y = row(k => (dy[k] * dy[k] + dx[k] * dx[k] * slimness[k]).sqrt())
+  @left = pixels(width, k => @x[k] - reach_x[k] + 1.0)
+  @top = pixels(height, k => @y[k] - reach_y[k] + 1.0)
+  @bottom = pixels(height, k => @y[k] + reach_y[k] + 1.0)
+  @right = pixels(width, k => {
+    right = @x[k] + reach_x[k] + 1.0
+    if (length_squared[k] > 0.0) & (radius[k] > 0.0) & (@top[k] < @bottom[k]) { right } else { 0.0 }
+  })
+}
+
+inline fn pixels(limit: u32, position: fn(Lane) -> F32) -> [u32; lanes] {
+  var whole = [u32(0); lanes]
+  for k in 0..lanes { whole[k] = u32(position(k).to_int_clamped(0, limit)) }
+  whole
+}
+
+const no_marks = Marks {
+  x: [0.0; lanes],
+  y: [0.0; lanes],
+  u_per_x: [0.0; lanes],
+  u_per_y: [0.0; lanes],
+  v_per_x: [0.0; lanes],
+  v_per_y: [0.0; lanes],
+  color: [[0.0; lanes]; 3],
+  opacity: [0.0; lanes],
+  left: [0; lanes],
+  right: [0; lanes],
+  top: [0; lanes],
+  bottom: [0; lanes],
+}

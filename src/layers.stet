@@ -1,4 +1,5 @@
 // Layers of paint, which are kept in tiles of 8 by 2 pixels, so that a channel fills one vector.
+import masks
 import cpu/simd512
 import ./canvas { linen, to_byte }
 import ./marks { Marks }
@@ -12,39 +13,85 @@ pub const rows = height / 2
 type Pixel = Int where 0 <= it < tile_pixels
 pub type Channel = [F32; tile_pixels]
 
-pub data Tile { color: [Channel; 3] }
+// Over a pixel whose color is c, a tile gives `color + clearness * c`.
+pub data Tile { color: [Channel; 3], clearness: Channel }
+
+pub const bare_tile = Tile {
+  color: [[linen.red; tile_pixels], [linen.green; tile_pixels], [linen.blue; tile_pixels]],
+  clearness: [0.0; tile_pixels],
+}
 
 // A set of tiles, as a bit for each row of each column.
 pub type Region = [u64; columns]
 
-// A position in a Pool.
-pub type Slot = u16
-
-pub data Layer { slots: [[Slot; rows]; columns] = [[0; rows]; columns] }
-
-pub type Pool { tiles: List<Tile> = [] }
-
-pub fn Pool.new() -> Pool { Pool {} }
-
-// Returns a layer that's bare linen all over.
-pub fn Pool.bare_canvas(edit self) -> Layer {
-  bare = Tile {
-    color: [[linen.red; tile_pixels], [linen.green; tile_pixels], [linen.blue; tile_pixels]],
+pub inline fn each_row(bits: u64, visit: fn(Int)) {
+  var left = bits
+  while left != 0 {
+    visit(masks.first_set_bit(left))
+    left = masks.clear_first_set_bit(left)
   }
-
-  @tiles.reserve(columns * rows)
-  var layer = Layer {}
-  for edit column in layer.slots {
-    for edit slot in column {
-      slot = Slot(@tiles.size)
-      @tiles.push(bare)
-    }
-  }
-
-  layer
 }
 
-inline fn channel(value: fn(Pixel) -> F32) -> Channel {
+// A position in a Pool. Slot 0 holds a clear tile, which stands for any that has no paint.
+pub type Slot = u16
+
+pub data Layer {
+  slots: [[Slot; rows]; columns] = [[0; rows]; columns],
+  painted: Region = [0; columns],
+}
+
+// The tiles of all layers. A tile's depth is the number of strokes that have been painted on it.
+pub type Pool {
+  pub readonly tiles: List<Tile>,
+  pub readonly depths: List<u32>,
+  unused: List<Slot> = [],
+}
+
+// The pool grows if it needs more than `capacity` tiles.
+pub fn Pool.new(capacity: Size) -> Pool {
+  var pool = Pool { tiles: [], depths: [] }
+  pool.tiles.reserve(capacity)
+  pool.depths.reserve(capacity)
+  _ = pool.add(Tile { color: [[0.0; tile_pixels]; 3], clearness: [1.0; tile_pixels] })
+  pool
+}
+
+inline fn Pool.add(edit self, tile: Tile) -> Slot {
+  if @unused.pop() is some(slot) {
+    (@tiles[slot], @depths[slot]) = (tile, 0)
+    return slot
+  }
+
+  @tiles.push(tile)
+  @depths.push(0)
+  Slot(@tiles.size - 1)
+}
+
+pub fn Pool.discard(edit self, layer: Layer) {
+  for column in 0..columns {
+    each_row(layer.painted[column], row => @unused.push(layer.slots[column][row]))
+  }
+}
+
+// Discards every layer.
+pub fn Pool.clear(edit self) {
+  @tiles.truncate(1)
+  @depths.truncate(1)
+  @unused.clear()
+}
+
+// Returns a layer that's bare linen all over.
+pub simd fn Pool.bare_canvas(edit self) -> Layer {
+  simd512.enable()
+  var canvas = Layer { painted: [u64.max_value(); columns] }
+  for edit column in canvas.slots {
+    for edit slot in column { slot = @add(bare_tile) }
+  }
+
+  canvas
+}
+
+pub inline fn channel(value: fn(Pixel) -> F32) -> Channel {
   var values = [F32(0); tile_pixels]
   for k in 0..tile_pixels { values[k] = value(k) }
   values
@@ -61,12 +108,12 @@ const ys = List.filled_by(rows, row => channel(k => F32(2 * row + k / tile_width
 const ceilings =
   List.filled_by(4, outside => channel(k => F32(1 - (outside >> (k / tile_width)) % 2)))
 
-// Paints the first `used` iterations of a batch, exactly as `Canvas.paint` would.
-pub simd fn Pool.paint(edit self, layer: Layer, strokes: [Marks], used: Size) {
+// Paints the first `used` iterations of a batch, exactly as `Canvas.paint` would. A tile that the
+// layer doesn't have yet starts with the ground's colors.
+pub simd fn Pool.paint(edit self, edit layer: Layer, ground: Layer, strokes: [Marks], used: Size) {
   require used <= marks.lanes
 
   simd512.enable()
-  edit tiles = @tiles[..]
   for lane in 0..used {
     for mark in strokes {
       (top, bottom) = (Int(mark.top[lane]), Int(mark.bottom[lane]))
@@ -91,7 +138,19 @@ pub simd fn Pool.paint(edit self, layer: Layer, strokes: [Marks], used: Size) {
             (if positive < ceiling[k] { positive } else { ceiling[k] }) * opacity
           })
 
-          edit tile = tiles[layer.slots[column][row]]
+          edit slot = layer.slots[column][row]
+          if slot == 0 {
+            slot = @add(Tile {
+              color: @tiles[ground.slots[column][row]].color,
+              clearness: [1.0; tile_pixels],
+            })
+
+            layer.painted[column] |= u64(1) << row
+          }
+
+          @depths[slot] += 1
+          edit tile = @tiles[slot]
+          tile.clearness = channel(k => (-tile.clearness[k]).mul_add(cover[k], tile.clearness[k]))
           for c in 0..3 {
             tile.color[c] =
               channel(k => tile.color[c][k] + (paint[c] - tile.color[c][k]) * cover[k])
@@ -99,6 +158,23 @@ pub simd fn Pool.paint(edit self, layer: Layer, strokes: [Marks], used: Size) {
         }
       }
     }
+  }
+}
+
+// For a layer that was painted with the canvas as its ground, this copies its paint to the canvas,
+// and takes the ground out of the layer.
+pub simd fn Pool.peel(edit self, layer: Layer, canvas: Layer) {
+  simd512.enable()
+  for column in 0..columns {
+    each_row(layer.painted[column], row => {
+      (upper, lower) = (layer.slots[column][row], canvas.slots[column][row])
+      for c in 0..3 {
+        (after, before) = (@tiles[upper].color[c], @tiles[lower].color[c])
+        @tiles[upper].color[c] =
+          channel(k => (-@tiles[upper].clearness[k]).mul_add(before[k], after[k]))
+        @tiles[lower].color[c] = after
+      }
+    })
   }
 }
 
@@ -120,4 +196,18 @@ pub simd fn Pool.dry(self, canvas: Layer) -> Picture {
   }
 
   Picture { planes }
+}
+
+// Returns the colors of one tile of a picture.
+pub inline fn tile_of(picture: Picture, column: Size, row: Size) -> [Channel; 3] {
+  var color = [[F32(0); tile_pixels]; 3]
+  for c in 0..3 {
+    var bytes = [u8(0); tile_pixels]
+    at = (c * height + 2 * row) * width + column * tile_width
+    bytes[..tile_width].copy_from(picture.planes[at..at + tile_width])
+    bytes[tile_width..].copy_from(picture.planes[at + width..at + width + tile_width])
+    color[c] = channel(k => F32(bytes[k]))
+  }
+
+  color
 }

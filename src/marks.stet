@@ -47,15 +47,15 @@ pub type Interpreter {
 
 pub fn Interpreter.new() -> Interpreter { Interpreter {} }
 
-// Runs `kept` of a stage's `count` iterations. For each batch, `paint` gets the marks of each
+// Runs `kept` of a stage's iterations. For each batch, `paint` gets the marks of each
 // stroke in the body, and the number of lanes that are in use.
-pub fn Interpreter.run(edit self, stage: Stage, count: Count, kept: Count, paint: fn([Marks], Size))
+pub fn Interpreter.run(edit self, stage: Stage, kept: Count, paint: fn([Marks], Size))
     fails WildPaint {
   Brush { color, radius, opacity } = Brush {}
   @color = [[color.red; lanes], [color.green; lanes], [color.blue; lanes]]
   (@radius, @opacity) = ([radius; lanes], [opacity; lanes])
 
-  stretch = F32(count) / F32(kept)
+  stretch = F32(stage.count) / F32(kept)
   _ = @execute(stage.setup, stretch, 0)
   for done in 0..kept by lanes {
     strokes = @execute(stage.body, stretch, u32(kept - 1 - done))

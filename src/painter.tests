@@ -4,6 +4,11 @@ import ./cats { Cat }
 import ./doodles
 import ./portrait
 
+fn run(program: Program, plan: Plan, fuel: Size) -> Painting fails OutOfFuel {
+  var painter = Painter(program)
+  painter.run(plan, fuel)
+}
+
 test "any program is painted as the plain machine paints it" (seed: u32, is_odd: Bool) {
   set_time_limit(120s)
   var rng = random.new(seed)
@@ -21,7 +26,8 @@ test "so is each cat, without the plain machine's help" {
   program = portrait.program_for(each(Cat.all))
   split = stages.split(program) else panic("a cat can't be split")
   plan = each(program.full_plan(), program.cheapest_plan())
-  expect paint(program, split, plan) == machine.run(program, plan, 1_000_000).picture
+  var painter = Painter(program)
+  expect painter.paint(split, plan) == machine.run(program, plan, 1_000_000).picture
 }
 
 test "so are strokes and paint that are absurd" {

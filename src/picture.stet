@@ -25,7 +25,8 @@ pub fn Picture.row(self, channel: Size, y: Size) -> [u8] {
 }
 
 // The sum, over every channel of every pixel, of the squared difference between two pictures.
-pub type Damage = Int where 0 <= it <= 3 * width * height * 255 * 255
+pub type Damage = Int where 0 <= it <= worst_damage
+pub const worst_damage = 3 * width * height * 255 * 255
 
 pub simd fn damage(original: Picture, other: Picture) -> Damage {
   var total: u32 = 0  // The largest Damage is just under 2^32, so this never wraps.

@@ -43,6 +43,15 @@ pub data Program { code: List<Instruction>, loops: List<Loop> }
 // that are skipped are the earliest, whose paint would mostly have been covered up.
 pub data Plan { kept: List<Count> }
 
+// A new number of iterations for one loop.
+pub data Change { loop_id: Size, kept: Count }
+
+pub fn Plan.after(self, change: Change) -> Plan {
+  var kept = copy @kept
+  kept[change.loop_id] = change.kept
+  Plan { kept }
+}
+
 pub fn Program.full_plan(self) -> Plan {
   claim result.kept.size == @loops.size
   claim every id, each in @loops { result.kept[id] == each.count }

@@ -1,10 +1,10 @@
 // The search for the cuts that bring a painting within a budget of instructions.
-import parallel
+import ./drafts { Drafts, Harm }
 import ./fees { Fee }
 import ./machine { Painting }
-import ./painter
+import ./painter { Painter }
 import ./picture { Damage, Picture }
-import ./program { Count, Plan, Program, fewer_is_cheaper }
+import ./program { Change, Plan, Program, fewer_is_cheaper }
 
 pub data Sitting { painting: Painting, plan: Plan, damage: Damage, trial_count: Size }
 
@@ -13,8 +13,8 @@ pub data Declined {}
 // The shares of a loop's remaining iterations that the painter tries skipping, in quarters.
 const skipped_quarters = [2, 3]
 
-// A plan that's cheaper than the current one by `saved` instructions.
-data Cut { plan: Plan, saved: Saving }
+// A change that makes the current plan cheaper by `saved` instructions.
+data Cut { change: Change, saved: Saving }
 type Saving = Int where it >= 1
 
 // What a cut was found to do. `harm` is the damage that it adds, which can be less than none.
@@ -23,14 +23,14 @@ data Trial { harm: Int, saved: Saving }
 // Paints as much of the program as the fee pays for.
 pub fn commission(program: Program, fee: Fee) -> Sitting fails Declined {
   // The painting never runs more instructions than the fee covers, at 1,000 for a cent.
-  claim if succeeds { result.painting.executed <= 1000 * fee.units }
+  tested claim if succeeds { result.painting.executed <= 1000 * fee.units }
 
   // A fee is declined exactly when it doesn't cover the cheapest sketch.
-  claim fails == (1000 * fee.units < program.price(program.cheapest_plan()))
+  tested claim fails == (1000 * fee.units < program.price(program.cheapest_plan()))
 
   // Paying in full gives the picture that the machine paints with nothing skipped.
-  claim if 1000 * fee.units >= program.price(program.full_plan()) {
-    succeeds and result.painting.picture == try_out(program, program.full_plan())
+  tested claim if 1000 * fee.units >= program.price(program.full_plan()) {
+    succeeds and result.painting.picture == paint_in_full(program).picture
   }
 
   proof fewer_is_cheaper(program, program.cheapest_plan(), program.full_plan(), program.loops.size)
@@ -39,39 +39,75 @@ pub fn commission(program: Program, fee: Fee) -> Sitting fails Declined {
 
 // Paints the program in at most `budget` instructions. The trial paintings don't count toward that.
 fn paint_within(program: Program, budget: Size) -> Sitting fails Declined {
-  claim if succeeds { result.painting.executed <= budget }
-  claim fails == (budget < program.price(program.cheapest_plan()))
-  claim if succeeds and budget == program.price(program.full_plan()) {
-    result.painting.picture == try_out(program, program.full_plan())
+  tested claim if succeeds { result.painting.executed <= budget }
+  tested claim fails == (budget < program.price(program.cheapest_plan()))
+  tested claim if succeeds and budget == program.price(program.full_plan()) {
+    result.painting.picture == paint_in_full(program).picture
   }
 
   if budget < program.price(program.cheapest_plan()) { fail Declined {} }
 
-  var plan = program.full_plan(), damage: Damage = 0, trial_count: Size = 0
-  portrait = try_out(program, plan)
+  var plan = program.full_plan(), trial_count: Size = 0
+  if program.price(plan) <= budget {
+    return Sitting { painting: paint_in_full(program), plan, damage: 0, trial_count }
+  }
+
+  var painter = Painter(program, pool_capacity), drafts = Drafts(edit painter)
   while program.price(plan) > budget {
     cuts = possible_cuts(program, plan, program.price(plan) - budget)
-    trials = parallel.map(cuts, cut => Trial {
-      harm: picture.damage(portrait, try_out(program, cut.plan)) - damage,
-      saved: cut.saved,
-    })
+    rivals = contenders(cuts, drafts.weigh(edit painter, cuts.map(cut => cut.change)))
+    best = if rivals is [only] {
+      only
+    } else {
+      run_off(edit painter, drafts.portrait, plan, rivals)
+    }
 
-    best = gentlest(trials) else panic("a plan that costs more than the cheapest can be cut")
-    plan = cuts[best].plan
-    damage += trials[best].harm
-    trial_count += trials.size
+    drafts.adopt(edit painter.pool, best.change)
+    plan = plan.after(best.change)
+    trial_count += cuts.size
   }
 
-  painting = painter.run(program, plan, budget) catch _ { panic("the plan is within the budget") }
-  Sitting { painting, plan, damage, trial_count }
+  painter.pool.clear()
+  painting = painter.run(plan, budget) catch _ { panic("the plan is within the budget") }
+  Sitting { damage: picture.damage(drafts.portrait, painting.picture), painting, plan, trial_count }
 }
 
-fn try_out(program: Program, plan: Plan) -> Picture {
-  painting = painter.run(program, plan, program.price(plan)) catch _ {
+// A cat needs about 7,900 tiles. This many take just under 2 MB, so Linux gives them one huge page.
+const pool_capacity = 8191
+
+fn paint_in_full(program: Program) -> Painting {
+  tested claim result.executed <= program.price(program.full_plan())
+
+  var painter = Painter(program)
+  painter.run(program.full_plan(), program.price(program.full_plan())) catch _ {
     panic("a plan runs as many instructions as its price")
   }
+}
 
-  take painting.picture
+// Returns the cuts that could be the gentlest, given the range of each one's harm.
+fn contenders(cuts: [Cut], harms: [Harm]) -> List<Cut> {
+  require harms.size == cuts.size
+
+  worst_cases =
+    List.filled_by(cuts.size, at => Trial { harm: harms[at].most, saved: cuts[at].saved })
+  leader = worst_cases[gentlest(worst_cases) else return []]
+  var found = List<Cut>()
+  for at, cut in cuts {
+    if i128(harms[at].least) * leader.saved <= i128(leader.harm) * cut.saved { found.push(cut) }
+  }
+
+  found
+}
+
+// Chooses among cuts by painting each of them stroke by stroke.
+fn run_off(edit painter: Painter, portrait: Picture, plan: Plan, cuts: [Cut]) -> Cut {
+  damage = picture.damage(portrait, painter.picture(plan))
+  trials = cuts.map(cut => Trial {
+    harm: picture.damage(portrait, painter.picture(plan.after(cut.change))) - damage,
+    saved: cut.saved,
+  })
+
+  cuts[gentlest(trials) else panic("a plan that costs more than the cheapest can be cut")]
 }
 
 // Lists each loop with each share skipped. No cut goes below a loop's fewest iterations, or skips
@@ -86,9 +122,10 @@ fn possible_cuts(program: Program, plan: Plan, excess: Saving) -> List<Cut> {
       if skipped == previous { continue }
       previous = skipped
 
-      var cheaper = copy plan
-      cheaper.kept[id] -= skipped
-      cuts.push(Cut { plan: cheaper, saved: skipped * each.size })
+      cuts.push(Cut {
+        change: Change { loop_id: id, kept: plan.kept[id] - skipped },
+        saved: skipped * each.size,
+      })
     }
   }
 

@@ -1,4 +1,8 @@
+import random
 import ./builder
+import ./doodles
+import ./machine
+import ./program { Count }
 
 // A small loop, which paints `count` dots of one gray along a row of its own.
 type Few = Int where 1 <= it <= 12
@@ -50,6 +54,22 @@ test gentlest {
   [Trial { harm: 0, saved: 9 }, Trial { harm: -1, saved: 1 }] => 1
 }
 
+// Each cut saves as many instructions as its position, counting from 1.
+fn contending(harms: List<(Int, Int)>) -> List<Int> {
+  cuts =
+    List.filled_by(harms.size, at => Cut { change: Change { loop_id: at, kept: 1 }, saved: at + 1 })
+  contenders(cuts, harms.map(((least, most)) => Harm { least, most })).map(cut => Int(cut.saved))
+}
+
+test contending {
+  []                         => []
+  [(9, 10), (21, 22)]        => [1]
+  [(9, 10), (20, 22)]        => [1, 2]
+  [(9, 10), (2, 99), (6, 9)] => [2, 3]
+  [(0, 0), (0, 0)]           => [1, 2]
+  [(-2, -1), (-6, -5)]       => [2]
+}
+
 // The model knows nothing of prices. It learns what a plan costs by running it.
 fn model_run(program: Program, kept: List<Count>) -> Painting {
   machine.run(program, Plan { kept }, 9999) catch _ { panic("the programs are small") }
@@ -95,7 +115,20 @@ fn model_plan(program: Program, budget: Int) -> List<Count>? {
 
 test "the search matches a plain greedy model" (rows: Rows, shortfall: u8) {
   set_time_limit(120s)
-  program = program_of(rows)
+  expect_model(program_of(rows), shortfall)
+}
+
+test "it does so too when the loops paint over each other" (
+  seed: u32,
+  is_odd: Bool,
+  shortfall: u8,
+) {
+  set_time_limit(120s)
+  var rng = random.new(seed)
+  expect_model(doodles.program(edit rng, is_odd), 3 * Int(shortfall))
+}
+
+fn expect_model(program: Program, shortfall: Int) {
   full = model_run(program, program.loops.map(each => each.count))
   budget = max(full.executed - shortfall, 0)
   if model_plan(program, budget) is some(kept) {

@@ -1,12 +1,13 @@
 // Splits a program into stages that can be painted apart from each other. That lets the painter run
 // many iterations at once, and try a cut by repainting just one loop.
 import bitset { BitSet }
-import ./program { Instruction, LoopId, Program, Register }
+import ./program { Count, Instruction, LoopId, Program, Register }
 
 // A loop, or a run of code between loops that has strokes. A stage's strokes depend on nothing in
 // the plan but its own loop's count, and no iteration uses what another computed.
 pub data Stage {
   loop_id: LoopId?,
+  count: Count,              // its iterations when none are skipped
   setup: List<Instruction>,  // the earlier instructions that the body relies on
   body: List<Instruction>,   // one iteration, without its `repeat`
 }
@@ -19,7 +20,7 @@ pub fn split(program: Program) -> List<Stage>? {
   for id in 0..=program.loops.size {
     begin = first_control(code, at)
     if code[at..begin].any(is_stroke) {
-      stages.push(try stage_of(none, code[..at], is_looped, code[at..begin]))
+      stages.push(try stage_of(none, 1, code[..at], is_looped, code[at..begin]))
     }
 
     if id == program.loops.size {
@@ -32,7 +33,9 @@ pub fn split(program: Program) -> List<Stage>? {
     if loop_id != id or start <= begin or end + 1 - start != program.loops[id].size { return none }
     if code[begin..start].any(is_stroke) { return none }
 
-    stages.push(try stage_of(loop_id, code[..start], is_looped, code[start..end]))
+    stages.push(
+      try stage_of(loop_id, program.loops[id].count, code[..start], is_looped, code[start..end])
+    )
     is_looped[start..end].fill(true)
     at = end + 1
   }
@@ -50,6 +53,7 @@ fn is_stroke(instruction: Instruction) -> Bool { instruction is :stroke(_, _, _,
 // Works backward from the body, and collects the instructions that set what it reads.
 fn stage_of(
   loop_id: LoopId?,
+  count: Count,
   before: [Instruction],
   is_looped: [Bool],
   body: [Instruction],
@@ -82,7 +86,7 @@ fn stage_of(
   }
 
   setup.reverse()
-  Stage { loop_id, setup, body: copy body }
+  Stage { loop_id, count, setup, body: copy body }
 }
 
 // A place is a register, or one of these parts of the brush.

@@ -24,9 +24,10 @@ test "a stage gets just the earlier instructions that it relies on" {
   )
 
   expect split(program) == [
-    Stage { loop_id: none, setup: [], body: copy program.code[..4] },
+    Stage { loop_id: none, count: 1, setup: [], body: copy program.code[..4] },
     Stage {
       loop_id: 0,
+      count: 9,
       setup: [:constant(9, 0.0), :constant(2, 6.0), :brush(2, 2), :begin(3, 0)],
       body: copy program.code[6..8],
     },

@@ -5,19 +5,60 @@
 // Stacking rounds its numbers differently from painting stroke by stroke, so a color that's nearly
 // halfway between two bytes could be either. A measurement is therefore a range, which always holds
 // the true answer, and is nearly always narrow enough to choose by.
+import hint
+import masks
 import masks
 import cpu/simd512
-import ./layers {
-  Channel, Layer, Pool, Region, Slot, channel, columns, each_row, rows, tile_pixels,
-}
+import ./layers { Channel, Layer, Region, Row, Tile, channel, columns, each_row, rows, tile_pixels }
 import ./marks { WildPaint }
-import ./painter { Painter }
+import ./painter { Easel, Painter }
+import ./panel { DryPanel }
 import ./picture { Picture }
-import ./program { Change, Count }
+import ./program { Change, Count, Plan }
 import ./stages { Stage }
 
 // The damage that a cut adds is from `least` to `most`.
 pub data Harm { least: Int, most: Int }
+
+const any_harm = Harm { least: -picture.worst_damage, most: picture.worst_damage }
+
+// There's no sheaf if the program can't be measured in layers. Any harm is then possible.
+pub type Drafts { pub readonly portrait: Picture, sheaf: Sheaf? }
+
+// Paints the full portrait.
+pub fn Drafts.new(edit painter: Painter) -> Drafts {
+  if in_layers(edit painter) is some(layered) { return layered }
+  Drafts { portrait: painter.picture(painter.program.full_plan()), sheaf: none }
+}
+
+fn in_layers(edit painter: Painter) -> Drafts? {
+  split = try painter.stages
+  if split.size > most_stages { return none }
+  sheaf = Sheaf(edit painter.easel, split) catch WildPaint(_) { return none }
+  Drafts { portrait: panel.assemble(sheaf.portrait), sheaf }
+}
+
+// Returns the harm that each change would do to the plan. The first plan is the full one, and each
+// later one is the last with one of its changes made.
+pub fn Drafts.weigh(edit self, edit painter: Painter, plan: Plan, changes: [Change]) -> List<Harm> {
+  tested claim result.size == changes.size
+
+  @weigh_in_layers(edit painter, plan, changes) else {
+    @sheaf = none
+    List.filled(changes.size, any_harm)
+  }
+}
+
+fn Drafts.weigh_in_layers(
+  edit self,
+  edit painter: Painter,
+  plan: Plan,
+  changes: [Change],
+) -> List<Harm>? {
+  split = try painter.stages
+  edit sheaf = @sheaf else return none
+  sheaf.weigh(edit painter.easel, split, plan, changes) catch WildPaint(_) { return none }
+}
 
 // The range of each tile's damage.
 type Scores { least: [[i32; rows]; columns], most: [[i32; rows]; columns] }
@@ -25,173 +66,174 @@ type Scores { least: [[i32; rows]; columns], most: [[i32; rows]; columns] }
 const no_damage = Scores { least: [[0; rows]; columns], most: [[0; rows]; columns] }
 
 // A stage with a count that's being tried. Its scores are those of the whole picture with this
-// layer swapped in, and are up to date in the `scored` tiles.
-type Draft { kept: Count, layer: Layer, scores: Box<Scores>, scored: Region }
+// layer swapped in, and are up to date in the `scored` tiles. With no count, it's only spare
+// memory.
+type Draft { kept: Count?, layer: Layer, scores: Box<Scores>, scored: Region }
 
 // A stage as it is in the current plan, and the drafts that might replace it.
-type Level { stage: Stage, layer: Layer, drafts: List<Draft> = [] }
+type Level { kept: Count, layer: Layer, drafts: List<Draft> = [] }
 
-// There are no levels if the program can't be measured in layers. Any harm is then possible.
-pub type Drafts { pub readonly portrait: Picture, levels: List<Level>, scores: Box<Scores> }
+// There's a level for each stage.
+type Sheaf { portrait: DryPanel, levels: List<Level>, scores: Box<Scores> }
 
-const any_harm = Harm { least: -picture.worst_damage, most: picture.worst_damage }
-
-// With up to three layers for each of these stages, and a canvas, every tile has a Slot.
+// The levels that have paint in a tile are kept as a bit each.
 const most_stages = 16
 
-// Paints the full portrait, which is the first current plan.
-pub fn Drafts.new(edit painter: Painter) -> Drafts {
-  if in_layers(edit painter) is some(layered) { return layered }
-
-  painter.pool.clear()
-  Drafts {
-    portrait: painter.picture(painter.program.full_plan()),
-    levels: [],
-    scores: Box.of(no_damage),
-  }
-}
-
-fn in_layers(edit painter: Painter) -> Drafts? {
-  var levels = (try painter.stages).map(stage => Level { stage, layer: Layer {} })
-  if levels.size > most_stages { return none }
-
-  canvas = painter.pool.bare_canvas()
-  for edit level in levels {
-    painter.paint_stage(
-      level.stage,
-      level.stage.count,
-      edit level.layer,
-      canvas,
-    ) catch WildPaint(_) {
-      return none
-    }
-
-    painter.pool.peel(level.layer, canvas)
+// Paints the full portrait, and keeps each stage's layer.
+fn Sheaf.new(edit easel: Easel, split: [Stage]) -> Sheaf fails WildPaint {
+  easel.panel.fill(Tile { ..layers.clear_tile, color: layers.bare_tile.color })
+  var ground = List.filled(columns, [layers.bare_tile.color; rows]), levels = List<Level>()
+  for stage in split {
+    var layer = Layer()
+    easel.paint(stage, stage.count)
+    easel.panel.peel(edit layer, edit ground)
+    levels.push(Level { kept: stage.count, layer })
   }
 
-  portrait = painter.pool.dry(canvas)
-  painter.pool.discard(canvas)
-  Drafts { portrait, levels, scores: Box.of(no_damage) }
+  Sheaf { portrait: easel.panel.dry(), levels, scores: Box.of(no_damage) }
 }
 
-// Returns the harm that each change would do to the current plan. There may be two for each loop.
-pub fn Drafts.weigh(edit self, edit painter: Painter, changes: [Change]) -> List<Harm> {
-  claim result.size == changes.size
-
-  @paint_drafts(edit painter, changes) catch WildPaint(_) {
-    @levels.clear()
-    painter.pool.clear()
-  }
-
-  @update_scores(painter.pool)
-  changes.map(change => {
-    level = @levels.first_where(level => level.is_for(change)) else return any_harm
-    harm(level.drafts[level.draft_for(change)], level.layer, @scores)
-  })
-}
-
-// Leaves one draft for each change. The others go first, so that their tiles can be used again.
-fn Drafts.paint_drafts(edit self, edit painter: Painter, changes: [Change]) fails WildPaint {
-  for edit level in @levels {
-    for at in reverse 0..level.drafts.size {
-      kept = level.drafts[at].kept
-      if changes.any(change => level.is_for(change) and change.kept == kept) { continue }
-      painter.pool.discard(level.drafts.swap_remove(at).layer)
+fn Sheaf.weigh(
+  edit self,
+  edit easel: Easel,
+  split: [Stage],
+  plan: Plan,
+  changes: [Change],
+) -> List<Harm> fails WildPaint {
+  for at, stage in split {
+    if stage.kept(plan) != @levels[at].kept { @adopt(at, stage.kept(plan)) }
+    for edit draft in @levels[at].drafts {
+      if not changes.any(change => stage.is_for(change) and change.kept == draft.kept) {
+        draft.kept = none
+      }
     }
   }
 
   for change in changes {
-    edit level = @levels.first_where(level => level.is_for(change)) else continue
-    if level.drafts.any(draft => draft.kept == change.kept) { continue }
-    var layer = Layer {}
-    painter.paint_stage(level.stage, change.kept, edit layer, Layer {})
-    level.drafts.push(Draft {
-      kept: change.kept,
-      layer,
+    at = position(split, change)
+    @levels[at].draft(edit easel, split[at], change.kept)
+  }
+
+  for column in 0..columns { @update_scores(column) }
+  changes.map(change => @levels[position(split, change)].harm(change.kept, @scores))
+}
+
+fn position(split: [Stage], change: Change) -> Size {
+  split.find_where(stage => stage.is_for(change)) else panic("each loop is a stage")
+}
+
+// Makes a draft the level's current layer.
+fn Sheaf.adopt(edit self, at: Size, kept: Count) {
+  edit level = @levels[at]
+  edit draft =
+    level.drafts.first_where(draft => draft.kept == kept) else panic("the change was weighed")
+  var changed = copy level.layer.painted
+  for column, edit bits in changed {
+    bits |= draft.layer.painted[column]
+    each_row(bits, row => {
+      @scores.least[column][row] = draft.scores.least[column][row]
+      @scores.most[column][row] = draft.scores.most[column][row]
+    })
+  }
+
+  swap(edit level.layer, edit draft.layer)
+  (level.kept, draft.kept) = (kept, none)
+
+  for other, edit each in @levels {
+    if other == at { continue }
+    for edit rival in each.drafts {
+      for column in 0..columns { rival.scored[column] &= ~changed[column] }
+    }
+  }
+}
+
+// Paints a draft, unless the level has it already.
+fn Level.draft(edit self, edit easel: Easel, stage: Stage, kept: Count) fails WildPaint {
+  if @drafts.any(draft => draft.kept == kept) { return }
+
+  spare = @drafts.find_where(draft => draft.kept is none) else @drafts.size
+  if spare == @drafts.size {
+    @drafts.push(Draft {
+      kept: none,
+      layer: Layer(),
       scores: Box.of(no_damage),
       scored: [0; columns],
     })
   }
+
+  edit draft = @drafts[spare]
+  easel.panel.clear()
+  easel.paint(stage, kept)
+  easel.panel.lift(edit draft.layer)
+  (draft.kept, draft.scored) = (kept, [0; columns])
 }
 
-// Makes one of the changes that were last weighed.
-pub fn Drafts.adopt(edit self, edit pool: Pool, change: Change) {
-  at = @levels.find_where(level => level.is_for(change)) else return
-  draft = @levels[at].drafts.swap_remove(@levels[at].draft_for(change))
-  for column in 0..columns {
-    changed = draft.layer.painted[column] | @levels[at].layer.painted[column]
-    each_row(changed, row => {
-      @scores.least[column][row] = draft.scores.least[column][row]
-      @scores.most[column][row] = draft.scores.most[column][row]
-    })
-
-    for other, edit level in @levels {
-      if other == at { continue }
-      for edit rival in level.drafts { rival.scored[column] &= ~changed }
-    }
-  }
-
-  pool.discard(replace(edit @levels[at].layer, draft.layer))
+// Returns the tiles of a column where a draft differs from the current painting, and isn't scored.
+inline fn Draft.unscored(self, replaced: Layer, column: Size) -> u64 {
+  if @kept is none { return 0 }
+  (@layer.painted[column] | replaced.painted[column]) & ~@scored[column]
 }
 
-fn Level.is_for(self, change: Change) -> Bool {
-  @stage.loop_id is some(id) and id == change.loop_id
-}
-
-fn Level.draft_for(self, change: Change) -> Size {
-  @drafts.find_where(draft => draft.kept == change.kept) else panic("the change was weighed")
-}
-
-// Outside the two layers' tiles, the trial is the same as the current painting.
-simd fn harm(draft: Draft, replaced: Layer, current: Scores) -> Harm {
+simd fn Level.harm(self, kept: Count, current: Scores) -> Harm {
   simd512.enable()
-  var least = 0, most = 0
-  for column in 0..columns {
-    each_row(draft.layer.painted[column] | replaced.painted[column], row => {
-      least += draft.scores.least[column][row] - current.most[column][row]
-      most += draft.scores.most[column][row] - current.least[column][row]
-    })
-  }
+  draft = @drafts.first_where(draft => draft.kept == kept) else panic("it was just drafted")
+  var harm = Harm { least: 0, most: 0 }
+  for column, painted in @layer.painted[..] {
+    differing = painted | draft.layer.painted[column]
+    if differing == 0 { continue }
 
-  Harm { least, most }
-}
-
-// Scores each draft wherever it differs from the current painting and isn't up to date.
-simd fn Drafts.update_scores(edit self, pool: Pool) {
-  simd512.enable()
-  var relevant = [u64(0); most_stages], present = [0; most_stages], slots = [Slot(0); most_stages]
-  for column in 0..columns {
-    var wanted: u64 = 0
-    for at, level in @levels {
-      relevant[at] = level.layer.painted[column]
-      for draft in level.drafts {
-        differing = draft.layer.painted[column] | level.layer.painted[column]
-        relevant[at] |= differing
-        wanted |= differing & ~draft.scored[column]
-      }
+    // A column's damage is well within an i32.
+    var least: i32 = 0, most: i32 = 0
+    for row in 0..rows {
+      differs = differing & (u64(1) << row) != 0
+      low = draft.scores.least[column][row] -% current.most[column][row]
+      high = draft.scores.most[column][row] -% current.least[column][row]
+      least = least +% if differs { low } else { 0 }
+      most = most +% if differs { high } else { 0 }
     }
 
-    each_row(wanted, row => {
-      var count = 0
-      for at, level in @levels {
-        (present[count], slots[count]) = (at, level.layer.slots[column][row])
-        count += Int((relevant[at] >> row) & 1)
+    harm = Harm { least: harm.least + least, most: harm.most + most }
+  }
+
+  harm
+}
+
+simd fn Sheaf.update_scores(edit self, column: Size) {
+  require column < columns
+
+  hint.no_inline()
+  simd512.enable()
+  var relevant = [u64(0); most_stages], wanted: u64 = 0
+  for at, level in @levels {
+    var unscored: u64 = 0
+    for draft in level.drafts { unscored |= draft.unscored(level.layer, column) }
+    relevant[at] = level.layer.painted[column] | unscored
+    wanted |= unscored
+  }
+
+  each_row(wanted, row => {
+    var target = layers.bare_tile.color
+    for c in 0..3 { target[c] = channel(k => F32(@portrait[column][row][c][k])) }
+
+    var below = Stack { color: layers.bare_tile.color, doubt: [0.0; tile_pixels] }
+    var above = u64(masks.bitmask_x16(at => relevant[at] & (u64(1) << row) != 0))
+    while above != 0 {
+      at = masks.first_set_bit(above)
+      above = masks.clear_first_set_bit(above)
+      for d in 0..@levels[at].drafts.size {
+        if (@levels[at].drafts[d].unscored(@levels[at].layer, column) >> row) & 1 == 0 { continue }
+        var stack = below.under(@levels[at].drafts[d].layer, column, row)
+        each_row(above, upper => { stack = stack.under(@levels[upper].layer, column, row) })
+        edit scores = @levels[at].drafts[d].scores
+        (scores.least[column][row], scores.most[column][row]) = stack.score(target)
       }
 
-      target = layers.tile_of(@portrait, column, row)
-      var below = Stack { color: layers.bare_tile.color, doubt: [0.0; tile_pixels] }
-      for i in 0..count {
-        for edit draft in @levels[present[i]].drafts {
-          if (draft.scored[column] >> row) & 1 == 1 { continue }
-          var stack = below.under(pool, draft.layer.slots[column][row])
-          for slot in slots[i + 1..count] { stack = stack.under(pool, slot) }
-          (draft.scores.least[column][row], draft.scores.most[column][row]) = stack.score(target)
-          draft.scored[column] |= u64(1) << row
-        }
+      below = below.under(@levels[at].layer, column, row)
+    }
+  })
 
-        below = below.under(pool, slots[i])
-      }
-    })
+  for edit level in @levels {
+    for edit draft in level.drafts { draft.scored[column] |= draft.unscored(level.layer, column) }
   }
 }
 
@@ -211,9 +253,9 @@ type Stack { color: [Channel; 3], doubt: Channel }
 const error_per_stroke: F32 = 3.0 / 65_536.0
 const strokes_per_layer = 4  // the last two points, counted as strokes
 
-inline fn Stack.under(self, pool: Pool, slot: Slot) -> Stack {
-  tile = pool.tiles[slot]
-  depth = F32(pool.depths[slot]) + strokes_per_layer
+inline fn Stack.under(self, layer: Layer, column: Size, row: Row) -> Stack {
+  tile = layer.tile(column, row)
+  depth = layer.depth(column, row) + strokes_per_layer
   var color = @color
   for c in 0..3 {
     color[c] = channel(k => color[c][k].mul_add(tile.clearness[k], tile.color[c][k]))

@@ -32,14 +32,13 @@ test "each range holds the harm that the plain machine finds" (seed: u32, is_odd
   for _ in 0..4 {
     changes = any_changes(edit rng, program, changes)
     damage = picture.damage(drafts.portrait, plain_picture(program, plan))
-    for at, range in drafts.weigh(edit painter, changes) {
+    for at, range in drafts.weigh(edit painter, plan, changes) {
       trial = plain_picture(program, plan.after(changes[at]))
       expect range.least <= picture.damage(drafts.portrait, trial) - damage <= range.most
     }
 
     if changes.is_empty() { break }
     chosen = changes.remove(rng.below(changes.size))
-    drafts.adopt(edit painter.pool, chosen)
     plan = plan.after(chosen)
   }
 }
@@ -49,7 +48,7 @@ test "a cat's ranges hold its harms too, and are narrow" {
   program = portrait.program_for(:pewter)
   changes = List.filled_by(9, loop_id => Change { loop_id, kept: program.loops[loop_id].count / 4 })
   var painter = Painter(program), drafts = Drafts(edit painter)
-  for at, range in drafts.weigh(edit painter, changes) {
+  for at, range in drafts.weigh(edit painter, program.full_plan(), changes) {
     harm = picture.damage(drafts.portrait, painter.picture(program.full_plan().after(changes[at])))
     expect range.least <= harm <= range.most
     expect range.most - range.least < harm / 20
@@ -72,7 +71,7 @@ test "a range allows for rounding that always goes the same way" {
   var painter = Painter(program), drafts = Drafts(edit painter)
   change = Change { loop_id: 0, kept: 4000 }
   expect plain_picture(program, program.full_plan().after(change)) == drafts.portrait
-  expect drafts.weigh(edit painter, [change]) == [Harm { least: 0, most: 1 }]
+  expect drafts.weigh(edit painter, program.full_plan(), [change]) == [Harm { least: 0, most: 1 }]
 }
 
 test "any harm is possible once the paint goes wild, or if there are too many stages" {
@@ -88,5 +87,6 @@ test "any harm is possible once the paint goes wild, or if there are too many st
 
   var painter = Painter(program), drafts = Drafts(edit painter)
   expect drafts.portrait == plain_picture(program, program.full_plan())
-  expect drafts.weigh(edit painter, [Change { loop_id: 0, kept: 1 }]) == [any_harm]
+  expect drafts.weigh(edit painter, program.full_plan(), [Change { loop_id: 0, kept: 1 }])
+    == [any_harm]
 }

@@ -1,7 +1,8 @@
 // The fast way to run a program, a stage at a time.
-import ./layers { Layer, Pool }
+import ./layers
 import ./machine { OutOfFuel, Painting }
 import ./marks { Interpreter, WildPaint }
+import ./panel { Panel }
 import ./picture { Picture }
 import ./program { Count, Plan, Program }
 import ./stages { Stage }
@@ -10,13 +11,11 @@ import ./stages { Stage }
 pub type Painter {
   pub readonly program: read Program,
   pub readonly stages: List<Stage>?,
-  pub pool: Pool,
-  interpreter: Interpreter = Interpreter(),
+  pub easel: Easel,
 }
 
-// The pool starts with room for this many tiles.
-pub fn Painter.new(program: Program, capacity: Size = 1 + layers.columns * layers.rows) -> Painter {
-  Painter { program, stages: stages.split(program), pool: Pool(capacity) }
+pub fn Painter.new(program: Program) -> Painter {
+  Painter { program, stages: stages.split(program), easel: Easel { panel: Panel() } }
 }
 
 // Does just what `machine.run` does, and leaves the job to it if the program can't be split into
@@ -43,20 +42,13 @@ pub fn Painter.picture(edit self, plan: Plan) -> Picture {
 }
 
 fn Painter.paint(edit self, split: [Stage], plan: Plan) -> Picture fails WildPaint {
-  var canvas = @pool.bare_canvas()
-  for stage in split {
-    kept = if stage.loop_id is some(id) { plan.kept[id] } else { 1 }
-    @paint_stage(stage, kept, edit canvas, Layer {}) catch e {
-      @pool.discard(canvas)
-      fail e
-    }
-  }
-
-  picture = @pool.dry(canvas)
-  @pool.discard(canvas)
-  picture
+  @easel.panel.fill(layers.bare_tile)
+  for stage in split { @easel.paint(stage, stage.kept(plan)) }
+  panel.assemble(@easel.panel.dry())
 }
 
-pub fn Painter.paint_stage(edit self, stage: Stage, kept: Count, edit layer: Layer, ground: Layer) {
-  @interpreter.run(stage, kept, (strokes, used) => @pool.paint(edit layer, ground, strokes, used))
+pub type Easel { pub panel: Panel, interpreter: Interpreter = Interpreter() }
+
+pub fn Easel.paint(edit self, stage: Stage, kept: Count) fails WildPaint {
+  @interpreter.run(stage, kept, (strokes, used) => @panel.paint(strokes, used))
 }

@@ -52,28 +52,23 @@ fn paint_within(program: Program, budget: Size) -> Sitting fails Declined {
     return Sitting { painting: paint_in_full(program), plan, damage: 0, trial_count }
   }
 
-  var painter = Painter(program, pool_capacity), drafts = Drafts(edit painter)
+  var painter = Painter(program), drafts = Drafts(edit painter)
   while program.price(plan) > budget {
     cuts = possible_cuts(program, plan, program.price(plan) - budget)
-    rivals = contenders(cuts, drafts.weigh(edit painter, cuts.map(cut => cut.change)))
+    rivals = contenders(cuts, drafts.weigh(edit painter, plan, cuts.map(cut => cut.change)))
     best = if rivals is [only] {
       only
     } else {
       run_off(edit painter, drafts.portrait, plan, rivals)
     }
 
-    drafts.adopt(edit painter.pool, best.change)
     plan = plan.after(best.change)
     trial_count += cuts.size
   }
 
-  painter.pool.clear()
   painting = painter.run(plan, budget) catch _ { panic("the plan is within the budget") }
   Sitting { damage: picture.damage(drafts.portrait, painting.picture), painting, plan, trial_count }
 }
-
-// A cat needs about 7,900 tiles. This many take just under 2 MB, so Linux gives them one huge page.
-const pool_capacity = 8191
 
 fn paint_in_full(program: Program) -> Painting {
   tested claim result.executed <= program.price(program.full_plan())

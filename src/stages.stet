@@ -1,7 +1,7 @@
 // Splits a program into stages that can be painted apart from each other. That lets the painter run
 // many iterations at once, and try a cut by repainting just one loop.
 import bitset { BitSet }
-import ./program { Count, Instruction, LoopId, Program, Register }
+import ./program { Change, Count, Instruction, LoopId, Plan, Program, Register }
 
 // A loop, or a run of code between loops that has strokes. A stage's strokes depend on nothing in
 // the plan but its own loop's count, and no iteration uses what another computed.
@@ -11,6 +11,12 @@ pub data Stage {
   setup: List<Instruction>,  // the earlier instructions that the body relies on
   body: List<Instruction>,   // one iteration, without its `repeat`
 }
+
+pub fn Stage.kept(self, plan: Plan) -> Count {
+  if @loop_id is some(id) { plan.kept[id] } else { 1 }
+}
+
+pub fn Stage.is_for(self, change: Change) -> Bool { @loop_id is some(id) and id == change.loop_id }
 
 // Returns the stages in the order that they paint, or none if the program can't be split. Each loop
 // is one of them.

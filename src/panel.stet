@@ -1,0 +1,180 @@
+// The surface that the fast painter paints on.
+import masks
+import cpu/simd512
+import ./canvas { to_byte }
+import ./layers { Channel, Layer, Tile, channel, columns, each_row, rows, tile_pixels, tile_width }
+import ./marks { Marks }
+import ./picture { Picture, height, width }
+
+// `coats` counts the strokes on each pixel since the tile was last lifted. It stops at 2^24, where
+// it leaves every color in doubt anyway.
+type WetTile { paint: Tile, coats: Channel }
+
+pub type Panel { tiles: List<[WetTile; rows]>, is_clear: Bool = false } where tiles.size == columns
+
+const zeros = [F32(0); tile_pixels]
+
+// Its tiles are black until it's filled.
+pub fn Panel.new() -> Panel {
+  black = WetTile { paint: Tile { color: [zeros; 3], clearness: zeros }, coats: zeros }
+  Panel { tiles: List.filled(columns, [black; rows]) }
+}
+
+pub simd fn Panel.fill(edit self, paint: Tile) {
+  simd512.enable()
+  for edit column in @tiles {
+    for edit tile in column { tile = WetTile { paint, coats: zeros } }
+  }
+
+  @is_clear = false
+}
+
+pub fn Panel.clear(edit self) {
+  if not @is_clear { @fill(layers.clear_tile) }
+  @is_clear = true
+}
+
+// The coordinates of the pixels in each column and each row of tiles.
+const xs =
+  List.filled_by(columns, column => channel(k => F32(column * tile_width + k % tile_width)))
+
+const ys = List.filled_by(rows, row => channel(k => F32(2 * row + k / tile_width)))
+
+// The most that a stroke can cover each pixel. Add 1 to the index if the tile's upper row is
+// outside the stroke's box, and 2 if its lower row is.
+const ceilings =
+  List.filled_by(4, outside => channel(k => F32(1 - (outside >> (k / tile_width)) % 2)))
+
+// Paints the first `used` iterations of a batch, exactly as `Canvas.paint` would.
+pub simd fn Panel.paint(edit self, strokes: [Marks], used: Size) {
+  require used <= marks.lanes
+
+  simd512.enable()
+  @is_clear = false
+  for lane in 0..used {
+    for mark in strokes {
+      (top, bottom) = (Int(mark.top[lane]), Int(mark.bottom[lane]))
+      (y, u_per_y, v_per_y) = (mark.y[lane], mark.u_per_y[lane], mark.v_per_y[lane])
+      opacity = mark.opacity[lane]
+      paint = [mark.color[0][lane], mark.color[1][lane], mark.color[2][lane]]
+      (left, right) = (Int(mark.left[lane]), Int(mark.right[lane]))
+      for column in left / tile_width..(right + tile_width - 1) / tile_width {
+        offset_x = channel(k => xs[column][k] - mark.x[lane])
+        u_of_x = channel(k => offset_x[k] * mark.u_per_x[lane])
+        v_of_x = channel(k => offset_x[k] * mark.v_per_x[lane])
+        var outside = top % 2
+        for row in top / 2..(bottom + 1) / 2 {
+          ceiling = ceilings[outside + 2 * Int(row == bottom / 2)]
+          outside = 0
+          cover = channel(k => {
+            offset_y = ys[row][k] - y
+            u = u_of_x[k] + offset_y * u_per_y
+            v = v_of_x[k] - offset_y * v_per_y
+
+            // Doubling is exact, so fusing it changes nothing.
+            strength = (u * u + v * v).mul_add(-2.0, 2.0)
+            positive = if strength > 0.0 { strength } else { 0.0 }
+            (if positive < ceiling[k] { positive } else { ceiling[k] }) * opacity
+          })
+
+          edit coats = @tiles[column][row].coats
+          coats = channel(k => if cover[k] > 0.0 { coats[k] + 1.0 } else { coats[k] })
+
+          edit tile = @tiles[column][row].paint
+          tile.clearness = channel(k => (-tile.clearness[k]).mul_add(cover[k], tile.clearness[k]))
+          for c in 0..3 {
+            tile.color[c] =
+              channel(k => tile.color[c][k] + (paint[c] - tile.color[c][k]) * cover[k])
+          }
+        }
+      }
+    }
+  }
+}
+
+// Moves the paint from a panel that was clear to a layer, and leaves the panel clear again.
+pub simd fn Panel.lift(edit self, edit layer: Layer) {
+  simd512.enable()
+  @lift_with(edit layer, (_, _, edit tile) => replace(edit tile, layers.clear_tile))
+  @is_clear = true
+}
+
+// The same for paint that went over a ground, which is taken out of the layer's colors. The paint
+// stays on the panel too, and is added to the ground.
+pub simd fn Panel.peel(edit self, edit layer: Layer, edit ground: [[[Channel; 3]; rows]]) {
+  simd512.enable()
+  @lift_with(edit layer, (column, row, edit tile) => {
+    var peeled = tile
+    for c in 0..3 {
+      under = replace(edit ground[column][row][c], tile.color[c])
+      peeled.color[c] = channel(k => (-tile.clearness[k]).mul_add(under[k], tile.color[c][k]))
+    }
+
+    tile.clearness = layers.clear_tile.clearness
+    peeled
+  })
+}
+
+inline fn Panel.lift_with(
+  edit self,
+  edit layer: Layer,
+  take_tile: fn(Size, Size, edit Tile) -> Tile,
+) {
+  var wet = [u64(0); columns], count = 0
+  for column, tiles in @tiles {
+    var bits: u64 = 0
+    for row, tile in tiles[..] {
+      bits |= u64(masks.bitmask_x16(k => tile.coats[k] > 0.0) != 0) << row
+    }
+
+    wet[column] = bits
+    count += bits.count_ones()
+  }
+
+  layer.reset(count)
+  for column, edit tiles in @tiles {
+    each_row(wet[column], row => {
+      var depth: i32 = 0
+      for coats in replace(edit tiles[row].coats, zeros) {
+        depth = max(depth, i32(coats.to_int_clamped(0, 1 << 24)))
+      }
+
+      layer.add(column, row, take_tile(column, row, edit tiles[row].paint), F32(depth))
+    })
+  }
+}
+
+// A tile's red, green and blue, rounded to bytes.
+pub type DryTile = [[u8; tile_pixels]; 3]
+pub type DryPanel = List<[DryTile; rows]> where it.size == columns
+
+pub simd fn Panel.dry(self) -> DryPanel {
+  simd512.enable()
+  var dried = List.filled(columns, [[[u8(0); tile_pixels]; 3]; rows])
+  for column, tiles in @tiles {
+    for row, tile in tiles {
+      for c in 0..3 {
+        var bytes = [u8(0); tile_pixels]
+        for k in 0..tile_pixels { bytes[k] = to_byte(tile.paint.color[c][k]) }
+        dried[column][row][c] = bytes
+      }
+    }
+  }
+
+  dried
+}
+
+pub fn assemble(dried: DryPanel) -> Picture {
+  var planes = List<u8>.filled(3 * width * height, 0)
+  for column, tiles in dried {
+    for row, tile in tiles {
+      for c in 0..3 {
+        at = (c * height + 2 * row) * width + column * tile_width
+        planes[at..at + tile_width].copy_from(tile[c][..tile_width])
+        planes[at + width..at + width + tile_width].copy_from(tile[c][tile_width..])
+      }
+    }
+  }
+
+  Picture { planes }
+}

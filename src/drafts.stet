@@ -7,11 +7,11 @@
 // the true answer, and is nearly always narrow enough to choose by.
 import hint
 import masks
-import masks
+import parallel
 import cpu/simd512
 import ./layers { Channel, Layer, Region, Row, Tile, channel, columns, each_row, rows, tile_pixels }
 import ./marks { WildPaint }
-import ./painter { Easel, Painter }
+import ./painter { Easel, Painter, on_each }
 import ./panel { DryPanel }
 import ./picture { Picture }
 import ./program { Change, Count, Plan }
@@ -22,20 +22,27 @@ pub data Harm { least: Int, most: Int }
 
 const any_harm = Harm { least: -picture.worst_damage, most: picture.worst_damage }
 
-// There's no sheaf if the program can't be measured in layers. Any harm is then possible.
-pub type Drafts { pub readonly portrait: Picture, sheaf: Sheaf? }
+// There's a sheaf for each panel, or none at all if the program can't be measured in layers. Any
+// harm is then possible.
+pub type Drafts { pub readonly portrait: Picture, sheaves: List<Sheaf> }
 
 // Paints the full portrait.
 pub fn Drafts.new(edit painter: Painter) -> Drafts {
   if in_layers(edit painter) is some(layered) { return layered }
-  Drafts { portrait: painter.picture(painter.program.full_plan()), sheaf: none }
+  Drafts { portrait: painter.picture(painter.program.full_plan()), sheaves: [] }
 }
 
 fn in_layers(edit painter: Painter) -> Drafts? {
   split = try painter.stages
   if split.size > most_stages { return none }
-  sheaf = Sheaf(edit painter.easel, split) catch WildPaint(_) { return none }
-  Drafts { portrait: panel.assemble(sheaf.portrait), sheaf }
+  sheaves = on_each(
+    edit painter.easels,
+    (edit easel) => Sheaf(edit easel, split),
+  ) catch WildPaint(_) {
+    return none
+  }
+
+  Drafts { portrait: panel.assemble(sheaves.map(sheaf => sheaf.portrait)), sheaves }
 }
 
 // Returns the harm that each change would do to the plan. The first plan is the full one, and each
@@ -43,21 +50,21 @@ fn in_layers(edit painter: Painter) -> Drafts? {
 pub fn Drafts.weigh(edit self, edit painter: Painter, plan: Plan, changes: [Change]) -> List<Harm> {
   tested claim result.size == changes.size
 
-  @weigh_in_layers(edit painter, plan, changes) else {
-    @sheaf = none
-    List.filled(changes.size, any_harm)
+  split = painter.stages else return List.filled(changes.size, any_harm)
+  var harms = List.filled(@sheaves.size, List<Harm>())
+  edit sheaves = @sheaves[..]
+  edit easels = painter.easels[..]
+  parallel.each_index(sheaves.size, id => {
+    harms[id] = sheaves[id].weigh(edit easels[id], split, plan, changes)
+  }) catch WildPaint(_) {
+    @sheaves.clear()
   }
-}
 
-fn Drafts.weigh_in_layers(
-  edit self,
-  edit painter: Painter,
-  plan: Plan,
-  changes: [Change],
-) -> List<Harm>? {
-  split = try painter.stages
-  edit sheaf = @sheaf else return none
-  sheaf.weigh(edit painter.easel, split, plan, changes) catch WildPaint(_) { return none }
+  if @sheaves.is_empty() { return List.filled(changes.size, any_harm) }
+  List.filled_by(changes.size, at => Harm {
+    least: harms.sum(part => part[at].least),
+    most: harms.sum(part => part[at].most),
+  })
 }
 
 // The range of each tile's damage.

@@ -5,8 +5,16 @@ import ./picture { height, width }
 
 pub const tile_width = 8
 pub const tile_pixels = 2 * tile_width
-pub const columns = width / tile_width
 pub const rows = height / 2
+
+// The canvas's columns of tiles are dealt in turn to this many panels, which are painted in
+// parallel. So the panels get about the same work, wherever it is. A layer covers one panel.
+pub const panels = 4
+pub const columns = width / tile_width / panels
+pub type PanelId = Int where 0 <= it < panels
+
+// Returns the x of the leftmost pixels in one of a panel's columns.
+pub fn left_edge(panel: PanelId, column: Size) -> Int { (column * panels + panel) * tile_width }
 
 pub type Row = Int where 0 <= it < rows
 type Pixel = Int where 0 <= it < tile_pixels

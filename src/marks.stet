@@ -2,6 +2,7 @@
 // one in each lane, and gets the very same numbers as `machine` does.
 import cpu/simd512
 import ./canvas { Brush, within_unit }
+import ./layers { PanelId, panels, tile_width }
 import ./machine { hash, sine, to_fraction }
 import ./picture { height, width }
 import ./program { Count, Instruction }
@@ -24,9 +25,9 @@ pub data Marks {
   color: [Row; 3],
   opacity: Row,
 
-  // The box around the oval, in pixels. One that leaves no mark has a `right` of 0.
-  left: [u32; lanes],
-  right: [u32; lanes],
+  // The box around the oval, as a range of the panel's columns, and a range of rows of pixels.
+  first_column: [u32; lanes],
+  end_column: [u32; lanes],
   top: [u32; lanes],
   bottom: [u32; lanes],
 }
@@ -43,9 +44,10 @@ pub type Interpreter {
   radius: Row = [0.0; lanes],
   opacity: Row = [0.0; lanes],
   marks: List<Marks> = [],
+  panel: PanelId,
 }
 
-pub fn Interpreter.new() -> Interpreter { Interpreter {} }
+pub fn Interpreter.new(panel: PanelId) -> Interpreter { Interpreter { panel } }
 
 // Runs `kept` of a stage's iterations. For each batch, `paint` gets the marks of each
 // stroke in the body, and the number of lanes that are in use.
@@ -96,7 +98,7 @@ simd fn Interpreter.execute(edit self, code: [Instruction], stretch: F32, first:
         if strokes == @marks.size { @marks.push(no_marks) }
         edit marks = @marks[strokes]
         (marks.x, marks.y, marks.color, marks.opacity) = (r[x], r[y], @color, @opacity)
-        marks.shape(r[dx], r[dy], @radius)
+        marks.shape(r[dx], r[dy], @radius, @panel)
         strokes += 1
       }
       :repeat(_) => panic("a stage has no jumps")
@@ -130,7 +132,7 @@ inline fn is_tame(color: [Row; 3], opacity: Row) -> Bool {
 }
 
 // Works out each oval and its box. The operations and their order are those of `Canvas.paint`.
-inline fn Marks.shape(edit self, dx: Row, dy: Row, radius: Row) {
+inline fn Marks.shape(edit self, dx: Row, dy: Row, radius: Row, panel: PanelId) {
   length_squared = row(k => dx[k] * dx[k] + dy[k] * dy[k])
   along = row(k => 1.0 / length_squared[k])
   across = row(k => 1.0 / (length_squared[k].sqrt() * radius[k]))
@@ -142,13 +144,19 @@ inline fn Marks.shape(edit self, dx: Row, dy: Row, radius: Row) {
   slimness = row(k => radius[k] * radius[k] * along[k])
   reach_x = row(k => (dx[k] * dx[k] + dy[k] * dy[k] * slimness[k]).sqrt())
   reach_y = row(k => (dy[k] * dy[k] + dx[k] * dx[k] * slimness[k]).sqrt())
-  @left = pixels(width, k => @x[k] - reach_x[k] + 1.0)
+  left = pixels(width, k => @x[k] - reach_x[k] + 1.0)
   @top = pixels(height, k => @y[k] - reach_y[k] + 1.0)
   @bottom = pixels(height, k => @y[k] + reach_y[k] + 1.0)
-  @right = pixels(width, k => {
-    right = @x[k] + reach_x[k] + 1.0
-    if (length_squared[k] > 0.0) & (radius[k] > 0.0) & (@top[k] < @bottom[k]) { right } else { 0.0 }
+  right = pixels(width, k => {
+    edge = @x[k] + reach_x[k] + 1.0
+    if (length_squared[k] > 0.0) & (radius[k] > 0.0) & (@top[k] < @bottom[k]) { edge } else { 0.0 }
   })
+
+  later_panels = u32(panels - 1 - panel)
+  for k in 0..lanes {
+    @first_column[k] = (left[k] / tile_width + later_panels) / panels
+    @end_column[k] = ((right[k] + tile_width - 1) / tile_width + later_panels) / panels
+  }
 }
 
 inline fn pixels(limit: u32, position: fn(Lane) -> F32) -> [u32; lanes] {
@@ -166,8 +174,8 @@ const no_marks = Marks {
   v_per_y: [0.0; lanes],
   color: [[0.0; lanes]; 3],
   opacity: [0.0; lanes],
-  left: [0; lanes],
-  right: [0; lanes],
+  first_column: [0; lanes],
+  end_column: [0; lanes],
   top: [0; lanes],
   bottom: [0; lanes],
 }

@@ -1,4 +1,5 @@
 // The fast way to run a program, a stage at a time.
+import parallel
 import ./layers
 import ./machine { OutOfFuel, Painting }
 import ./marks { Interpreter, WildPaint }
@@ -11,11 +12,16 @@ import ./stages { Stage }
 pub type Painter {
   pub readonly program: read Program,
   pub readonly stages: List<Stage>?,
-  pub easel: Easel,
+  pub easels: List<Easel>,
 }
 
 pub fn Painter.new(program: Program) -> Painter {
-  Painter { program, stages: stages.split(program), easel: Easel { panel: Panel() } }
+  easels = parallel.filled_by(layers.panels, id => Easel {
+    panel: Panel(id),
+    interpreter: Box.of(Interpreter(id)),
+  })
+
+  Painter { program, stages: stages.split(program), easels }
 }
 
 // Does just what `machine.run` does, and leaves the job to it if the program can't be split into
@@ -42,12 +48,22 @@ pub fn Painter.picture(edit self, plan: Plan) -> Picture {
 }
 
 fn Painter.paint(edit self, split: [Stage], plan: Plan) -> Picture fails WildPaint {
-  @easel.panel.fill(layers.bare_tile)
-  for stage in split { @easel.paint(stage, stage.kept(plan)) }
-  panel.assemble(@easel.panel.dry())
+  panel.assemble(on_each(edit @easels, (edit easel) => {
+    easel.panel.fill(layers.bare_tile)
+    for stage in split { easel.paint(stage, stage.kept(plan)) }
+    easel.panel.dry()
+  }))
 }
 
-pub type Easel { pub panel: Panel, interpreter: Interpreter = Interpreter() }
+// Runs a job on every easel at once, and returns the results in order.
+pub fn on_each<T: Owned, E>(edit easels: [Easel], job: pure fn(edit Easel) -> T fails E) -> List<T>
+    fails E {
+  bounds = List.filled_by(easels.size + 1, at => at)
+  parallel.map_parts(edit easels, bounds, (_, edit part) => job(edit part[0]))
+}
+
+// What it takes to paint one panel.
+pub type Easel { pub panel: Panel, interpreter: Box<Interpreter> }
 
 pub fn Easel.paint(edit self, stage: Stage, kept: Count) fails WildPaint {
   @interpreter.run(stage, kept, (strokes, used) => @panel.paint(strokes, used))

@@ -1,8 +1,10 @@
-// The surface that the fast painter paints on.
+// One of the parts of the canvas that the fast painter paints on.
 import masks
 import cpu/simd512
 import ./canvas { to_byte }
-import ./layers { Channel, Layer, Tile, channel, columns, each_row, rows, tile_pixels, tile_width }
+import ./layers {
+  Channel, Layer, PanelId, Tile, channel, columns, each_row, rows, tile_pixels, tile_width,
+}
 import ./marks { Marks }
 import ./picture { Picture, height, width }
 
@@ -10,14 +12,15 @@ import ./picture { Picture, height, width }
 // it leaves every color in doubt anyway.
 type WetTile { paint: Tile, coats: Channel }
 
-pub type Panel { tiles: List<[WetTile; rows]>, is_clear: Bool = false } where tiles.size == columns
+pub type Panel { id: PanelId, tiles: List<[WetTile; rows]>, is_clear: Bool = false }
+  where tiles.size == columns
 
 const zeros = [F32(0); tile_pixels]
 
 // Its tiles are black until it's filled.
-pub fn Panel.new() -> Panel {
+pub fn Panel.new(id: PanelId) -> Panel {
   black = WetTile { paint: Tile { color: [zeros; 3], clearness: zeros }, coats: zeros }
-  Panel { tiles: List.filled(columns, [black; rows]) }
+  Panel { id, tiles: List.filled(columns, [black; rows]) }
 }
 
 pub simd fn Panel.fill(edit self, paint: Tile) {
@@ -35,8 +38,9 @@ pub fn Panel.clear(edit self) {
 }
 
 // The coordinates of the pixels in each column and each row of tiles.
-const xs =
-  List.filled_by(columns, column => channel(k => F32(column * tile_width + k % tile_width)))
+const xs = List.filled_by(layers.panels, id => List.filled_by(columns, column => {
+  channel(k => F32(layers.left_edge(id, column) + k % tile_width))
+}))
 
 const ys = List.filled_by(rows, row => channel(k => F32(2 * row + k / tile_width)))
 
@@ -51,15 +55,22 @@ pub simd fn Panel.paint(edit self, strokes: [Marks], used: Size) {
 
   simd512.enable()
   @is_clear = false
-  for lane in 0..used {
+  var hits: u32 = 0
+  for mark in strokes {
+    hits |= masks.bitmask_x32(k => (k < used) & (mark.first_column[k] < mark.end_column[k]))
+  }
+
+  panel_xs = xs[@id][..]
+  while hits != 0 {
+    lane = masks.first_set_bit(hits)
+    hits &= hits - 1
     for mark in strokes {
       (top, bottom) = (Int(mark.top[lane]), Int(mark.bottom[lane]))
       (y, u_per_y, v_per_y) = (mark.y[lane], mark.u_per_y[lane], mark.v_per_y[lane])
       opacity = mark.opacity[lane]
       paint = [mark.color[0][lane], mark.color[1][lane], mark.color[2][lane]]
-      (left, right) = (Int(mark.left[lane]), Int(mark.right[lane]))
-      for column in left / tile_width..(right + tile_width - 1) / tile_width {
-        offset_x = channel(k => xs[column][k] - mark.x[lane])
+      for column in Int(mark.first_column[lane])..Int(mark.end_column[lane]) {
+        offset_x = channel(k => panel_xs[column][k] - mark.x[lane])
         u_of_x = channel(k => offset_x[k] * mark.u_per_x[lane])
         v_of_x = channel(k => offset_x[k] * mark.v_per_x[lane])
         var outside = top % 2
@@ -164,14 +175,18 @@ pub simd fn Panel.dry(self) -> DryPanel {
   dried
 }
 
-pub fn assemble(dried: DryPanel) -> Picture {
+pub fn assemble(dried: [DryPanel]) -> Picture {
+  require dried.size == layers.panels
+
   var planes = List<u8>.filled(3 * width * height, 0)
-  for column, tiles in dried {
-    for row, tile in tiles {
-      for c in 0..3 {
-        at = (c * height + 2 * row) * width + column * tile_width
-        planes[at..at + tile_width].copy_from(tile[c][..tile_width])
-        planes[at + width..at + width + tile_width].copy_from(tile[c][tile_width..])
+  for id, panel in dried {
+    for column, tiles in panel {
+      for row, tile in tiles {
+        for c in 0..3 {
+          at = (c * height + 2 * row) * width + layers.left_edge(id, column)
+          planes[at..at + tile_width].copy_from(tile[c][..tile_width])
+          planes[at + width..at + width + tile_width].copy_from(tile[c][tile_width..])
+        }
       }
     }
   }

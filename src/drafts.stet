@@ -9,7 +9,9 @@ import hint
 import masks
 import parallel
 import cpu/simd512
-import ./layers { Channel, Layer, Region, Row, Tile, channel, columns, each_row, rows, tile_pixels }
+import ./layers {
+  Channel, Layer, Pool, Region, Row, Tile, channel, columns, each_row, rows, tile_pixels,
+}
 import ./marks { WildPaint }
 import ./painter { Easel, Painter, on_each }
 import ./panel { DryPanel }
@@ -42,7 +44,7 @@ fn in_layers(edit painter: Painter) -> Drafts? {
     return none
   }
 
-  Drafts { portrait: panel.assemble(sheaves.map(sheaf => sheaf.portrait)), sheaves }
+  Drafts { portrait: panel.assemble(id => sheaves[id].portrait), sheaves }
 }
 
 // Returns the harm that each change would do to the plan. The first plan is the full one, and each
@@ -73,31 +75,39 @@ type Scores { least: [[i32; rows]; columns], most: [[i32; rows]; columns] }
 const no_damage = Scores { least: [[0; rows]; columns], most: [[0; rows]; columns] }
 
 // A stage with a count that's being tried. Its scores are those of the whole picture with this
-// layer swapped in, and are up to date in the `scored` tiles. With no count, it's only spare
-// memory.
-type Draft { kept: Count?, layer: Layer, scores: Box<Scores>, scored: Region }
+// layer swapped in, and are up to date in the `scored` tiles. One with no count is blank.
+type Draft {
+  kept: Count? = none,
+  layer: Layer = layers.clear_layer,
+  scores: Scores = no_damage,
+  scored: Region = [0; columns],
+}
 
 // A stage as it is in the current plan, and the drafts that might replace it.
-type Level { kept: Count, layer: Layer, drafts: List<Draft> = [] }
+type Level { kept: Count, layer: Layer, drafts: [Draft; 2] = [Draft {}, Draft {}] }
 
-// There's a level for each stage.
-type Sheaf { portrait: DryPanel, levels: List<Level>, scores: Box<Scores> }
+// The layers of one panel, with a level for each stage.
+type Sheaf { portrait: DryPanel, pool: Pool, levels: List<Level>, scores: Scores = no_damage }
 
-// The levels that have paint in a tile are kept as a bit each.
+// A tile's levels are kept as a bit each. That also keeps a pool's slots from running out.
 const most_stages = 16
 
 // Paints the full portrait, and keeps each stage's layer.
 fn Sheaf.new(edit easel: Easel, split: [Stage]) -> Sheaf fails WildPaint {
-  easel.panel.fill(Tile { ..layers.clear_tile, color: layers.bare_tile.color })
-  var ground = List.filled(columns, [layers.bare_tile.color; rows]), levels = List<Level>()
-  for stage in split {
-    var layer = Layer()
-    easel.paint(stage, stage.count)
-    easel.panel.peel(edit layer, edit ground)
-    levels.push(Level { kept: stage.count, layer })
+  var pool = Pool(), ground = layers.clear_layer, levels = List<Level>()
+  for column in 0..columns {
+    for row in 0..rows { pool.add(edit ground, column, row, layers.bare_tile, 0.0) }
   }
 
-  Sheaf { portrait: easel.panel.dry(), levels, scores: Box.of(no_damage) }
+  easel.panel.fill(Tile { ..layers.clear_tile, color: layers.bare_tile.color })
+  levels.reserve(split.size)
+  for stage in split {
+    easel.paint(stage, stage.count)
+    levels.push(Level { kept: stage.count, layer: easel.panel.peel(edit pool, ground) })
+  }
+
+  pool.erase(edit ground)
+  Sheaf { portrait: easel.panel.dry(), pool, levels }
 }
 
 fn Sheaf.weigh(
@@ -110,15 +120,23 @@ fn Sheaf.weigh(
   for at, stage in split {
     if stage.kept(plan) != @levels[at].kept { @adopt(at, stage.kept(plan)) }
     for edit draft in @levels[at].drafts {
-      if not changes.any(change => stage.is_for(change) and change.kept == draft.kept) {
-        draft.kept = none
-      }
+      kept = draft.kept else continue
+      if changes.any(change => stage.is_for(change) and change.kept == kept) { continue }
+      @pool.erase(edit draft.layer)
+      draft.kept = none
     }
   }
 
   for change in changes {
     at = position(split, change)
-    @levels[at].draft(edit easel, split[at], change.kept)
+    edit drafts = @levels[at].drafts
+    if drafts.any(draft => draft.kept == change.kept) { continue }
+    edit blank =
+      drafts.first_where(draft => draft.kept is none) else panic("a loop has two changes at most")
+    easel.panel.clear()
+    easel.paint(split[at], change.kept)
+    (blank.kept, blank.layer, blank.scored) =
+      (change.kept, easel.panel.lift(edit @pool), [0; columns])
   }
 
   for column in 0..columns { @update_scores(column) }
@@ -135,7 +153,7 @@ fn Sheaf.adopt(edit self, at: Size, kept: Count) {
   edit draft =
     level.drafts.first_where(draft => draft.kept == kept) else panic("the change was weighed")
   var changed = copy level.layer.painted
-  for column, edit bits in changed {
+  for column, edit bits in changed[..] {
     bits |= draft.layer.painted[column]
     each_row(bits, row => {
       @scores.least[column][row] = draft.scores.least[column][row]
@@ -143,6 +161,7 @@ fn Sheaf.adopt(edit self, at: Size, kept: Count) {
     })
   }
 
+  @pool.erase(edit level.layer)
   swap(edit level.layer, edit draft.layer)
   (level.kept, draft.kept) = (kept, none)
 
@@ -154,27 +173,6 @@ fn Sheaf.adopt(edit self, at: Size, kept: Count) {
   }
 }
 
-// Paints a draft, unless the level has it already.
-fn Level.draft(edit self, edit easel: Easel, stage: Stage, kept: Count) fails WildPaint {
-  if @drafts.any(draft => draft.kept == kept) { return }
-
-  spare = @drafts.find_where(draft => draft.kept is none) else @drafts.size
-  if spare == @drafts.size {
-    @drafts.push(Draft {
-      kept: none,
-      layer: Layer(),
-      scores: Box.of(no_damage),
-      scored: [0; columns],
-    })
-  }
-
-  edit draft = @drafts[spare]
-  easel.panel.clear()
-  easel.paint(stage, kept)
-  easel.panel.lift(edit draft.layer)
-  (draft.kept, draft.scored) = (kept, [0; columns])
-}
-
 // Returns the tiles of a column where a draft differs from the current painting, and isn't scored.
 inline fn Draft.unscored(self, replaced: Layer, column: Size) -> u64 {
   if @kept is none { return 0 }
@@ -184,25 +182,23 @@ inline fn Draft.unscored(self, replaced: Layer, column: Size) -> u64 {
 simd fn Level.harm(self, kept: Count, current: Scores) -> Harm {
   simd512.enable()
   draft = @drafts.first_where(draft => draft.kept == kept) else panic("it was just drafted")
-  var harm = Harm { least: 0, most: 0 }
+
+  // A panel's damage is well within an i32.
+  var least = [i32(0); rows], most = [i32(0); rows]
   for column, painted in @layer.painted[..] {
     differing = painted | draft.layer.painted[column]
-    if differing == 0 { continue }
-
-    // A column's damage is well within an i32.
-    var least: i32 = 0, most: i32 = 0
     for row in 0..rows {
       differs = differing & (u64(1) << row) != 0
       low = draft.scores.least[column][row] -% current.most[column][row]
       high = draft.scores.most[column][row] -% current.least[column][row]
-      least = least +% if differs { low } else { 0 }
-      most = most +% if differs { high } else { 0 }
+      least[row] = least[row] +% if differs { low } else { 0 }
+      most[row] = most[row] +% if differs { high } else { 0 }
     }
-
-    harm = Harm { least: harm.least + least, most: harm.most + most }
   }
 
-  harm
+  var low: i32 = 0, high: i32 = 0
+  for row in 0..rows { (low, high) = (low +% least[row], high +% most[row]) }
+  Harm { least: low, most: high }
 }
 
 simd fn Sheaf.update_scores(edit self, column: Size) {
@@ -210,12 +206,15 @@ simd fn Sheaf.update_scores(edit self, column: Size) {
 
   hint.no_inline()
   simd512.enable()
-  var relevant = [u64(0); most_stages], wanted: u64 = 0
-  for at, level in @levels {
-    var unscored: u64 = 0
-    for draft in level.drafts { unscored |= draft.unscored(level.layer, column) }
-    relevant[at] = level.layer.painted[column] | unscored
-    wanted |= unscored
+  var relevant = [u64(0); most_stages], unscored = [[u64(0); 2]; most_stages], wanted: u64 = 0
+  for at, edit level in @levels {
+    for d, edit draft in level.drafts {
+      unscored[at][d] = draft.unscored(level.layer, column)
+      draft.scored[column] |= unscored[at][d]
+    }
+
+    relevant[at] = level.layer.painted[column] | unscored[at][0] | unscored[at][1]
+    wanted |= unscored[at][0] | unscored[at][1]
   }
 
   each_row(wanted, row => {
@@ -227,21 +226,20 @@ simd fn Sheaf.update_scores(edit self, column: Size) {
     while above != 0 {
       at = masks.first_set_bit(above)
       above = masks.clear_first_set_bit(above)
-      for d in 0..@levels[at].drafts.size {
-        if (@levels[at].drafts[d].unscored(@levels[at].layer, column) >> row) & 1 == 0 { continue }
-        var stack = below.under(@levels[at].drafts[d].layer, column, row)
-        each_row(above, upper => { stack = stack.under(@levels[upper].layer, column, row) })
+      for d in 0..2 {
+        if (unscored[at][d] >> row) & 1 == 0 { continue }
+        var stack = below.under(@pool, @levels[at].drafts[d].layer, column, row)
+        each_row(above, upper => {
+          stack = stack.under(@pool, @levels[upper].layer, column, row)
+        })
+
         edit scores = @levels[at].drafts[d].scores
         (scores.least[column][row], scores.most[column][row]) = stack.score(target)
       }
 
-      below = below.under(@levels[at].layer, column, row)
+      below = below.under(@pool, @levels[at].layer, column, row)
     }
   })
-
-  for edit level in @levels {
-    for edit draft in level.drafts { draft.scored[column] |= draft.unscored(level.layer, column) }
-  }
 }
 
 // A tile of some layers, stacked on the linen. Each of a pixel's channels is within
@@ -260,9 +258,9 @@ type Stack { color: [Channel; 3], doubt: Channel }
 const error_per_stroke: F32 = 3.0 / 65_536.0
 const strokes_per_layer = 4  // the last two points, counted as strokes
 
-inline fn Stack.under(self, layer: Layer, column: Size, row: Row) -> Stack {
-  tile = layer.tile(column, row)
-  depth = layer.depth(column, row) + strokes_per_layer
+inline fn Stack.under(self, pool: Pool, layer: Layer, column: Size, row: Row) -> Stack {
+  tile = pool.tile(layer, column, row)
+  depth = pool.depth(layer, column, row) + strokes_per_layer
   var color = @color
   for c in 0..3 {
     color[c] = channel(k => color[c][k].mul_add(tile.clearness[k], tile.color[c][k]))

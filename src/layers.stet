@@ -47,35 +47,67 @@ pub inline fn each_row(bits: u64, visit: fn(Row)) {
   }
 }
 
-// Only the tiles that have paint are stored, and the first slot stands for all the others. A tile's
-// depth is at least the number of strokes on any one of its pixels.
+// A position in a Pool. The first holds a clear tile, which stands for any that has no paint.
+type Slot = u16
+
 pub type Layer {
   pub readonly painted: Region = [0; columns],
-  slots: [[u16; rows]; columns] = [[0; rows]; columns],
-  tiles: List<Tile> = [],
-  depths: List<F32> = [],
+  slots: [[Slot; rows]; columns] = [[0; rows]; columns],
 }
 
-pub fn Layer.new() -> Layer { Layer {} }
+pub const clear_layer = Layer {}
 
-// Makes the layer clear, with room for this many tiles. It keeps the memory that it had.
-pub fn Layer.reset(edit self, room: Size) {
-  (@painted, @slots) = ([0; columns], [[0; rows]; columns])
-  @tiles.clear()
-  @depths.clear()
-  @tiles.reserve(1 + room)
-  @depths.reserve(1 + room)
-  @tiles.push(clear_tile)
-  @depths.push(0.0)
+// The tiles of one panel's layers. A tile's depth is the most strokes on any one of its pixels.
+pub type Pool { tiles: List<Tile>, depths: List<F32>, unused: List<Slot> = [] }
+
+// A pool can grow past this, but growing touches more memory, and a cat needs about half of it.
+const first_capacity = 4000
+
+pub fn Pool.new() -> Pool {
+  var pool = Pool { tiles: [], depths: [] }
+  pool.tiles.reserve(first_capacity)
+  pool.depths.reserve(first_capacity)
+  pool.tiles.push(clear_tile)
+  pool.depths.push(0.0)
+  pool
 }
 
-pub inline fn Layer.add(edit self, column: Size, row: Row, tile: Tile, depth: F32) {
-  @painted[column] |= u64(1) << row
-  @slots[column][row] = u16(@tiles.size)
-  @tiles.push(tile)
-  @depths.push(depth)
+// Gives the layer a tile where it had none.
+pub inline fn Pool.add(
+  edit self,
+  edit layer: Layer,
+  column: Size,
+  row: Row,
+  tile: Tile,
+  depth: F32,
+) {
+  layer.painted[column] |= u64(1) << row
+  if @unused.pop() is some(slot) {
+    layer.slots[column][row] = slot
+    (@tiles[slot], @depths[slot]) = (tile, depth)
+  } else {
+    layer.slots[column][row] = Slot(@tiles.size)
+    @tiles.push(tile)
+    @depths.push(depth)
+  }
 }
 
-pub inline fn Layer.tile(self, column: Size, row: Row) -> read Tile { @tiles[@slots[column][row]] }
+// Makes the layer clear, so that its tiles can be used again.
+pub fn Pool.erase(edit self, edit layer: Layer) {
+  first = @unused.size
+  for column, painted in layer.painted[..] {
+    each_row(painted, row => @unused.push(layer.slots[column][row]))
+  }
 
-pub inline fn Layer.depth(self, column: Size, row: Row) -> F32 { @depths[@slots[column][row]] }
+  // The next layer gets them in the same order, which is quicker to read.
+  @unused[first..].reverse()
+  layer = clear_layer
+}
+
+pub inline fn Pool.tile(self, layer: Layer, column: Size, row: Row) -> edit Tile {
+  @tiles[layer.slots[column][row]]
+}
+
+pub inline fn Pool.depth(self, layer: Layer, column: Size, row: Row) -> F32 {
+  @depths[layer.slots[column][row]]
+}

@@ -48,11 +48,13 @@ pub fn Painter.picture(edit self, plan: Plan) -> Picture {
 }
 
 fn Painter.paint(edit self, split: [Stage], plan: Plan) -> Picture fails WildPaint {
-  panel.assemble(on_each(edit @easels, (edit easel) => {
+  dried = on_each(edit @easels, (edit easel) => {
     easel.panel.fill(layers.bare_tile)
     for stage in split { easel.paint(stage, stage.kept(plan)) }
     easel.panel.dry()
-  }))
+  })
+
+  panel.assemble(id => dried[id])
 }
 
 // Runs a job on every easel at once, and returns the results in order.

@@ -3,7 +3,8 @@ import masks
 import cpu/simd512
 import ./canvas { to_byte }
 import ./layers {
-  Channel, Layer, PanelId, Tile, channel, columns, each_row, rows, tile_pixels, tile_width,
+  Channel, Layer, PanelId, Pool, Row, Tile, channel, columns, each_row, rows, tile_pixels,
+  tile_width,
 }
 import ./marks { Marks }
 import ./picture { Picture, height, width }
@@ -103,55 +104,48 @@ pub simd fn Panel.paint(edit self, strokes: [Marks], used: Size) {
   }
 }
 
-// Moves the paint from a panel that was clear to a layer, and leaves the panel clear again.
-pub simd fn Panel.lift(edit self, edit layer: Layer) {
+// Returns the paint on a panel that was clear, and leaves the panel clear again.
+pub simd fn Panel.lift(edit self, edit pool: Pool) -> Layer {
   simd512.enable()
-  @lift_with(edit layer, (_, _, edit tile) => replace(edit tile, layers.clear_tile))
+  var layer = layers.clear_layer
+  @each_wet_tile((column, row, edit tile, depth) => {
+    pool.add(edit layer, column, row, tile, depth)
+    tile = layers.clear_tile
+  })
+
   @is_clear = true
+  layer
 }
 
 // The same for paint that went over a ground, which is taken out of the layer's colors. The paint
-// stays on the panel too, and is added to the ground.
-pub simd fn Panel.peel(edit self, edit layer: Layer, edit ground: [[[Channel; 3]; rows]]) {
+// stays on the panel too, and becomes the ground.
+pub simd fn Panel.peel(edit self, edit pool: Pool, ground: Layer) -> Layer {
   simd512.enable()
-  @lift_with(edit layer, (column, row, edit tile) => {
-    var peeled = tile
+  var layer = layers.clear_layer
+  @each_wet_tile((column, row, edit tile, depth) => {
+    var peeled = copy tile
     for c in 0..3 {
-      under = replace(edit ground[column][row][c], tile.color[c])
+      under = replace(edit pool.tile(ground, column, row).color[c], tile.color[c])
       peeled.color[c] = channel(k => (-tile.clearness[k]).mul_add(under[k], tile.color[c][k]))
     }
 
+    pool.add(edit layer, column, row, peeled, depth)
     tile.clearness = layers.clear_tile.clearness
-    peeled
   })
+
+  layer
 }
 
-inline fn Panel.lift_with(
-  edit self,
-  edit layer: Layer,
-  take_tile: fn(Size, Size, edit Tile) -> Tile,
-) {
-  var wet = [u64(0); columns], count = 0
-  for column, tiles in @tiles {
-    var bits: u64 = 0
-    for row, tile in tiles[..] {
-      bits |= u64(masks.bitmask_x16(k => tile.coats[k] > 0.0) != 0) << row
-    }
-
-    wet[column] = bits
-    count += bits.count_ones()
-  }
-
-  layer.reset(count)
+// Visits each tile that has had paint since the last visit, and gives its depth.
+inline fn Panel.each_wet_tile(edit self, visit: fn(Size, Row, edit Tile, F32)) {
   for column, edit tiles in @tiles {
-    each_row(wet[column], row => {
+    for row, edit tile in tiles[..] {
+      if masks.bitmask_x16(k => tile.coats[k] > 0.0) == 0 { continue }
       var depth: i32 = 0
-      for coats in replace(edit tiles[row].coats, zeros) {
-        depth = max(depth, i32(coats.to_int_clamped(0, 1 << 24)))
-      }
-
-      layer.add(column, row, take_tile(column, row, edit tiles[row].paint), F32(depth))
-    })
+      for coats in tile.coats { depth = max(depth, i32(coats.to_int_clamped(0, 1 << 24))) }
+      tile.coats = zeros
+      visit(column, row, edit tile.paint, F32(depth))
+    }
   }
 }
 
@@ -175,12 +169,10 @@ pub simd fn Panel.dry(self) -> DryPanel {
   dried
 }
 
-pub fn assemble(dried: [DryPanel]) -> Picture {
-  require dried.size == layers.panels
-
+pub fn assemble(dried: fn(PanelId) -> read DryPanel) -> Picture {
   var planes = List<u8>.filled(3 * width * height, 0)
-  for id, panel in dried {
-    for column, tiles in panel {
+  for id in 0..layers.panels {
+    for column, tiles in dried(id) {
       for row, tile in tiles {
         for c in 0..3 {
           at = (c * height + 2 * row) * width + layers.left_edge(id, column)

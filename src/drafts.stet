@@ -24,45 +24,68 @@ pub data Harm { least: Int, most: Int }
 
 const any_harm = Harm { least: -picture.worst_damage, most: picture.worst_damage }
 
-// There's a sheaf for each panel, or none at all if the program can't be measured in layers. Any
-// harm is then possible.
-pub type Drafts { pub readonly portrait: Picture, sheaves: List<Sheaf> }
+pub type Drafts =
+  | layered(List<Sheaf>)  // a sheaf for each panel
+  | plain(Picture)        // just the portrait, if the program can't be measured in layers
 
-// Paints the full portrait.
-pub fn Drafts.new(edit painter: Painter) -> Drafts {
-  if in_layers(edit painter) is some(layered) { return layered }
-  Drafts { portrait: painter.picture(painter.program.full_plan()), sheaves: [] }
-}
+// Paints the full portrait, and the drafts for the first changes that will be weighed. Doing both
+// in one job keeps the cores from waiting for each other, and falling asleep.
+pub fn Drafts.new(edit painter: Painter, changes: [Change]) -> Drafts {
+  split = painter.stages else return without_layers(edit painter)
+  if split.size > most_stages { return without_layers(edit painter) }
 
-fn in_layers(edit painter: Painter) -> Drafts? {
-  split = try painter.stages
-  if split.size > most_stages { return none }
-  sheaves = on_each(
-    edit painter.easels,
-    (edit easel) => Sheaf(edit easel, split),
-  ) catch WildPaint(_) {
-    return none
+  plan = painter.program.full_plan()
+  sheaves = on_each(edit painter.easels, (edit easel) => {
+    var sheaf = Sheaf(edit easel, split)
+    _ = sheaf.weigh(edit easel, split, plan, changes)
+    sheaf
+  }) catch WildPaint(_) {
+    return without_layers(edit painter)
   }
 
-  Drafts { portrait: panel.assemble(id => sheaves[id].portrait), sheaves }
+  :layered(sheaves)
 }
 
-// Returns the harm that each change would do to the plan. The first plan is the full one, and each
-// later one is the last with one of its changes made.
+fn without_layers(edit painter: Painter) -> Drafts {
+  :plain(painter.picture(painter.program.full_plan()))
+}
+
+pub fn Drafts.portrait(self) -> Picture {
+  match self {
+    :layered(sheaves) => panel.assemble(id => sheaves[id].portrait)
+    :plain(picture) => picture
+  }
+}
+
+// Returns the harm that each change would do to the plan, which is any harm if there are no layers.
+// A loop may have two changes. The first plan is the full one, and each later one is the last with
+// one of its changes made.
 pub fn Drafts.weigh(edit self, edit painter: Painter, plan: Plan, changes: [Change]) -> List<Harm> {
   tested claim result.size == changes.size
 
-  split = painter.stages else return List.filled(changes.size, any_harm)
-  var harms = List.filled(@sheaves.size, List<Harm>())
-  edit sheaves = @sheaves[..]
+  if edit self is :layered(sheaves) {
+    if weigh_panels(edit sheaves, edit painter, plan, changes) is some(harms) { return harms }
+    self = :plain(@portrait())
+  }
+
+  List.filled(changes.size, any_harm)
+}
+
+fn weigh_panels(
+  edit sheaves: [Sheaf],
+  edit painter: Painter,
+  plan: Plan,
+  changes: [Change],
+) -> List<Harm>? {
+  split = try painter.stages
+  var harms = List.filled(sheaves.size, List<Harm>())
   edit easels = painter.easels[..]
   parallel.each_index(sheaves.size, id => {
     harms[id] = sheaves[id].weigh(edit easels[id], split, plan, changes)
   }) catch WildPaint(_) {
-    @sheaves.clear()
+    return none
   }
 
-  if @sheaves.is_empty() { return List.filled(changes.size, any_harm) }
   List.filled_by(changes.size, at => Harm {
     least: harms.sum(part => part[at].least),
     most: harms.sum(part => part[at].most),
@@ -87,7 +110,7 @@ type Draft {
 type Level { kept: Count, layer: Layer, drafts: [Draft; 2] = [Draft {}, Draft {}] }
 
 // The layers of one panel, with a level for each stage.
-type Sheaf { portrait: DryPanel, pool: Pool, levels: List<Level>, scores: Scores = no_damage }
+pub type Sheaf { portrait: DryPanel, pool: Pool, levels: List<Level>, scores: Scores = no_damage }
 
 // A tile's levels are kept as a bit each. That also keeps a pool's slots from running out.
 const most_stages = 16
@@ -215,6 +238,12 @@ simd fn Sheaf.update_scores(edit self, column: Size) {
 
     relevant[at] = level.layer.painted[column] | unscored[at][0] | unscored[at][1]
     wanted |= unscored[at][0] | unscored[at][1]
+  }
+
+  // The tiles may be in another core's cache, and it's quicker to ask for them all at once.
+  for at, level in @levels {
+    @pool.prefetch(level.layer, column, wanted)
+    for d, draft in level.drafts { @pool.prefetch(draft.layer, column, unscored[at][d]) }
   }
 
   each_row(wanted, row => {

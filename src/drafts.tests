@@ -25,16 +25,16 @@ test "each range holds the harm that the plain machine finds" (seed: u32, is_odd
   set_time_limit(120s)
   var rng = random.new(seed)
   program = doodles.program(edit rng, is_odd)
-  var painter = Painter(program), drafts = Drafts(edit painter)
+  var painter = Painter(program), drafts = Drafts(edit painter, [])
   var plan = program.full_plan(), changes = List<Change>()
-  expect drafts.portrait == plain_picture(program, plan)
+  expect drafts.portrait() == plain_picture(program, plan)
 
   for _ in 0..4 {
     changes = any_changes(edit rng, program, changes)
-    damage = picture.damage(drafts.portrait, plain_picture(program, plan))
+    damage = picture.damage(drafts.portrait(), plain_picture(program, plan))
     for at, range in drafts.weigh(edit painter, plan, changes) {
       trial = plain_picture(program, plan.after(changes[at]))
-      expect range.least <= picture.damage(drafts.portrait, trial) - damage <= range.most
+      expect range.least <= picture.damage(drafts.portrait(), trial) - damage <= range.most
     }
 
     if changes.is_empty() { break }
@@ -47,9 +47,10 @@ test "a cat's ranges hold its harms too, and are narrow" {
   set_time_limit(120s)
   program = portrait.program_for(:pewter)
   changes = List.filled_by(9, loop_id => Change { loop_id, kept: program.loops[loop_id].count / 4 })
-  var painter = Painter(program), drafts = Drafts(edit painter)
+  var painter = Painter(program), drafts = Drafts(edit painter, [])
   for at, range in drafts.weigh(edit painter, program.full_plan(), changes) {
-    harm = picture.damage(drafts.portrait, painter.picture(program.full_plan().after(changes[at])))
+    harm =
+      picture.damage(drafts.portrait(), painter.picture(program.full_plan().after(changes[at])))
     expect range.least <= harm <= range.most
     expect range.most - range.least < harm / 20
   }
@@ -68,9 +69,9 @@ test "a range allows for rounding that always goes the same way" {
     })
   })
 
-  var painter = Painter(program), drafts = Drafts(edit painter)
+  var painter = Painter(program), drafts = Drafts(edit painter, [])
   change = Change { loop_id: 0, kept: 4000 }
-  expect plain_picture(program, program.full_plan().after(change)) == drafts.portrait
+  expect plain_picture(program, program.full_plan().after(change)) == drafts.portrait()
   expect drafts.weigh(edit painter, program.full_plan(), [change]) == [Harm { least: 0, most: 1 }]
 }
 
@@ -85,8 +86,8 @@ test "any harm is possible once the paint goes wild, or if there are too many st
     }
   })
 
-  var painter = Painter(program), drafts = Drafts(edit painter)
-  expect drafts.portrait == plain_picture(program, program.full_plan())
+  var painter = Painter(program), drafts = Drafts(edit painter, [])
+  expect drafts.portrait() == plain_picture(program, program.full_plan())
   expect drafts.weigh(edit painter, program.full_plan(), [Change { loop_id: 0, kept: 1 }])
     == [any_harm]
 }

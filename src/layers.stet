@@ -111,3 +111,7 @@ pub inline fn Pool.tile(self, layer: Layer, column: Size, row: Row) -> edit Tile
 pub inline fn Pool.depth(self, layer: Layer, column: Size, row: Row) -> F32 {
   @depths[layer.slots[column][row]]
 }
+
+pub inline fn Pool.prefetch(self, layer: Layer, column: Size, bits: u64) {
+  each_row(bits & layer.painted[column], row => @tiles.prefetch(layer.slots[column][row]))
+}

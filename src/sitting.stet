@@ -52,14 +52,16 @@ fn paint_within(program: Program, budget: Size) -> Sitting fails Declined {
     return Sitting { painting: paint_in_full(program), plan, damage: 0, trial_count }
   }
 
-  var painter = Painter(program), drafts = Drafts(edit painter)
+  var painter = Painter(program)
+  var drafts =
+    Drafts(edit painter, changes(possible_cuts(program, plan, program.price(plan) - budget)))
   while program.price(plan) > budget {
     cuts = possible_cuts(program, plan, program.price(plan) - budget)
-    rivals = contenders(cuts, drafts.weigh(edit painter, plan, cuts.map(cut => cut.change)))
+    rivals = contenders(cuts, drafts.weigh(edit painter, plan, changes(cuts)))
     best = if rivals is [only] {
       only
     } else {
-      run_off(edit painter, drafts.portrait, plan, rivals)
+      run_off(edit painter, drafts.portrait(), plan, rivals)
     }
 
     plan = plan.after(best.change)
@@ -67,8 +69,15 @@ fn paint_within(program: Program, budget: Size) -> Sitting fails Declined {
   }
 
   painting = painter.run(plan, budget) catch _ { panic("the plan is within the budget") }
-  Sitting { damage: picture.damage(drafts.portrait, painting.picture), painting, plan, trial_count }
+  Sitting {
+    damage: picture.damage(drafts.portrait(), painting.picture),
+    painting,
+    plan,
+    trial_count,
+  }
 }
+
+fn changes(cuts: [Cut]) -> List<Change> { cuts.map(cut => cut.change) }
 
 fn paint_in_full(program: Program) -> Painting {
   tested claim result.executed <= program.price(program.full_plan())

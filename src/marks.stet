@@ -12,6 +12,9 @@ pub const lanes = 32
 type Lane = Int where 0 <= it < lanes
 type Row = [F32; lanes]
 
+type ColumnEdge = u32 where it <= layers.columns
+type RowEdge = u32 where it <= height
+
 // What one `stroke` instruction paints in each iteration of a batch.
 pub data Marks {
   x: Row,
@@ -26,10 +29,10 @@ pub data Marks {
   opacity: Row,
 
   // The box around the oval, as a range of the panel's columns, and a range of rows of pixels.
-  first_column: [u32; lanes],
-  end_column: [u32; lanes],
-  top: [u32; lanes],
-  bottom: [u32; lanes],
+  first_column: [ColumnEdge; lanes],
+  end_column: [ColumnEdge; lanes],
+  top: [RowEdge; lanes],
+  bottom: [RowEdge; lanes],
 }
 
 // Layers are only good for paint that's within these bounds, and has an opacity from 0 to 1.
@@ -144,26 +147,23 @@ inline fn Marks.shape(edit self, dx: Row, dy: Row, radius: Row, panel: PanelId) 
   slimness = row(k => radius[k] * radius[k] * along[k])
   reach_x = row(k => (dx[k] * dx[k] + dy[k] * dy[k] * slimness[k]).sqrt())
   reach_y = row(k => (dy[k] * dy[k] + dx[k] * dx[k] * slimness[k]).sqrt())
-  left = pixels(width, k => @x[k] - reach_x[k] + 1.0)
-  @top = pixels(height, k => @y[k] - reach_y[k] + 1.0)
-  @bottom = pixels(height, k => @y[k] + reach_y[k] + 1.0)
-  right = pixels(width, k => {
-    edge = @x[k] + reach_x[k] + 1.0
-    if (length_squared[k] > 0.0) & (radius[k] > 0.0) & (@top[k] < @bottom[k]) { edge } else { 0.0 }
-  })
+  for k in 0..lanes {
+    @top[k] = pixel(@y[k] - reach_y[k] + 1.0, height)
+    @bottom[k] = pixel(@y[k] + reach_y[k] + 1.0, height)
+  }
 
   later_panels = u32(panels - 1 - panel)
   for k in 0..lanes {
-    @first_column[k] = (left[k] / tile_width + later_panels) / panels
-    @end_column[k] = ((right[k] + tile_width - 1) / tile_width + later_panels) / panels
+    leaves_mark = (length_squared[k] > 0.0) & (radius[k] > 0.0) & (@top[k] < @bottom[k])
+    left = pixel(@x[k] - reach_x[k] + 1.0, width)
+    right = pixel(@x[k] + reach_x[k] + 1.0, width)
+    end = ((right + tile_width - 1) / tile_width + later_panels) / panels
+    @first_column[k] = (left / tile_width + later_panels) / panels
+    @end_column[k] = if leaves_mark { end } else { 0 }
   }
 }
 
-inline fn pixels(limit: u32, position: fn(Lane) -> F32) -> [u32; lanes] {
-  var whole = [u32(0); lanes]
-  for k in 0..lanes { whole[k] = u32(position(k).to_int_clamped(0, limit)) }
-  whole
-}
+inline fn pixel(position: F32, limit: u32) -> u32 { u32(position.to_int_clamped(0, limit)) }
 
 const no_marks = Marks {
   x: [0.0; lanes],

@@ -16,6 +16,7 @@ pub type Painter {
 }
 
 pub fn Painter.new(program: Program) -> Painter {
+  // This small job also gets the threads started, so that all of them join the first long one.
   easels = parallel.filled_by(layers.panels, id => Easel {
     panel: Panel(id),
     interpreter: Box.of(Interpreter(id)),

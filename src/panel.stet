@@ -3,7 +3,7 @@ import masks
 import cpu/simd512
 import ./canvas { to_byte }
 import ./layers {
-  Channel, Layer, PanelId, Pool, Row, Tile, channel, columns, each_row, rows, tile_pixels,
+  Channel, Layer, PanelId, Pool, Region, Row, Tile, channel, columns, each_row, rows, tile_pixels,
   tile_width,
 }
 import ./marks { Marks }
@@ -13,15 +13,25 @@ import ./picture { Picture, height, width }
 // it leaves every color in doubt anyway.
 type WetTile { paint: Tile, coats: Channel }
 
-pub type Panel { id: PanelId, tiles: List<[WetTile; rows]>, is_clear: Bool = false }
-  where tiles.size == columns
+// `xs` has the coordinates of the pixels in each column. Only the `touched` tiles can have coats.
+pub type Panel {
+  xs: [Channel; columns],
+  touched: Region = [0; columns],
+  tiles: List<[WetTile; rows]>,
+  is_clear: Bool = false,
+} where tiles.size == columns
 
 const zeros = [F32(0); tile_pixels]
 
 // Its tiles are black until it's filled.
 pub fn Panel.new(id: PanelId) -> Panel {
+  var xs = [zeros; columns]
+  for column, edit x in xs {
+    x = channel(k => F32(layers.left_edge(id, column) + k % tile_width))
+  }
+
   black = WetTile { paint: Tile { color: [zeros; 3], clearness: zeros }, coats: zeros }
-  Panel { id, tiles: List.filled(columns, [black; rows]) }
+  Panel { xs, tiles: List.filled(columns, [black; rows]) }
 }
 
 pub simd fn Panel.fill(edit self, paint: Tile) {
@@ -38,11 +48,7 @@ pub fn Panel.clear(edit self) {
   @is_clear = true
 }
 
-// The coordinates of the pixels in each column and each row of tiles.
-const xs = List.filled_by(layers.panels, id => List.filled_by(columns, column => {
-  channel(k => F32(layers.left_edge(id, column) + k % tile_width))
-}))
-
+// The coordinates of the pixels in each row of tiles.
 const ys = List.filled_by(rows, row => channel(k => F32(2 * row + k / tile_width)))
 
 // The most that a stroke can cover each pixel. Add 1 to the index if the tile's upper row is
@@ -61,19 +67,21 @@ pub simd fn Panel.paint(edit self, strokes: [Marks], used: Size) {
     hits |= masks.bitmask_x32(k => (k < used) & (mark.first_column[k] < mark.end_column[k]))
   }
 
-  panel_xs = xs[@id][..]
   while hits != 0 {
     lane = masks.first_set_bit(hits)
     hits &= hits - 1
     for mark in strokes {
       (top, bottom) = (Int(mark.top[lane]), Int(mark.bottom[lane]))
       (y, u_per_y, v_per_y) = (mark.y[lane], mark.u_per_y[lane], mark.v_per_y[lane])
+      span =
+        (u64.max_value() <<% ((top / 2) & 63)) & (u64.max_value() >> (((height - bottom) / 2) & 63))
       opacity = mark.opacity[lane]
       paint = [mark.color[0][lane], mark.color[1][lane], mark.color[2][lane]]
       for column in Int(mark.first_column[lane])..Int(mark.end_column[lane]) {
-        offset_x = channel(k => panel_xs[column][k] - mark.x[lane])
+        offset_x = channel(k => @xs[column][k] - mark.x[lane])
         u_of_x = channel(k => offset_x[k] * mark.u_per_x[lane])
         v_of_x = channel(k => offset_x[k] * mark.v_per_x[lane])
+        @touched[column] |= span
         var outside = top % 2
         for row in top / 2..(bottom + 1) / 2 {
           ceiling = ceilings[outside + 2 * Int(row == bottom / 2)]
@@ -139,13 +147,15 @@ pub simd fn Panel.peel(edit self, edit pool: Pool, ground: Layer) -> Layer {
 // Visits each tile that has had paint since the last visit, and gives its depth.
 inline fn Panel.each_wet_tile(edit self, visit: fn(Size, Row, edit Tile, F32)) {
   for column, edit tiles in @tiles {
-    for row, edit tile in tiles[..] {
-      if masks.bitmask_x16(k => tile.coats[k] > 0.0) == 0 { continue }
+    each_row(replace(edit @touched[column], 0), row => {
+      edit tile = tiles[row]
+      if masks.bitmask_x16(k => tile.coats[k] > 0.0) == 0 { return }
       var depth: i32 = 0
       for coats in tile.coats { depth = max(depth, i32(coats.to_int_clamped(0, 1 << 24))) }
+
       tile.coats = zeros
       visit(column, row, edit tile.paint, F32(depth))
-    }
+    })
   }
 }
 

@@ -35,10 +35,11 @@ pub data Marks {
   bottom: [RowEdge; lanes],
 }
 
-// Layers are only good for paint that's within these bounds, and has an opacity from 0 to 1.
+// Tame paint has its colors within these bounds, and an opacity from 0 to 1.
 const darkest: F32 = -128.0
 const brightest: F32 = 384.0
 
+// Any other paint, which only the plain machine can handle.
 pub data WildPaint {}
 
 pub type Interpreter {

@@ -37,7 +37,7 @@ pub fn Panel.new(id: PanelId) -> Panel {
 pub simd fn Panel.fill(edit self, paint: Tile) {
   simd512.enable()
   for edit column in @tiles {
-    for edit tile in column { tile = WetTile { paint, coats: zeros } }
+    for edit tile in column[..] { tile = WetTile { paint, coats: zeros } }
   }
 
   @is_clear = false
@@ -70,45 +70,52 @@ pub simd fn Panel.paint(edit self, strokes: [Marks], used: Size) {
   while hits != 0 {
     lane = masks.first_set_bit(hits)
     hits &= hits - 1
-    for mark in strokes {
-      (top, bottom) = (Int(mark.top[lane]), Int(mark.bottom[lane]))
-      (y, u_per_y, v_per_y) = (mark.y[lane], mark.u_per_y[lane], mark.v_per_y[lane])
-      span =
-        (u64.max_value() <<% ((top / 2) & 63)) & (u64.max_value() >> (((height - bottom) / 2) & 63))
-      opacity = mark.opacity[lane]
-      paint = [mark.color[0][lane], mark.color[1][lane], mark.color[2][lane]]
-      for column in Int(mark.first_column[lane])..Int(mark.end_column[lane]) {
-        offset_x = channel(k => @xs[column][k] - mark.x[lane])
-        u_of_x = channel(k => offset_x[k] * mark.u_per_x[lane])
-        v_of_x = channel(k => offset_x[k] * mark.v_per_x[lane])
-        @touched[column] |= span
-        var outside = top % 2
-        for row in top / 2..(bottom + 1) / 2 {
-          ceiling = ceilings[outside + 2 * Int(row == bottom / 2)]
-          outside = 0
-          cover = channel(k => {
-            offset_y = ys[row][k] - y
-            u = u_of_x[k] + offset_y * u_per_y
-            v = v_of_x[k] - offset_y * v_per_y
+    for mark in strokes { @paint_oval(mark, lane) }
+  }
+}
 
-            // Doubling is exact, so fusing it changes nothing.
-            strength = (u * u + v * v).mul_add(-2.0, 2.0)
-            positive = if strength > 0.0 { strength } else { 0.0 }
-            (if positive < ceiling[k] { positive } else { ceiling[k] }) * opacity
-          })
+inline fn Panel.paint_oval(edit self, mark: Marks, lane: Size) {
+  (top, bottom) = (Int(mark.top[lane]), Int(mark.bottom[lane]))
+  (y, u_per_y, v_per_y) = (mark.y[lane], mark.u_per_y[lane], mark.v_per_y[lane])
+  opacity = mark.opacity[lane]
+  color = [mark.color[0][lane], mark.color[1][lane], mark.color[2][lane]]
 
-          edit coats = @tiles[column][row].coats
-          coats = channel(k => if cover[k] > 0.0 { coats[k] + 1.0 } else { coats[k] })
+  // The masks only change a box with no rows, and that has no columns either.
+  from_top = u64.max_value() <<% ((top / 2) & 63)
+  to_bottom = u64.max_value() >> (((height - bottom) / 2) & 63)
 
-          edit tile = @tiles[column][row].paint
-          tile.clearness = channel(k => (-tile.clearness[k]).mul_add(cover[k], tile.clearness[k]))
-          for c in 0..3 {
-            tile.color[c] =
-              channel(k => tile.color[c][k] + (paint[c] - tile.color[c][k]) * cover[k])
-          }
-        }
-      }
+  for column in Int(mark.first_column[lane])..Int(mark.end_column[lane]) {
+    @touched[column] |= from_top & to_bottom
+    offset_x = channel(k => @xs[column][k] - mark.x[lane])
+    u_of_x = channel(k => offset_x[k] * mark.u_per_x[lane])
+    v_of_x = channel(k => offset_x[k] * mark.v_per_x[lane])
+    var outside = top % 2
+    for row in top / 2..(bottom + 1) / 2 {
+      ceiling = ceilings[outside + 2 * Int(row == bottom / 2)]
+      outside = 0
+      cover = channel(k => {
+        offset_y = ys[row][k] - y
+        u = u_of_x[k] + offset_y * u_per_y
+        v = v_of_x[k] - offset_y * v_per_y
+
+        // Doubling is exact, so fusing it changes nothing.
+        strength = (u * u + v * v).mul_add(-2.0, 2.0)
+        positive = if strength > 0.0 { strength } else { 0.0 }
+        (if positive < ceiling[k] { positive } else { ceiling[k] }) * opacity
+      })
+
+      @tiles[column][row].blend(color, cover)
     }
+  }
+}
+
+// Fusing a color's multiply and add would round it differently from the plain canvas.
+inline fn WetTile.blend(edit self, color: [F32; 3], cover: Channel) {
+  @coats = channel(k => if cover[k] > 0.0 { @coats[k] + 1.0 } else { @coats[k] })
+  edit tile = @paint
+  tile.clearness = channel(k => (-tile.clearness[k]).mul_add(cover[k], tile.clearness[k]))
+  for c in 0..3 {
+    tile.color[c] = channel(k => tile.color[c][k] + (color[c] - tile.color[c][k]) * cover[k])
   }
 }
 
@@ -167,7 +174,7 @@ pub simd fn Panel.dry(self) -> DryPanel {
   simd512.enable()
   var dried = List.filled(columns, [[[u8(0); tile_pixels]; 3]; rows])
   for column, tiles in @tiles {
-    for row, tile in tiles {
+    for row, tile in tiles[..] {
       for c in 0..3 {
         var bytes = [u8(0); tile_pixels]
         for k in 0..tile_pixels { bytes[k] = to_byte(tile.paint.color[c][k]) }

@@ -34,8 +34,8 @@ pub fn render(picture: Picture, columns: Columns, support: ColorSupport, write: 
   }
 }
 
-// This is half of what a pipe holds, so that its reader can work while the next piece is made.
-const piece_size = 32 * 1024
+// This is well under what a pipe holds, so that its reader can work while the next piece is made.
+const piece_size = 16 * 1024
 
 const longest_line = width * "\u{1b}[38;2;255;255;255;48;2;255;255;255m▀".size + line_end.size
 const line_end = "\u{1b}[0m\n"

@@ -1,10 +1,11 @@
 // The search for the cuts that bring a painting within a budget of instructions.
-import ./drafts { Drafts, Harm }
+import ./drafts { Drafts }
 import ./fees { Fee }
 import ./machine { Painting }
 import ./painter { Painter }
 import ./picture { Damage, Picture }
 import ./program { Change, Plan, Program, fewer_is_cheaper }
+import ./sheaf { Harm }
 
 pub data Sitting { painting: Painting, plan: Plan, damage: Damage, trial_count: Size }
 

@@ -52,7 +52,7 @@ pub fn Drafts.portrait(self) -> Picture {
 // A loop may have two changes. The first plan is the full one, and each later one is the last with
 // one of its changes made.
 pub fn Drafts.weigh(edit self, edit painter: Painter, plan: Plan, changes: [Change]) -> List<Harm> {
-  tested claim result.size == changes.size
+  claim result.size == changes.size
 
   if edit self is :layered(sheaves) {
     if weigh_panels(edit sheaves, edit painter, plan, changes) is some(harms) { return harms }

@@ -29,7 +29,7 @@ pub fn Painter.new(program: Program) -> Painter {
 // stages or uses wild paint.
 pub fn Painter.run(edit self, plan: Plan, fuel: Size) -> Painting fails OutOfFuel {
   require plan.kept.size == @program.loops.size
-  tested claim if succeeds { result.executed <= fuel }
+  claim if succeeds { result.executed <= fuel }
 
   split = @stages else return machine.run(@program, plan, fuel)
 
@@ -69,5 +69,7 @@ pub fn on_each<T: Owned, E>(edit easels: [Easel], job: pure fn(edit Easel) -> T 
 pub type Easel { pub panel: Panel, interpreter: Box<Interpreter> }
 
 pub fn Easel.paint(edit self, stage: Stage, kept: Count) fails WildPaint {
+  claim terminates
+
   @interpreter.run(stage, kept, (strokes, used) => @panel.paint(strokes, used))
 }

@@ -24,13 +24,13 @@ data Trial { harm: Int, saved: Saving }
 // Paints as much of the program as the fee pays for.
 pub fn commission(program: Program, fee: Fee) -> Sitting fails Declined {
   // The painting never runs more instructions than the fee covers, at 1,000 for a cent.
-  tested claim if succeeds { result.painting.executed <= 1000 * fee.units }
+  claim if succeeds { result.painting.executed <= 1000 * fee.units }
 
   // A fee is declined exactly when it doesn't cover the cheapest sketch.
-  tested claim fails == (1000 * fee.units < program.price(program.cheapest_plan()))
+  claim fails == (1000 * fee.units < program.price(program.cheapest_plan()))
 
   // Paying in full gives the picture that the machine paints with nothing skipped.
-  tested claim if 1000 * fee.units >= program.price(program.full_plan()) {
+  claim if 1000 * fee.units >= program.price(program.full_plan()) {
     succeeds and result.painting.picture == paint_in_full(program).picture
   }
 
@@ -40,9 +40,9 @@ pub fn commission(program: Program, fee: Fee) -> Sitting fails Declined {
 
 // Paints the program in at most `budget` instructions. The trial paintings don't count toward that.
 fn paint_within(program: Program, budget: Size) -> Sitting fails Declined {
-  tested claim if succeeds { result.painting.executed <= budget }
-  tested claim fails == (budget < program.price(program.cheapest_plan()))
-  tested claim if succeeds and budget == program.price(program.full_plan()) {
+  claim if succeeds { result.painting.executed <= budget }
+  claim fails == (budget < program.price(program.cheapest_plan()))
+  claim if succeeds and budget == program.price(program.full_plan()) {
     result.painting.picture == paint_in_full(program).picture
   }
 
@@ -81,7 +81,7 @@ fn paint_within(program: Program, budget: Size) -> Sitting fails Declined {
 fn changes(cuts: [Cut]) -> List<Change> { cuts.map(cut => cut.change) }
 
 fn paint_in_full(program: Program) -> Painting {
-  tested claim result.executed <= program.price(program.full_plan())
+  claim result.executed <= program.price(program.full_plan())
 
   var painter = Painter(program)
   painter.run(program.full_plan(), program.price(program.full_plan())) catch _ {
@@ -92,6 +92,13 @@ fn paint_in_full(program: Program) -> Painting {
 // Returns the cuts that could be the gentlest, given the range of each one's harm.
 fn contenders(cuts: [Cut], harms: [Harm]) -> List<Cut> {
   require harms.size == cuts.size
+
+  // A cut is left out only if another is gentler, wherever in their ranges their harms are.
+  claim every at in 0..cuts.size {
+    result.has(cuts[at]) or not every other in 0..cuts.size {
+      harms[at].least * cuts[other].saved <= harms[other].most * cuts[at].saved
+    }
+  }
 
   worst_cases =
     List.filled_by(cuts.size, at => Trial { harm: harms[at].most, saved: cuts[at].saved })

@@ -43,16 +43,23 @@ test "each range holds the harm that the plain machine finds" (seed: u32, is_odd
   }
 }
 
-test "a cat's ranges hold its harms too, and are narrow" {
+test "a cat's ranges hold its harms too, and are narrow, as each loop is cut in turn" {
   set_time_limit(120s)
   program = portrait.program_for(:pewter)
-  changes = List.filled_by(9, loop_id => Change { loop_id, kept: program.loops[loop_id].count / 4 })
-  var painter = Painter(program), drafts = Drafts(edit painter, [])
-  for at, range in drafts.weigh(edit painter, program.full_plan(), changes) {
-    harm =
-      picture.damage(drafts.portrait(), painter.picture(program.full_plan().after(changes[at])))
-    expect range.least <= harm <= range.most
-    expect range.most - range.least < harm / 20
+  var changes =
+    List.filled_by(9, loop_id => Change { loop_id, kept: program.loops[loop_id].count / 16 })
+  var painter = Painter(program), drafts = Drafts(edit painter, changes), plan = program.full_plan()
+  original = drafts.portrait()
+  for loop_id in [3, 0, 1, 4, 2, 8, 5, 7, 6] {
+    damage = picture.damage(original, painter.picture(plan))
+    for at, range in drafts.weigh(edit painter, plan, changes) {
+      harm = picture.damage(original, painter.picture(plan.after(changes[at]))) - damage
+      expect range.least <= harm <= range.most
+      expect range.most - range.least < harm / 20
+    }
+
+    plan = plan.after(changes.first_where(change => change.loop_id == loop_id) else panic("uncut"))
+    changes.retain(change => change.loop_id != loop_id)
   }
 }
 

@@ -70,6 +70,22 @@ test contending {
   [(-2, -1), (-6, -5)]       => [2]
 }
 
+// Returns the loop that a run-off chooses, when each would be cut to half and save the same.
+fn run_off_winner(rows: List<Row>) -> Size {
+  program = program_of(rows)
+  cuts =
+    List.filled_by(rows.size, loop_id => Cut { change: Change { loop_id, kept: 6 }, saved: 30 })
+  var painter = Painter(program)
+  portrait = painter.picture(program.full_plan())
+  run_off(edit painter, portrait, program.full_plan(), cuts).change.loop_id
+}
+
+test run_off_winner {
+  [bold, faint]        => 1
+  [faint, bold]        => 0
+  [bold, faint, faint] => 1
+}
+
 // The model knows nothing of prices. It learns what a plan costs by running it.
 fn model_run(program: Program, kept: List<Count>) -> Painting {
   machine.run(program, Plan { kept }, 9999) catch _ { panic("the programs are small") }

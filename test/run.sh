@@ -37,3 +37,15 @@ STET_CORES=1 "$PROGRAM" 0.40 --color full --itemize > one
 "$PROGRAM" 0.40 --color full --itemize > many
 cmp one many
 grep -q '^whiskers ' many
+
+# These checksums are from the first painter, which painted every trial on the plain machine.
+show() { "$PROGRAM" "$2" --cat "$1" --width 160 --color full --itemize; }
+
+for cat in marmalade pewter domino mocha; do
+  for fee in 0.06 0.10 0.15 0.25 0.50 1 2 3 5 10; do show $cat $fee; done
+done > gallery
+[ "$(cksum < gallery)" = "2680066298 14807738" ] || fail "the gallery has changed"
+
+# Each of these sittings has a round that's too close to call without a run-off.
+{ show mocha 2.04; show marmalade 9.58; show domino 0.43; show pewter 7.41; } > close
+[ "$(cksum < close)" = "1526493659 1477765" ] || fail "a close sitting has changed"

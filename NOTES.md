@@ -22,3 +22,4 @@
 - Damage is measured on the whole 160 by 128 canvas, so `--width` and `--color` don't change the painting.
 - A pipe, or a terminal of unknown size, gets a picture 80 characters wide.
 - With `--color auto`, a pipe, `NO_COLOR` or a terminal with fewer than 256 colors gets shades in ASCII, drawn for a dark background.
+- If a pipe's reader leaves before the picture is written, as `head` may, the painter stops quietly with exit code 141.

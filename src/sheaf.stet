@@ -1,5 +1,4 @@
 // The layers and scores that `drafts` keeps for one panel.
-import hint
 import masks
 import cpu/simd512
 import ./layers { Layer, Pool, Region, Tile, channel, columns, each_row, rows }
@@ -156,7 +155,6 @@ simd fn Level.harm(self, kept: Count, current: Scores) -> Harm {
 simd fn Sheaf.update_scores(edit self, column: Size) {
   require column < columns
 
-  hint.no_inline()
   simd512.enable()
   var relevant = [u64(0); most_stages], unscored = [[u64(0); 2]; most_stages], wanted: u64 = 0
   for at, edit level in @levels {

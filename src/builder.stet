@@ -29,7 +29,7 @@ pub type Builder {
 pub fn build(draw: fn(edit Builder)) -> Program {
   var builder = Builder {}
   draw(edit builder)
-  Program { code: take builder.code, loops: take builder.loops }
+  Program.of(take builder.code, take builder.loops) else panic("`repeat` lists each loop")
 }
 
 // Adds a loop of `count` iterations, which a plan may cut to as few as `fewest`. `draw` also gets
@@ -47,12 +47,13 @@ pub fn Builder.repeat(
   outer_constants = copy @constants
   outer_registers = @registers_used
   @body = []
+  begin = @code.size
   stretch = @compute(false, to => :begin(to, id))
   draw(edit self, stretch)
 
   var body = @body.take() else panic("only `repeat` closes a loop")
   body.push(:repeat(u16(@code.size)))
-  @loops.push(Loop { name, count, fewest, size: body.size })
+  @loops.push(Loop { name, count, fewest, begin, start: @code.size, size: body.size })
   @code.append(body)
   @constants = outer_constants
   @registers_used = outer_registers

@@ -18,7 +18,7 @@ test "what doesn't vary is moved ahead of the loop, and a number is loaded once"
     :stroke(3, 2, 4, 2),
     :repeat(3),
   ]
-  expect program.loops == [Loop { name: "dots", count: 8, fewest: 2, size: 4 }]
+  expect program.loops == [Loop { name: "dots", count: 8, fewest: 2, begin: 0, start: 3, size: 4 }]
 }
 
 // Each loop takes over 200 registers, and paints one pixel with the sum of its numbers.

@@ -1,7 +1,7 @@
 // The bytecode interpreter.
 import ./canvas { Brush, Canvas, Color, Stroke, within_unit }
 import ./picture { Picture }
-import ./program { Plan, Program }
+import ./program { Plan, Program, after_loops, repeated_work, work_grows }
 
 pub data Painting { picture: Picture, executed: Size }
 pub data OutOfFuel {}
@@ -10,12 +10,34 @@ pub data OutOfFuel {}
 pub simd fn run(program: Program, plan: Plan, fuel: Size) -> Painting fails OutOfFuel {
   require plan.kept.size == program.loops.size
   claim if succeeds { result.executed <= fuel }
+
+  // A plan runs exactly its price.
+  claim if succeeds { result.executed == program.work(plan) }
+  claim fails == (fuel < program.work(plan))
   claim terminates
 
   var canvas = Canvas(), brush = Brush {}, r = [F32(0); 256]
   var next: Size = 0, executed: Size = 0, countdown: u32 = 0
+  spec var finished = 0  // the number of loops that are behind it
   while next < program.code.size {
+    invariant 0 <= finished <= program.loops.size
+    invariant after_loops(program.loops, finished) <= next <= program.code.size
+    invariant if finished < program.loops.size and next > program.loops[finished].begin {
+      current = program.loops[finished]
+      repeats = plan.kept[finished] - 1 - countdown
+      next <= current.end()
+        and repeats >= 0
+        and (next >= current.start or repeats == 0)
+        and executed == next + repeated_work(program, plan, finished) + repeats * current.size
+    } else {
+      countdown == 0 and executed == next + repeated_work(program, plan, finished)
+    }
+
     decreases fuel - executed
+
+    proof if finished < program.loops.size {
+      work_grows(program, plan, finished + 1, program.loops.size)
+    }
 
     if executed >= fuel { fail OutOfFuel {} }
     instruction = program.code[next]
@@ -51,6 +73,8 @@ pub simd fn run(program: Program, plan: Plan, fuel: Size) -> Painting fails OutO
       :repeat(start) => if countdown > 0 {
         countdown -= 1
         next = start
+      } else {
+        spec finished += 1
       }
     }
   }

@@ -6,7 +6,7 @@ import ./program { Count, Instruction, Loop }
 fn result_of(code: List<Instruction>) -> u8 {
   before: List<Instruction> = [:constant(1, 200.0), :constant(2, 12.0), :constant(3, 0.25)]
   after: List<Instruction> = [:color(0, 0, 0), :stroke(9, 9, 2, 9)]
-  program = Program { code: before + code + after, loops: [] }
+  program = Program.of(before + code + after, []) else panic("the code has a loop")
   painting = run(program, program.full_plan(), 100) catch _ { panic("the code is short") }
   painting.picture.pixel(0, 0).red
 }
@@ -48,8 +48,8 @@ test "noise is spread evenly, and two salts have nothing in common" {
 
 // Paints a dot at x = 4, 0, 12 and 8 in turn, in a gray that's ten times the loop's stretch.
 fn dots() -> Program {
-  Program {
-    code: [
+  Program.of(
+    [
       :constant(1, 16.0),
       :constant(2, 10.0),
       :constant(3, 1.0),
@@ -61,8 +61,8 @@ fn dots() -> Program {
       :stroke(5, 0, 3, 0),
       :repeat(6),
     ],
-    loops: [Loop { name: "dots", count: 4, fewest: 1, size: 4 }],
-  }
+    [Loop { name: "dots", count: 4, fewest: 1, begin: 3, start: 6, size: 4 }],
+  ) else panic("the loop is misplaced")
 }
 
 fn grays(kept: Count) -> List<u8> {

@@ -34,10 +34,70 @@ pub type Count = Int where 1 <= it <= 1_000_000
 
 // `fewest` is the number of iterations below which the painter won't go. `size` is the number of
 // instructions in one iteration, including its `repeat`.
-pub data Loop { name: Text, count: Count, fewest: Count, size: Count } where fewest <= count
+pub data Loop {
+  name: Text,
+  count: Count,
+  fewest: Count,
+  begin: Size,  // the address of its `begin`
+  start: Size,  // the address that each iteration starts at
+  size: Count,
+} where fewest <= count
+
+// Returns the address of its `repeat`.
+pub fn Loop.end(self) -> Int { @start + @size - 1 }
 
 // Loops don't nest, and `repeat` is the only jump.
-pub data Program { code: List<Instruction>, loops: List<Loop> }
+pub type Program { pub readonly code: List<Instruction>, pub readonly loops: List<Loop> }
+  // The code has just the loops that are listed, so a price can be worked out from the list.
+  claim has_loops(@code, @loops)
+
+pub spec fn has_loops(code: [Instruction], loops: [Loop]) -> Bool {
+  is_straight(code, after_loops(loops, loops.size), code.size) and every id, each in loops {
+    is_straight(code, after_loops(loops, id), each.begin)
+      and is_straight(code, each.begin + 1, each.end())
+      and each.begin < each.start
+      and code.get(each.begin) is some(:begin(_, named))
+      and named == id
+      and code.get(each.end()) is some(:repeat(start))
+      and start == each.start
+  }
+}
+
+// The address that follows the first `n` loops.
+pub spec fn after_loops(loops: [Loop], n: Int) -> Int {
+  if 0 < n <= loops.size { loops[n - 1].end() + 1 } else { 0 }
+}
+
+pub spec fn is_straight(code: [Instruction], from: Int, to: Int) -> Bool {
+  0 <= from <= to <= code.size
+    and every at in from..to { code[at] is not :begin(_, _) | :repeat(_) }
+}
+
+// Returns none if the code doesn't match the list of loops.
+pub fn Program.of(take code: List<Instruction>, take loops: List<Loop>) -> Program? {
+  var at = 0
+  for id, each in loops {
+    invariant at == after_loops(loops, id)
+
+    some(:begin(_, named)) = code.get(each.begin) else return none
+    some(:repeat(start)) = code.get(each.end()) else return none
+    if named != id or start != each.start or not (at <= each.begin < each.start) { return none }
+    if has_control(code, at, each.begin) or has_control(code, each.begin + 1, each.end()) {
+      return none
+    }
+
+    at = each.end() + 1
+  }
+
+  if has_control(code, at, code.size) { none } else { Program { code, loops } }
+}
+
+fn has_control(code: [Instruction], from: Size, to: Size) -> Bool {
+  require from <= to <= code.size
+  claim result == not is_straight(code, from, to)
+
+  any at in from..to { code[at] is :begin(_, _) | :repeat(_) }
+}
 
 // For each of a program's loops, how many iterations to run. A loop counts down to 0, so the ones
 // that are skipped are the earliest, whose paint would mostly have been covered up.
@@ -69,12 +129,17 @@ pub fn Program.cheapest_plan(self) -> Plan {
 // Returns the number of instructions that the plan will run, without running them.
 pub fn Program.price(self, plan: Plan) -> Size {
   require plan.kept.size == @loops.size
-  claim result == @code.size + repeated_work(self, plan, @loops.size)
+  claim result == @work(plan)
 
   var total = @code.size
   for id, each in @loops { total += (plan.kept[id] - 1) * each.size }
 
   total
+}
+
+// A plan's price, for claims.
+pub spec fn Program.work(self, plan: Plan) -> Int {
+  @code.size + repeated_work(self, plan, @loops.size)
 }
 
 // The instructions that the first `n` loops run after their first iterations.
@@ -90,4 +155,11 @@ pub proof fn fewer_is_cheaper(program: Program, fewer: Plan, more: Plan, n: Int)
   claim repeated_work(program, fewer, n) <= repeated_work(program, more, n)
 
   if n > 0 { fewer_is_cheaper(program, fewer, more, n - 1) }
+}
+
+pub proof fn work_grows(program: Program, plan: Plan, few: Int, many: Int) {
+  require 0 <= few <= many <= program.loops.size, many <= plan.kept.size
+  claim repeated_work(program, plan, few) <= repeated_work(program, plan, many)
+
+  if few < many { work_grows(program, plan, few, many - 1) }
 }

@@ -1,15 +1,14 @@
+import ./builder
 import ./canvas { Canvas }
 import ./machine { Painting }
-import ./program { Loop, Plan }
+import ./program { Plan }
 
 test "a cut-price receipt" {
-  program = Program {
-    code: List.filled(12, :brush(0, 0)),
-    loops: [
-      Loop { name: "fur", count: 2000, fewest: 1, size: 10 },
-      Loop { name: "eyes", count: 4, fewest: 1, size: 2 },
-    ],
-  }
+  // Each loop also has a `begin` and a `repeat`.
+  program = builder.build((edit studio) => {
+    studio.repeat("fur", 2000, 1, (edit b, _) => for _ in 0..9 { _ = b.noise() })
+    studio.repeat("eyes", 4, 1, (edit b, _) => { _ = b.noise() })
+  })
 
   sitting = Sitting {
     painting: Painting { picture: Canvas().dry(), executed: 4998 },
@@ -19,7 +18,7 @@ test "a cut-price receipt" {
   }
 
   expect caption("Tom", 0.05, program, sitting)
-    == "Tom, for $0.05 (full price $0.21)\n4,998 of 20,008 instructions, 20.0% damage, 7 trial paintings."
+    == "Tom, for $0.05 (full price $0.21)\n4,998 of 20,010 instructions, 20.0% damage, 7 trial paintings."
   expect itemize(program, sitting)
     == "fur       #####...............    499 of 2,000\neyes      ####################      4 of 4"
 }

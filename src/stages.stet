@@ -23,35 +23,23 @@ pub fn Stage.is_for(self, change: Change) -> Bool { @loop_id is some(id) and id 
 pub fn split(program: Program) -> List<Stage>? {
   code = program.code[..]
   var stages = List<Stage>(), is_looped = List.filled(code.size, false), at: Size = 0
-  for id in 0..=program.loops.size {
-    begin = first_control(code, at)
-    if code[at..begin].any(is_stroke) {
-      stages.push(try stage_of(none, 1, code[..at], is_looped, code[at..begin]))
+  for id, each in program.loops {
+    if code[at..each.begin].any(is_stroke) {
+      stages.push(try stage_of(none, 1, code[..at], is_looped, code[at..each.begin]))
     }
 
-    if id == program.loops.size {
-      return if begin == code.size { stages } else { none }
-    }
-
-    end = first_control(code, min(begin + 1, code.size))
-    some(:begin(_, loop_id)) = code.get(begin) else return none
-    some(:repeat(start)) = code.get(end) else return none
-    if loop_id != id or start <= begin or end + 1 - start != program.loops[id].size { return none }
-    if code[begin..start].any(is_stroke) { return none }
-
-    stages.push(
-      try stage_of(loop_id, program.loops[id].count, code[..start], is_looped, code[start..end])
-    )
+    (start, end) = (each.start, each.end())
+    if code[each.begin..start].any(is_stroke) { return none }
+    stages.push(try stage_of(LoopId(id), each.count, code[..start], is_looped, code[start..end]))
     is_looped[start..end].fill(true)
     at = end + 1
   }
 
-  none
-}
+  if code[at..].any(is_stroke) {
+    stages.push(try stage_of(none, 1, code[..at], is_looped, code[at..]))
+  }
 
-// Returns the address of the next `begin` or `repeat`, or else the end of the code.
-fn first_control(code: [Instruction], from: Size) -> Size {
-  from + (code[from..].find_where(each => each is :begin(_, _) | :repeat(_)) else code.size - from)
+  stages
 }
 
 fn is_stroke(instruction: Instruction) -> Bool { instruction is :stroke(_, _, _, _) }

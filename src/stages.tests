@@ -2,9 +2,18 @@ import ./cats { Cat }
 import ./portrait
 import ./program { Loop }
 
-// Makes a program whose loops have these sizes.
-fn program_of(code: List<Instruction>, sizes: List<Int>) -> Program {
-  Program { code, loops: sizes.map(size => Loop { name: "loop", count: 9, fewest: 1, size }) }
+// Makes a program whose loops have these begins, starts and sizes.
+fn program_of(code: List<Instruction>, layout: List<(Int, Int, Int)>) -> Program {
+  loops = layout.map(((begin, start, size)) => Loop {
+    name: "loop",
+    count: 9,
+    fewest: 1,
+    begin,
+    start,
+    size,
+  })
+
+  Program.of(code, loops) else panic("a loop is misplaced")
 }
 
 test "a stage gets just the earlier instructions that it relies on" {
@@ -20,7 +29,7 @@ test "a stage gets just the earlier instructions that it relies on" {
       :stroke(1, 3, 9, 3),
       :repeat(6),
     ],
-    [3],
+    [(4, 6, 3)],
   )
 
   expect split(program) == [
@@ -39,31 +48,23 @@ test "each cat is its nine loops and its pupils" {
   expect stages.map(stage => stage.loop_id) == [0, 1, 2, 3, 4, 5, 6, none, 7, 8]
 }
 
-fn can_split(code: List<Instruction>, sizes: List<Int>) -> Bool {
-  split(program_of(code, sizes)) is not none
+fn can_split(code: List<Instruction>, layout: List<(Int, Int, Int)>) -> Bool {
+  split(program_of(code, layout)) is not none
 }
 
 test can_split {
-  [], []                                         => true
-  [:begin(0, 0), :repeat(1)], [1]                => true
+  [], []                                  => true
+  [:begin(0, 0), :repeat(1)], [(0, 1, 1)] => true
 
   // An iteration uses the one before.
-  [:begin(0, 0), :add(1, 1, 0), :repeat(1)], [2] => false
-  [:begin(0, 0), :stroke(0, 0, 0, 0), :color(0, 0, 0), :repeat(1)], [3] => false
+  [:begin(0, 0), :add(1, 1, 0), :repeat(1)], [(0, 1, 2)] => false
+  [:begin(0, 0), :stroke(0, 0, 0, 0), :color(0, 0, 0), :repeat(1)], [(0, 1, 3)] => false
 
   // A stage uses what another loop left.
-  [:begin(0, 0), :repeat(1), :stroke(0, 0, 0, 0)], [1] => false
-  [:begin(0, 0), :brush(0, 0), :repeat(1), :stroke(1, 1, 1, 1)], [2] => false
+  [:begin(0, 0), :repeat(1), :stroke(0, 0, 0, 0)], [(0, 1, 1)] => false
+  [:begin(0, 0), :brush(0, 0), :repeat(1), :stroke(1, 1, 1, 1)], [(0, 1, 2)] => false
 
   // Something between `begin` and the loop paints, or uses the countdown.
-  [:begin(0, 0), :stroke(0, 0, 0, 0), :repeat(2)], [1] => false
-  [:begin(0, 0), :noise(1, 1), :stroke(1, 1, 1, 1), :repeat(2)], [2] => false
-
-  // The code doesn't match the list of loops.
-  [:begin(0, 0), :repeat(1)], [2]                => false
-  [:begin(0, 0), :repeat(1)], []                 => false
-  [:begin(0, 0), :repeat(0)], [2]                => false
-  [:begin(0, 1), :repeat(1)], [1]                => false
-  [:begin(0, 0)], [1]                            => false
-  [], [1]                                        => false
+  [:begin(0, 0), :stroke(0, 0, 0, 0), :repeat(2)], [(0, 2, 1)] => false
+  [:begin(0, 0), :noise(1, 1), :stroke(1, 1, 1, 1), :repeat(2)], [(0, 2, 2)] => false
 }

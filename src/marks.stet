@@ -47,26 +47,27 @@ pub type Interpreter {
   color: [Row; 3] = [[0.0; lanes]; 3],
   radius: Row = [0.0; lanes],
   opacity: Row = [0.0; lanes],
-  marks: List<Marks> = [],
+  pub readonly marks: List<Marks> = [],
   panel: PanelId,
 }
 
 pub fn Interpreter.new(panel: PanelId) -> Interpreter { Interpreter { panel } }
 
-// Runs `kept` of a stage's iterations. For each batch, `paint` gets the marks of each
-// stroke in the body, and the number of lanes that are in use.
-pub fn Interpreter.run(edit self, stage: Stage, kept: Count, paint: fn([Marks], Size))
-    fails WildPaint {
+// Gets ready to run `kept` of a stage's iterations.
+pub fn Interpreter.set_up(edit self, stage: Stage, kept: Count) fails WildPaint {
   Brush { color, radius, opacity } = Brush {}
   @color = [[color.red; lanes], [color.green; lanes], [color.blue; lanes]]
   (@radius, @opacity) = ([radius; lanes], [opacity; lanes])
+  _ = @execute(stage.setup, stage.stretch(kept), 0)
+}
 
-  stretch = F32(stage.count) / F32(kept)
-  _ = @execute(stage.setup, stretch, 0)
-  for done in 0..kept by lanes {
-    strokes = @execute(stage.body, stretch, u32(kept - 1 - done))
-    paint(@marks[..strokes], min(kept - done, lanes))
-  }
+// Runs the batch that follows the first `done` iterations. Returns how many of `marks` it has
+// filled, which is one for each stroke in the body.
+pub fn Interpreter.run_batch(edit self, stage: Stage, kept: Count, done: Size) -> Size
+    fails WildPaint {
+  require done < kept
+
+  @execute(stage.body, stage.stretch(kept), u32(kept - 1 - done))
 }
 
 // Runs the code, whose countdown is `first` in lane 0. Returns how many `marks` it has filled.

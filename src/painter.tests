@@ -27,7 +27,7 @@ test "so is each cat, without the plain machine's help" {
   split = stages.split(program) else panic("a cat can't be split")
   plan = each(program.full_plan(), program.cheapest_plan())
   var painter = Painter(program)
-  expect painter.paint(split, plan) == machine.run(program, plan, 1_000_000).picture
+  expect painter.paint(split, plan) == machine.run(program, plan, 1_000_000)
 }
 
 test "so are strokes and paint that are absurd" {

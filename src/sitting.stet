@@ -84,9 +84,7 @@ fn paint_in_full(program: Program) -> Painting {
   claim result.executed <= program.price(program.full_plan())
 
   var painter = Painter(program)
-  painter.run(program.full_plan(), program.price(program.full_plan())) catch _ {
-    panic("a plan runs as many instructions as its price")
-  }
+  painter.run(program.full_plan(), program.price(program.full_plan())) catch _ { never }
 }
 
 // Returns the cuts that could be the gentlest, given the range of each one's harm.

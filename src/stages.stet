@@ -1,29 +1,72 @@
 // Splits a program into stages that can be painted apart from each other. That lets the painter run
 // many iterations at once, and try a cut by repainting just one loop.
 import bitset { BitSet }
-import ./program { Change, Count, Instruction, LoopId, Plan, Program, Register }
+import ./program { Change, Count, Instruction, LoopId, Plan, Program, Register, repeated_work }
 
 // A loop, or a run of code between loops that has strokes. A stage's strokes depend on nothing in
 // the plan but its own loop's count, and no iteration uses what another computed.
-pub data Stage {
-  loop_id: LoopId?,
-  count: Count,              // its iterations when none are skipped
-  setup: List<Instruction>,  // the earlier instructions that the body relies on
-  body: List<Instruction>,   // one iteration, without its `repeat`
+pub type Stage {
+  pub readonly loop_id: LoopId?,
+  pub readonly count: Count,              // its iterations when none are skipped
+  pub readonly setup: List<Instruction>,  // the earlier instructions that the body relies on
+  pub readonly body: List<Instruction>,   // one iteration, without its `repeat`
+}
+  claim has_no_jumps(@setup), has_no_jumps(@body)
+
+pub spec fn has_no_jumps(code: [Instruction]) -> Bool {
+  every instruction in code { instruction is not :repeat(_) }
 }
 
 pub fn Stage.kept(self, plan: Plan) -> Count {
   if @loop_id is some(id) { plan.kept[id] } else { 1 }
 }
 
+pub fn Stage.stretch(self, kept: Count) -> F32 { F32(@count) / F32(kept) }
+
+// Returns the number of instructions in an iteration, including its `repeat`.
+pub fn Stage.size(self) -> Int { @body.size + 1 }
+
+// The number of times that a plan has a stage run, for claims.
+pub spec fn Stage.iterations(self, plan: Plan) -> Count {
+  if @loop_id is some(id) and id < plan.kept.size { plan.kept[id] } else { 1 }
+}
+
+// The instructions that the stages run after their first iterations.
+pub spec fn repeated_in(stages: [Stage], plan: Plan) -> Int {
+  stages.sum(stage => (stage.iterations(plan) - 1) * (stage.body.size + 1))
+}
+
 pub fn Stage.is_for(self, change: Change) -> Bool { @loop_id is some(id) and id == change.loop_id }
+
+// On any plan, the stages run as many instructions as the program does.
+pub spec fn is_split_of(stages: [Stage], program: Program) -> Bool {
+  are_within(stages, program.loops.size) and every plan: Plan {
+    if plan.kept.size == program.loops.size {
+      program.code.size + repeated_in(stages, plan) == program.work(plan)
+    }
+  }
+}
+
+pub spec fn are_within(stages: [Stage], loop_count: Int) -> Bool {
+  every stage in stages {
+    if stage.loop_id is some(id) { id < loop_count }
+  }
+}
 
 // Returns the stages in the order that they paint, or none if the program can't be split. Each loop
 // is one of them.
 pub fn split(program: Program) -> List<Stage>? {
+  claim if result is some(stages) { is_split_of(stages, program) }
+
   code = program.code[..]
   var stages = List<Stage>(), is_looped = List.filled(code.size, false), at: Size = 0
   for id, each in program.loops {
+    invariant every plan: Plan {
+      if plan.kept.size == program.loops.size {
+        repeated_in(stages, plan) == repeated_work(program, plan, id)
+      }
+    }
+
     if code[at..each.begin].any(is_stroke) {
       stages.push(try stage_of(none, 1, code[..at], is_looped, code[at..each.begin]))
     }
@@ -52,6 +95,8 @@ fn stage_of(
   is_looped: [Bool],
   body: [Instruction],
 ) -> Stage? {
+  proved require has_no_jumps(body)
+
   var needed = BitSet(), written = BitSet()
   for instruction in reverse body {
     if output(instruction) is some(place) {

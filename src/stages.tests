@@ -32,15 +32,11 @@ test "a stage gets just the earlier instructions that it relies on" {
     [(4, 6, 3)],
   )
 
-  expect split(program) == [
-    Stage { loop_id: none, count: 1, setup: [], body: copy program.code[..4] },
-    Stage {
-      loop_id: 0,
-      count: 9,
-      setup: [:constant(9, 0.0), :constant(2, 6.0), :brush(2, 2), :begin(3, 0)],
-      body: copy program.code[6..8],
-    },
-  ]
+  stages = split(program) else panic("it can't be split")
+  expect stages.map(stage => (stage.loop_id, stage.count)) == [(none, 1), (0, 9)]
+  expect stages[0].setup == [] and stages[0].body == program.code[..4]
+  expect stages[1].setup == [:constant(9, 0.0), :constant(2, 6.0), :brush(2, 2), :begin(3, 0)]
+  expect stages[1].body == program.code[6..8]
 }
 
 test "each cat is its nine loops and its pupils" {

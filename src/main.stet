@@ -1,4 +1,6 @@
 // The command. It's the only module that reaches the terminal.
+must terminate
+
 import cli
 import colors { ColorSupport }
 import io

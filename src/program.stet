@@ -107,9 +107,18 @@ pub data Plan { kept: List<Count> }
 pub data Change { loop_id: Size, kept: Count }
 
 pub fn Plan.after(self, change: Change) -> Plan {
+  require change.loop_id < @kept.size
+  claim result.kept == @kept.with_item_at(change.loop_id, change.kept)
+
   var kept = copy @kept
   kept[change.loop_id] = change.kept
   Plan { kept }
+}
+
+// Each loop runs at least its fewest iterations, and at most all of them.
+pub spec fn Program.allows(self, plan: Plan) -> Bool {
+  plan.kept.size == @loops.size
+    and every id, each in @loops { each.fewest <= plan.kept[id] <= each.count }
 }
 
 pub fn Program.full_plan(self) -> Plan {
@@ -162,4 +171,18 @@ pub proof fn work_grows(program: Program, plan: Plan, few: Int, many: Int) {
   claim repeated_work(program, plan, few) <= repeated_work(program, plan, many)
 
   if few < many { work_grows(program, plan, few, many - 1) }
+}
+
+pub proof fn change_saves(program: Program, plan: Plan, change: Change, n: Int) {
+  require change.loop_id < program.loops.size,
+    plan.kept.size == program.loops.size,
+    0 <= n <= program.loops.size
+  claim repeated_work(program, plan, n) - repeated_work(program, plan.after(change), n)
+    == if change.loop_id < n {
+      (plan.kept[change.loop_id] - change.kept) * program.loops[change.loop_id].size
+    } else {
+      0
+    }
+
+  if n > 0 { change_saves(program, plan, change, n - 1) }
 }

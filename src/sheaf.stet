@@ -10,7 +10,7 @@ import ./stack { Stack }
 import ./stages { Stage }
 
 // The damage that a cut adds is from `least` to `most`.
-pub data Harm { least: Int, most: Int }
+pub data Harm { least: Int, most: Int } where least <= most
 
 // The range of each tile's damage.
 type Scores { least: [[i32; rows]; columns], most: [[i32; rows]; columns] }

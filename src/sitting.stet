@@ -4,7 +4,7 @@ import ./fees { Fee }
 import ./machine { Painting }
 import ./painter { Painter }
 import ./picture { Damage, Picture }
-import ./program { Change, Plan, Program, fewer_is_cheaper }
+import ./program { Change, Plan, Program, change_saves, fewer_is_cheaper }
 import ./sheaf { Harm }
 
 pub data Sitting { painting: Painting, plan: Plan, damage: Damage, trial_count: Size }
@@ -26,6 +26,16 @@ pub fn commission(program: Program, fee: Fee) -> Sitting fails Declined {
   // The painting never runs more instructions than the fee covers, at 1,000 for a cent.
   claim if succeeds { result.painting.executed <= 1000 * fee.units }
 
+  // The count is that of the plan on the receipt, which leaves each loop its fewest iterations.
+  claim if succeeds {
+    program.allows(result.plan) and result.painting.executed == program.work(result.plan)
+  }
+
+  // Less than one iteration's worth of a short fee goes unspent.
+  claim if succeeds and 1000 * fee.units < program.price(program.full_plan()) {
+    is_nearly_spent(program, result.plan, 1000 * fee.units)
+  }
+
   // A fee is declined exactly when it doesn't cover the cheapest sketch.
   claim fails == (1000 * fee.units < program.price(program.cheapest_plan()))
 
@@ -38,9 +48,21 @@ pub fn commission(program: Program, fee: Fee) -> Sitting fails Declined {
   paint_within(program, fees.covered(fee, program.price(program.full_plan())))
 }
 
+spec fn is_nearly_spent(program: Program, plan: Plan, budget: Int) -> Bool {
+  any each in program.loops { budget - program.work(plan) < each.size }
+}
+
 // Paints the program in at most `budget` instructions. The trial paintings don't count toward that.
 fn paint_within(program: Program, budget: Size) -> Sitting fails Declined {
   claim if succeeds { result.painting.executed <= budget }
+  claim if succeeds {
+    program.allows(result.plan) and result.painting.executed == program.work(result.plan)
+  }
+
+  claim if succeeds and budget < program.price(program.full_plan()) {
+    is_nearly_spent(program, result.plan, budget)
+  }
+
   claim fails == (budget < program.price(program.cheapest_plan()))
   claim if succeeds and budget == program.price(program.full_plan()) {
     result.painting.picture == paint_in_full(program).picture
@@ -57,19 +79,20 @@ fn paint_within(program: Program, budget: Size) -> Sitting fails Declined {
   var drafts =
     Drafts(edit painter, changes(possible_cuts(program, plan, program.price(plan) - budget)))
   while program.price(plan) > budget {
-    cuts = possible_cuts(program, plan, program.price(plan) - budget)
-    rivals = contenders(cuts, drafts.weigh(edit painter, plan, changes(cuts)))
-    best = if rivals is [only] {
-      only
-    } else {
-      run_off(edit painter, drafts.portrait(), plan, rivals)
-    }
+    invariant identical(painter.program, program) and program.allows(plan)
+    invariant program.work(plan) > budget or is_nearly_spent(program, plan, budget)
+    decreases plan.kept.sum()
 
+    proof can_be_cut(program, plan)
+    cuts = possible_cuts(program, plan, program.price(plan) - budget)
+    harms = drafts.weigh(edit painter, plan, changes(cuts))
+    best = choose(edit painter, drafts, plan, cuts, harms)
+    proof change_saves(program, plan, best.change, program.loops.size)
     plan = plan.after(best.change)
     trial_count += cuts.size
   }
 
-  painting = painter.run(plan, budget) catch _ { panic("the plan is within the budget") }
+  painting = painter.run(plan, budget) catch _ { never }
   Sitting {
     damage: picture.damage(drafts.portrait(), painting.picture),
     painting,
@@ -87,9 +110,21 @@ fn paint_in_full(program: Program) -> Painting {
   painter.run(program.full_plan(), program.price(program.full_plan())) catch _ { never }
 }
 
+// Chooses by the ranges if they single out a cut, and otherwise by a run-off.
+fn choose(edit painter: Painter, drafts: Drafts, plan: Plan, cuts: [Cut], harms: [Harm]) -> Cut {
+  proved require harms.size == cuts.size, cuts.size > 0
+  claim cuts.has(result)
+  claim identical(painter.program, old painter.program)
+
+  rivals = contenders(cuts, harms)
+  if rivals is [only] { only } else { run_off(edit painter, drafts.portrait(), plan, rivals) }
+}
+
 // Returns the cuts that could be the gentlest, given the range of each one's harm.
 fn contenders(cuts: [Cut], harms: [Harm]) -> List<Cut> {
   require harms.size == cuts.size
+  claim result.is_empty() == cuts.is_empty()
+  claim every cut in result { cuts.has(cut) }
 
   // A cut is left out only if another is gentler, wherever in their ranges their harms are.
   claim every at in 0..cuts.size {
@@ -111,18 +146,31 @@ fn contenders(cuts: [Cut], harms: [Harm]) -> List<Cut> {
 
 // Chooses among cuts by painting each of them stroke by stroke.
 fn run_off(edit painter: Painter, portrait: Picture, plan: Plan, cuts: [Cut]) -> Cut {
+  proved require cuts.size > 0
+  claim cuts.has(result)
+  claim identical(painter.program, old painter.program)
+
   damage = picture.damage(portrait, painter.picture(plan))
   trials = cuts.map(cut => Trial {
     harm: picture.damage(portrait, painter.picture(plan.after(cut.change))) - damage,
     saved: cut.saved,
   })
 
-  cuts[gentlest(trials) else panic("a plan that costs more than the cheapest can be cut")]
+  cuts[gentlest(trials) else never]
 }
 
 // Lists each loop with each share skipped. No cut goes below a loop's fewest iterations, or skips
 // more than it takes to save `excess` instructions.
 fn possible_cuts(program: Program, plan: Plan, excess: Saving) -> List<Cut> {
+  proved require program.allows(plan)
+  claim every cut in result {
+    is_cut_of(program, plan, cut) and cut.saved - program.loops[cut.change.loop_id].size < excess
+  }
+
+  claim if result.is_empty() {
+    every id, each in program.loops { plan.kept[id] == each.fewest }
+  }
+
   var cuts = List<Cut>()
   for id, each in program.loops {
     most = min(plan.kept[id] - each.fewest, excess.ceil_div(each.size))
@@ -140,6 +188,23 @@ fn possible_cuts(program: Program, plan: Plan, excess: Saving) -> List<Cut> {
   }
 
   cuts
+}
+
+spec fn is_cut_of(program: Program, plan: Plan, cut: Cut) -> Bool {
+  Change { loop_id, kept } = cut.change
+  program.loops.get(loop_id) is some(each)
+    and plan.kept.get(loop_id) is some(before)
+    and each.fewest <= kept < before
+    and cut.saved == (before - kept) * each.size
+}
+
+proof fn can_be_cut(program: Program, plan: Plan) {
+  require program.allows(plan), program.work(plan) > program.work(program.cheapest_plan())
+  claim any id, each in program.loops { plan.kept[id] > each.fewest }
+
+  if every id, each in program.loops { plan.kept[id] <= each.fewest } {
+    fewer_is_cheaper(program, plan, program.cheapest_plan(), program.loops.size)
+  }
 }
 
 // Returns the position of the first trial that does the least harm for each instruction saved.

@@ -1,4 +1,5 @@
 // The wet canvas, which takes one kind of mark: a soft-edged oval of paint.
+import ./dabs { Dab, byte_at, one_more_coat, oval_of, shade, shows }
 import ./picture { Picture, height, width }
 
 // The canvas is stored and painted in blocks of this many neighbors, which fill one vector.
@@ -18,7 +19,25 @@ pub data Stroke { x: F32, y: F32, dx: F32, dy: F32 }
 
 type Block { red: [F32; lanes], green: [F32; lanes], blue: [F32; lanes] }
 
-pub type Canvas { blocks: List<Block> } where blocks.size == blocks_per_row * height
+pub type Canvas { blocks: List<Block>, pub readonly dabs: ProofOnly<List<Dab>> = proof_only([]) }
+  where blocks.size == blocks_per_row * height
+  claim every at, block in @blocks { block.shows(at % blocks_per_row, at / blocks_per_row, @dabs) }
+
+spec fn Block.pixel(self, k: Int) -> Color {
+  require 0 <= k < lanes
+
+  Color { red: @red[k], green: @green[k], blue: @blue[k] }
+}
+
+spec fn Block.shows(self, column: Int, row: Int, dabs: [Dab]) -> Bool {
+  every k in 0..lanes { identical(@pixel(k), shade(dabs, column * lanes + k, row)) }
+}
+
+proof fn misses_block(block: Block, column: Int, row: Int, dabs: [Dab], dab: Dab) {
+  require 0 <= column < blocks_per_row, 0 <= row < height
+  require block.shows(column, row, dabs), not oval_of(dab).reaches(column, row)
+  claim block.shows(column, row, dabs + [dab])
+}
 
 pub fn Canvas.new() -> Canvas {
   bare = Block { red: [linen.red; lanes], green: [linen.green; lanes], blue: [linen.blue; lanes] }
@@ -29,6 +48,21 @@ pub fn Canvas.new() -> Canvas {
 // rim. Whatever falls outside the canvas is lost, and an oval with no length or width leaves no
 // mark.
 pub inline fn Canvas.paint(edit self, brush: Brush, stroke: Stroke) {
+  claim identical(@dabs, old @dabs + [Dab { brush, stroke }])
+
+  spec dab = Dab { brush, stroke }
+  spec before = @dabs
+  spec oval = oval_of(dab)
+  prove every at, block in @blocks {
+    if not oval.reaches(at % blocks_per_row, at / blocks_per_row) {
+      block.shows(at % blocks_per_row, at / blocks_per_row, before + [dab])
+    }
+  } by {
+    misses_block(block, at % blocks_per_row, at / blocks_per_row, before, dab)
+  }
+
+  @dabs = proof_only(before + [dab])
+
   Stroke { x, y, dx, dy } = stroke
   length_squared = dx * dx + dy * dy
   if not (length_squared > 0.0 and brush.radius > 0.0) { return }
@@ -45,25 +79,47 @@ pub inline fn Canvas.paint(edit self, brush: Brush, stroke: Stroke) {
   top = (y - reach_y + 1.0).to_int_clamped(0, height)
   bottom = (y + reach_y + 1.0).to_int_clamped(0, height)
 
-  lane_offsets: [F32; lanes] = [0.0, 1.0, 2.0, 3.0, 4.0, 5.0, 6.0, 7.0]
   for column in left / lanes..(right + lanes - 1) / lanes {
+    invariant every at, block in @blocks {
+      (i, j) = (at % blocks_per_row, at / blocks_per_row)
+      if oval.reaches(i, j) and i >= column {
+        block.shows(i, j, before)
+      } else {
+        block.shows(i, j, @dabs)
+      }
+    }
+
     var u_of_x = [F32(0); lanes], v_of_x = [F32(0); lanes]
     for k in 0..lanes {
-      offset_x = F32(column * lanes) + lane_offsets[k] - x
+      offset_x = F32(column * lanes + k) - x
       u_of_x[k] = offset_x * (dx * along)
       v_of_x[k] = offset_x * (dy * across)
     }
 
     for row in top..bottom {
+      invariant every at, block in @blocks {
+        (i, j) = (at % blocks_per_row, at / blocks_per_row)
+        if oval.reaches(i, j) and (i > column or (i == column and j >= row)) {
+          block.shows(i, j, before)
+        } else {
+          block.shows(i, j, @dabs)
+        }
+      }
+
       offset_y = F32(row) - y
       var cover = [F32(0); lanes]
       for k in 0..lanes {
         u = u_of_x[k] + offset_y * (dy * along)
         v = v_of_x[k] - offset_y * (dx * across)
-        cover[k] = within_unit(2.0 - 2.0 * (u * u + v * v)) * brush.opacity
+        cover[k] = within_unit((u * u + v * v).mul_add(-2.0, 2.0)) * brush.opacity
       }
 
       edit block = @blocks[row * blocks_per_row + column]
+      prove block.shows(column, row, before)
+      prove every k in 0..lanes {
+        identical(cover[k], oval.strength(F32(column * lanes + k), F32(row)) * brush.opacity)
+      }
+
       for k in 0..lanes { block.red[k] += (brush.color.red - block.red[k]) * cover[k] }
       for k in 0..lanes {
         block.green[k] += (brush.color.green - block.green[k]) * cover[k]
@@ -72,6 +128,14 @@ pub inline fn Canvas.paint(edit self, brush: Brush, stroke: Stroke) {
       for k in 0..lanes {
         block.blue[k] += (brush.color.blue - block.blue[k]) * cover[k]
       }
+
+      prove every k in 0..lanes {
+        identical(block.pixel(k), shade(before + [dab], column * lanes + k, row))
+      } by {
+        one_more_coat(before, dab, column * lanes + k, row)
+      }
+
+      prove block.shows(column, row, before + [dab])
     }
   }
 }
@@ -84,9 +148,24 @@ pub inline fn within_unit(n: F32) -> F32 {
 
 // Rounds each channel to a byte.
 pub simd fn Canvas.dry(self) -> Picture {
+  claim shows(result, @dabs)
+
   plane = width * height
   var planes = List<u8>.filled(3 * plane, 0)
   for i, block in @blocks {
+    invariant every at in 0..3 * plane {
+      if at % plane < i * lanes { planes[at] == byte_at(@dabs, at) }
+    }
+
+    prove every k in 0..lanes { byte_at(@dabs, i * lanes + k) == to_byte(block.red[k]) }
+    prove every k in 0..lanes {
+      byte_at(@dabs, plane + i * lanes + k) == to_byte(block.green[k])
+    }
+
+    prove every k in 0..lanes {
+      byte_at(@dabs, 2 * plane + i * lanes + k) == to_byte(block.blue[k])
+    }
+
     for k in 0..lanes { planes[i * lanes + k] = to_byte(block.red[k]) }
     for k in 0..lanes { planes[plane + i * lanes + k] = to_byte(block.green[k]) }
     for k in 0..lanes { planes[2 * plane + i * lanes + k] = to_byte(block.blue[k]) }

@@ -1,5 +1,10 @@
 // The bytecode interpreter.
+part proofs/machine
+
 import ./canvas { Brush, Canvas, Color, Stroke, within_unit }
+import ./meaning {
+  Run, State, Turn, between, is_painting, one_more_step, outside, past_loops, turn_of,
+}
 import ./picture { Picture }
 import ./program { Plan, Program, after_loops, repeated_work, work_grows }
 
@@ -14,31 +19,24 @@ pub simd fn run(program: Program, plan: Plan, fuel: Size) -> Painting fails OutO
   // A plan runs exactly its price.
   claim if succeeds { result.executed == program.work(plan) }
   claim fails == (fuel < program.work(plan))
+  claim if succeeds { is_painting(result.picture, program, plan) }
+  claim never panics
   claim terminates
 
   var canvas = Canvas(), brush = Brush {}, r = [F32(0); 256]
   var next: Size = 0, executed: Size = 0, countdown: u32 = 0
   spec var finished = 0  // the number of loops that are behind it
   while next < program.code.size {
-    invariant 0 <= finished <= program.loops.size
-    invariant after_loops(program.loops, finished) <= next <= program.code.size
-    invariant if finished < program.loops.size and next > program.loops[finished].begin {
-      current = program.loops[finished]
-      repeats = plan.kept[finished] - 1 - countdown
-      next <= current.end()
-        and repeats >= 0
-        and (next >= current.start or repeats == 0)
-        and executed == next + repeated_work(program, plan, finished) + repeats * current.size
-    } else {
-      countdown == 0 and executed == next + repeated_work(program, plan, finished)
-    }
+    spec at = Position { finished, next, countdown }
 
+    invariant at.is_valid(program, plan) and executed == at.executed(program, plan)
+    invariant identical(State { r, brush }, at.so_far(program, plan).state)
+    invariant identical(canvas.dabs, at.so_far(program, plan).dabs)
     decreases fuel - executed
 
-    proof if finished < program.loops.size {
-      work_grows(program, plan, finished + 1, program.loops.size)
-    }
-
+    spec was = Position { finished, next, countdown }
+    proof step_is_counted(program, plan, was)
+    proof step_is_meant(program, plan, was)
     if executed >= fuel { fail OutOfFuel {} }
     instruction = program.code[next]
     executed += 1
@@ -77,6 +75,8 @@ pub simd fn run(program: Program, plan: Plan, fuel: Size) -> Painting fails OutO
         spec finished += 1
       }
     }
+
+    prove Position { finished, next, countdown } == was.following(program, plan)
   }
 
   Painting { picture: canvas.dry(), executed }

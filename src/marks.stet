@@ -1,12 +1,16 @@
 // The vector interpreter. It runs each instruction of a stage for a batch of iterations at once,
 // one in each lane, and gets the very same numbers as `machine` does.
+part proofs/marks
+
 import cpu/simd512
-import ./canvas { Brush, within_unit }
+import ./canvas { Brush, Color, Stroke, within_unit }
+import ./dabs { Dab, Oval, oval_of }
 import ./layers { PanelId, panels, tile_width }
 import ./machine { hash, sine, to_fraction }
+import ./meaning { State, Turn, first_state, turn_of }
 import ./picture { height, width }
 import ./program { Count, Instruction }
-import ./stages { Stage }
+import ./stages { Stage, has_no_jumps }
 
 pub const lanes = 32
 type Lane = Int where 0 <= it < lanes
@@ -33,6 +37,8 @@ pub data Marks {
   end_column: [ColumnEdge; lanes],
   top: [RowEdge; lanes],
   bottom: [RowEdge; lanes],
+
+  dabs: ProofOnly<List<Dab>> = proof_only([]),
 }
 
 // Tame paint has its colors within these bounds, and an opacity from 0 to 1.
@@ -48,69 +54,156 @@ pub type Interpreter {
   radius: Row = [0.0; lanes],
   opacity: Row = [0.0; lanes],
   pub readonly marks: List<Marks> = [],
-  panel: PanelId,
 }
 
-pub fn Interpreter.new(panel: PanelId) -> Interpreter { Interpreter { panel } }
+pub fn Interpreter.new() -> Interpreter { Interpreter {} }
 
 // Gets ready to run `kept` of a stage's iterations.
-pub fn Interpreter.set_up(edit self, stage: Stage, kept: Count) fails WildPaint {
+pub fn Interpreter.set_up(edit self, stage: Stage, kept: Count, panel: PanelId) fails WildPaint {
+  claim if succeeds {
+    every k in 0..lanes {
+      fresh = State { r: (old self).state(k).r, brush: Brush {} }
+      identical(@state(k), fresh.after(stage.setup, turn_in(stage.stretch(kept), 0, k)))
+    }
+  }
+
   Brush { color, radius, opacity } = Brush {}
   @color = [[color.red; lanes], [color.green; lanes], [color.blue; lanes]]
   (@radius, @opacity) = ([radius; lanes], [opacity; lanes])
-  _ = @execute(stage.setup, stage.stretch(kept), 0)
+  _ = @execute(stage.setup, stage.stretch(kept), 0, panel)
 }
 
 // Runs the batch that follows the first `done` iterations. Returns how many of `marks` it has
 // filled, which is one for each stroke in the body.
-pub fn Interpreter.run_batch(edit self, stage: Stage, kept: Count, done: Size) -> Size
-    fails WildPaint {
+pub fn Interpreter.run_batch(
+  edit self,
+  stage: Stage,
+  kept: Count,
+  done: Size,
+  panel: PanelId,
+) -> Size fails WildPaint {
   require done < kept
+  claim if succeeds {
+    result <= @marks.size and every at in 0..result { @marks[at].are_for(panel) }
+  }
 
-  @execute(stage.body, stage.stretch(kept), u32(kept - 1 - done))
+  // Each lane that's in use runs one iteration.
+  claim if succeeds {
+    every k in 0..min(kept - done, lanes) {
+      (before, turn) = ((old self).state(k), turn_of(stage.count, kept, done + k))
+      identical(@state(k), before.after(stage.body, turn))
+        and identical(dabs_in(@marks[..result], k), before.dabs(stage.body, turn))
+    }
+  }
+
+  @execute(stage.body, stage.stretch(kept), u32(kept - 1 - done), panel)
 }
 
 // Runs the code, whose countdown is `first` in lane 0. Returns how many `marks` it has filled.
-simd fn Interpreter.execute(edit self, code: [Instruction], stretch: F32, first: u32) -> Size {
+simd fn Interpreter.execute(
+  edit self,
+  code: [Instruction],
+  stretch: F32,
+  first: u32,
+  panel: PanelId,
+) -> Size {
+  proved require has_no_jumps(code)
+  claim if succeeds {
+    result <= @marks.size and every at in 0..result { @marks[at].are_for(panel) }
+  }
+
+  claim if succeeds {
+    every k in 0..lanes {
+      (before, turn) = ((old self).state(k), turn_in(stretch, first, k))
+      identical(@state(k), before.after(code, turn))
+        and identical(dabs_in(@marks[..result], k), before.dabs(code, turn))
+    }
+  }
+
   simd512.enable()
-  edit r = @registers
   var countdown = [u32(0); lanes], strokes: Size = 0
 
   // It wraps only in lanes that aren't in use.
   for k in 0..lanes { countdown[k] = first -% u32(k) }
 
-  for instruction in code {
-    match instruction {
-      :constant(to, value) => r[to] = [value; lanes]
-      :begin(to, _) => r[to] = [stretch; lanes]
-      :scatter(to, step) => r[to] = row(k => to_fraction(countdown[k] *% step +% 0x8000_0000))
-      :noise(to, salt) => r[to] = row(k => 2.0 * to_fraction(hash(countdown[k], salt)) - 1.0)
-      :add(to, a, b) => r[to] = row(k => r[a][k] + r[b][k])
-      :subtract(to, a, b) => r[to] = row(k => r[a][k] - r[b][k])
-      :multiply(to, a, b) => r[to] = row(k => r[a][k] * r[b][k])
-      :multiply_add(to, a, b, c) => r[to] = row(k => r[a][k] * r[b][k] + r[c][k])
-      :ramp(to, a, b, c) => r[to] = row(k => within_unit(r[a][k] * r[b][k] + r[c][k]))
-      :mix(to, a, b, c) => r[to] = row(k => r[a][k] + (r[b][k] - r[a][k]) * r[c][k])
-      :minimum(to, a, b) => r[to] = row(k => if r[a][k] < r[b][k] { r[a][k] } else { r[b][k] })
-      :absolute(to, a) => r[to] = row(k => r[a][k].abs())
-      :square_root(to, a) => r[to] = row(k => r[a][k].sqrt())
-      :floor(to, a) => r[to] = row(k => r[a][k].floor())
-      :sine(to, a) => r[to] = row(k => sine(r[a][k]))
-      :color(red, green, blue) => @color = [r[red], r[green], r[blue]]
-      :brush(radius, opacity) => (@radius, @opacity) = (r[radius], r[opacity])
-      :stroke(x, y, dx, dy) => {
-        if not is_tame(@color, @opacity) { fail WildPaint {} }
-        if strokes == @marks.size { @marks.push(no_marks) }
-        edit marks = @marks[strokes]
-        (marks.x, marks.y, marks.color, marks.opacity) = (r[x], r[y], @color, @opacity)
-        marks.shape(r[dx], r[dy], @radius, @panel)
-        strokes += 1
-      }
-      :repeat(_) => panic("a stage has no jumps")
+  for next, instruction in code {
+    invariant strokes <= @marks.size and every at in 0..strokes { @marks[at].are_for(panel) }
+    invariant every k in 0..lanes {
+      identical(@state(k), (old self).state(k).after(code[..next], turn_in(stretch, first, k)))
     }
+
+    invariant every k in 0..lanes {
+      identical(
+        dabs_in(@marks[..strokes], k),
+        (old self).state(k).dabs(code[..next], turn_in(stretch, first, k)),
+      )
+    }
+
+    @step(instruction, stretch, countdown, panel, edit strokes)
   }
 
   strokes
+}
+
+inline fn Interpreter.step(
+  edit self,
+  instruction: Instruction,
+  stretch: F32,
+  countdown: [u32; lanes],
+  panel: PanelId,
+  edit strokes: Size,
+) {
+  proved require strokes <= @marks.size and every at in 0..strokes { @marks[at].are_for(panel) }
+  claim if succeeds {
+    strokes <= @marks.size and every at in 0..strokes { @marks[at].are_for(panel) }
+  }
+
+  claim every k in 0..lanes {
+    identical(
+      @state(k),
+      (old self).state(k).step(instruction, Turn { stretch, countdown: countdown[k] }),
+    )
+  }
+
+  claim if succeeds {
+    every k in 0..lanes {
+      identical(
+        dabs_in(@marks[..strokes], k),
+        dabs_in((old @marks)[..old strokes], k) + (old self).state(k).made(instruction),
+      )
+    }
+  }
+
+  edit r = @registers
+  match instruction {
+    :constant(to, value) => r[to] = [value; lanes]
+    :begin(to, _) => r[to] = [stretch; lanes]
+    :scatter(to, step) => r[to] = row(k => to_fraction(countdown[k] *% step +% 0x8000_0000))
+    :noise(to, salt) => r[to] = row(k => 2.0 * to_fraction(hash(countdown[k], salt)) - 1.0)
+    :add(to, a, b) => r[to] = row(k => r[a][k] + r[b][k])
+    :subtract(to, a, b) => r[to] = row(k => r[a][k] - r[b][k])
+    :multiply(to, a, b) => r[to] = row(k => r[a][k] * r[b][k])
+    :multiply_add(to, a, b, c) => r[to] = row(k => r[a][k] * r[b][k] + r[c][k])
+    :ramp(to, a, b, c) => r[to] = row(k => within_unit(r[a][k] * r[b][k] + r[c][k]))
+    :mix(to, a, b, c) => r[to] = row(k => r[a][k] + (r[b][k] - r[a][k]) * r[c][k])
+    :minimum(to, a, b) => r[to] = row(k => if r[a][k] < r[b][k] { r[a][k] } else { r[b][k] })
+    :absolute(to, a) => r[to] = row(k => r[a][k].abs())
+    :square_root(to, a) => r[to] = row(k => r[a][k].sqrt())
+    :floor(to, a) => r[to] = row(k => r[a][k].floor())
+    :sine(to, a) => r[to] = row(k => sine(r[a][k]))
+    :color(red, green, blue) => @color = [r[red], r[green], r[blue]]
+    :brush(radius, opacity) => (@radius, @opacity) = (r[radius], r[opacity])
+    :stroke(x, y, dx, dy) => {
+      if not is_tame(@color, @opacity) { fail WildPaint {} }
+      if strokes == @marks.size { @marks.push(no_marks) }
+      edit marks = @marks[strokes]
+      (marks.x, marks.y, marks.color, marks.opacity) = (r[x], r[y], @color, @opacity)
+      marks.dabs = proof_only(range_list(0, lanes).map(k => (old self).state(k).dab(x, y, dx, dy)))
+      marks.shape(r[dx], r[dy], @radius, panel)
+      strokes += 1
+    }
+    :repeat(_) => panic("a stage has no jumps")
+  }
 }
 
 inline fn row(value: fn(Lane) -> F32) -> Row {
@@ -120,8 +213,16 @@ inline fn row(value: fn(Lane) -> F32) -> Row {
 }
 
 inline fn is_tame(color: [Row; 3], opacity: Row) -> Bool {
+  claim if result {
+    every k in 0..lanes { is_tame_paint(color_in(color, k), opacity[k]) }
+  }
+
   var wild: u32 = 0
   for k in 0..lanes {
+    invariant if wild == 0 {
+      every j in 0..k { is_tame_paint(color_in(color, j), opacity[j]) }
+    }
+
     is_within = (0.0 <= opacity[k])
       & (opacity[k] <= 1.0)
       & (darkest <= color[0][k])
@@ -138,6 +239,14 @@ inline fn is_tame(color: [Row; 3], opacity: Row) -> Bool {
 
 // Works out each oval and its box. The operations and their order are those of `Canvas.paint`.
 inline fn Marks.shape(edit self, dx: Row, dy: Row, radius: Row, panel: PanelId) {
+  proved require every k in 0..lanes {
+    identical(@dab(k).stroke, Stroke { x: @x[k], y: @y[k], dx: dx[k], dy: dy[k] })
+      and identical(@dab(k).brush.radius, radius[k])
+      and @has_paint(k, @dab(k).brush)
+  }
+
+  claim @are_for(panel), identical(@dabs, old @dabs)
+
   length_squared = row(k => dx[k] * dx[k] + dy[k] * dy[k])
   along = row(k => 1.0 / length_squared[k])
   across = row(k => 1.0 / (length_squared[k].sqrt() * radius[k]))

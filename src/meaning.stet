@@ -4,7 +4,7 @@ import ./canvas { Brush, Color, Stroke, within_unit }
 import ./dabs { Dab, shows }
 import ./machine { hash, sine, to_fraction }
 import ./picture { Picture }
-import ./program { Count, Instruction, Plan, Program, after_loops }
+import ./program { Count, Instruction, Plan, Program, Register, after_loops }
 
 // The picture is the one that the plan paints.
 pub spec fn is_painting(picture: Picture, program: Program, plan: Plan) -> Bool {
@@ -64,7 +64,11 @@ pub spec fn State.step(self, instruction: Instruction, turn: Turn) -> State {
 // The stroke that an instruction makes, if it makes one.
 pub spec fn State.made(self, instruction: Instruction) -> [Dab] {
   :stroke(x, y, dx, dy) = instruction else return []
-  [Dab { brush: @brush, stroke: Stroke { x: @r[x], y: @r[y], dx: @r[dx], dy: @r[dy] } }]
+  [@dab(x, y, dx, dy)]
+}
+
+pub spec fn State.dab(self, x: Register, y: Register, dx: Register, dy: Register) -> Dab {
+  Dab { brush: @brush, stroke: Stroke { x: @r[x], y: @r[y], dx: @r[dx], dy: @r[dy] } }
 }
 
 // The state after some code that has no jumps.

@@ -22,7 +22,7 @@ pub fn Painter.new(program: Program) -> Painter {
   // This small job also gets the threads started, so that all of them join the first long one.
   easels = parallel.filled_by(layers.panels, id => Easel {
     panel: Panel(id),
-    interpreter: Box.of(Interpreter(id)),
+    interpreter: Box.of(Interpreter()),
   })
 
   Painter { program, stages: stages.split(program), easels }
@@ -115,14 +115,14 @@ pub fn Easel.paint(edit self, stage: Stage, kept: Count) -> ignorable Size fails
   claim never panics
   claim terminates
 
-  @interpreter.set_up(stage, kept)
+  @interpreter.set_up(stage, kept, @panel.id)
   var painted: Size = 0
   while painted < kept {
     invariant painted == kept or (painted < kept and painted % 32 == 0)
     invariant Interpreter.execute.calls.size == 1 + (painted + 31) / 32
 
     used = min(kept - painted, marks.lanes)
-    strokes = @interpreter.run_batch(stage, kept, painted)
+    strokes = @interpreter.run_batch(stage, kept, painted, @panel.id)
     @panel.paint(@interpreter.marks[..strokes], used)
     painted += used
   }

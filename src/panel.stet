@@ -15,6 +15,7 @@ type WetTile { paint: Tile, coats: Channel }
 
 // `xs` has the coordinates of the pixels in each column. Only the `touched` tiles can have coats.
 pub type Panel {
+  pub readonly id: PanelId,
   xs: [Channel; columns],
   touched: Region = [0; columns],
   tiles: List<[WetTile; rows]>,
@@ -31,7 +32,7 @@ pub fn Panel.new(id: PanelId) -> Panel {
   }
 
   black = WetTile { paint: Tile { color: [zeros; 3], clearness: zeros }, coats: zeros }
-  Panel { xs, tiles: List.filled(columns, [black; rows]) }
+  Panel { id, xs, tiles: List.filled(columns, [black; rows]) }
 }
 
 pub simd fn Panel.fill(edit self, paint: Tile) {

@@ -6,6 +6,9 @@ import ./picture { Picture, height, width }
 // A stroke, and the brush that made it.
 pub data Dab { brush: Brush, stroke: Stroke }
 
+// A default for callers that make no claim about what's painted.
+pub fn untracked() -> ProofOnly<List<Dab>> { proof_only([]) }
+
 // The picture is what the dabs leave on bare linen.
 pub spec fn shows(picture: Picture, dabs: [Dab]) -> Bool {
   opaque

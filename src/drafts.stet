@@ -43,7 +43,7 @@ fn without_layers(edit painter: Painter) -> Drafts {
 
 pub fn Drafts.portrait(self) -> Picture {
   match self {
-    :layered(sheaves) => panel.assemble(id => sheaves[id].portrait)
+    :layered(sheaves) => panel.assemble(sheaves.map(sheaf => sheaf.portrait))
     :plain(picture) => picture
   }
 }

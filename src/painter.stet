@@ -72,7 +72,7 @@ fn Painter.paint(edit self, split: [Stage], plan: Plan) -> Painting fails WildPa
   // Each instruction in the code counts once for its first run. The panels run the same iterations,
   // each for its own columns, so any one of them has the count of the rest.
   Painting {
-    picture: panel.assemble(id => (parts[id] else never).dried),
+    picture: panel.assemble(parts.map(part => (part else never).dried)),
     executed: @program.code.size + (parts[0] else never).repeated,
   }
 }
@@ -123,7 +123,7 @@ pub fn Easel.paint(edit self, stage: Stage, kept: Count) -> ignorable Size fails
 
     used = min(kept - painted, marks.lanes)
     strokes = @interpreter.run_batch(stage, kept, painted, @panel.id)
-    @panel.paint(@interpreter.marks[..strokes], used)
+    @panel.paint(@interpreter.marks[..strokes], used, proof_only([]))
     painted += used
   }
 

@@ -1,7 +1,9 @@
 // Splits a program into stages that can be painted apart from each other. That lets the painter run
 // many iterations at once, and try a cut by repainting just one loop.
 import bitset { BitSet }
+import ./meaning { between }
 import ./program { Change, Count, Instruction, LoopId, Plan, Program, Register, repeated_work }
+import ./slicing { Source, reads }
 
 // A loop, or a run of code between loops that has strokes. A stage's strokes depend on nothing in
 // the plan but its own loop's count, and no iteration uses what another computed.
@@ -10,7 +12,11 @@ pub type Stage {
   pub readonly count: Count,              // its iterations when none are skipped
   pub readonly setup: List<Instruction>,  // the earlier instructions that the body relies on
   pub readonly body: List<Instruction>,   // one iteration, without its `repeat`
+  source: ProofOnly<Source>,
 }
+  claim @source.is_valid(), @source.is_steady(), @loop_id is none or @source.can_repeat()
+  claim identical(@setup, @source.zeroing(256) + @source.slice(@source.start))
+  claim identical(@body, between(@source.code, @source.start, @source.end))
   claim has_no_jumps(@setup), has_no_jumps(@body)
 
 pub spec fn has_no_jumps(code: [Instruction]) -> Bool {
@@ -59,7 +65,7 @@ pub fn split(program: Program) -> List<Stage>? {
   claim if result is some(stages) { is_split_of(stages, program) }
 
   code = program.code[..]
-  var stages = List<Stage>(), is_looped = List.filled(code.size, false), at: Size = 0
+  var stages = List<Stage>(), varies = List.filled(code.size, false), at: Size = 0
   for id, each in program.loops {
     invariant every plan: Plan {
       if plan.kept.size == program.loops.size {
@@ -68,18 +74,19 @@ pub fn split(program: Program) -> List<Stage>? {
     }
 
     if code[at..each.begin].any(is_stroke) {
-      stages.push(try stage_of(none, 1, code[..at], is_looped, code[at..each.begin]))
+      stages.push(try stage_of(none, 1, code, varies, at, each.begin))
     }
 
     (start, end) = (each.start, each.end())
     if code[each.begin..start].any(is_stroke) { return none }
-    stages.push(try stage_of(LoopId(id), each.count, code[..start], is_looped, code[start..end]))
-    is_looped[start..end].fill(true)
+    stages.push(try stage_of(LoopId(id), each.count, code, varies, start, end))
+    varies[each.begin] = true
+    varies[start..end].fill(true)
     at = end + 1
   }
 
   if code[at..].any(is_stroke) {
-    stages.push(try stage_of(none, 1, code[..at], is_looped, code[at..]))
+    stages.push(try stage_of(none, 1, code, varies, at, code.size))
   }
 
   stages
@@ -87,52 +94,94 @@ pub fn split(program: Program) -> List<Stage>? {
 
 fn is_stroke(instruction: Instruction) -> Bool { instruction is :stroke(_, _, _, _) }
 
-// Works backward from the body, and collects the instructions that set what it reads.
+// Works backward from the body, which is `code[start..end]`, and collects the instructions that set
+// what it reads. Those can't include one that `varies` with an earlier loop's count.
 fn stage_of(
   loop_id: LoopId?,
   count: Count,
-  before: [Instruction],
-  is_looped: [Bool],
-  body: [Instruction],
+  code: [Instruction],
+  varies: [Bool],
+  start: Size,
+  end: Size,
 ) -> Stage? {
-  proved require has_no_jumps(body)
+  spec source = Source { code, start, end }
+  proved require source.is_valid() and has_no_jumps(code[start..end]), varies.size == code.size
+  claim if result is some(stage) {
+    stage.loop_id == loop_id
+      and stage.count == count
+      and identical(stage.source, source)
+      and every at in 0..start { not (source.keeps(at) and varies[at]) }
+  }
+
+  (inputs, written) = uses_of(code, start, end)
+  if loop_id is not none and inputs.has_any(written) { return none }
+
+  var needed = inputs, is_kept = List.filled(start, false)
+  for at in reverse 0..start {
+    invariant every place in 0..=brush_shape { needed.has(place) == source.needs(at, place) }
+    invariant every i in 0..start { is_kept[i] == (i >= at and source.keeps(i)) }
+    invariant every i in at..start {
+      if source.keeps(i) {
+        not varies[i] and code[i] is not :scatter(_, _) | :noise(_, _)
+      }
+    }
+
+    place = output(code[at]) else continue
+    if not needed.remove(place) { continue }
+    if varies[at] or code[at] is :scatter(_, _) | :noise(_, _) { return none }
+    is_kept[at] = true
+    add_inputs(edit needed, code[at])
+  }
+
+  // A register starts at 0, but another stage may have left something in it.
+  var setup = List<Instruction>()
+  for register in 0..256 {
+    invariant identical(setup, source.zeroing(register)) and has_no_jumps(setup)
+
+    if needed.has(register) { setup.push(:constant(Register(register), 0.0)) }
+  }
+
+  for at in 0..start {
+    invariant identical(setup, source.zeroing(256) + source.slice(at)) and has_no_jumps(setup)
+
+    if is_kept[at] { setup.push(code[at]) }
+  }
+
+  Stage { loop_id, count, setup, body: copy code[start..end], source: proof_only(source) }
+}
+
+// Returns the places that a body reads before it writes them, and the places that it writes.
+fn uses_of(code: [Instruction], start: Size, end: Size) -> (BitSet, BitSet) {
+  spec source = Source { code, start, end }
+  proved require source.is_valid()
+  claim every place in 0..=brush_shape { result.0.has(place) == source.needs(start, place) }
+  claim every at in start..end {
+    if output(code[at]) is some(place) { result.1.has(place) }
+  }
 
   var needed = BitSet(), written = BitSet()
-  for instruction in reverse body {
-    if output(instruction) is some(place) {
+  for at in reverse start..end {
+    invariant every place in 0..=brush_shape { needed.has(place) == source.needs(at, place) }
+    invariant every i in at..end {
+      if output(code[i]) is some(place) { written.has(place) }
+    }
+
+    if output(code[at]) is some(place) {
       needed.remove(place)
       written.add(place)
     }
 
-    add_inputs(edit needed, instruction)
+    add_inputs(edit needed, code[at])
   }
 
-  if loop_id is not none and needed.has_any(written) { return none }
-
-  var setup = List<Instruction>()
-  for address, instruction in reverse before {
-    place = output(instruction) else continue
-    if not needed.remove(place) { continue }
-    if is_looped[address] or instruction is :scatter(_, _) | :noise(_, _) { return none }
-    if instruction is :begin(_, id) and id != loop_id { return none }
-    setup.push(instruction)
-    add_inputs(edit needed, instruction)
-  }
-
-  // A register starts at 0, but another stage may have left something in it.
-  for place in needed.iter() {
-    if Register.of(place) is some(register) { setup.push(:constant(register, 0.0)) }
-  }
-
-  setup.reverse()
-  Stage { loop_id, count, setup, body: copy body }
+  (needed, written)
 }
 
 // A place is a register, or one of these parts of the brush.
-const brush_color = 256
-const brush_shape = 257
+pub const brush_color = 256
+pub const brush_shape = 257
 
-fn output(instruction: Instruction) -> Size? {
+pub fn output(instruction: Instruction) -> Size? {
   match instruction {
     :constant(to, _) | :begin(to, _) | :scatter(to, _) | :noise(to, _) => to
     :absolute(to, _) | :square_root(to, _) | :floor(to, _) | :sine(to, _) => to
@@ -145,6 +194,10 @@ fn output(instruction: Instruction) -> Size? {
 }
 
 fn add_inputs(edit places: BitSet, instruction: Instruction) {
+  claim every place in 0..=brush_shape {
+    places.has(place) == ((old places).has(place) or reads(instruction, place))
+  }
+
   match instruction {
     :constant(_, _) | :begin(_, _) | :scatter(_, _) | :noise(_, _) | :repeat(_) => {}
     :absolute(_, a) | :square_root(_, a) | :floor(_, a) | :sine(_, a) => places.add(a)

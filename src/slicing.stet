@@ -178,7 +178,7 @@ pub proof fn stays_ready(
     0 <= from <= to <= source.start,
     source.is_ready(from, state, stretch)
   require identical(turn.stretch, stretch)
-    or every at in from..to { source.code[at] is not :begin(_, _) }
+    or every at in from..to { not (source.keeps(at) and source.code[at] is :begin(_, _)) }
   claim source.is_ready(to, state.after(between(source.code, from, to), turn), stretch)
 
   if from == to { return }

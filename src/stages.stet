@@ -1,9 +1,17 @@
 // Splits a program into stages that can be painted apart from each other. That lets the painter run
 // many iterations at once, and try a cut by repainting just one loop.
+part proofs/stages
+
 import bitset { BitSet }
-import ./meaning { between }
-import ./program { Change, Count, Instruction, LoopId, Plan, Program, Register, repeated_work }
-import ./slicing { Source, reads }
+import ./canvas { Brush }
+import ./dabs { Dab }
+import ./meaning { Run, State, Turn, all_dabs, between, outside, past_loops, turn_of }
+import ./program {
+  Change, Count, Instruction, Loop, LoopId, Plan, Program, Register, after_loops, repeated_work,
+}
+import ./slicing {
+  Source, leaves_needs, reads, ready_across, same_strokes, setup_prepares, stays_ready,
+}
 
 // A loop, or a run of code between loops that has strokes. A stage's strokes depend on nothing in
 // the plan but its own loop's count, and no iteration uses what another computed.
@@ -44,11 +52,51 @@ pub spec fn repeated_in(stages: [Stage], plan: Plan) -> Int {
 
 pub fn Stage.is_for(self, change: Change) -> Bool { @loop_id is some(id) and id == change.loop_id }
 
-// On any plan, the stages run as many instructions as the program does.
+// The state has all that the body relies on, as the setup leaves it.
+pub spec fn Stage.is_ready(self, state: State, kept: Count) -> Bool {
+  @source.is_ready(@source.start, state, @stretch(kept))
+}
+
+// The strokes of the first `done` iterations, when `kept` are run.
+pub spec fn Stage.dabs(self, kept: Count, done: Int) -> [Dab] {
+  if done <= 0 { return [] }
+  prepared = @source.prepared(@source.start, @stretch(kept))
+  @dabs(kept, done - 1) + prepared.dabs(@body, turn_of(@count, kept, done - 1))
+}
+
+// The strokes of each stage in turn.
+pub spec fn dabs_of(stages: [Stage], plan: Plan) -> [Dab] {
+  last = stages.last() else return []
+  dabs_of(stages[..stages.size - 1], plan) + last.dabs(last.iterations(plan), last.iterations(plan))
+}
+
+pub proof fn setup_makes_ready(stage: Stage, kept: Count, state: State, turn: Turn) {
+  require identical(state.brush, Brush {}), identical(turn.stretch, stage.stretch(kept))
+  claim stage.is_ready(state.after(stage.setup, turn), kept)
+
+  setup_prepares(stage.source, stage.source.start, state, turn)
+}
+
+pub proof fn one_more_iteration(stage: Stage, kept: Count, done: Int, state: State) {
+  require stage.is_ready(state, kept), done >= 0
+
+  spec turn = turn_of(stage.count, kept, done)
+  claim identical(stage.dabs(kept, done + 1), stage.dabs(kept, done) + state.dabs(stage.body, turn))
+  claim if stage.loop_id is not none { stage.is_ready(state.after(stage.body, turn), kept) }
+
+  prepared = stage.source.prepared(stage.source.start, stage.stretch(kept))
+  same_strokes(stage.source, stage.source.end, state, prepared, turn)
+  if stage.loop_id is not none {
+    leaves_needs(stage.source, stage.source.end, state, prepared, turn)
+  }
+}
+
+// On any plan, the stages run as many instructions as the program does, and make the same strokes.
 pub spec fn is_split_of(stages: [Stage], program: Program) -> Bool {
   are_within(stages, program.loops.size) and every plan: Plan {
     if plan.kept.size == program.loops.size {
       program.code.size + repeated_in(stages, plan) == program.work(plan)
+        and identical(dabs_of(stages, plan), all_dabs(program, plan))
     }
   }
 }
@@ -67,28 +115,36 @@ pub fn split(program: Program) -> List<Stage>? {
   code = program.code[..]
   var stages = List<Stage>(), varies = List.filled(code.size, false), at: Size = 0
   for id, each in program.loops {
-    invariant every plan: Plan {
-      if plan.kept.size == program.loops.size {
-        repeated_in(stages, plan) == repeated_work(program, plan, id)
-      }
-    }
+    invariant at == after_loops(program.loops, id) and are_past_loops(stages, program, id)
+    invariant every i in 0..code.size { varies[i] == varies_with(program, id, i) }
 
     if code[at..each.begin].any(is_stroke) {
-      stages.push(try stage_of(none, 1, code, varies, at, each.begin))
+      gap = try stage_of(none, 1, code, varies, at, each.begin)
+      proof gap_is_added(stages, program, id, gap)
+      stages.push(gap)
+    } else {
+      proof gap_is_skipped(stages, program, id, each.begin)
     }
 
     (start, end) = (each.start, each.end())
     if code[each.begin..start].any(is_stroke) { return none }
-    stages.push(try stage_of(LoopId(id), each.count, code, varies, start, end))
+    stage = try stage_of(LoopId(id), each.count, code, varies, start, end)
+    proof loop_is_added(stages, program, id, stage)
+    stages.push(stage)
     varies[each.begin] = true
     varies[start..end].fill(true)
     at = end + 1
   }
 
   if code[at..].any(is_stroke) {
-    stages.push(try stage_of(none, 1, code, varies, at, code.size))
+    gap = try stage_of(none, 1, code, varies, at, code.size)
+    proof gap_is_added(stages, program, program.loops.size, gap)
+    stages.push(gap)
+  } else {
+    proof gap_is_skipped(stages, program, program.loops.size, code.size)
   }
 
+  proof split_is_whole(stages, program)
   stages
 }
 

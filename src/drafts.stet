@@ -22,6 +22,9 @@ pub type Drafts =
 // Paints the full portrait, and the drafts for the first changes that will be weighed. Doing both
 // in one job keeps the cores from waiting for each other, and falling asleep.
 pub fn Drafts.new(edit painter: Painter, changes: [Change]) -> Drafts {
+  proved require painter.is_in_order()
+  claim painter.is_in_order(), identical(painter.program, old painter.program)
+
   split = painter.stages else return without_layers(edit painter)
   if split.size > most_stages { return without_layers(edit painter) }
 
@@ -38,6 +41,9 @@ pub fn Drafts.new(edit painter: Painter, changes: [Change]) -> Drafts {
 }
 
 fn without_layers(edit painter: Painter) -> Drafts {
+  proved require painter.is_in_order()
+  claim painter.is_in_order(), identical(painter.program, old painter.program)
+
   :plain(painter.picture(painter.program.full_plan()))
 }
 
@@ -52,6 +58,8 @@ pub fn Drafts.portrait(self) -> Picture {
 // A loop may have two changes. The first plan is the full one, and each later one is the last with
 // one of its changes made.
 pub fn Drafts.weigh(edit self, edit painter: Painter, plan: Plan, changes: [Change]) -> List<Harm> {
+  proved require painter.is_in_order()
+  claim painter.is_in_order(), identical(painter.program, old painter.program)
   claim result.size == changes.size
 
   if edit self is :layered(sheaves) {
@@ -68,6 +76,9 @@ fn weigh_panels(
   plan: Plan,
   changes: [Change],
 ) -> List<Harm>? {
+  proved require painter.is_in_order()
+  claim painter.is_in_order(), identical(painter.program, old painter.program)
+
   split = try painter.stages
   var harms = List.filled(sheaves.size, List<Harm>())
   edit easels = painter.easels[..]

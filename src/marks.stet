@@ -10,7 +10,7 @@ import ./machine { hash, sine, to_fraction }
 import ./meaning { State, Turn, first_state, turn_of }
 import ./picture { height, width }
 import ./program { Count, Instruction }
-import ./stages { Stage, has_no_jumps }
+import ./stages { Stage, has_no_jumps, one_more_iteration, setup_makes_ready }
 
 pub const lanes = 32
 type Lane = Int where 0 <= it < lanes
@@ -58,19 +58,22 @@ pub type Interpreter {
 
 pub fn Interpreter.new() -> Interpreter { Interpreter {} }
 
+pub spec fn Interpreter.is_ready(self, stage: Stage, kept: Count) -> Bool {
+  every k in 0..lanes { stage.is_ready(@state(k), kept) }
+}
+
 // Gets ready to run `kept` of a stage's iterations.
 pub fn Interpreter.set_up(edit self, stage: Stage, kept: Count, panel: PanelId) fails WildPaint {
-  claim if succeeds {
-    every k in 0..lanes {
-      fresh = State { r: (old self).state(k).r, brush: Brush {} }
-      identical(@state(k), fresh.after(stage.setup, turn_in(stage.stretch(kept), 0, k)))
-    }
-  }
+  claim if succeeds { @is_ready(stage, kept) }
 
   Brush { color, radius, opacity } = Brush {}
   @color = [[color.red; lanes], [color.green; lanes], [color.blue; lanes]]
   (@radius, @opacity) = ([radius; lanes], [opacity; lanes])
+  spec fresh = self
   _ = @execute(stage.setup, stage.stretch(kept), 0, panel)
+  prove every k in 0..lanes { stage.is_ready(@state(k), kept) } by {
+    setup_makes_ready(stage, kept, fresh.state(k), turn_in(stage.stretch(kept), 0, k))
+  }
 }
 
 // Runs the batch that follows the first `done` iterations. Returns how many of `marks` it has
@@ -83,20 +86,38 @@ pub fn Interpreter.run_batch(
   panel: PanelId,
 ) -> Size fails WildPaint {
   require done < kept
+  proved require @is_ready(stage, kept)
   claim if succeeds {
     result <= @marks.size and every at in 0..result { @marks[at].are_for(panel) }
   }
 
-  // Each lane that's in use runs one iteration.
+  // Each lane that's in use makes the strokes of one iteration.
   claim if succeeds {
     every k in 0..min(kept - done, lanes) {
-      (before, turn) = ((old self).state(k), turn_of(stage.count, kept, done + k))
-      identical(@state(k), before.after(stage.body, turn))
-        and identical(dabs_in(@marks[..result], k), before.dabs(stage.body, turn))
+      identical(
+        stage.dabs(kept, done + k + 1),
+        stage.dabs(kept, done + k) + dabs_in(@marks[..result], k),
+      )
     }
   }
 
-  @execute(stage.body, stage.stretch(kept), u32(kept - 1 - done), panel)
+  claim if succeeds and stage.loop_id is not none and done + lanes < kept { @is_ready(stage, kept) }
+
+  strokes = @execute(stage.body, stage.stretch(kept), u32(kept - 1 - done), panel)
+  prove every k in 0..min(kept - done, lanes) {
+    identical(
+      stage.dabs(kept, done + k + 1),
+      stage.dabs(kept, done + k) + dabs_in(@marks[..strokes], k),
+    ) and (stage.loop_id is none or stage.is_ready(@state(k), kept))
+  } by {
+    prove identical(
+      turn_in(stage.stretch(kept), u32(kept - 1 - done), k),
+      turn_of(stage.count, kept, done + k),
+    )
+    one_more_iteration(stage, kept, done + k, (old self).state(k))
+  }
+
+  strokes
 }
 
 // Runs the code, whose countdown is `first` in lane 0. Returns how many `marks` it has filled.

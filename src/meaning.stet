@@ -1,7 +1,7 @@
 // Which strokes a program makes, and in what order. This is only for claims, and both the plain
 // machine and the fast painter are proved to match it.
 import ./canvas { Brush, Color, Stroke, within_unit }
-import ./dabs { Dab, shows }
+import ./dabs { Dab, one_picture, shows }
 import ./machine { hash, sine, to_fraction }
 import ./picture { Picture }
 import ./program { Count, Instruction, Plan, Program, Register, after_loops }
@@ -9,6 +9,17 @@ import ./program { Count, Instruction, Plan, Program, Register, after_loops }
 // The picture is the one that the plan paints.
 pub spec fn is_painting(picture: Picture, program: Program, plan: Plan) -> Bool {
   shows(picture, all_dabs(program, plan))
+}
+
+// There's only one such picture.
+pub proof fn one_painting(program: Program, plan: Plan) {
+  claim every a: Picture {
+    every b: Picture {
+      if is_painting(a, program, plan) and is_painting(b, program, plan) { a == b }
+    }
+  } by {
+    one_picture(a, b, all_dabs(program, plan))
+  }
 }
 
 pub spec fn all_dabs(program: Program, plan: Plan) -> [Dab] {

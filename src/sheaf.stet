@@ -42,6 +42,8 @@ pub const most_stages = 16
 
 // Paints the full portrait, and keeps each stage's layer.
 pub fn Sheaf.new(edit easel: Easel, split: [Stage]) -> Sheaf fails WildPaint {
+  claim easel.panel.id == old easel.panel.id
+
   var pool = Pool(), ground = layers.clear_layer, levels = List<Level>()
   for column in 0..columns {
     for row in 0..rows { pool.add(edit ground, column, row, layers.bare_tile, 0.0) }
@@ -66,6 +68,8 @@ pub fn Sheaf.weigh(
   plan: Plan,
   changes: [Change],
 ) -> List<Harm> fails WildPaint {
+  claim easel.panel.id == old easel.panel.id
+
   for at, stage in split {
     if stage.kept(plan) != @levels[at].kept { @adopt(at, stage.kept(plan)) }
     for edit draft in @levels[at].drafts {

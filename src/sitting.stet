@@ -2,6 +2,7 @@
 import ./drafts { Drafts }
 import ./fees { Fee }
 import ./machine { Painting }
+import ./meaning { is_painting, one_painting }
 import ./painter { Painter }
 import ./picture { Damage, Picture }
 import ./program { Change, Plan, Program, change_saves, fewer_is_cheaper }
@@ -39,12 +40,21 @@ pub fn commission(program: Program, fee: Fee) -> Sitting fails Declined {
   // A fee is declined exactly when it doesn't cover the cheapest sketch.
   claim fails == (1000 * fee.units < program.price(program.cheapest_plan()))
 
-  // Paying in full gives the picture that the machine paints with nothing skipped.
+  // The picture is the one that the plan paints, and paying in full skips nothing.
+  claim if succeeds { is_painting(result.painting.picture, program, result.plan) }
   claim if 1000 * fee.units >= program.price(program.full_plan()) {
-    succeeds and result.painting.picture == paint_in_full(program).picture
+    succeeds and result.plan == program.full_plan()
+  }
+
+  // So paying in full gives just what the plain machine paints with nothing skipped.
+  claim if 1000 * fee.units >= program.price(program.full_plan()) {
+    succeeds
+      and result.painting
+        == machine.run(program, program.full_plan(), program.price(program.full_plan()))
   }
 
   proof fewer_is_cheaper(program, program.cheapest_plan(), program.full_plan(), program.loops.size)
+  proof one_painting(program, program.full_plan())
   paint_within(program, fees.covered(fee, program.price(program.full_plan())))
 }
 
@@ -65,8 +75,10 @@ fn paint_within(program: Program, budget: Size) -> Sitting fails Declined {
 
   claim fails == (budget < program.price(program.cheapest_plan()))
   claim if succeeds and budget == program.price(program.full_plan()) {
-    result.painting.picture == paint_in_full(program).picture
+    result.plan == program.full_plan()
   }
+
+  claim if succeeds { is_painting(result.painting.picture, program, result.plan) }
 
   if budget < program.price(program.cheapest_plan()) { fail Declined {} }
 
@@ -79,7 +91,7 @@ fn paint_within(program: Program, budget: Size) -> Sitting fails Declined {
   var drafts =
     Drafts(edit painter, changes(possible_cuts(program, plan, program.price(plan) - budget)))
   while program.price(plan) > budget {
-    invariant identical(painter.program, program) and program.allows(plan)
+    invariant identical(painter.program, program) and painter.is_in_order() and program.allows(plan)
     invariant program.work(plan) > budget or is_nearly_spent(program, plan, budget)
     decreases plan.kept.sum()
 
@@ -104,7 +116,8 @@ fn paint_within(program: Program, budget: Size) -> Sitting fails Declined {
 fn changes(cuts: [Cut]) -> List<Change> { cuts.map(cut => cut.change) }
 
 fn paint_in_full(program: Program) -> Painting {
-  claim result.executed <= program.price(program.full_plan())
+  claim result.executed == program.work(program.full_plan())
+  claim is_painting(result.picture, program, program.full_plan())
 
   var painter = Painter(program)
   painter.run(program.full_plan(), program.price(program.full_plan())) catch _ { never }
@@ -112,9 +125,9 @@ fn paint_in_full(program: Program) -> Painting {
 
 // Chooses by the ranges if they single out a cut, and otherwise by a run-off.
 fn choose(edit painter: Painter, drafts: Drafts, plan: Plan, cuts: [Cut], harms: [Harm]) -> Cut {
-  proved require harms.size == cuts.size, cuts.size > 0
+  proved require harms.size == cuts.size, cuts.size > 0, painter.is_in_order()
   claim cuts.has(result)
-  claim identical(painter.program, old painter.program)
+  claim painter.is_in_order(), identical(painter.program, old painter.program)
 
   rivals = contenders(cuts, harms)
   if rivals is [only] { only } else { run_off(edit painter, drafts.portrait(), plan, rivals) }
@@ -146,9 +159,9 @@ fn contenders(cuts: [Cut], harms: [Harm]) -> List<Cut> {
 
 // Chooses among cuts by painting each of them stroke by stroke.
 fn run_off(edit painter: Painter, portrait: Picture, plan: Plan, cuts: [Cut]) -> Cut {
-  proved require cuts.size > 0
+  proved require cuts.size > 0, painter.is_in_order()
   claim cuts.has(result)
-  claim identical(painter.program, old painter.program)
+  claim painter.is_in_order(), identical(painter.program, old painter.program)
 
   damage = picture.damage(portrait, painter.picture(plan))
   trials = cuts.map(cut => Trial {

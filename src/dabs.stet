@@ -1,7 +1,7 @@
 // What a list of strokes looks like, a pixel at a time. This is only for claims, and both the plain
 // canvas and the fast painter's panels are proved to match it.
 import ./canvas { Brush, Color, Stroke, linen, to_byte, within_unit }
-import ./picture { Picture, height, width }
+import ./picture { Picture, height, squared_gap, width }
 
 // A stroke, and the brush that made it.
 pub data Dab { brush: Brush, stroke: Stroke }
@@ -17,6 +17,16 @@ pub spec fn shows(picture: Picture, dabs: [Dab]) -> Bool {
 
 pub spec fn byte_at(dabs: [Dab], at: Int) -> u8 {
   to_byte(channel_of(shade(dabs, at % width, at / width % height), at / (width * height)))
+}
+
+// The damage from what one list of dabs leaves to what another does.
+pub spec fn distance(original: [Dab], other: [Dab]) -> Int {
+  opaque
+
+  claim 0 <= result <= picture.worst_damage
+
+  range_list(0, 3 * width * height)
+    .sum(at => squared_gap(byte_at(original, at), byte_at(other, at)))
 }
 
 pub spec fn channel_of(color: Color, c: Int) -> F32 {

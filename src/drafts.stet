@@ -7,11 +7,14 @@
 // the true answer, and is nearly always narrow enough to choose by.
 import parallel
 import ./marks { WildPaint }
-import ./painter { Painter, on_each }
-import ./panel
+import ./painter { Easel, Painter }
+import ./layers
+import ./meaning { all_dabs, is_painting }
+import ./panel { dry_shows }
 import ./picture { Picture }
-import ./program { Change, Plan }
+import ./program { Change, Plan, Program }
 import ./sheaf { Harm, Sheaf, most_stages }
+import ./stages { Stage, are_within, dabs_of }
 
 const any_harm = Harm { least: -picture.worst_damage, most: picture.worst_damage }
 
@@ -19,37 +22,82 @@ pub type Drafts =
   | layered(List<Sheaf>)  // a sheaf for each panel
   | plain(Picture)        // just the portrait, if the program can't be measured in layers
 
+pub spec fn Drafts.are_of(self, program: Program) -> Bool {
+  match self {
+    :layered(sheaves) => have_portrait(sheaves, program)
+    :plain(picture) => is_painting(picture, program, program.full_plan())
+  }
+}
+
+spec fn have_portrait(sheaves: [Sheaf], program: Program) -> Bool {
+  sheaves.size == layers.panels and every id, each in sheaves {
+    dry_shows(each.portrait, id, all_dabs(program, program.full_plan()))
+  }
+}
+
 // Paints the full portrait, and the drafts for the first changes that will be weighed. Doing both
 // in one job keeps the cores from waiting for each other, and falling asleep.
 pub fn Drafts.new(edit painter: Painter, changes: [Change]) -> Drafts {
   proved require painter.is_in_order()
   claim painter.is_in_order(), identical(painter.program, old painter.program)
+  claim result.are_of(painter.program)
 
   split = painter.stages else return without_layers(edit painter)
   if split.size > most_stages { return without_layers(edit painter) }
 
   plan = painter.program.full_plan()
-  sheaves = on_each(edit painter.easels, (edit easel) => {
-    var started = Sheaf(edit easel, split)
-    _ = started.weigh(edit easel, split, plan, changes)
-    started
-  }) catch WildPaint(_) {
-    return without_layers(edit painter)
+  var started = List<Sheaf?>.filled(layers.panels, none)
+  edit easels = painter.easels[..]
+  parallel.each_index(layers.panels, id => {
+    invariant every each in 0..layers.panels { easels[each].panel.id == each }
+    invariant every done in 0..id {
+      if started[done] is some(each) { dry_shows(each.portrait, done, dabs_of(split, plan)) }
+    }
+
+    started[id] = start_sheaf(edit easels[id], split, plan, changes) catch _ { none }
+  })
+
+  var sheaves = List<Sheaf>()
+  for id, each in take started {
+    invariant sheaves.size == id and every done in 0..id {
+      dry_shows(sheaves[done].portrait, done, dabs_of(split, plan))
+    }
+
+    sheaves.push(each else return without_layers(edit painter))
   }
 
   :layered(sheaves)
 }
 
+fn start_sheaf(edit easel: Easel, split: [Stage], full: Plan, changes: [Change]) -> Sheaf {
+  proved require are_within(split, full.kept.size)
+  claim if succeeds {
+    dry_shows(result.portrait, easel.panel.id, dabs_of(split, full))
+  }
+
+  claim easel.panel.id == old easel.panel.id
+
+  var started = Sheaf(edit easel, split, full)
+  _ = started.weigh(edit easel, split, full, changes)
+  started
+}
+
 fn without_layers(edit painter: Painter) -> Drafts {
   proved require painter.is_in_order()
   claim painter.is_in_order(), identical(painter.program, old painter.program)
+  claim result.are_of(painter.program)
 
   :plain(painter.picture(painter.program.full_plan()))
 }
 
-pub fn Drafts.portrait(self) -> Picture {
+pub fn Drafts.portrait(self, program: Program) -> Picture {
+  claim if @are_of(program) { is_painting(result, program, program.full_plan()) }
+
   match self {
-    :layered(sheaves) => panel.assemble(sheaves.map(sheaf => sheaf.portrait))
+    :layered(sheaves) => panel.assemble(
+      sheaves.map(sheaf => sheaf.portrait),
+      proof_only(all_dabs(program, program.full_plan())),
+    )
     :plain(picture) => picture
   }
 }
@@ -60,11 +108,12 @@ pub fn Drafts.portrait(self) -> Picture {
 pub fn Drafts.weigh(edit self, edit painter: Painter, plan: Plan, changes: [Change]) -> List<Harm> {
   proved require painter.is_in_order()
   claim painter.is_in_order(), identical(painter.program, old painter.program)
+  claim if (old self).are_of(painter.program) { @are_of(painter.program) }
   claim result.size == changes.size
 
   if edit self is :layered(sheaves) {
     if weigh_panels(edit sheaves, edit painter, plan, changes) is some(harms) { return harms }
-    self = :plain(@portrait())
+    self = :plain(@portrait(painter.program))
   }
 
   List.filled(changes.size, any_harm)

@@ -1,10 +1,10 @@
 // Which strokes a program makes, and in what order. This is only for claims, and both the plain
 // machine and the fast painter are proved to match it.
 import ./canvas { Brush, Color, Stroke, within_unit }
-import ./dabs { Dab, one_picture, shows }
+import ./dabs { Dab, distance, one_picture, shows }
 import ./machine { hash, sine, to_fraction }
 import ./picture { Picture }
-import ./program { Count, Instruction, Plan, Program, Register, after_loops }
+import ./program { Change, Count, Instruction, Plan, Program, Register, after_loops }
 
 // The picture is the one that the plan paints.
 pub spec fn is_painting(picture: Picture, program: Program, plan: Plan) -> Bool {
@@ -20,6 +20,17 @@ pub proof fn one_painting(program: Program, plan: Plan) {
   } by {
     one_picture(a, b, all_dabs(program, plan))
   }
+}
+
+// How far the plan's picture is from the full portrait.
+pub spec fn damage_of(program: Program, plan: Plan) -> Int {
+  distance(all_dabs(program, program.full_plan()), all_dabs(program, plan))
+}
+
+// The damage that a change adds, which can be less than none.
+pub spec fn harm_of(program: Program, plan: Plan, change: Change) -> Int {
+  if change.loop_id >= plan.kept.size { return 0 }
+  damage_of(program, plan.after(change)) - damage_of(program, plan)
 }
 
 pub spec fn all_dabs(program: Program, plan: Plan) -> [Dab] {

@@ -103,13 +103,6 @@ fn Painter.paint(edit self, split: [Stage], plan: Plan) -> Painting fails WildPa
   }
 }
 
-// Runs a job on every easel at once, and returns the results in order.
-pub fn on_each<T: Owned, E>(edit easels: [Easel], job: pure fn(edit Easel) -> T fails E) -> List<T>
-    fails E {
-  bounds = List.filled_by(easels.size + 1, at => at)
-  parallel.map_parts(edit easels, bounds, (_, edit part) => job(edit part[0]))
-}
-
 // What it takes to paint one panel.
 pub type Easel { pub panel: Panel, interpreter: Box<Interpreter> }
 

@@ -230,6 +230,12 @@ pub simd fn Panel.lift(edit self, edit pool: Pool) -> Layer {
 // The same for paint that went over a ground, which is taken out of the layer's colors. The paint
 // stays on the panel too, and becomes the ground.
 pub simd fn Panel.peel(edit self, edit pool: Pool, ground: Layer) -> Layer {
+  claim every column in 0..columns {
+    every row in 0..rows {
+      identical(@tiles[column][row].paint.color, (old @tiles)[column][row].paint.color)
+    }
+  }
+
   simd512.enable()
   var layer = layers.clear_layer
   @each_wet_tile((column, row, edit tile, depth) => {

@@ -28,9 +28,21 @@ pub fn Picture.row(self, channel: Size, y: Size) -> [u8] {
 pub type Damage = Int where 0 <= it <= worst_damage
 pub const worst_damage = 3 * width * height * 255 * 255
 
+pub spec fn squared_gap(a: u8, b: u8) -> Int {
+  claim 0 <= result <= 255 * 255
+
+  (Int(a) - b) * (Int(a) - b)
+}
+
 pub simd fn damage(original: Picture, other: Picture) -> Damage {
+  claim result == range_list(0, 3 * width * height)
+    .sum(at => squared_gap(original.planes[at], other.planes[at]))
+
   var total: u32 = 0  // The largest Damage is just under 2^32, so this never wraps.
   for at in 0..3 * width * height {
+    invariant total <= at * 255 * 255
+    invariant total == range_list(0, at).sum(i => squared_gap(original.planes[i], other.planes[i]))
+
     gap = i32(original.planes[at]) - i32(other.planes[at])
     total = total +% u32(gap * gap)
   }

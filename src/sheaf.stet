@@ -4,10 +4,10 @@ import cpu/simd512
 import ./layers { Layer, Pool, Region, Tile, channel, columns, each_row, rows }
 import ./marks { WildPaint }
 import ./painter { Easel }
-import ./panel { DryPanel }
+import ./panel { DryPanel, dry_shows }
 import ./program { Change, Count, Plan }
 import ./stack { Stack }
-import ./stages { Stage }
+import ./stages { Stage, are_within, dabs_of }
 
 // The damage that a cut adds is from `least` to `most`.
 pub data Harm { least: Int, most: Int } where least <= most
@@ -41,7 +41,12 @@ pub type Sheaf {
 pub const most_stages = 16
 
 // Paints the full portrait, and keeps each stage's layer.
-pub fn Sheaf.new(edit easel: Easel, split: [Stage]) -> Sheaf fails WildPaint {
+pub fn Sheaf.new(edit easel: Easel, split: [Stage], full: Plan) -> Sheaf fails WildPaint {
+  proved require are_within(split, full.kept.size)
+  claim if succeeds {
+    dry_shows(result.portrait, easel.panel.id, dabs_of(split, full))
+  }
+
   claim easel.panel.id == old easel.panel.id
 
   var pool = Pool(), ground = layers.clear_layer, levels = List<Level>()
@@ -51,13 +56,16 @@ pub fn Sheaf.new(edit easel: Easel, split: [Stage]) -> Sheaf fails WildPaint {
 
   easel.panel.fill(Tile { ..layers.clear_tile, color: layers.bare_tile.color })
   levels.reserve(split.size)
-  for stage in split {
-    easel.paint(stage, stage.count)
-    levels.push(Level { kept: stage.count, layer: easel.panel.peel(edit pool, ground) })
+  for at, stage in split {
+    invariant easel.panel.shows(dabs_of(split[..at], full))
+
+    kept = stage.kept(full)
+    easel.paint(stage, kept, proof_only(dabs_of(split[..at], full)))
+    levels.push(Level { kept, layer: easel.panel.peel(edit pool, ground) })
   }
 
   pool.erase(edit ground)
-  Sheaf { portrait: easel.panel.dry(), pool, levels }
+  Sheaf { portrait: easel.panel.dry(proof_only(dabs_of(split, full))), pool, levels }
 }
 
 // Returns the harm that each change would do to this panel. See `Drafts.weigh`.

@@ -2,7 +2,7 @@
 import ./drafts { Drafts }
 import ./fees { Fee }
 import ./machine { Painting }
-import ./meaning { is_painting, one_painting }
+import ./meaning { all_dabs, damage_of, is_painting, one_painting }
 import ./painter { Painter }
 import ./picture { Damage, Picture }
 import ./program { Change, Plan, Program, change_saves, fewer_is_cheaper }
@@ -46,6 +46,9 @@ pub fn commission(program: Program, fee: Fee) -> Sitting fails Declined {
     succeeds and result.plan == program.full_plan()
   }
 
+  // The receipt's damage is the picture's distance from the full portrait.
+  claim if succeeds { result.damage == damage_of(program, result.plan) }
+
   // So paying in full gives just what the plain machine paints with nothing skipped.
   claim if 1000 * fee.units >= program.price(program.full_plan()) {
     succeeds
@@ -79,6 +82,7 @@ fn paint_within(program: Program, budget: Size) -> Sitting fails Declined {
   }
 
   claim if succeeds { is_painting(result.painting.picture, program, result.plan) }
+  claim if succeeds { result.damage == damage_of(program, result.plan) }
 
   if budget < program.price(program.cheapest_plan()) { fail Declined {} }
 
@@ -93,6 +97,7 @@ fn paint_within(program: Program, budget: Size) -> Sitting fails Declined {
   while program.price(plan) > budget {
     invariant identical(painter.program, program) and painter.is_in_order() and program.allows(plan)
     invariant program.work(plan) > budget or is_nearly_spent(program, plan, budget)
+    invariant drafts.are_of(program)
     decreases plan.kept.sum()
 
     proof can_be_cut(program, plan)
@@ -106,11 +111,19 @@ fn paint_within(program: Program, budget: Size) -> Sitting fails Declined {
 
   painting = painter.run(plan, budget) catch _ { never }
   Sitting {
-    damage: picture.damage(drafts.portrait(), painting.picture),
+    damage: measure(drafts.portrait(program), painting.picture, program, plan),
     painting,
     plan,
     trial_count,
   }
+}
+
+fn measure(portrait: Picture, painted: Picture, program: Program, plan: Plan) -> Damage {
+  proved require is_painting(portrait, program, program.full_plan()),
+    is_painting(painted, program, plan)
+  claim result == damage_of(program, plan)
+
+  picture.damage(portrait, painted)
 }
 
 fn changes(cuts: [Cut]) -> List<Change> { cuts.map(cut => cut.change) }
@@ -130,7 +143,11 @@ fn choose(edit painter: Painter, drafts: Drafts, plan: Plan, cuts: [Cut], harms:
   claim painter.is_in_order(), identical(painter.program, old painter.program)
 
   rivals = contenders(cuts, harms)
-  if rivals is [only] { only } else { run_off(edit painter, drafts.portrait(), plan, rivals) }
+  if rivals is [only] {
+    only
+  } else {
+    run_off(edit painter, drafts.portrait(painter.program), plan, rivals)
+  }
 }
 
 // Returns the cuts that could be the gentlest, given the range of each one's harm.

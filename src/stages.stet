@@ -25,7 +25,6 @@ pub type Stage {
   claim @source.is_valid(), @source.is_steady(), @loop_id is none or @source.can_repeat()
   claim identical(@setup, @source.zeroing(256) + @source.slice(@source.start))
   claim identical(@body, between(@source.code, @source.start, @source.end))
-  claim @loop_id is not none or @count == 1
   claim has_no_jumps(@setup), has_no_jumps(@body)
 
 pub spec fn has_no_jumps(code: [Instruction]) -> Bool {
@@ -163,7 +162,6 @@ fn stage_of(
 ) -> Stage? {
   spec source = Source { code, start, end }
   proved require source.is_valid() and has_no_jumps(code[start..end]), varies.size == code.size
-  proved require loop_id is not none or count == 1
   claim if result is some(stage) {
     stage.loop_id == loop_id
       and stage.count == count

@@ -1,14 +1,24 @@
 // The search for the cuts that bring a painting within a budget of instructions.
+part proofs/sitting
+
 import ./drafts { Drafts }
 import ./fees { Fee }
+import ./greedy { comes_before, is_greedy, is_preferred, is_tried, one_more_round, plan_after }
 import ./machine { Painting }
-import ./meaning { all_dabs, damage_of, is_painting, one_painting }
+import ./meaning { all_dabs, damage_of, harm_of, is_painting, one_painting }
 import ./painter { Painter }
 import ./picture { Damage, Picture }
 import ./program { Change, Plan, Program, change_saves, fewer_is_cheaper }
 import ./sheaf { Harm }
 
-pub data Sitting { painting: Painting, plan: Plan, damage: Damage, trial_count: Size }
+pub data Sitting {
+  painting: Painting,
+  plan: Plan,
+  damage: Damage,
+  trial_count: Size,
+  changes: ProofOnly<List<Change>> = proof_only([]),  // the cuts that were taken
+  ranges_held: ProofOnly<Bool> = proof_only(true),  // each range from the drafts held the true harm
+}
 
 pub data Declined {}
 
@@ -46,6 +56,10 @@ pub fn commission(program: Program, fee: Fee) -> Sitting fails Declined {
     succeeds and result.plan == program.full_plan()
   }
 
+  // Each cut is the gentlest of its round, if the drafts' ranges were right.
+  claim if succeeds { result.plan == plan_after(program, result.changes) }
+  claim if succeeds and result.ranges_held { is_greedy(program, 1000 * fee.units, result.changes) }
+
   // The receipt's damage is the picture's distance from the full portrait.
   claim if succeeds { result.damage == damage_of(program, result.plan) }
 
@@ -77,12 +91,12 @@ fn paint_within(program: Program, budget: Size) -> Sitting fails Declined {
   }
 
   claim fails == (budget < program.price(program.cheapest_plan()))
-  claim if succeeds and budget == program.price(program.full_plan()) {
-    result.plan == program.full_plan()
-  }
+  claim if succeeds and budget == program.price(program.full_plan()) { result.changes.is_empty() }
 
   claim if succeeds { is_painting(result.painting.picture, program, result.plan) }
   claim if succeeds { result.damage == damage_of(program, result.plan) }
+  claim if succeeds { result.plan == plan_after(program, result.changes) }
+  claim if succeeds and result.ranges_held { is_greedy(program, budget, result.changes) }
 
   if budget < program.price(program.cheapest_plan()) { fail Declined {} }
 
@@ -94,10 +108,13 @@ fn paint_within(program: Program, budget: Size) -> Sitting fails Declined {
   var painter = Painter(program)
   var drafts =
     Drafts(edit painter, changes(possible_cuts(program, plan, program.price(plan) - budget)))
+  spec var taken = List<Change>(), held = true
   while program.price(plan) > budget {
     invariant identical(painter.program, program) and painter.is_in_order() and program.allows(plan)
     invariant program.work(plan) > budget or is_nearly_spent(program, plan, budget)
     invariant drafts.are_of(program)
+    invariant plan == plan_after(program, taken)
+    invariant if held { is_greedy(program, budget, taken) }
     decreases plan.kept.sum()
 
     proof can_be_cut(program, plan)
@@ -105,6 +122,9 @@ fn paint_within(program: Program, budget: Size) -> Sitting fails Declined {
     harms = drafts.weigh(edit painter, plan, changes(cuts))
     best = choose(edit painter, drafts, plan, cuts, harms)
     proof change_saves(program, plan, best.change, program.loops.size)
+    spec held = held and ranges_hold(program, plan, cuts, harms)
+    proof if held { one_more_round(program, budget, taken, best.change) }
+    spec taken = taken + [best.change]
     plan = plan.after(best.change)
     trial_count += cuts.size
   }
@@ -115,6 +135,8 @@ fn paint_within(program: Program, budget: Size) -> Sitting fails Declined {
     painting,
     plan,
     trial_count,
+    changes: proof_only(taken),
+    ranges_held: proof_only(held),
   }
 }
 
@@ -138,15 +160,52 @@ fn paint_in_full(program: Program) -> Painting {
 
 // Chooses by the ranges if they single out a cut, and otherwise by a run-off.
 fn choose(edit painter: Painter, drafts: Drafts, plan: Plan, cuts: [Cut], harms: [Harm]) -> Cut {
-  proved require harms.size == cuts.size, cuts.size > 0, painter.is_in_order()
+  proved require harms.size == cuts.size, cuts.size > 0, are_cuts_of(painter.program, plan, cuts)
+  proved require painter.is_in_order(), drafts.are_of(painter.program)
+
+  spec program = (old painter).program
   claim cuts.has(result)
+  claim if ranges_hold(program, plan, cuts, harms) { is_best_of(program, plan, cuts, result) }
   claim painter.is_in_order(), identical(painter.program, old painter.program)
 
   rivals = contenders(cuts, harms)
-  if rivals is [only] {
+  best = if rivals is [only] {
     only
   } else {
     run_off(edit painter, drafts.portrait(painter.program), plan, rivals)
+  }
+
+  proof if ranges_hold(program, plan, cuts, harms) {
+    best_rival_is_best(program, plan, cuts, harms, rivals, best)
+  }
+
+  best
+}
+
+spec fn ranges_hold(program: Program, plan: Plan, cuts: [Cut], harms: [Harm]) -> Bool {
+  harms.size == cuts.size and every at, cut in cuts {
+    harms[at].least <= harm_of(program, plan, cut.change) <= harms[at].most
+  }
+}
+
+spec fn is_best_of(program: Program, plan: Plan, cuts: [Cut], best: Cut) -> Bool {
+  every other in cuts { is_preferred(program, plan, best.change, other.change) }
+}
+
+spec fn are_cuts_of(program: Program, plan: Plan, cuts: [Cut]) -> Bool {
+  are_in_order(cuts) and every cut in cuts { is_cut_of(program, plan, cut) }
+}
+
+spec fn are_in_order(cuts: [Cut]) -> Bool {
+  every later in 0..cuts.size {
+    every earlier in 0..later { comes_before(cuts[earlier].change, cuts[later].change) }
+  }
+}
+
+// The leader is one of the rivals, and is sure to be gentler than any cut that isn't.
+spec fn is_leader(cuts: [Cut], harms: [Harm], rivals: [Cut], leader: Int) -> Bool {
+  0 <= leader < cuts.size == harms.size and rivals.has(cuts[leader]) and every at, cut in cuts {
+    rivals.has(cut) or harms[leader].most * cut.saved < harms[at].least * cuts[leader].saved
   }
 }
 
@@ -155,6 +214,8 @@ fn contenders(cuts: [Cut], harms: [Harm]) -> List<Cut> {
   require harms.size == cuts.size
   claim result.is_empty() == cuts.is_empty()
   claim every cut in result { cuts.has(cut) }
+  claim if are_in_order(cuts) { are_in_order(result) }
+  claim cuts.is_empty() or any leader in 0..cuts.size { is_leader(cuts, harms, result, leader) }
 
   // A cut is left out only if another is gentler, wherever in their ranges their harms are.
   claim every at in 0..cuts.size {
@@ -165,26 +226,43 @@ fn contenders(cuts: [Cut], harms: [Harm]) -> List<Cut> {
 
   worst_cases =
     List.filled_by(cuts.size, at => Trial { harm: harms[at].most, saved: cuts[at].saved })
-  leader = worst_cases[gentlest(worst_cases) else return []]
+  first = gentlest(worst_cases) else return []
+  leader = worst_cases[first]
   var found = List<Cut>()
   for at, cut in cuts {
+    invariant every each in found { cuts[..at].has(each) }
+    invariant if are_in_order(cuts) { are_in_order(found) }
+
     if i128(harms[at].least) * leader.saved <= i128(leader.harm) * cut.saved { found.push(cut) }
   }
 
+  prove is_leader(cuts, harms, found, first)
   found
 }
 
 // Chooses among cuts by painting each of them stroke by stroke.
 fn run_off(edit painter: Painter, portrait: Picture, plan: Plan, cuts: [Cut]) -> Cut {
-  proved require cuts.size > 0, painter.is_in_order()
-  claim cuts.has(result)
+  proved require cuts.size > 0, are_cuts_of(painter.program, plan, cuts)
+  proved require painter.is_in_order(),
+    is_painting(portrait, painter.program, painter.program.full_plan())
+
+  spec program = (old painter).program
+  claim cuts.has(result), is_best_of(program, plan, cuts, result)
   claim painter.is_in_order(), identical(painter.program, old painter.program)
 
-  damage = picture.damage(portrait, painter.picture(plan))
-  trials = cuts.map(cut => Trial {
-    harm: picture.damage(portrait, painter.picture(plan.after(cut.change))) - damage,
-    saved: cut.saved,
-  })
+  damage = measure(portrait, painter.picture(plan), painter.program, plan)
+  var trials = List<Trial>()
+  for at, cut in cuts {
+    invariant painter.is_in_order(), identical(painter.program, old painter.program)
+    invariant trials.size == at and every done in 0..at {
+      trials[done].harm == harm_of(program, plan, cuts[done].change)
+        and trials[done].saved == cuts[done].saved
+    }
+
+    changed = plan.after(cut.change)
+    harm = measure(portrait, painter.picture(changed), painter.program, changed) - damage
+    trials.push(Trial { harm, saved: cut.saved })
+  }
 
   cuts[gentlest(trials) else never]
 }
@@ -197,12 +275,28 @@ fn possible_cuts(program: Program, plan: Plan, excess: Saving) -> List<Cut> {
     is_cut_of(program, plan, cut) and cut.saved - program.loops[cut.change.loop_id].size < excess
   }
 
+  claim are_in_order(result)
+  claim every change: Change {
+    is_tried(program, plan, excess, change) == result.any(cut => cut.change == change)
+  }
+
   claim if result.is_empty() {
     every id, each in program.loops { plan.kept[id] == each.fewest }
   }
 
   var cuts = List<Cut>()
   for id, each in program.loops {
+    invariant are_in_order(cuts),
+      every cut in cuts {
+        cut.change.loop_id < id and is_tried(program, plan, excess, cut.change)
+      }
+
+    invariant every change: Change {
+      if change.loop_id < id and is_tried(program, plan, excess, change) {
+        cuts.any(cut => cut.change == change)
+      }
+    }
+
     most = min(plan.kept[id] - each.fewest, excess.ceil_div(each.size))
     var previous = 0
     for quarters in skipped_quarters {
@@ -228,21 +322,18 @@ spec fn is_cut_of(program: Program, plan: Plan, cut: Cut) -> Bool {
     and cut.saved == (before - kept) * each.size
 }
 
-proof fn can_be_cut(program: Program, plan: Plan) {
-  require program.allows(plan), program.work(plan) > program.work(program.cheapest_plan())
-  claim any id, each in program.loops { plan.kept[id] > each.fewest }
-
-  if every id, each in program.loops { plan.kept[id] <= each.fewest } {
-    fewer_is_cheaper(program, plan, program.cheapest_plan(), program.loops.size)
-  }
-}
-
 // Returns the position of the first trial that does the least harm for each instruction saved.
 fn gentlest(trials: [Trial]) -> Size? {
   claim (result is none) == trials.is_empty()
   claim if result is some(chosen) {
     chosen < trials.size and every other in trials {
       trials[chosen].harm * other.saved <= other.harm * trials[chosen].saved
+    }
+  }
+
+  claim if result is some(chosen) {
+    every earlier in trials[..chosen] {
+      trials[chosen].harm * earlier.saved < earlier.harm * trials[chosen].saved
     }
   }
 

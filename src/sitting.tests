@@ -45,6 +45,18 @@ test kept_when_short {
   [bold, faint], 100                     => [2, 2]
   [bold, faint], 101                     => []
   [bold, Row { ..bold, padding: 5 }], 20 => [12, 10]
+
+  // A tie goes to the earlier loop.
+  [bold, bold], 1                        => [11, 12]
+}
+
+test "a tie within a loop goes to the smaller cut" {
+  program = builder.build((edit studio) => {
+    studio.repeat("idle", 16, 1, (edit b, _) => { _ = b.noise() })
+  })
+
+  // No cut does harm. Halving goes by 8, 4 and 2 to 1, where quartering would take four trials.
+  expect paint_within(program, program.price(program.cheapest_plan())).trial_count == 7
 }
 
 test gentlest {

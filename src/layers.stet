@@ -17,7 +17,7 @@ pub type PanelId = Int where 0 <= it < panels
 pub fn left_edge(panel: PanelId, column: Size) -> Int { (column * panels + panel) * tile_width }
 
 pub type Row = Int where 0 <= it < rows
-type Pixel = Int where 0 <= it < tile_pixels
+pub type Pixel = Int where 0 <= it < tile_pixels
 pub type Channel = [F32; tile_pixels]
 
 pub inline fn channel(value: fn(Pixel) -> F32) -> Channel {
@@ -57,18 +57,18 @@ pub type Layer {
 
 pub const clear_layer = Layer {}
 
-// The tiles of one panel's layers. A tile's depth is the most strokes on any one of its pixels.
-pub type Pool { tiles: List<Tile>, depths: List<F32>, unused: List<Slot> = [] }
+// The tiles of one panel's layers. A tile's doubt is the most that any of its pixels has.
+pub type Pool { tiles: List<Tile>, doubts: List<F32>, unused: List<Slot> = [] }
 
 // A pool can grow past this, but growing touches more memory, and a cat needs about half of it.
 const first_capacity = 4000
 
 pub fn Pool.new() -> Pool {
-  var pool = Pool { tiles: [], depths: [] }
+  var pool = Pool { tiles: [], doubts: [] }
   pool.tiles.reserve(first_capacity)
-  pool.depths.reserve(first_capacity)
+  pool.doubts.reserve(first_capacity)
   pool.tiles.push(clear_tile)
-  pool.depths.push(0.0)
+  pool.doubts.push(0.0)
   pool
 }
 
@@ -79,16 +79,16 @@ pub inline fn Pool.add(
   column: Size,
   row: Row,
   tile: Tile,
-  depth: F32,
+  doubt: F32,
 ) {
   layer.painted[column] |= u64(1) << row
   if @unused.pop() is some(slot) {
     layer.slots[column][row] = slot
-    (@tiles[slot], @depths[slot]) = (tile, depth)
+    (@tiles[slot], @doubts[slot]) = (tile, doubt)
   } else {
     layer.slots[column][row] = Slot(@tiles.size)
     @tiles.push(tile)
-    @depths.push(depth)
+    @doubts.push(doubt)
   }
 }
 
@@ -108,8 +108,8 @@ pub inline fn Pool.tile(self, layer: Layer, column: Size, row: Row) -> edit Tile
   @tiles[layer.slots[column][row]]
 }
 
-pub inline fn Pool.depth(self, layer: Layer, column: Size, row: Row) -> F32 {
-  @depths[layer.slots[column][row]]
+pub inline fn Pool.doubt(self, layer: Layer, column: Size, row: Row) -> F32 {
+  @doubts[layer.slots[column][row]]
 }
 
 pub inline fn Pool.prefetch(self, layer: Layer, column: Size, bits: u64) {

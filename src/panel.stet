@@ -13,12 +13,12 @@ import ./layers {
 }
 import ./marks { Marks, dabs_in, is_tame_paint }
 import ./picture { Picture, height, width }
+import ./rounding { clearness_after, doubt_after, most_doubt, peeled }
 
-// `coats` counts the strokes on each pixel since the tile was last lifted. It stops at 2^24, where
-// it leaves every color in doubt anyway.
-type WetTile { paint: Tile, coats: Channel }
+// A pixel has some doubt, as `rounding` counts it, if it has had paint since it was last lifted.
+type WetTile { paint: Tile, doubt: Channel }
 
-// `xs` has the coordinates of the pixels in each column. Only the `touched` tiles can have coats.
+// `xs` has the coordinates of the pixels in each column. Only the `touched` tiles can have doubt.
 pub type Panel {
   pub readonly id: PanelId,
   xs: [Channel; columns],
@@ -43,7 +43,7 @@ pub fn Panel.new(id: PanelId) -> Panel {
     x = channel(k => F32(layers.left_edge(id, column) + k % tile_width))
   }
 
-  black = WetTile { paint: Tile { color: [zeros; 3], clearness: zeros }, coats: zeros }
+  black = WetTile { paint: Tile { color: [zeros; 3], clearness: zeros }, doubt: zeros }
   Panel { id, xs, tiles: List.filled(columns, [black; rows]) }
 }
 
@@ -52,7 +52,7 @@ pub simd fn Panel.fill(edit self, paint: Tile) {
 
   simd512.enable()
   for edit column in @tiles {
-    for edit tile in column[..] { tile = WetTile { paint, coats: zeros } }
+    for edit tile in column[..] { tile = WetTile { paint, doubt: zeros } }
   }
 
   @is_clear = false
@@ -206,9 +206,9 @@ inline fn WetTile.blend(edit self, color: [F32; 3], cover: Channel) {
     identical(pixel_of(@paint.color, k), blend(pixel_of(old @paint.color, k), paint, cover[k]))
   }
 
-  @coats = channel(k => if cover[k] > 0.0 { @coats[k] + 1.0 } else { @coats[k] })
+  @doubt = channel(k => doubt_after(@doubt[k], cover[k]))
   edit tile = @paint
-  tile.clearness = channel(k => (-tile.clearness[k]).mul_add(cover[k], tile.clearness[k]))
+  tile.clearness = channel(k => clearness_after(tile.clearness[k], cover[k]))
   for c in 0..3 {
     tile.color[c] = channel(k => tile.color[c][k] + (color[c] - tile.color[c][k]) * cover[k])
   }
@@ -218,8 +218,8 @@ inline fn WetTile.blend(edit self, color: [F32; 3], cover: Channel) {
 pub simd fn Panel.lift(edit self, edit pool: Pool) -> Layer {
   simd512.enable()
   var layer = layers.clear_layer
-  @each_wet_tile((column, row, edit tile, depth) => {
-    pool.add(edit layer, column, row, tile, depth)
+  @each_wet_tile((column, row, edit tile, doubt) => {
+    pool.add(edit layer, column, row, tile, doubt)
     tile = layers.clear_tile
   })
 
@@ -238,31 +238,31 @@ pub simd fn Panel.peel(edit self, edit pool: Pool, ground: Layer) -> Layer {
 
   simd512.enable()
   var layer = layers.clear_layer
-  @each_wet_tile((column, row, edit tile, depth) => {
-    var peeled = copy tile
+  @each_wet_tile((column, row, edit tile, doubt) => {
+    var lifted = copy tile
     for c in 0..3 {
       under = replace(edit pool.tile(ground, column, row).color[c], tile.color[c])
-      peeled.color[c] = channel(k => (-tile.clearness[k]).mul_add(under[k], tile.color[c][k]))
+      lifted.color[c] = channel(k => peeled(tile.color[c][k], under[k], tile.clearness[k]))
     }
 
-    pool.add(edit layer, column, row, peeled, depth)
+    pool.add(edit layer, column, row, lifted, doubt)
     tile.clearness = layers.clear_tile.clearness
   })
 
   layer
 }
 
-// Visits each tile that has had paint since the last visit, and gives its depth.
+// Visits each tile that has had paint since the last visit, and gives its doubt.
 inline fn Panel.each_wet_tile(edit self, visit: fn(Size, Row, edit Tile, F32)) {
   for column, edit tiles in @tiles {
     each_row(replace(edit @touched[column], 0), row => {
       edit tile = tiles[row]
-      if masks.bitmask_x16(k => tile.coats[k] > 0.0) == 0 { return }
-      var depth: i32 = 0
-      for coats in tile.coats { depth = max(depth, i32(coats.to_int_clamped(0, 1 << 24))) }
+      if masks.bitmask_x16(k => tile.doubt[k] > 0.0) == 0 { return }
+      var doubt: i32 = 0
+      for each in tile.doubt { doubt = max(doubt, i32(each.to_int_clamped(0, most_doubt))) }
 
-      tile.coats = zeros
-      visit(column, row, edit tile.paint, F32(depth))
+      tile.doubt = zeros
+      visit(column, row, edit tile.paint, F32(doubt))
     })
   }
 }

@@ -6,7 +6,7 @@ import ./marks { WildPaint }
 import ./painter { Easel }
 import ./panel { DryPanel, dry_shows }
 import ./program { Change, Count, Plan }
-import ./stack { Stack }
+import ./stack { Stack, wholes }
 import ./stages { Stage, are_within, dabs_of }
 
 // The damage that a cut adds is from `least` to `most`.
@@ -186,8 +186,8 @@ simd fn Sheaf.update_scores(edit self, column: Size) {
   }
 
   each_row(wanted, row => {
-    var target = layers.bare_tile.color
-    for c in 0..3 { target[c] = channel(k => F32(@portrait[column][row][c][k])) }
+    var target = [wholes(_ => 0); 3]
+    for c in 0..3 { target[c] = wholes(k => @portrait[column][row][c][k]) }
 
     var below = Stack.bare()
     var above = u64(masks.bitmask_x16(at => relevant[at] & (u64(1) << row) != 0))

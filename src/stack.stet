@@ -1,22 +1,11 @@
 // Stacks one tile of several layers, and bounds its damage.
 import masks
-import ./layers { Channel, Layer, Pool, Row, channel, tile_pixels }
+import ./layers { Channel, Layer, Pixel, Pool, Row, channel, tile_pixels }
+import ./rounding { margin, stacked_doubt }
 
-// A tile of some layers, stacked on the linen. Each of a pixel's channels is within
-// `doubt * error_per_stroke` of what the machine gets by painting the same strokes in turn.
-//
-// Tame paint keeps every color below 512 in size, where rounding is off by at most h = 2^-16, and a
-// later stroke only shrinks an error. Compare both results with exact arithmetic on the same
-// covers:
-// - Each stroke rounds the machine's sum, by h. It rounds the layer's sum too, and its clearness,
-//   which is worth another h once it's multiplied by a color. That's 3h for each stroke.
-// - A stroke's difference and product are off by 3h, but only in proportion to its cover. So they
-//   add up to 3h for the machine's stage, and 3h for the layer.
-// - Peeling, stacking and scoring add less than 6h in all.
+// A tile of some layers, stacked on the linen. A pixel's doubt limits how far it is from what the
+// machine gets by painting the same strokes in turn.
 pub type Stack { color: [Channel; 3], doubt: Channel }
-
-const error_per_stroke: F32 = 3.0 / 65_536.0
-const strokes_per_layer = 4  // the last two points, counted as strokes
 
 pub inline fn Stack.bare() -> Stack {
   Stack { color: layers.bare_tile.color, doubt: [0.0; tile_pixels] }
@@ -24,59 +13,54 @@ pub inline fn Stack.bare() -> Stack {
 
 pub inline fn Stack.under(self, pool: Pool, layer: Layer, column: Size, row: Row) -> Stack {
   tile = pool.tile(layer, column, row)
-  depth = pool.depth(layer, column, row) + strokes_per_layer
+  added = pool.doubt(layer, column, row)
   var color = @color
   for c in 0..3 {
     color[c] = channel(k => color[c][k].mul_add(tile.clearness[k], tile.color[c][k]))
   }
 
-  Stack { color, doubt: channel(k => @doubt[k].mul_add(tile.clearness[k], depth)) }
+  Stack { color, doubt: channel(k => stacked_doubt(@doubt[k], tile.clearness[k], added)) }
+}
+
+// A whole number for each pixel.
+pub type Wholes = [i32; tile_pixels]
+
+pub inline fn wholes(value: fn(Pixel) -> i32) -> Wholes {
+  var values = [i32(0); tile_pixels]
+  for k in 0..tile_pixels { values[k] = value(k) }
+  values
 }
 
 // Returns the least and the most damage that the tile could have once it's rounded to bytes.
-pub inline fn Stack.score(self, target: [Channel; 3]) -> (i32, i32) {
-  var gaps = target, squares = [F32(0); tile_pixels], farthest = [F32(0); tile_pixels]
+pub inline fn Stack.score(self, target: [Wholes; 3]) -> (i32, i32) {
+  var low = target, high = target
   for c in 0..3 {
-    gaps[c] = channel(k => smaller(larger(@color[c][k], 0.0), 255.0) - target[c][k])
-    whole = channel(k => nearest(gaps[c][k]))
-    squares = channel(k => whole[k].mul_add(whole[k], squares[k]))
-    farthest = channel(k => larger(farthest[k], (gaps[c][k] - whole[k]).abs()))
+    low[c] = wholes(k => byte(@color[c][k] + (0.5 - margin(@doubt[k]))) -% target[c][k])
+    high[c] = wholes(k => byte(@color[c][k] + (0.5 + margin(@doubt[k]))) -% target[c][k])
   }
 
-  if masks.bitmask_x16(k => @doubt[k].mul_add(error_per_stroke, farthest[k]) >= 0.5) == 0 {
-    damage = total(squares)
+  unsure =
+    wholes(k => (low[0][k] ^ high[0][k]) | (low[1][k] ^ high[1][k]) | (low[2][k] ^ high[2][k]))
+  if masks.bitmask_x16(k => unsure[k] != 0) == 0 {
+    damage = sum_of_squares(low)
     return (damage, damage)
   }
 
-  var least = [F32(0); tile_pixels], most = [F32(0); tile_pixels]
+  var nearest = target, farthest = target
   for c in 0..3 {
-    for k in 0..tile_pixels {
-      low = nearest(larger(gaps[c][k].abs() - @doubt[k] * error_per_stroke, 0.0))
-      high = nearest(smaller(gaps[c][k].abs() + @doubt[k] * error_per_stroke, 255.0))
-      least[k] = low.mul_add(low, least[k])
-      most[k] = high.mul_add(high, most[k])
-    }
+    nearest[c] = wholes(k => max(low[c][k], min(high[c][k], 0)))
+    farthest[c] = wholes(k => max(0 -% low[c][k], high[c][k]))
   }
 
-  (total(least), total(most))
+  (sum_of_squares(nearest), sum_of_squares(farthest))
 }
 
-inline fn larger(a: F32, b: F32) -> F32 {
-  if a > b { a } else { b }
-}
+inline fn byte(level: F32) -> i32 { i32(level.to_int_clamped(0, 255)) }
 
-inline fn smaller(a: F32, b: F32) -> F32 {
-  if a < b { a } else { b }
-}
-
-inline fn nearest(n: F32) -> F32 { n.round_half_even() }
-
-// The numbers are whole, and their sum is below 2^24, so it's exact.
-inline fn total(squares: Channel) -> i32 {
+inline fn sum_of_squares(gaps: [Wholes; 3]) -> i32 {
+  [red, green, blue] = gaps
+  squares = wholes(k => red[k] *% red[k] +% green[k] *% green[k] +% blue[k] *% blue[k])
   var sum: i32 = 0
-  for k in 0..tile_pixels {
-    sum = sum +% i32(squares[k].to_int_clamped(0, 3 * 255 * 255))
-  }
-
+  for k in 0..tile_pixels { sum = sum +% squares[k] }
   sum
 }

@@ -30,21 +30,7 @@ spec fn pixel_of(color: [Channel; 3], k: Int) -> Color {
 // Tame paint keeps a pixel like this. Then blending with no cover changes nothing, so a tile can be
 // painted whole when only one of its rows is in a stroke's box.
 spec fn is_mild(color: Color) -> Bool {
-  is_mild_level(color.red) and is_mild_level(color.green) and is_mild_level(color.blue)
-}
-
-spec fn is_mild_level(level: F32) -> Bool {
-  -129.0 <= level <= 385.0 and not identical(level, -0.0)
-}
-
-proof fn level_stays_mild(under: F32, paint: F32, cover: F32) {
-  require is_mild_level(under), -128.0 <= paint <= 384.0, 0.0 <= cover <= 1.0
-  claim is_mild_level(under + (paint - under) * cover) by {
-    cases under > 384.0
-    cases under < -128.0
-  }
-
-  claim if cover == 0.0 { identical(under + (paint - under) * cover, under) }
+  rounding.is_mild(color.red) and rounding.is_mild(color.green) and rounding.is_mild(color.blue)
 }
 
 proof fn stays_mild(under: Color, brush: Brush, strength: F32) {
@@ -54,9 +40,9 @@ proof fn stays_mild(under: Color, brush: Brush, strength: F32) {
     identical(blend(under, brush.color, strength * brush.opacity), under)
   }
 
-  level_stays_mild(under.red, brush.color.red, strength * brush.opacity)
-  level_stays_mild(under.green, brush.color.green, strength * brush.opacity)
-  level_stays_mild(under.blue, brush.color.blue, strength * brush.opacity)
+  rounding.stays_mild(under.red, brush.color.red, strength * brush.opacity)
+  rounding.stays_mild(under.green, brush.color.green, strength * brush.opacity)
+  rounding.stays_mild(under.blue, brush.color.blue, strength * brush.opacity)
 }
 
 // A dab's strength on one pixel of a tile, in a column that its box reaches.

@@ -22,16 +22,17 @@ pub type Drafts =
   | layered(List<Sheaf>)  // a sheaf for each panel
   | plain(Picture)        // just the portrait, if the program can't be measured in layers
 
-pub spec fn Drafts.are_of(self, program: Program) -> Bool {
+pub spec fn Drafts.are_of(self, painter: Painter) -> Bool {
+  program = painter.program
   match self {
-    :layered(sheaves) => have_portrait(sheaves, program)
+    :layered(sheaves) => painter.stages is some(split) and are_sheaves_of(sheaves, program, split)
     :plain(picture) => is_painting(picture, program, program.full_plan())
   }
 }
 
-spec fn have_portrait(sheaves: [Sheaf], program: Program) -> Bool {
+spec fn are_sheaves_of(sheaves: [Sheaf], program: Program, split: [Stage]) -> Bool {
   sheaves.size == layers.panels and every id, each in sheaves {
-    dry_shows(each.portrait, id, all_dabs(program, program.full_plan()))
+    each.is_of(split, id, all_dabs(program, program.full_plan()))
   }
 }
 
@@ -40,7 +41,7 @@ spec fn have_portrait(sheaves: [Sheaf], program: Program) -> Bool {
 pub fn Drafts.new(edit painter: Painter, changes: [Change]) -> Drafts {
   proved require painter.is_in_order()
   claim painter.is_in_order(), identical(painter.program, old painter.program)
-  claim result.are_of(painter.program)
+  claim result.are_of(painter)
 
   split = painter.stages else return without_layers(edit painter)
   if split.size > most_stages { return without_layers(edit painter) }
@@ -51,7 +52,7 @@ pub fn Drafts.new(edit painter: Painter, changes: [Change]) -> Drafts {
   parallel.each_index(layers.panels, id => {
     invariant every each in 0..layers.panels { easels[each].panel.id == each }
     invariant every done in 0..id {
-      if started[done] is some(each) { dry_shows(each.portrait, done, dabs_of(split, plan)) }
+      if started[done] is some(each) { each.is_of(split, done, dabs_of(split, plan)) }
     }
 
     started[id] = start_sheaf(edit easels[id], split, plan, changes) catch _ { none }
@@ -59,9 +60,8 @@ pub fn Drafts.new(edit painter: Painter, changes: [Change]) -> Drafts {
 
   var sheaves = List<Sheaf>()
   for id, each in take started {
-    invariant sheaves.size == id and every done in 0..id {
-      dry_shows(sheaves[done].portrait, done, dabs_of(split, plan))
-    }
+    invariant sheaves.size == id
+      and every done in 0..id { sheaves[done].is_of(split, done, dabs_of(split, plan)) }
 
     sheaves.push(each else return without_layers(edit painter))
   }
@@ -71,9 +71,7 @@ pub fn Drafts.new(edit painter: Painter, changes: [Change]) -> Drafts {
 
 fn start_sheaf(edit easel: Easel, split: [Stage], full: Plan, changes: [Change]) -> Sheaf {
   proved require are_within(split, full.kept.size)
-  claim if succeeds {
-    dry_shows(result.portrait, easel.panel.id, dabs_of(split, full))
-  }
+  claim if succeeds { result.is_of(split, easel.panel.id, dabs_of(split, full)) }
 
   claim easel.panel.id == old easel.panel.id
 
@@ -85,13 +83,14 @@ fn start_sheaf(edit easel: Easel, split: [Stage], full: Plan, changes: [Change])
 fn without_layers(edit painter: Painter) -> Drafts {
   proved require painter.is_in_order()
   claim painter.is_in_order(), identical(painter.program, old painter.program)
-  claim result.are_of(painter.program)
+  claim result.are_of(painter)
 
   :plain(painter.picture(painter.program.full_plan()))
 }
 
-pub fn Drafts.portrait(self, program: Program) -> Picture {
-  claim if @are_of(program) { is_painting(result, program, program.full_plan()) }
+pub fn Drafts.portrait(self, painter: Painter) -> Picture {
+  spec program = painter.program
+  claim if @are_of(painter) { is_painting(result, program, program.full_plan()) }
 
   match self {
     :layered(sheaves) => panel.assemble(
@@ -106,14 +105,14 @@ pub fn Drafts.portrait(self, program: Program) -> Picture {
 // A loop may have two changes. The first plan is the full one, and each later one is the last with
 // one of its changes made.
 pub fn Drafts.weigh(edit self, edit painter: Painter, plan: Plan, changes: [Change]) -> List<Harm> {
-  proved require painter.is_in_order()
+  proved require painter.is_in_order(), @are_of(painter)
   claim painter.is_in_order(), identical(painter.program, old painter.program)
-  claim if (old self).are_of(painter.program) { @are_of(painter.program) }
+  claim @are_of(painter)
   claim result.size == changes.size
 
   if edit self is :layered(sheaves) {
     if weigh_panels(edit sheaves, edit painter, plan, changes) is some(harms) { return harms }
-    self = :plain(@portrait(painter.program))
+    self = :plain(@portrait(painter))
   }
 
   List.filled(changes.size, any_harm)
@@ -125,20 +124,24 @@ fn weigh_panels(
   plan: Plan,
   changes: [Change],
 ) -> List<Harm>? {
+  proved require painter.stages is some(stages) and are_sheaves_of(sheaves, painter.program, stages)
   proved require painter.is_in_order()
+  claim painter.stages is some(stages) and are_sheaves_of(sheaves, painter.program, stages)
   claim painter.is_in_order(), identical(painter.program, old painter.program)
 
   split = try painter.stages
-  var harms = List.filled(sheaves.size, List<Harm>())
+  var parts = List<List<Harm>?>.filled(layers.panels, none)
   edit easels = painter.easels[..]
-  parallel.each_index(sheaves.size, id => {
-    harms[id] = sheaves[id].weigh(edit easels[id], split, plan, changes)
-  }) catch WildPaint(_) {
-    return none
-  }
+  parallel.each_index(layers.panels, id => {
+    invariant every each in 0..layers.panels { easels[each].panel.id == each }
+    invariant are_sheaves_of(sheaves, (old painter).program, split)
 
+    parts[id] = sheaves[id].weigh(edit easels[id], split, plan, changes) catch _ { none }
+  })
+
+  [some(a), some(b), some(c), some(d)] = parts else return none
   List.filled_by(changes.size, at => Harm {
-    least: harms.sum(part => part[at].least),
-    most: harms.sum(part => part[at].most),
+    least: a[at].least + b[at].least + c[at].least + d[at].least,
+    most: a[at].most + b[at].most + c[at].most + d[at].most,
   })
 }

@@ -27,14 +27,14 @@ test "each range holds the harm that the plain machine finds" (seed: u32, is_odd
   program = doodles.program(edit rng, is_odd)
   var painter = Painter(program), drafts = Drafts(edit painter, [])
   var plan = program.full_plan(), changes = List<Change>()
-  expect drafts.portrait(program) == plain_picture(program, plan)
+  expect drafts.portrait(painter) == plain_picture(program, plan)
 
   for _ in 0..4 {
     changes = any_changes(edit rng, program, changes)
-    damage = picture.damage(drafts.portrait(program), plain_picture(program, plan))
+    damage = picture.damage(drafts.portrait(painter), plain_picture(program, plan))
     for at, range in drafts.weigh(edit painter, plan, changes) {
       trial = plain_picture(program, plan.after(changes[at]))
-      expect range.least <= picture.damage(drafts.portrait(program), trial) - damage <= range.most
+      expect range.least <= picture.damage(drafts.portrait(painter), trial) - damage <= range.most
     }
 
     if changes.is_empty() { break }
@@ -49,7 +49,7 @@ test "a cat's ranges hold its harms too, and are narrow, as each loop is cut in 
   var changes =
     List.filled_by(9, loop_id => Change { loop_id, kept: program.loops[loop_id].count / 16 })
   var painter = Painter(program), drafts = Drafts(edit painter, changes), plan = program.full_plan()
-  original = drafts.portrait(program)
+  original = drafts.portrait(painter)
   for loop_id in [3, 0, 1, 4, 2, 8, 5, 7, 6] {
     damage = picture.damage(original, painter.picture(plan))
     for at, range in drafts.weigh(edit painter, plan, changes) {
@@ -78,7 +78,7 @@ test "a range allows for rounding that always goes the same way" {
 
   var painter = Painter(program), drafts = Drafts(edit painter, [])
   change = Change { loop_id: 0, kept: 4000 }
-  expect plain_picture(program, program.full_plan().after(change)) == drafts.portrait(program)
+  expect plain_picture(program, program.full_plan().after(change)) == drafts.portrait(painter)
   expect drafts.weigh(edit painter, program.full_plan(), [change]) == [Harm { least: 0, most: 1 }]
 }
 
@@ -94,7 +94,7 @@ test "any harm is possible once the paint goes wild, or if there are too many st
   })
 
   var painter = Painter(program), drafts = Drafts(edit painter, [])
-  expect drafts.portrait(program) == plain_picture(program, program.full_plan())
+  expect drafts.portrait(painter) == plain_picture(program, program.full_plan())
   expect drafts.weigh(edit painter, program.full_plan(), [Change { loop_id: 0, kept: 1 }])
     == [any_harm]
 }

@@ -1,6 +1,8 @@
 // Layers of paint, which are kept in tiles of 8 by 2 pixels, so that a channel fills one vector.
 import masks
 import ./canvas { linen }
+import ./dabs { Dab }
+import ./glaze { missed_is_clear, site_of }
 import ./picture { height, width }
 
 pub const tile_width = 8
@@ -31,10 +33,11 @@ pub data Tile { color: [Channel; 3], clearness: Channel }
 
 pub const clear_tile = Tile { color: [[0.0; tile_pixels]; 3], clearness: [1.0; tile_pixels] }
 
-pub const bare_tile = Tile {
-  color: [[linen.red; tile_pixels], [linen.green; tile_pixels], [linen.blue; tile_pixels]],
-  clearness: [0.0; tile_pixels],
-}
+pub const bare_color = [
+  [linen.red; tile_pixels],
+  [linen.green; tile_pixels],
+  [linen.blue; tile_pixels],
+]
 
 // A set of tiles, as a bit for each row of each column.
 pub type Region = [u64; columns]
@@ -50,26 +53,99 @@ pub inline fn each_row(bits: u64, visit: fn(Row)) {
 // A position in a Pool. The first holds a clear tile, which stands for any that has no paint.
 type Slot = u16
 
+// What a layer is of. Its name tells its tiles from those of the pool's other layers.
+pub spec data Label { name: Int, panel: Int, dabs: List<Dab> }
+
 pub type Layer {
   pub readonly painted: Region = [0; columns],
   slots: [[Slot; rows]; columns] = [[0; rows]; columns],
+  pub readonly label: ProofOnly<Label>,
 }
 
-pub const clear_layer = Layer {}
+pub fn Layer.new(label: ProofOnly<Label>) -> Layer {
+  claim identical(result.label, label), every pool: Pool { pool.holds(result) }
+
+  Layer { label }
+}
+
+// It has a tile wherever its dabs leave paint.
+pub spec fn Layer.is_whole(self) -> Bool {
+  opaque
+  every column in 0..columns {
+    every row in 0..rows {
+      has_bit(@painted[column], row) or site_of(@label.panel, column, row).is_missed(@label.dabs)
+    }
+  }
+}
+
+spec data Owner { name: Int, column: Int, row: Int }
 
 // The tiles of one panel's layers. A tile's doubt is the most that any of its pixels has.
-pub type Pool { tiles: List<Tile>, doubts: List<F32>, unused: List<Slot> = [] }
+pub type Pool {
+  tiles: List<Tile>,
+  doubts: List<F32>,
+  unused: List<Slot> = [],
+  owners: ProofOnly<List<Owner?>>,
+}
+  claim @tiles.size > 0
+    and @tiles.size == @doubts.size == @owners.size
+    and identical(@tiles[0], clear_tile)
+    and identical(@doubts[0], 0.0)
+  claim are_free(@unused, @owners)
+
+spec fn are_free(slots: [Slot], owners: [Owner?]) -> Bool {
+  every at, slot in slots {
+    0 < slot < owners.size
+      and owners[slot] is none
+      and every earlier in 0..at { slots[earlier] != slot }
+  }
+}
+
+// Each of the layer's tiles is its own, and stands for its dabs.
+pub spec fn Pool.holds(self, layer: Layer) -> Bool {
+  opaque
+  every column in 0..columns {
+    every row in 0..rows {
+      slot = layer.slots[column][row]
+      if has_bit(layer.painted[column], row) {
+        0 < slot < @tiles.size
+          and @owners[slot] == Owner { name: layer.label.name, column, row }
+          and site_of(layer.label.panel, column, row)
+            .is_glazed(@tiles[slot], @doubts[slot], layer.label.dabs)
+      } else {
+        slot == 0
+      }
+    }
+  }
+}
+
+// It holds all the layers that it did, but for one that was erased.
+pub spec fn Pool.keeps(self, was: Pool, erased: Int?) -> Bool {
+  every layer: Layer {
+    if was.holds(layer) and erased != layer.label.name { @holds(layer) }
+  }
+}
+
+pub proof fn tile_is_glazed(pool: Pool, layer: Layer, column: Size, row: Row) {
+  require pool.holds(layer), layer.is_whole(), column < columns
+  claim site_of(layer.label.panel, column, row)
+    .is_glazed(pool.tile(layer, column, row), pool.doubt(layer, column, row), layer.label.dabs)
+
+  unfold pool.holds(layer)
+  unfold layer.is_whole()
+  if not has_bit(layer.painted[column], row) {
+    missed_is_clear(site_of(layer.label.panel, column, row), layer.label.dabs)
+  }
+}
 
 // A pool can grow past this, but growing touches more memory, and a cat needs about half of it.
 const first_capacity = 4000
 
 pub fn Pool.new() -> Pool {
-  var pool = Pool { tiles: [], doubts: [] }
-  pool.tiles.reserve(first_capacity)
-  pool.doubts.reserve(first_capacity)
-  pool.tiles.push(clear_tile)
-  pool.doubts.push(0.0)
-  pool
+  var tiles: List<Tile> = [clear_tile], doubts: List<F32> = [0.0]
+  tiles.reserve(first_capacity)
+  doubts.reserve(first_capacity)
+  Pool { tiles, doubts, owners: proof_only([none]) }
 }
 
 // Gives the layer a tile where it had none.
@@ -81,27 +157,68 @@ pub inline fn Pool.add(
   tile: Tile,
   doubt: F32,
 ) {
+  proved require column < columns, @holds(layer)
+  proved require site_of(layer.label.panel, column, row).is_glazed(tile, doubt, layer.label.dabs)
+  claim @holds(layer), @keeps(old self, none), identical(layer.label, old layer.label)
+  claim every i in 0..columns {
+    every j in 0..rows {
+      has_bit(layer.painted[i], j)
+        == (has_bit(old layer.painted[i], j) or (i == column and j == row))
+    }
+  }
+
+  spec owner = Owner { name: layer.label.name, column, row }
   layer.painted[column] |= u64(1) << row
   if @unused.pop() is some(slot) {
     layer.slots[column][row] = slot
     (@tiles[slot], @doubts[slot]) = (tile, doubt)
+    @owners = proof_only(@owners.with_item_at(slot, some(owner)))
   } else {
     layer.slots[column][row] = Slot(@tiles.size)
     @tiles.push(tile)
     @doubts.push(doubt)
+    @owners = proof_only(@owners + [some(owner)])
   }
 }
 
 // Makes the layer clear, so that its tiles can be used again.
 pub fn Pool.erase(edit self, edit layer: Layer) {
-  first = @unused.size
-  for column, painted in layer.painted[..] {
-    each_row(painted, row => @unused.push(layer.slots[column][row]))
+  proved require @holds(layer)
+  claim @holds(layer), @keeps(old self, layer.label.name), identical(layer.label, old layer.label)
+
+  // They're freed from last to first, so that the next layer gets them in the same order, which is
+  // quicker to read.
+  var left = copy layer.painted
+  for column in reverse 0..columns {
+    invariant are_free(@unused, @owners), layer.is_freed_but(left, @owners, old @owners)
+
+    while left[column] != 0 {
+      invariant are_free(@unused, @owners), layer.is_freed_but(left, @owners, old @owners)
+      decreases left[column]
+
+      row = 63 - left[column].leading_zeros()
+      left[column] &= ~(u64(1) << row)
+      @unused.push(layer.slots[column][row])
+      @owners = proof_only(@owners.with_item_at(layer.slots[column][row], none))
+    }
   }
 
-  // The next layer gets them in the same order, which is quicker to read.
-  @unused[first..].reverse()
-  layer = clear_layer
+  layer = Layer(layer.label)
+}
+
+spec fn Layer.is_freed_but(self, left: Region, owners: [Owner?], were: [Owner?]) -> Bool {
+  owners.size == were.size
+    and (every slot, owner in were {
+      if owner is some(other) and other.name != @label.name { owners[slot] == owner }
+    })
+    and every column in 0..columns {
+      every row in 0..rows {
+        slot = @slots[column][row]
+        if has_bit(left[column], row) {
+          0 < slot < owners.size and owners[slot] == Owner { name: @label.name, column, row }
+        }
+      }
+    }
 }
 
 pub inline fn Pool.tile(self, layer: Layer, column: Size, row: Row) -> edit Tile {

@@ -118,16 +118,16 @@ fn Easel.paint_all(edit self, split: [Stage], plan: Plan) -> Part fails WildPain
   claim if succeeds { dry_shows(result.dried, @panel.id, dabs_of(split, plan)) }
   claim @panel.id == old @panel.id
 
-  @panel.fill(layers.bare_tile)
+  @panel.prime()
   var repeated = 0
   for at, stage in split {
-    invariant @panel.shows(dabs_of(split[..at], plan))
+    invariant @panel.shows(dabs_of(split[..at], plan)), @panel.beneath is some([])
 
     painted = @paint(stage, stage.kept(plan), proof_only(dabs_of(split[..at], plan)))
     repeated += (painted - 1) * stage.size()
   }
 
-  Part { dried: @panel.dry(proof_only(dabs_of(split, plan))), repeated }
+  Part { dried: @panel.dry(proof_only([]), proof_only(dabs_of(split, plan))), repeated }
 }
 
 // Returns the number of iterations that it painted.
@@ -139,7 +139,7 @@ pub fn Easel.paint(
 ) -> ignorable Size fails WildPaint {
   proved require stage.loop_id is not none or kept == 1
   claim if succeeds and (old @panel).shows(under) { @panel.shows(under + stage.dabs(kept, kept)) }
-  claim @panel.id == old @panel.id
+  claim @panel.id == old @panel.id, identical(@panel.beneath, old @panel.beneath)
   claim if succeeds { result == kept }
 
   // The interpreter runs the setup once, and the body for no more batches than it takes.

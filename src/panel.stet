@@ -1,5 +1,5 @@
 // One of the parts of the canvas that the fast painter paints on.
-part proofs/panel
+part proofs/panel, proofs/peeling
 
 import masks
 import cpu/simd512
@@ -7,13 +7,17 @@ import ./canvas { Brush, Color, to_byte }
 import ./dabs {
   Dab, Oval, blend, byte_at, channel_of, one_more_coat, oval_of, shade, shows, untracked,
 }
+import ./glaze {
+  Spot, goes_over, lifted_is_glazed, misses_spot, no_doubt_is_missed, site_of, starts_wet,
+  stays_wet,
+}
 import ./layers {
-  Channel, Layer, PanelId, Pool, Region, Row, Tile, channel, columns, each_row, panels, rows,
+  Channel, Label, Layer, PanelId, Pool, Region, Row, Tile, channel, columns, each_row, panels, rows,
   tile_pixels, tile_width,
 }
 import ./marks { Marks, dabs_in, is_tame_paint }
 import ./picture { Picture, height, width }
-import ./rounding { clearness_after, doubt_after, most_doubt, peeled }
+import ./rounding { Wet, blended, clearness_after, doubt_after, is_mild, most_doubt, peeled }
 
 // A pixel has some doubt, as `rounding` counts it, if it has had paint since it was last lifted.
 type WetTile { paint: Tile, doubt: Channel }
@@ -25,7 +29,12 @@ pub type Panel {
   touched: Region = [0; columns],
   tiles: List<[WetTile; rows]>,
   is_clear: Bool = false,
+  pub readonly beneath: ProofOnly<List<Dab>?> = proof_only(none),
 } where tiles.size == columns
+  claim has_all_paint(@touched, @tiles)
+  claim if @is_clear {
+    @beneath is none and tiles_show(@tiles, Bed { id: @id, beneath: none }, [])
+  }
   claim every column in 0..columns {
     every k in 0..tile_pixels {
       identical(@xs[column][k], F32((column * panels + @id) * 8 + k % 8))
@@ -33,6 +42,7 @@ pub type Panel {
   }
 
 const zeros = [F32(0); tile_pixels]
+const black = [zeros; 3]
 
 // Its tiles are black until it's filled.
 pub fn Panel.new(id: PanelId) -> Panel {
@@ -43,24 +53,43 @@ pub fn Panel.new(id: PanelId) -> Panel {
     x = channel(k => F32(layers.left_edge(id, column) + k % tile_width))
   }
 
-  black = WetTile { paint: Tile { color: [zeros; 3], clearness: zeros }, doubt: zeros }
-  Panel { id, xs, tiles: List.filled(columns, [black; rows]) }
+  Panel { id, xs, tiles: List.filled(columns, [fresh(black); rows]) }
 }
 
-pub simd fn Panel.fill(edit self, paint: Tile) {
-  claim if identical(paint.color, layers.bare_tile.color) { @shows([]) }
+// Makes it bare linen.
+pub fn Panel.prime(edit self) {
+  claim @shows([]), @beneath is some([])
 
-  simd512.enable()
-  for edit column in @tiles {
-    for edit tile in column[..] { tile = WetTile { paint, doubt: zeros } }
-  }
-
-  @is_clear = false
+  @fill(layers.bare_color, proof_only(some([])))
 }
 
 pub fn Panel.clear(edit self) {
-  if not @is_clear { @fill(layers.clear_tile) }
+  claim @shows([]), @beneath is none
+
+  if not @is_clear { @fill(black, proof_only(none)) }
   @is_clear = true
+}
+
+simd fn Panel.fill(edit self, color: [Channel; 3], beneath: ProofOnly<List<Dab>?>) {
+  proved require every column in 0..columns {
+    every row in 0..rows { Bed { id: @id, beneath }.has_ground(color, column, row) }
+  }
+
+  claim @shows([]), identical(@beneath, beneath)
+
+  simd512.enable()
+  (@is_clear, @beneath) = (false, beneath)
+  for edit column in @tiles { column[..].fill(fresh(color)) }
+
+  prove every column in 0..columns {
+    every row in 0..rows { fresh(color).shows(@bed(), column, row, []) }
+  } by {
+    fresh_shows_nothing(color, @bed(), column, row)
+  }
+}
+
+inline fn fresh(color: [Channel; 3]) -> WetTile {
+  WetTile { paint: Tile { color, clearness: [1.0; tile_pixels] }, doubt: zeros }
 }
 
 // The coordinates of the pixels in each row of tiles.
@@ -95,13 +124,13 @@ pub simd fn Panel.paint(edit self, strokes: [Marks], used: Size, under: ProofOnl
     invariant if was_right { @shows(with_batch(under, strokes, next)) }
 
     lane = masks.first_set_bit(hits)
-    proof if was_right { skips_lanes(@tiles, @id, under, strokes, next, lane) }
+    proof if was_right { skips_lanes(@tiles, @bed(), under, strokes, next, lane) }
     hits = u32(masks.clear_first_set_bit(hits))
     @paint_lane(strokes, lane, proof_only(with_batch(under, strokes, lane)))
     spec next = lane + 1
   }
 
-  proof if was_right { skips_lanes(@tiles, @id, under, strokes, next, used) }
+  proof if was_right { skips_lanes(@tiles, @bed(), under, strokes, next, used) }
 }
 
 // Returns a bit for each lane that's in use, and has a stroke that reaches the panel.
@@ -123,7 +152,7 @@ inline fn lanes_on_panel(strokes: [Marks], used: Size) -> u32 {
 }
 
 inline fn Panel.paint_lane(edit self, strokes: [Marks], lane: Size, under: ProofOnly<List<Dab>>) {
-  proved require lane < marks.lanes, every mark in strokes { mark.are_for(@id) }
+  proved require not @is_clear, lane < marks.lanes, every mark in strokes { mark.are_for(@id) }
   claim if (old self).shows(under) { @shows(under + dabs_in(strokes, lane)) }
 
   for at, mark in strokes {
@@ -138,73 +167,112 @@ inline fn Panel.paint_lane(edit self, strokes: [Marks], lane: Size, under: Proof
 }
 
 inline fn Panel.paint_oval(edit self, mark: Marks, lane: Size, under: ProofOnly<List<Dab>>) {
-  proved require lane < marks.lanes, mark.are_for(@id)
+  proved require not @is_clear, lane < marks.lanes, mark.are_for(@id)
   claim if (old self).shows(under) { @shows(under + [mark.dab(lane)]) }
 
   spec (was_right, dab) = (@shows(under), mark.dab(lane))
-  proof if was_right { only_box_is_left(@tiles, @id, under, mark, lane) }
+  proof if was_right { only_box_is_left(@tiles, @bed(), under, mark, lane) }
   prove mark.has_paint(lane, dab.brush) and mark.has_oval(lane, oval_of(dab), @id) by {
     unfold mark.are_for(@id)
   }
 
   (top, bottom) = (Int(mark.top[lane]), Int(mark.bottom[lane]))
-  (y, u_per_y, v_per_y) = (mark.y[lane], mark.u_per_y[lane], mark.v_per_y[lane])
-  opacity = mark.opacity[lane]
   color = [mark.color[0][lane], mark.color[1][lane], mark.color[2][lane]]
 
   // The masks only change a box with no rows, and that has no columns either.
   from_top = u64.max_value() <<% ((top / 2) & 63)
   to_bottom = u64.max_value() >> (((height - bottom) / 2) & 63)
+  prove every row in top / 2..(bottom + 1) / 2 { has_bit(from_top & to_bottom, row) }
 
   for column in Int(mark.first_column[lane])..Int(mark.end_column[lane]) {
-    invariant if was_right { is_painted_to(@tiles, @id, under, mark, lane, column, 0) }
+    invariant if was_right { is_painted_to(@tiles, @bed(), under, mark, lane, column, 0) }
+    invariant has_all_paint(@touched, @tiles)
 
     @touched[column] |= from_top & to_bottom
-    offset_x = channel(k => @xs[column][k] - mark.x[lane])
-    u_of_x = channel(k => offset_x[k] * mark.u_per_x[lane])
-    v_of_x = channel(k => offset_x[k] * mark.v_per_x[lane])
+    (u_of_x, v_of_x) = terms_of_x(mark, lane, @xs[column], proof_only(column * panels + @id))
     var outside = top % 2
     for row in top / 2..(bottom + 1) / 2 {
       invariant outside == if row == top / 2 { top % 2 } else { 0 }
-      invariant if was_right { is_painted_to(@tiles, @id, under, mark, lane, column, row) }
+      invariant if was_right {
+        is_painted_to(@tiles, @bed(), under, mark, lane, column, row)
+      }
 
-      ceiling = ceilings[outside + 2 * Int(row == bottom / 2)]
+      invariant has_all_paint(@touched, @tiles)
+
+      cover = covers(
+        mark,
+        lane,
+        u_of_x,
+        v_of_x,
+        proof_only(column * panels + @id),
+        row,
+        outside + 2 * Int(row == bottom / 2),
+      )
       outside = 0
-      cover = channel(k => {
-        offset_y = ys[row][k] - y
-        u = u_of_x[k] + offset_y * u_per_y
-        v = v_of_x[k] - offset_y * v_per_y
 
-        // Doubling is exact, so fusing it changes nothing.
-        strength = (u * u + v * v).mul_add(-2.0, 2.0)
-        positive = if strength > 0.0 { strength } else { 0.0 }
-        (if positive < ceiling[k] { positive } else { ceiling[k] }) * opacity
-      })
-
-      spec (was, across) = (@tiles[column][row].paint.color, column * panels + @id)
-      prove every k in 0..tile_pixels { identical(ys[row][k], F32(2 * row + k / 8)) }
-      prove every k in 0..tile_pixels {
-        identical(ceiling[k], if top <= 2 * row + k / 8 < bottom { 1.0 } else { 0.0 })
-      }
-
-      prove every k in 0..tile_pixels {
-        identical(cover[k], strength_in(oval_of(dab), across, row, k) * opacity)
-      }
-
+      spec was = @tiles[column][row]
       @tiles[column][row].blend(color, cover)
       proof if was_right {
-        coats_tile(was, @tiles[column][row].paint.color, across, row, under, dab)
+        coats_tile(was, @tiles[column][row], @bed(), column, row, under, dab, cover)
       }
     }
   }
 }
 
+// Returns the parts of u and v that are the same all down a column.
+inline fn terms_of_x(
+  mark: Marks,
+  lane: Size,
+  xs: Channel,
+  column: ProofOnly<Int>,
+) -> (Channel, Channel) {
+  proved require lane < marks.lanes, 0 <= column < columns * panels
+  proved require mark.has_oval(lane, oval_of(mark.dab(lane)), column % panels)
+  proved require every k in 0..tile_pixels { identical(xs[k], F32(column * 8 + k % 8)) }
+  claim are_terms_of_x(result.0, result.1, oval_of(mark.dab(lane)), column)
+
+  offset_x = channel(k => xs[k] - mark.x[lane])
+  (channel(k => offset_x[k] * mark.u_per_x[lane]), channel(k => offset_x[k] * mark.v_per_x[lane]))
+}
+
+// Returns how much a stroke covers each pixel of a tile. `outside` is an index into `ceilings`.
+inline fn covers(
+  mark: Marks,
+  lane: Size,
+  u_of_x: Channel,
+  v_of_x: Channel,
+  column: ProofOnly<Int>,
+  row: Row,
+  outside: Size,
+) -> Channel {
+  spec oval = oval_of(mark.dab(lane))
+  proved require lane < marks.lanes, are_terms_of_x(u_of_x, v_of_x, oval, column)
+  proved require mark.has_oval(lane, oval, column % panels),
+    oval.top / 2 <= row < (oval.bottom + 1) / 2
+  proved require outside == Int(2 * row < oval.top) + 2 * Int(2 * row + 1 >= oval.bottom)
+  claim every k in 0..tile_pixels {
+    identical(result[k], strength_in(oval, column, row, k) * mark.opacity[lane])
+  }
+
+  ceiling = ceilings[outside]
+  prove every k in 0..tile_pixels { identical(ys[row][k], F32(2 * row + k / 8)) }
+  prove every k in 0..tile_pixels {
+    identical(ceiling[k], if oval.top <= 2 * row + k / 8 < oval.bottom { 1.0 } else { 0.0 })
+  }
+
+  channel(k => {
+    offset_y = ys[row][k] - mark.y[lane]
+    u = u_of_x[k] + offset_y * mark.u_per_y[lane]
+    v = v_of_x[k] - offset_y * mark.v_per_y[lane]
+    strength = (u * u + v * v).mul_add(-2.0, 2.0)
+    positive = if strength > 0.0 { strength } else { 0.0 }
+    (if positive < ceiling[k] { positive } else { ceiling[k] }) * mark.opacity[lane]
+  })
+}
+
 // Fusing a color's multiply and add would round it differently from the plain canvas.
 inline fn WetTile.blend(edit self, color: [F32; 3], cover: Channel) {
-  claim every k in 0..tile_pixels {
-    paint = Color { red: color[0], green: color[1], blue: color[2] }
-    identical(pixel_of(@paint.color, k), blend(pixel_of(old @paint.color, k), paint, cover[k]))
-  }
+  claim @is_blend_of(old self, Color { red: color[0], green: color[1], blue: color[2] }, cover)
 
   @doubt = channel(k => doubt_after(@doubt[k], cover[k]))
   edit tile = @paint
@@ -214,81 +282,128 @@ inline fn WetTile.blend(edit self, color: [F32; 3], cover: Channel) {
   }
 }
 
-// Returns the paint on a panel that was clear, and leaves the panel clear again.
-pub simd fn Panel.lift(edit self, edit pool: Pool) -> Layer {
-  simd512.enable()
-  var layer = layers.clear_layer
-  @each_wet_tile((column, row, edit tile, doubt) => {
-    pool.add(edit layer, column, row, tile, doubt)
-    tile = layers.clear_tile
-  })
+// The colors that are under the wet paint of each tile. With none, they're black.
+pub type Ground = List<[[Channel; 3]; rows]>
 
+pub fn bare_ground() -> Ground {
+  claim every id: PanelId { is_ground(result, id, some([])) }
+
+  List.filled(columns, [layers.bare_color; rows])
+}
+
+// Returns the paint on a panel that was clear, and leaves the panel clear again.
+pub fn Panel.lift(edit self, edit pool: Pool, label: ProofOnly<Label>) -> Layer {
+  proved require @beneath is none, label.panel == @id, @shows(label.dabs)
+  claim identical(result.label, label),
+    result.is_whole(),
+    pool.holds(result),
+    pool.keeps(old pool, none)
+
+  var ground = Ground()
+  layer = @peel(edit pool, edit ground, label)
   @is_clear = true
   layer
 }
 
 // The same for paint that went over a ground, which is taken out of the layer's colors. The paint
 // stays on the panel too, and becomes the ground.
-pub simd fn Panel.peel(edit self, edit pool: Pool, ground: Layer) -> Layer {
-  claim every column in 0..columns {
-    every row in 0..rows {
-      identical(@tiles[column][row].paint.color, (old @tiles)[column][row].paint.color)
-    }
-  }
+pub simd fn Panel.peel(
+  edit self,
+  edit pool: Pool,
+  edit ground: Ground,
+  label: ProofOnly<Label>,
+) -> Layer {
+  proved require is_ground(ground, @id, @beneath), label.panel == @id, @shows(label.dabs)
+  claim identical(result.label, label),
+    result.is_whole(),
+    pool.holds(result),
+    pool.keeps(old pool, none)
+  claim identical(@beneath, raised(old @beneath, label.dabs))
+  claim is_ground(ground, @id, @beneath), @shows([])
 
   simd512.enable()
-  var layer = layers.clear_layer
-  @each_wet_tile((column, row, edit tile, doubt) => {
-    var lifted = copy tile
-    for c in 0..3 {
-      under = replace(edit pool.tile(ground, column, row).color[c], tile.color[c])
-      lifted.color[c] = channel(k => peeled(tile.color[c][k], under[k], tile.clearness[k]))
-    }
+  spec bed = @bed()
+  var layer = Layer(label)
+  proof only_touched_are_left(@tiles, ground, @touched, layer.painted, bed, label.dabs)
+  (@is_clear, @beneath) = (false, proof_only(raised(@beneath, label.dabs)))
+  for column in 0..columns {
+    invariant is_peeled_but(@touched, @tiles, ground, layer.painted, bed, label.dabs)
+    invariant identical(layer.label, label), pool.holds(layer), pool.keeps(old pool, none)
+    invariant every done in 0..column { @touched[done] == 0 }
 
-    pool.add(edit layer, column, row, lifted, doubt)
-    tile.clearness = layers.clear_tile.clearness
-  })
+    while @touched[column] != 0 {
+      invariant is_peeled_but(@touched, @tiles, ground, layer.painted, bed, label.dabs)
+      invariant identical(layer.label, label), pool.holds(layer), pool.keeps(old pool, none)
+      invariant every done in 0..column { @touched[done] == 0 }
+      decreases @touched[column]
+
+      row = masks.first_set_bit(@touched[column])
+      edit tile = @tiles[column][row]
+      spec under = color_at(ground, column, row)
+      prove tile.shows(bed, column, row, label.dabs) and bed.has_ground(under, column, row)
+      if tile.most_doubt() is some(doubt) {
+        paint = tile.peeled(color_at(ground, column, row))
+        proof peels_tile(tile, under, paint, doubt, bed, column, row, label.dabs)
+        pool.add(edit layer, column, row, paint, F32(doubt))
+        if not ground.is_empty() { ground[column][row] = tile.paint.color }
+        tile = fresh(color_at(ground, column, row))
+      } else {
+        proof skips_tile(tile, under, bed, column, row, label.dabs)
+      }
+
+      @touched[column] = masks.clear_first_set_bit(@touched[column])
+    }
+  }
 
   layer
 }
 
-// Visits each tile that has had paint since the last visit, and gives its doubt.
-inline fn Panel.each_wet_tile(edit self, visit: fn(Size, Row, edit Tile, F32)) {
-  for column, edit tiles in @tiles {
-    each_row(replace(edit @touched[column], 0), row => {
-      edit tile = tiles[row]
-      if masks.bitmask_x16(k => tile.doubt[k] > 0.0) == 0 { return }
-      var doubt: i32 = 0
-      for each in tile.doubt { doubt = max(doubt, i32(each.to_int_clamped(0, most_doubt))) }
+inline fn color_at(ground: Ground, column: Size, row: Row) -> [Channel; 3] {
+  if column < ground.size { ground[column][row] } else { black }
+}
 
-      tile.doubt = zeros
-      visit(column, row, edit tile.paint, F32(doubt))
-    })
+// Returns none if it has had no paint.
+inline fn WetTile.most_doubt(self) -> i32? {
+  claim if result is some(most) { @is_within(most) } else { not @has_paint() }
+
+  if masks.bitmask_x16(k => @doubt[k] > 0.0) == 0 { return none }
+  var most: i32 = 0
+  for each in @doubt { most = max(most, i32(each.to_int_clamped(0, most_doubt))) }
+  most
+}
+
+inline fn WetTile.peeled(self, ground: [Channel; 3]) -> Tile {
+  claim @peels_to(result, ground)
+
+  var color = ground
+  for c in 0..3 {
+    color[c] = channel(k => peeled(@paint.color[c][k], ground[c][k], @paint.clearness[k]))
   }
+
+  Tile { color, clearness: @paint.clearness }
 }
 
 // A tile's red, green and blue, rounded to bytes.
 pub type DryTile = [[u8; tile_pixels]; 3]
 pub type DryPanel = List<[DryTile; rows]> where it.size == columns
 
-pub simd fn Panel.dry(self, dabs: ProofOnly<List<Dab>> = untracked()) -> DryPanel {
-  claim if @shows(dabs) { dry_shows(result, @id, dabs) }
+pub simd fn Panel.dry(self, below: ProofOnly<List<Dab>>, dabs: ProofOnly<List<Dab>>) -> DryPanel {
+  proved require @shows(dabs), @beneath is some(beneath) and identical(beneath, below)
+  claim dry_shows(result, @id, below + dabs)
 
   simd512.enable()
   var dried = List.filled(columns, [[[u8(0); tile_pixels]; 3]; rows])
   for column, tiles in @tiles {
-    invariant if @shows(dabs) { dry_shows(dried[..column], @id, dabs) }
+    invariant dry_shows(dried[..column], @id, below + dabs)
 
     for row, tile in tiles[..] {
-      invariant if @shows(dabs) { dry_shows(dried[..column], @id, dabs) }
-      invariant if @shows(dabs) {
-        every j in 0..row {
-          dry_tile_shows(dried[column][j], column * panels + @id, j, dabs)
-        }
+      invariant dry_shows(dried[..column], @id, below + dabs)
+      invariant every j in 0..row {
+        dry_tile_shows(dried[column][j], column * panels + @id, j, below + dabs)
       }
 
       dried[column][row] = tile.dry()
-      proof unfold tile_shows(tile.paint.color, column * panels + @id, row, dabs)
+      proof has_levels(tile, @bed(), column, row, below, dabs)
     }
   }
 
@@ -297,9 +412,7 @@ pub simd fn Panel.dry(self, dabs: ProofOnly<List<Dab>> = untracked()) -> DryPane
 
 inline fn WetTile.dry(self) -> DryTile {
   claim every c in 0..3 {
-    every k in 0..tile_pixels {
-      result[c][k] == to_byte(channel_of(pixel_of(@paint.color, k), c))
-    }
+    every k in 0..tile_pixels { result[c][k] == to_byte(@paint.color[c][k]) }
   }
 
   var bytes = [[u8(0); tile_pixels]; 3]

@@ -106,6 +106,17 @@ pub proof fn stays_valid(wet: Wet, paint: F32, cover: F32) {
   clearness_rounds(wet.clearness, cover)
 }
 
+pub proof fn ground_is_tracked(wet: Wet, under: F32) {
+  require is_mild(wet.ground), is_mild(under), identical(wet.level, wet.ground)
+  require wet.clearness == 1.0, wet.doubt == 0.0
+  claim wet.tracks(under, under)
+}
+
+pub proof fn clear_glazes(color: F32, clearness: F32, doubt: F32, under: F32) {
+  require color == 0.0, clearness == 1.0, doubt == 0.0, is_mild(under)
+  claim glazes(color, clearness, doubt, under, under)
+}
+
 pub proof fn stroke_is_tracked(wet: Wet, under: F32, painted: F32, paint: F32, cover: F32) {
   require wet.is_valid(), is_mild(under), is_mild(painted), wet.tracks(under, painted)
   require -128.0 <= paint <= 384.0, 0.0 <= cover <= 1.0

@@ -1,10 +1,11 @@
 // The layers and scores that `drafts` keeps for one panel.
 import masks
 import cpu/simd512
-import ./layers { Layer, Pool, Region, Tile, channel, columns, each_row, rows }
+import ./dabs { Dab }
+import ./layers { Label, Layer, PanelId, Pool, Region, Tile, channel, columns, each_row, rows }
 import ./marks { WildPaint }
 import ./painter { Easel }
-import ./panel { DryPanel, dry_shows }
+import ./panel { DryPanel, dry_shows, is_ground }
 import ./program { Change, Count, Plan }
 import ./stack { Stack, wholes }
 import ./stages { Stage, are_within, dabs_of }
@@ -21,13 +22,38 @@ const no_damage = Scores { least: [[0; rows]; columns], most: [[0; rows]; column
 // layer swapped in, and are up to date in the `scored` tiles. One with no count is blank.
 type Draft {
   kept: Count? = none,
-  layer: Layer = layers.clear_layer,
+  layer: Layer,
   scores: Scores = no_damage,
   scored: Region = [0; columns],
 }
 
 // A stage as it is in the current plan, and the drafts that might replace it.
-type Level { kept: Count, layer: Layer, drafts: [Draft; 2] = [Draft {}, Draft {}] }
+type Level { kept: Count, layer: Layer, drafts: [Draft; 2] }
+
+spec fn Level.is_of(self, stage: Stage, panel: Int) -> Bool {
+  is_layer_of(@layer, stage, @kept, panel) and every draft in @drafts {
+    if draft.kept is some(kept) { is_layer_of(draft.layer, stage, kept, panel) }
+  }
+}
+
+spec fn is_layer_of(layer: Layer, stage: Stage, kept: Count, panel: Int) -> Bool {
+  layer.is_whole()
+    and layer.label.panel == panel
+    and identical(layer.label.dabs, stage.dabs(kept, kept))
+}
+
+// The pool holds its three layers, whose names no others have.
+spec fn Level.is_in(self, pool: Pool, at: Int) -> Bool {
+  (a, b, c) = (@layer.label.name, @drafts[0].layer.label.name, @drafts[1].layer.label.name)
+  3 * at <= min(a, min(b, c))
+    and max(a, max(b, c)) < 3 * at + 3
+    and a != b
+    and b != c
+    and a != c
+    and pool.holds(@layer)
+    and pool.holds(@drafts[0].layer)
+    and pool.holds(@drafts[1].layer)
+}
 
 // The layers of one panel, with a level for each stage.
 pub type Sheaf {
@@ -35,6 +61,15 @@ pub type Sheaf {
   pool: Pool,
   levels: List<Level>,
   scores: Scores = no_damage,
+  pub readonly panel: ProofOnly<PanelId>,
+  pub readonly split: ProofOnly<List<Stage>>,
+}
+  claim @levels.size == @split.size
+    and every at, level in @levels { level.is_of(@split[at], @panel) }
+  claim every at, level in @levels { level.is_in(@pool, at) }
+
+pub spec fn Sheaf.is_of(self, split: [Stage], id: Int, original: [Dab]) -> Bool {
+  identical(@split, split) and @panel == id and dry_shows(@portrait, id, original)
 }
 
 // A tile's levels are kept as a bit each. That also keeps a pool's slots from running out.
@@ -43,29 +78,34 @@ pub const most_stages = 16
 // Paints the full portrait, and keeps each stage's layer.
 pub fn Sheaf.new(edit easel: Easel, split: [Stage], full: Plan) -> Sheaf fails WildPaint {
   proved require are_within(split, full.kept.size)
-  claim if succeeds {
-    dry_shows(result.portrait, easel.panel.id, dabs_of(split, full))
-  }
+  claim if succeeds { result.is_of(split, easel.panel.id, dabs_of(split, full)) }
 
   claim easel.panel.id == old easel.panel.id
 
-  var pool = Pool(), ground = layers.clear_layer, levels = List<Level>()
-  for column in 0..columns {
-    for row in 0..rows { pool.add(edit ground, column, row, layers.bare_tile, 0.0) }
-  }
-
-  easel.panel.fill(Tile { ..layers.clear_tile, color: layers.bare_tile.color })
+  var pool = Pool(), ground = panel.bare_ground(), levels = List<Level>()
+  easel.panel.prime()
   levels.reserve(split.size)
   for at, stage in split {
-    invariant easel.panel.shows(dabs_of(split[..at], full))
+    invariant easel.panel.beneath is some(beneath)
+      and identical(beneath, dabs_of(split[..at], full))
+    invariant easel.panel.shows([]), is_ground(ground, easel.panel.id, easel.panel.beneath)
+    invariant levels.size == at
+      and every done, level in levels { level.is_of(split[done], easel.panel.id) }
+    invariant every done, level in levels { level.is_in(pool, done) }
 
     kept = stage.kept(full)
-    easel.paint(stage, kept, proof_only(dabs_of(split[..at], full)))
-    levels.push(Level { kept, layer: easel.panel.peel(edit pool, ground) })
+    spec label = Label { name: 3 * at, panel: easel.panel.id, dabs: stage.dabs(kept, kept) }
+    easel.paint(stage, kept)
+    layer = easel.panel.peel(edit pool, edit ground, proof_only(label))
+    drafts = [
+      Draft { layer: Layer(proof_only(Label { ..label, name: 3 * at + 1 })) },
+      Draft { layer: Layer(proof_only(Label { ..label, name: 3 * at + 2 })) },
+    ]
+    levels.push(Level { kept, layer, drafts })
   }
 
-  pool.erase(edit ground)
-  Sheaf { portrait: easel.panel.dry(proof_only(dabs_of(split, full))), pool, levels }
+  portrait = easel.panel.dry(proof_only(dabs_of(split, full)), proof_only([]))
+  Sheaf { portrait, pool, levels, panel: proof_only(easel.panel.id), split: proof_only(split) }
 }
 
 // Returns the harm that each change would do to this panel. See `Drafts.weigh`.
@@ -76,28 +116,22 @@ pub fn Sheaf.weigh(
   plan: Plan,
   changes: [Change],
 ) -> List<Harm> fails WildPaint {
+  proved require identical(@split, split), @panel == easel.panel.id
   claim easel.panel.id == old easel.panel.id
 
   for at, stage in split {
     if stage.kept(plan) != @levels[at].kept { @adopt(at, stage.kept(plan)) }
-    for edit draft in @levels[at].drafts {
-      kept = draft.kept else continue
-      if changes.any(change => stage.is_for(change) and change.kept == kept) { continue }
-      @pool.erase(edit draft.layer)
-      draft.kept = none
+    for d in 0..2 {
+      kept = @levels[at].drafts[d].kept else continue
+      if not changes.any(change => stage.is_for(change) and change.kept == kept) { @discard(at, d) }
     }
   }
 
   for change in changes {
     at = position(split, change)
-    edit drafts = @levels[at].drafts
-    if drafts.any(draft => draft.kept == change.kept) { continue }
-    edit blank =
-      drafts.first_where(draft => draft.kept is none) else panic("a loop has two changes at most")
-    easel.panel.clear()
-    easel.paint(split[at], change.kept)
-    (blank.kept, blank.layer, blank.scored) =
-      (change.kept, easel.panel.lift(edit @pool), [0; columns])
+    if @levels[at].find_draft(change.kept) is none {
+      @draft(edit easel, split[at], at, change.kept)
+    }
   }
 
   for column in 0..columns { @update_scores(column) }
@@ -106,6 +140,30 @@ pub fn Sheaf.weigh(
 
 fn position(split: [Stage], change: Change) -> Size {
   split.find_where(stage => stage.is_for(change)) else panic("each loop is a stage")
+}
+
+fn Level.find_draft(self, kept: Count?) -> Size? { @drafts.find_where(draft => draft.kept == kept) }
+
+fn Sheaf.discard(edit self, at: Size, d: Size) {
+  edit draft = @levels[at].drafts[d]
+  @pool.erase(edit draft.layer)
+  draft.kept = none
+}
+
+// Paints one of a level's blank drafts.
+fn Sheaf.draft(edit self, edit easel: Easel, stage: Stage, at: Size, kept: Count) {
+  proved require at < @split.size, identical(stage, @split[at]), stage.loop_id is not none
+  proved require @panel == easel.panel.id
+  claim easel.panel.id == old easel.panel.id
+
+  d = @levels[at].find_draft(none) else panic("a loop has two changes at most")
+  easel.panel.clear()
+  easel.paint(stage, kept)
+
+  edit blank = @levels[at].drafts[d]
+  spec label = Label { name: blank.layer.label.name, panel: @panel, dabs: stage.dabs(kept, kept) }
+  blank.layer = easel.panel.lift(edit @pool, proof_only(label))
+  (blank.kept, blank.scored) = (kept, [0; columns])
 }
 
 // Makes a draft the level's current layer.

@@ -112,7 +112,7 @@ fn paint_within(program: Program, budget: Size) -> Sitting fails Declined {
   while program.price(plan) > budget {
     invariant identical(painter.program, program) and painter.is_in_order() and program.allows(plan)
     invariant program.work(plan) > budget or is_nearly_spent(program, plan, budget)
-    invariant drafts.are_of(program)
+    invariant drafts.are_of(painter)
     invariant plan == plan_after(program, taken)
     invariant if held { is_greedy(program, budget, taken) }
     decreases plan.kept.sum()
@@ -131,7 +131,7 @@ fn paint_within(program: Program, budget: Size) -> Sitting fails Declined {
 
   painting = painter.run(plan, budget) catch _ { never }
   Sitting {
-    damage: measure(drafts.portrait(program), painting.picture, program, plan),
+    damage: measure(drafts.portrait(painter), painting.picture, program, plan),
     painting,
     plan,
     trial_count,
@@ -161,7 +161,7 @@ fn paint_in_full(program: Program) -> Painting {
 // Chooses by the ranges if they single out a cut, and otherwise by a run-off.
 fn choose(edit painter: Painter, drafts: Drafts, plan: Plan, cuts: [Cut], harms: [Harm]) -> Cut {
   proved require harms.size == cuts.size, cuts.size > 0, are_cuts_of(painter.program, plan, cuts)
-  proved require painter.is_in_order(), drafts.are_of(painter.program)
+  proved require painter.is_in_order(), drafts.are_of(painter)
 
   spec program = (old painter).program
   claim cuts.has(result)
@@ -172,7 +172,7 @@ fn choose(edit painter: Painter, drafts: Drafts, plan: Plan, cuts: [Cut], harms:
   best = if rivals is [only] {
     only
   } else {
-    run_off(edit painter, drafts.portrait(painter.program), plan, rivals)
+    run_off(edit painter, drafts.portrait(painter), plan, rivals)
   }
 
   proof if ranges_hold(program, plan, cuts, harms) {

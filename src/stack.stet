@@ -8,7 +8,7 @@ import ./rounding { margin, stacked_doubt }
 pub type Stack { color: [Channel; 3], doubt: Channel }
 
 pub inline fn Stack.bare() -> Stack {
-  Stack { color: layers.bare_tile.color, doubt: [0.0; tile_pixels] }
+  Stack { color: layers.bare_color, doubt: [0.0; tile_pixels] }
 }
 
 pub inline fn Stack.under(self, pool: Pool, layer: Layer, column: Size, row: Row) -> Stack {

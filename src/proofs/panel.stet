@@ -1,48 +1,86 @@
 // Why painting a panel's tiles gives each pixel the color that `dabs` says.
 part of panel
 
-// The panel has its share of what the dabs leave on bare linen.
-pub spec fn Panel.shows(self, dabs: [Dab]) -> Bool { tiles_show(@tiles, @id, dabs) }
+// Which panel this is, and the dabs that make its ground. With none, its ground is black.
+spec data Bed { id: PanelId, beneath: List<Dab>? }
 
-spec fn tiles_show(tiles: [[WetTile; rows]], id: PanelId, dabs: [Dab]) -> Bool {
+spec fn Panel.bed(self) -> Bed { Bed { id: @id, beneath: @beneath } }
+
+spec fn Bed.ground(self, spot: Spot) -> F32 {
+  if @beneath is some(dabs) { spot.level(dabs) } else { 0.0 }
+}
+
+// The panel has its share of what the dabs leave on its ground.
+pub spec fn Panel.shows(self, dabs: [Dab]) -> Bool { tiles_show(@tiles, @bed(), dabs) }
+
+spec fn tiles_show(tiles: [[WetTile; rows]], bed: Bed, dabs: [Dab]) -> Bool {
   every column in 0..tiles.size {
-    every row in 0..rows {
-      tile_shows(tiles[column][row].paint.color, column * panels + id, row, dabs)
+    every row in 0..rows { tiles[column][row].shows(bed, column, row, dabs) }
+  }
+}
+
+spec fn WetTile.shows(self, bed: Bed, column: Int, row: Int, dabs: [Dab]) -> Bool {
+  opaque
+  every c in 0..3 {
+    every k in 0..tile_pixels {
+      spot = site_of(bed.id, column, row).spot(c, k)
+      spot.is_wet(@wet(c, k, bed.ground(spot)), dabs)
     }
   }
 }
 
-// Here `column` counts across the whole canvas.
-spec fn tile_shows(color: [Channel; 3], column: Int, row: Int, dabs: [Dab]) -> Bool {
+spec fn WetTile.wet(self, c: Int, k: Int, ground: F32) -> Wet {
+  require 0 <= c < 3, 0 <= k < tile_pixels
+
+  Wet { level: @paint.color[c][k], ground, clearness: @paint.clearness[k], doubt: @doubt[k] }
+}
+
+proof fn has_levels(tile: WetTile, bed: Bed, column: Int, row: Int, below: [Dab], dabs: [Dab]) {
+  require 0 <= column < columns, 0 <= row < rows, tile.shows(bed, column, row, dabs)
+  require bed.beneath is some(beneath) and identical(beneath, below)
+
+  spec site = site_of(bed.id, column, row)
+  claim every c in 0..3 {
+    every k in 0..tile_pixels {
+      identical(tile.paint.color[c][k], site.spot(c, k).level(below + dabs))
+        and is_mild(tile.paint.color[c][k])
+    }
+  } by {
+    unfold tile.shows(bed, column, row, dabs)
+    unfold site.spot(c, k).is_wet(tile.wet(c, k, bed.ground(site.spot(c, k))), dabs)
+    goes_over(site.spot(c, k), below, dabs)
+  }
+}
+
+spec fn Bed.has_ground(self, color: [Channel; 3], column: Int, row: Int) -> Bool {
   opaque
-  every k in 0..tile_pixels {
-    is_mild(pixel_of(color, k))
-      and identical(pixel_of(color, k), shade(dabs, column * 8 + k % 8, 2 * row + k / 8))
+  every c in 0..3 {
+    every k in 0..tile_pixels {
+      is_mild(color[c][k]) and identical(color[c][k], @ground(site_of(@id, column, row).spot(c, k)))
+    }
   }
 }
 
-spec fn pixel_of(color: [Channel; 3], k: Int) -> Color {
-  require 0 <= k < tile_pixels
+proof fn fresh_shows_nothing(color: [Channel; 3], bed: Bed, column: Int, row: Int) {
+  require bed.has_ground(color, column, row)
+  claim fresh(color).shows(bed, column, row, [])
 
-  Color { red: color[0][k], green: color[1][k], blue: color[2][k] }
-}
-
-// Tame paint keeps a pixel like this. Then blending with no cover changes nothing, so a tile can be
-// painted whole when only one of its rows is in a stroke's box.
-spec fn is_mild(color: Color) -> Bool {
-  rounding.is_mild(color.red) and rounding.is_mild(color.green) and rounding.is_mild(color.blue)
-}
-
-proof fn stays_mild(under: Color, brush: Brush, strength: F32) {
-  require is_mild(under), is_tame_paint(brush.color, brush.opacity), 0.0 <= strength <= 1.0
-  claim is_mild(blend(under, brush.color, strength * brush.opacity))
-  claim if strength == 0.0 {
-    identical(blend(under, brush.color, strength * brush.opacity), under)
+  site = site_of(bed.id, column, row)
+  unfold bed.has_ground(color, column, row)
+  prove every c in 0..3 {
+    every k in 0..tile_pixels {
+      site.spot(c, k).is_wet(fresh(color).wet(c, k, bed.ground(site.spot(c, k))), [])
+    }
+  } by {
+    starts_wet(site.spot(c, k), fresh(color).wet(c, k, bed.ground(site.spot(c, k))))
   }
+}
 
-  rounding.stays_mild(under.red, brush.color.red, strength * brush.opacity)
-  rounding.stays_mild(under.green, brush.color.green, strength * brush.opacity)
-  rounding.stays_mild(under.blue, brush.color.blue, strength * brush.opacity)
+spec fn are_terms_of_x(u: Channel, v: Channel, oval: Oval, column: Int) -> Bool {
+  0 <= column < columns * panels and every k in 0..tile_pixels {
+    offset_x = F32(column * 8 + k % 8) - oval.x
+    identical(u[k], offset_x * oval.u_per_x) and identical(v[k], offset_x * oval.v_per_x)
+  }
 }
 
 // A dab's strength on one pixel of a tile, in a column that its box reaches.
@@ -55,37 +93,92 @@ spec fn strength_in(oval: Oval, column: Int, row: Int, k: Int) -> F32 {
 }
 
 proof fn coats_tile(
-  was: [Channel; 3],
-  now: [Channel; 3],
+  was: WetTile,
+  now: WetTile,
+  bed: Bed,
   column: Int,
   row: Int,
   under: [Dab],
   dab: Dab,
+  cover: Channel,
 ) {
-  require 0 <= column < columns * panels, 0 <= row < rows, tile_shows(was, column, row, under)
-  require oval_of(dab).reaches(column, oval_of(dab).top),
-    is_tame_paint(dab.brush.color, dab.brush.opacity)
-  require every k in 0..tile_pixels {
-    cover = strength_in(oval_of(dab), column, row, k) * dab.brush.opacity
-    identical(pixel_of(now, k), blend(pixel_of(was, k), dab.brush.color, cover))
-  }
+  spec (site, oval, paint) = (site_of(bed.id, column, row), oval_of(dab), dab.brush.color)
 
-  claim tile_shows(now, column, row, under + [dab])
+  require 0 <= column < columns, 0 <= row < rows, was.shows(bed, column, row, under)
+  require oval.reaches(site.column, oval.top), is_tame_paint(paint, dab.brush.opacity)
+  require now.is_blend_of(was, paint, cover),
+    every k in 0..tile_pixels {
+      identical(cover[k], strength_in(oval, site.column, row, k) * dab.brush.opacity)
+    }
 
-  unfold tile_shows(was, column, row, under)
-  prove every k in 0..tile_pixels {
-    is_mild(pixel_of(now, k))
-      and identical(pixel_of(now, k), shade(under + [dab], column * 8 + k % 8, 2 * row + k / 8))
+  claim now.shows(bed, column, row, under + [dab])
+
+  unfold was.shows(bed, column, row, under)
+  unfold now.is_blend_of(was, paint, cover)
+  prove every c in 0..3 {
+    every k in 0..tile_pixels {
+      site.spot(c, k).is_wet(now.wet(c, k, bed.ground(site.spot(c, k))), under + [dab])
+    }
   } by {
-    stays_mild(pixel_of(was, k), dab.brush, strength_in(oval_of(dab), column, row, k))
-    one_more_coat(under, dab, column * 8 + k % 8, 2 * row + k / 8)
+    ground = bed.ground(site.spot(c, k))
+    prove identical(
+      now.wet(c, k, ground),
+      was.wet(c, k, ground).after(channel_of(paint, c), cover[k]),
+    )
+    stays_wet(
+      site.spot(c, k),
+      was.wet(c, k, ground),
+      under,
+      dab,
+      strength_in(oval, site.column, row, k),
+    )
   }
 }
 
-proof fn misses_tile(color: [Channel; 3], column: Int, row: Int, under: [Dab], dab: Dab) {
-  require 0 <= column < columns * panels, 0 <= row < rows, tile_shows(color, column, row, under)
-  require not oval_of(dab).reaches(column, 2 * row), not oval_of(dab).reaches(column, 2 * row + 1)
-  claim tile_shows(color, column, row, under + [dab])
+spec fn WetTile.is_blend_of(self, was: WetTile, paint: Color, cover: Channel) -> Bool {
+  opaque
+  every k in 0..tile_pixels {
+    identical(@doubt[k], doubt_after(was.doubt[k], cover[k]))
+      and identical(@paint.clearness[k], clearness_after(was.paint.clearness[k], cover[k]))
+      and every c in 0..3 {
+        identical(
+          @paint.color[c][k],
+          blended(was.paint.color[c][k], channel_of(paint, c), cover[k]),
+        )
+      }
+  }
+}
+
+proof fn misses_tile(tile: WetTile, bed: Bed, column: Int, row: Int, under: [Dab], dab: Dab) {
+  spec site = site_of(bed.id, column, row)
+
+  require 0 <= column < columns, 0 <= row < rows, tile.shows(bed, column, row, under)
+  require not oval_of(dab).reaches(site.column, 2 * row),
+    not oval_of(dab).reaches(site.column, 2 * row + 1)
+
+  claim tile.shows(bed, column, row, under + [dab])
+
+  unfold tile.shows(bed, column, row, under)
+  prove every c in 0..3 {
+    every k in 0..tile_pixels {
+      site.spot(c, k).is_wet(tile.wet(c, k, bed.ground(site.spot(c, k))), under + [dab])
+    }
+  } by {
+    misses_spot(site.spot(c, k), tile.wet(c, k, bed.ground(site.spot(c, k))), under, dab)
+  }
+}
+
+spec fn WetTile.has_paint(self) -> Bool {
+  opaque
+  any k in 0..tile_pixels { @doubt[k] > 0.0 }
+}
+
+spec fn has_all_paint(touched: Region, tiles: [[WetTile; rows]]) -> Bool {
+  tiles.size == columns and every column in 0..columns {
+    every row in 0..rows {
+      has_bit(touched[column], row) or not tiles[column][row].has_paint()
+    }
+  }
 }
 
 spec fn is_in_box(mark: Marks, lane: Int, column: Int, row: Int) -> Bool {
@@ -97,7 +190,7 @@ spec fn is_in_box(mark: Marks, lane: Int, column: Int, row: Int) -> Bool {
 // A dab has been painted on the tiles that come before this column and row.
 spec fn is_painted_to(
   tiles: [[WetTile; rows]],
-  id: PanelId,
+  bed: Bed,
   under: [Dab],
   mark: Marks,
   lane: Int,
@@ -106,11 +199,10 @@ spec fn is_painted_to(
 ) -> Bool {
   every i in 0..tiles.size {
     every j in 0..rows {
-      color = tiles[i][j].paint.color
       if is_in_box(mark, lane, i, j) and (i > column or (i == column and j >= row)) {
-        tile_shows(color, i * panels + id, j, under)
+        tiles[i][j].shows(bed, i, j, under)
       } else {
-        tile_shows(color, i * panels + id, j, under + [mark.dab(lane)])
+        tiles[i][j].shows(bed, i, j, under + [mark.dab(lane)])
       }
     }
   }
@@ -118,26 +210,24 @@ spec fn is_painted_to(
 
 proof fn only_box_is_left(
   tiles: [[WetTile; rows]],
-  id: PanelId,
+  bed: Bed,
   under: [Dab],
   mark: Marks,
   lane: Int,
 ) {
   require tiles.size == columns,
     0 <= lane < marks.lanes,
-    mark.are_for(id),
-    tiles_show(tiles, id, under)
-  claim is_painted_to(tiles, id, under, mark, lane, 0, 0)
+    mark.are_for(bed.id),
+    tiles_show(tiles, bed, under)
+  claim is_painted_to(tiles, bed, under, mark, lane, 0, 0)
 
-  unfold mark.are_for(id)
+  unfold mark.are_for(bed.id)
   prove every i in 0..columns {
     every j in 0..rows {
-      if not is_in_box(mark, lane, i, j) {
-        tile_shows(tiles[i][j].paint.color, i * panels + id, j, under + [mark.dab(lane)])
-      }
+      if not is_in_box(mark, lane, i, j) { tiles[i][j].shows(bed, i, j, under + [mark.dab(lane)]) }
     }
   } by {
-    misses_tile(tiles[i][j].paint.color, i * panels + id, j, under, mark.dab(lane))
+    misses_tile(tiles[i][j], bed, i, j, under, mark.dab(lane))
   }
 }
 
@@ -151,21 +241,15 @@ spec fn is_off_panel(strokes: [Marks], lane: Int) -> Bool {
     and every mark in strokes { mark.first_column[lane] >= mark.end_column[lane] }
 }
 
-proof fn skips_lane(
-  tiles: [[WetTile; rows]],
-  id: PanelId,
-  under: [Dab],
-  strokes: [Marks],
-  lane: Int,
-) {
-  require tiles.size == columns, tiles_show(tiles, id, under)
-  require is_off_panel(strokes, lane), every mark in strokes { mark.are_for(id) }
-  claim tiles_show(tiles, id, under + dabs_in(strokes, lane))
+proof fn skips_lane(tiles: [[WetTile; rows]], bed: Bed, under: [Dab], strokes: [Marks], lane: Int) {
+  require tiles.size == columns, tiles_show(tiles, bed, under)
+  require is_off_panel(strokes, lane), every mark in strokes { mark.are_for(bed.id) }
+  claim tiles_show(tiles, bed, under + dabs_in(strokes, lane))
 
   if strokes.last() is some(mark) {
     earlier = strokes[..strokes.size - 1]
-    skips_lane(tiles, id, under, earlier, lane)
-    only_box_is_left(tiles, id, under + dabs_in(earlier, lane), mark, lane)
+    skips_lane(tiles, bed, under, earlier, lane)
+    only_box_is_left(tiles, bed, under + dabs_in(earlier, lane), mark, lane)
     prove identical(
       under + dabs_in(strokes, lane),
       under + dabs_in(earlier, lane) + [mark.dab(lane)],
@@ -175,7 +259,7 @@ proof fn skips_lane(
 
 proof fn skips_lanes(
   tiles: [[WetTile; rows]],
-  id: PanelId,
+  bed: Bed,
   under: [Dab],
   strokes: [Marks],
   from: Int,
@@ -183,14 +267,14 @@ proof fn skips_lanes(
 ) {
   require tiles.size == columns,
     0 <= from <= to,
-    tiles_show(tiles, id, with_batch(under, strokes, from))
+    tiles_show(tiles, bed, with_batch(under, strokes, from))
   require every lane in from..to { is_off_panel(strokes, lane) }
-  require every mark in strokes { mark.are_for(id) }
-  claim tiles_show(tiles, id, with_batch(under, strokes, to))
+  require every mark in strokes { mark.are_for(bed.id) }
+  claim tiles_show(tiles, bed, with_batch(under, strokes, to))
 
   if from < to {
-    skips_lanes(tiles, id, under, strokes, from, to - 1)
-    skips_lane(tiles, id, with_batch(under, strokes, to - 1), strokes, to - 1)
+    skips_lanes(tiles, bed, under, strokes, from, to - 1)
+    skips_lane(tiles, bed, with_batch(under, strokes, to - 1), strokes, to - 1)
   }
 }
 

@@ -12,7 +12,7 @@ spec fn gap(painted: F32, under: F32, wet: F32, ground: F32, clearness: F32) -> 
 }
 
 spec fn allowance(doubt: F32, clearness: F32) -> F64 {
-  1.0e-6 * F64(doubt) + 1.25e-4 * (1.0 - F64(clearness))
+  1.0e-9 + 1.0e-6 * F64(doubt) + 1.25e-4 * (1.0 - F64(clearness))
 }
 
 spec fn is_blend(now: F32, was: F32, paint: F32, cover: F32) -> Bool {

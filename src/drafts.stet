@@ -13,7 +13,8 @@ import ./meaning { all_dabs, is_painting }
 import ./panel { dry_shows }
 import ./picture { Picture }
 import ./program { Change, Plan, Program }
-import ./sheaf { Harm, Sheaf, most_stages }
+import ./scores { Harm }
+import ./sheaf { Sheaf, most_stages }
 import ./stages { Stage, are_within, dabs_of }
 
 const any_harm = Harm { least: -picture.worst_damage, most: picture.worst_damage }
@@ -70,7 +71,7 @@ pub fn Drafts.new(edit painter: Painter, changes: [Change]) -> Drafts {
 }
 
 fn start_sheaf(edit easel: Easel, split: [Stage], full: Plan, changes: [Change]) -> Sheaf {
-  proved require are_within(split, full.kept.size)
+  proved require are_within(split, full.kept.size), split.size <= most_stages
   claim if succeeds { result.is_of(split, easel.panel.id, dabs_of(split, full)) }
 
   claim easel.panel.id == old easel.panel.id

@@ -210,3 +210,121 @@ pub proof fn lifted_is_glazed(spot: Spot, wet: Wet, dabs: [Dab], most: i32) {
     lifting_is_tracked(wet, under, spot.over(under, dabs), most)
   }
 }
+
+pub const worst_tile = 3 * tile_pixels * 255 * 255
+
+// This tile's share of `dabs.distance`.
+pub spec fn Site.distance(self, original: [Dab], other: [Dab]) -> Int {
+  opaque
+
+  claim 0 <= result <= worst_tile
+
+  @distance_of_first(original, other, tile_pixels)
+}
+
+pub spec fn Site.distance_of_first(self, original: [Dab], other: [Dab], pixels: Int) -> Int {
+  claim 0 <= result <= max(pixels, 0) * 3 * 255 * 255
+
+  if pixels <= 0 { return 0 }
+  @distance_of_first(original, other, pixels - 1)
+    + @spot(0, pixels - 1).distance(original, other)
+    + @spot(1, pixels - 1).distance(original, other)
+    + @spot(2, pixels - 1).distance(original, other)
+}
+
+pub spec fn Spot.distance(self, original: [Dab], other: [Dab]) -> Int {
+  opaque
+
+  claim 0 <= result <= 255 * 255
+
+  squared_gap(@byte(original), @byte(other))
+}
+
+pub spec fn Spot.byte(self, dabs: [Dab]) -> u8 { to_byte(@level(dabs)) }
+
+// Both leave the same paint here, and it's mild.
+pub spec fn Site.are_alike(self, a: [Dab], b: [Dab]) -> Bool {
+  opaque
+  @is_valid() and every c in 0..3 {
+    every k in 0..tile_pixels {
+      is_mild(@spot(c, k).level(a)) and identical(@spot(c, k).level(a), @spot(c, k).level(b))
+    }
+  }
+}
+
+// The dabs keep any mild paint mild.
+pub spec fn Site.is_tame(self, dabs: [Dab]) -> Bool {
+  opaque
+  every c in 0..3 {
+    every k in 0..tile_pixels { @spot(c, k).is_tame(dabs) }
+  }
+}
+
+spec fn Spot.is_tame(self, dabs: [Dab]) -> Bool {
+  every under: F32 {
+    if is_mild(under) { is_mild(@over(under, dabs)) }
+  }
+}
+
+pub proof fn glazed_is_tame(site: Site, tile: Tile, doubt: F32, dabs: [Dab]) {
+  require site.is_glazed(tile, doubt, dabs)
+  claim site.is_tame(dabs)
+
+  unfold site.is_glazed(tile, doubt, dabs)
+  prove every c in 0..3 {
+    every k in 0..tile_pixels { site.spot(c, k).is_tame(dabs) }
+  } by {
+    unfold site.spot(c, k).is_glazed(tile.color[c][k], tile.clearness[k], doubt, dabs)
+  }
+}
+
+pub proof fn stay_alike(site: Site, a: [Dab], b: [Dab], more: [Dab]) {
+  require site.are_alike(a, b), site.is_tame(more)
+  claim site.are_alike(a + more, b + more)
+
+  unfold site.are_alike(a, b)
+  unfold site.is_tame(more)
+  prove every c in 0..3 {
+    every k in 0..tile_pixels {
+      spot = site.spot(c, k)
+      is_mild(spot.level(a + more)) and identical(spot.level(a + more), spot.level(b + more))
+    }
+  } by {
+    goes_over(site.spot(c, k), a, more)
+    goes_over(site.spot(c, k), b, more)
+  }
+}
+
+pub proof fn missed_is_alike(site: Site, a: [Dab], b: [Dab], more: [Dab]) {
+  require site.are_alike(a, b), site.is_missed(more)
+  claim site.are_alike(a, b + more), site.are_alike(b + more, a)
+
+  unfold site.are_alike(a, b)
+  unfold site.is_missed(more)
+  prove every c in 0..3 {
+    every k in 0..tile_pixels {
+      identical(site.spot(c, k).level(a), site.spot(c, k).level(b + more))
+    }
+  } by {
+    unfold site.spot(c, k).is_missed(more)
+    goes_over(site.spot(c, k), b, more)
+  }
+}
+
+pub proof fn alike_are_as_far(site: Site, original: [Dab], a: [Dab], b: [Dab], pixels: Int) {
+  require site.are_alike(a, b), pixels <= tile_pixels
+  claim site.distance_of_first(original, a, pixels) == site.distance_of_first(original, b, pixels)
+
+  if pixels <= 0 { return }
+  alike_are_as_far(site, original, a, b, pixels - 1)
+  unfold site.are_alike(a, b)
+  prove every c in 0..3 {
+    site.spot(c, pixels - 1).distance(original, a) == site.spot(c, pixels - 1).distance(original, b)
+  }
+}
+
+pub proof fn no_distance(site: Site, dabs: [Dab], pixels: Int) {
+  claim site.distance_of_first(dabs, dabs, pixels) == 0
+
+  if pixels > 0 { no_distance(site, dabs, pixels - 1) }
+}

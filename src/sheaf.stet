@@ -1,75 +1,48 @@
 // The layers and scores that `drafts` keeps for one panel.
+part proofs/sheaf
+
 import masks
 import cpu/simd512
 import ./dabs { Dab }
-import ./layers { Label, Layer, PanelId, Pool, Region, Tile, channel, columns, each_row, rows }
+import ./glaze { alike_are_as_far, glazed_is_tame, site_of, stay_alike }
+import ./layers {
+  Label, Layer, PanelId, Pool, Region, Row, columns, each_row, rows, tile_is_glazed, tile_pixels,
+}
 import ./marks { WildPaint }
 import ./painter { Easel }
 import ./panel { DryPanel, dry_shows, is_ground }
 import ./program { Change, Count, Plan }
-import ./stack { Stack, wholes }
+import ./scene { Scene, is_inside, is_tame_on, same_below, skips_stages, swap_is_local }
+import ./scores { Harm, Scores }
+import ./stack { Score, Stack, Wholes, are_bytes_of, wholes }
 import ./stages { Stage, are_within, dabs_of }
 
-// The damage that a cut adds is from `least` to `most`.
-pub data Harm { least: Int, most: Int } where least <= most
-
-// The range of each tile's damage.
-type Scores { least: [[i32; rows]; columns], most: [[i32; rows]; columns] }
-
-const no_damage = Scores { least: [[0; rows]; columns], most: [[0; rows]; columns] }
-
-// A stage with a count that's being tried. Its scores are those of the whole picture with this
-// layer swapped in, and are up to date in the `scored` tiles. One with no count is blank.
-type Draft {
-  kept: Count? = none,
-  layer: Layer,
-  scores: Scores = no_damage,
-  scored: Region = [0; columns],
-}
+// A stage with a count that's being tried. One with no count is blank.
+type Draft { kept: Count? = none, layer: Layer }
 
 // A stage as it is in the current plan, and the drafts that might replace it.
 type Level { kept: Count, layer: Layer, drafts: [Draft; 2] }
-
-spec fn Level.is_of(self, stage: Stage, panel: Int) -> Bool {
-  is_layer_of(@layer, stage, @kept, panel) and every draft in @drafts {
-    if draft.kept is some(kept) { is_layer_of(draft.layer, stage, kept, panel) }
-  }
-}
-
-spec fn is_layer_of(layer: Layer, stage: Stage, kept: Count, panel: Int) -> Bool {
-  layer.is_whole()
-    and layer.label.panel == panel
-    and identical(layer.label.dabs, stage.dabs(kept, kept))
-}
-
-// The pool holds its three layers, whose names no others have.
-spec fn Level.is_in(self, pool: Pool, at: Int) -> Bool {
-  (a, b, c) = (@layer.label.name, @drafts[0].layer.label.name, @drafts[1].layer.label.name)
-  3 * at <= min(a, min(b, c))
-    and max(a, max(b, c)) < 3 * at + 3
-    and a != b
-    and b != c
-    and a != c
-    and pool.holds(@layer)
-    and pool.holds(@drafts[0].layer)
-    and pool.holds(@drafts[1].layer)
-}
 
 // The layers of one panel, with a level for each stage.
 pub type Sheaf {
   pub readonly portrait: DryPanel,
   pool: Pool,
   levels: List<Level>,
-  scores: Scores = no_damage,
+  scores: Scores,
+  trials: List<[Scores; 2]>,  // the scores of the whole picture with each draft swapped in
   pub readonly panel: ProofOnly<PanelId>,
+  pub readonly original: ProofOnly<List<Dab>>,
   pub readonly split: ProofOnly<List<Stage>>,
 }
   claim @levels.size == @split.size
     and every at, level in @levels { level.is_of(@split[at], @panel) }
   claim every at, level in @levels { level.is_in(@pool, at) }
+  claim @levels.size <= most_stages, @scores.scene.panel == @panel, @scores.is_full()
+  claim dry_shows(@portrait, @panel, @original), identical(@scores.scene.original, @original)
+  claim show_scene(@levels, @scores.scene), are_tried_in(@levels, @trials, @scores.scene)
 
 pub spec fn Sheaf.is_of(self, split: [Stage], id: Int, original: [Dab]) -> Bool {
-  identical(@split, split) and @panel == id and dry_shows(@portrait, id, original)
+  identical(@split, split) and @panel == id and identical(@original, original)
 }
 
 // A tile's levels are kept as a bit each. That also keeps a pool's slots from running out.
@@ -77,7 +50,7 @@ pub const most_stages = 16
 
 // Paints the full portrait, and keeps each stage's layer.
 pub fn Sheaf.new(edit easel: Easel, split: [Stage], full: Plan) -> Sheaf fails WildPaint {
-  proved require are_within(split, full.kept.size)
+  proved require are_within(split, full.kept.size), split.size <= most_stages
   claim if succeeds { result.is_of(split, easel.panel.id, dabs_of(split, full)) }
 
   claim easel.panel.id == old easel.panel.id
@@ -92,6 +65,7 @@ pub fn Sheaf.new(edit easel: Easel, split: [Stage], full: Plan) -> Sheaf fails W
     invariant levels.size == at
       and every done, level in levels { level.is_of(split[done], easel.panel.id) }
     invariant every done, level in levels { level.is_in(pool, done) }
+    invariant every done, level in levels { level.kept == split[done].iterations(full) }
 
     kept = stage.kept(full)
     spec label = Label { name: 3 * at, panel: easel.panel.id, dabs: stage.dabs(kept, kept) }
@@ -105,7 +79,28 @@ pub fn Sheaf.new(edit easel: Easel, split: [Stage], full: Plan) -> Sheaf fails W
   }
 
   portrait = easel.panel.dry(proof_only(dabs_of(split, full)), proof_only([]))
-  Sheaf { portrait, pool, levels, panel: proof_only(easel.panel.id), split: proof_only(split) }
+  spec scene = Scene {
+    panel: easel.panel.id,
+    original: dabs_of(split, full),
+    stages: levels.map(level => level.layer.label.dabs),
+  }
+
+  proof scene_has_dabs(scene, split, full, split.size)
+  prove every level in levels { is_tame_on(scene.panel, level.layer.label.dabs) } by {
+    layer_is_tame(level.layer, pool, scene.panel)
+  }
+
+  scores = Scores.undamaged(proof_only(scene))
+  Sheaf {
+    portrait,
+    pool,
+    levels,
+    scores,
+    trials: List.filled(split.size, [scores; 2]),
+    panel: proof_only(scene.panel),
+    original: proof_only(scene.original),
+    split: proof_only(split),
+  }
 }
 
 // Returns the harm that each change would do to this panel. See `Drafts.weigh`.
@@ -135,7 +130,7 @@ pub fn Sheaf.weigh(
   }
 
   for column in 0..columns { @update_scores(column) }
-  changes.map(change => @levels[position(split, change)].harm(change.kept, @scores))
+  changes.map(change => @harm(position(split, change), change.kept))
 }
 
 fn position(split: [Stage], change: Change) -> Size {
@@ -163,62 +158,107 @@ fn Sheaf.draft(edit self, edit easel: Easel, stage: Stage, at: Size, kept: Count
   edit blank = @levels[at].drafts[d]
   spec label = Label { name: blank.layer.label.name, panel: @panel, dabs: stage.dabs(kept, kept) }
   blank.layer = easel.panel.lift(edit @pool, proof_only(label))
-  (blank.kept, blank.scored) = (kept, [0; columns])
+  blank.kept = kept
+  proof layer_is_tame(blank.layer, @pool, @panel)
+  @trials[at][d].start_over(proof_only(@scores.scene.swapped(at, label.dabs)))
 }
 
 // Makes a draft the level's current layer.
 fn Sheaf.adopt(edit self, at: Size, kept: Count) {
-  edit level = @levels[at]
-  edit draft =
-    level.drafts.first_where(draft => draft.kept == kept) else panic("the change was weighed")
-  var changed = copy level.layer.painted
-  for column, edit bits in changed[..] {
-    bits |= draft.layer.painted[column]
-    each_row(bits, row => {
-      @scores.least[column][row] = draft.scores.least[column][row]
-      @scores.most[column][row] = draft.scores.most[column][row]
-    })
-  }
+  d = @levels[at].find_draft(kept) else panic("the change was weighed")
+  changed = @differing(at, d)
+  spec (was, dabs) = (@scores.scene, @levels[at].drafts[d].layer.label.dabs)
+  proof swap_is_local(was, at, dabs, changed)
+  @scores.adopt(@trials[at][d], changed)
 
-  @pool.erase(edit level.layer)
-  swap(edit level.layer, edit draft.layer)
-  (level.kept, draft.kept) = (kept, none)
-
-  for other, edit each in @levels {
-    if other == at { continue }
-    for edit rival in each.drafts {
-      for column in 0..columns { rival.scored[column] &= ~changed[column] }
+  for other, level in @levels {
+    invariant @trials.size == @levels.size and every i, each in @levels {
+      if i < other {
+        each.is_tried_in(@trials[i], was.swapped(at, dabs), i)
+      } else {
+        each.is_tried_in(@trials[i], was, i)
+      }
     }
+
+    proof swaps_commute(was, at, dabs, other, level.drafts[0].layer.label.dabs)
+    proof swaps_commute(was, at, dabs, other, level.drafts[1].layer.label.dabs)
+    if other == at { continue }
+    if level.drafts[0].kept is not none { @trials[other][0].forget(changed, at, proof_only(dabs)) }
+    if level.drafts[1].kept is not none { @trials[other][1].forget(changed, at, proof_only(dabs)) }
   }
+
+  edit level = @levels[at]
+  @pool.erase(edit level.layer)
+  swap(edit level.layer, edit level.drafts[d].layer)
+  (level.kept, level.drafts[d].kept) = (kept, none)
+}
+
+// Returns the tiles of a draft and of the layer that it would replace.
+fn Sheaf.differing(self, at: Size, d: Size) -> Region {
+  proved require at < @levels.size, d < 2, @levels[at].drafts[d].kept is not none
+  claim @scores.scene.can_swap(at, @levels[at].drafts[d].layer.label.dabs, result)
+
+  proof layer_is_tame(@levels[at].drafts[d].layer, @pool, @panel)
+  tiles_of_either(@levels[at].layer, @levels[at].drafts[d].layer)
+}
+
+fn tiles_of_either(a: Layer, b: Layer) -> Region {
+  proved require a.is_whole(), b.is_whole()
+  claim is_inside(result, a.label.panel, a.label.dabs),
+    is_inside(result, b.label.panel, b.label.dabs)
+
+  var either = a.painted
+  for column in 0..columns { either[column] |= b.painted[column] }
+  either
+}
+
+fn Sheaf.harm(self, at: Size, kept: Count) -> Harm {
+  d = @levels[at].find_draft(kept) else panic("it was just drafted")
+  @trials[at][d].harm(@scores, @differing(at, d))
 }
 
 // Returns the tiles of a column where a draft differs from the current painting, and isn't scored.
-inline fn Draft.unscored(self, replaced: Layer, column: Size) -> u64 {
-  if @kept is none { return 0 }
-  (@layer.painted[column] | replaced.painted[column]) & ~@scored[column]
+inline fn Level.unscored(self, d: Size, scores: Scores, column: Size) -> u64 {
+  if @drafts[d].kept is none { return 0 }
+  (@drafts[d].layer.painted[column] | @layer.painted[column]) & ~scores.scored[column]
 }
 
-// Outside the two layers' tiles, the trial is the same as the current painting.
-simd fn Level.harm(self, kept: Count, current: Scores) -> Harm {
-  simd512.enable()
-  draft = @drafts.first_where(draft => draft.kept == kept) else panic("it was just drafted")
+// The rows of a column that need scoring: for each draft, for any, and those where a level matters.
+data Backlog {
+  unscored: [[u64; 2]; most_stages] = [[0; 2]; most_stages],
+  wanted: u64 = 0,
+  relevant: [u64; most_stages] = [0; most_stages],
+}
 
-  // A panel's damage is well within an i32.
-  var least = [i32(0); rows], most = [i32(0); rows]
-  for column, painted in @layer.painted[..] {
-    differing = painted | draft.layer.painted[column]
-    for row in 0..rows {
-      differs = differing & (u64(1) << row) != 0
-      low = draft.scores.least[column][row] -% current.most[column][row]
-      high = draft.scores.most[column][row] -% current.least[column][row]
-      least[row] = least[row] +% if differs { low } else { 0 }
-      most[row] = most[row] +% if differs { high } else { 0 }
+spec fn Backlog.is_for(self, levels: [Level], column: Size) -> Bool {
+  column < columns and every at in 0..most_stages {
+    if at < levels.size {
+      @relevant[at] == levels[at].layer.painted[column] | @unscored[at][0] | @unscored[at][1]
+        and every d in 0..2 {
+          @unscored[at][d] == 0 or levels[at].drafts[d].kept is not none
+        }
+    } else {
+      @relevant[at] == 0
     }
   }
+}
 
-  var low: i32 = 0, high: i32 = 0
-  for row in 0..rows { (low, high) = (low +% least[row], high +% most[row]) }
-  Harm { least: low, most: high }
+inline fn Sheaf.backlog(self, column: Size) -> Backlog {
+  proved require column < columns
+  claim result.is_for(@levels, column)
+
+  var backlog = Backlog {}
+  for at, level in @levels {
+    invariant backlog.is_for(@levels[..at], column)
+
+    first = level.unscored(0, @trials[at][0], column)
+    second = level.unscored(1, @trials[at][1], column)
+    backlog.unscored[at] = [first, second]
+    backlog.wanted |= first | second
+    backlog.relevant[at] = level.layer.painted[column] | first | second
+  }
+
+  backlog
 }
 
 // Scores each draft wherever it's unscored in a column.
@@ -226,44 +266,150 @@ simd fn Sheaf.update_scores(edit self, column: Size) {
   require column < columns
 
   simd512.enable()
-  var relevant = [u64(0); most_stages], unscored = [[u64(0); 2]; most_stages], wanted: u64 = 0
-  for at, edit level in @levels {
-    for d, edit draft in level.drafts {
-      unscored[at][d] = draft.unscored(level.layer, column)
-      draft.scored[column] |= unscored[at][d]
-    }
-
-    relevant[at] = level.layer.painted[column] | unscored[at][0] | unscored[at][1]
-    wanted |= unscored[at][0] | unscored[at][1]
-  }
+  backlog = @backlog(column)
 
   // The tiles may be in another core's cache, and it's quicker to ask for them all at once.
   for at, level in @levels {
-    @pool.prefetch(level.layer, column, wanted)
-    for d, draft in level.drafts { @pool.prefetch(draft.layer, column, unscored[at][d]) }
+    @pool.prefetch(level.layer, column, backlog.wanted)
+    for d, draft in level.drafts { @pool.prefetch(draft.layer, column, backlog.unscored[at][d]) }
   }
 
-  each_row(wanted, row => {
-    var target = [wholes(_ => 0); 3]
-    for c in 0..3 { target[c] = wholes(k => @portrait[column][row][c][k]) }
+  scene = @scores.scene
+  prove are_usable(@levels, @pool, scene.panel)
+  each_row(backlog.wanted, row => {
+    invariant are_tried_in(@levels, @trials, scene)
 
-    var below = Stack.bare()
-    var above = u64(masks.bitmask_x16(at => relevant[at] & (u64(1) << row) != 0))
-    while above != 0 {
-      at = masks.first_set_bit(above)
-      above = masks.clear_first_set_bit(above)
-      for d in 0..2 {
-        if (unscored[at][d] >> row) & 1 == 0 { continue }
-        var stack = below.under(@pool, @levels[at].drafts[d].layer, column, row)
-        each_row(above, upper => {
-          stack = stack.under(@pool, @levels[upper].layer, column, row)
-        })
-
-        edit scores = @levels[at].drafts[d].scores
-        (scores.least[column][row], scores.most[column][row]) = stack.score(target)
-      }
-
-      below = below.under(@pool, @levels[at].layer, column, row)
-    }
+    target = target_at(@portrait, column, row, scene)
+    score_tile(edit @trials, @levels, @pool, backlog, column, row, target, scene)
   })
+}
+
+inline fn target_at(
+  portrait: DryPanel,
+  column: Size,
+  row: Row,
+  scene: ProofOnly<Scene>,
+) -> [Wholes; 3] {
+  proved require column < columns, dry_shows(portrait, scene.panel, scene.original)
+  claim are_bytes_of(result, site_of(scene.panel, column, row), scene.original)
+
+  tile = portrait[column][row]
+  [wholes(k => tile[0][k]), wholes(k => tile[1][k]), wholes(k => tile[2][k])]
+}
+
+// Goes up through the levels, and stacks each unscored draft between those below and above it.
+inline fn score_tile(
+  edit trials: [[Scores; 2]],
+  levels: [Level],
+  pool: Pool,
+  backlog: Backlog,
+  column: Size,
+  row: Row,
+  target: [Wholes; 3],
+  scene: ProofOnly<Scene>,
+) {
+  spec site = site_of(scene.panel, column, row)
+  proved require levels.size <= most_stages, backlog.is_for(levels, column)
+  proved require show_scene(levels, scene), are_usable(levels, pool, scene.panel)
+  proved require are_tried_in(levels, trials, scene), are_bytes_of(target, site, scene.original)
+  claim are_tried_in(levels, trials, scene)
+
+  var below = Stack.bare(proof_only(site))
+  var above = u64(masks.bitmask_x16(at => backlog.relevant[at] & (u64(1) << row) != 0))
+  prove every at, level in levels {
+    has_bit(backlog.relevant[at], row) or site.is_missed(scene.stages[at])
+  } by {
+    unfold level.layer.is_whole()
+  }
+
+  spec var next = 0
+  while above != 0 {
+    invariant scene.are_left(site, above, next), is_stack_of(below, scene, column, row, next)
+    invariant are_tried_in(levels, trials, scene)
+
+    at = masks.first_set_bit(above)
+    proof skips_stages(scene, site, below.dabs, next, at)
+    above = masks.clear_first_set_bit(above)
+    prove scene.are_left(site, above, at + 1)
+    for d in 0..2 {
+      invariant are_tried_in(levels, trials, scene)
+
+      if (backlog.unscored[at][d] >> row) & 1 == 0 { continue }
+      draft = levels[at].drafts[d].layer
+      spec trial = scene.swapped(at, draft.label.dabs)
+      proof same_below(scene, at, draft.label.dabs, at)
+      stack = add_layer(below, pool, draft, column, row, proof_only(trial), at)
+      score =
+        finish_stack(stack, levels, pool, above, column, row, target, proof_only(trial), at + 1)
+      trials[at][d].set(column, row, score)
+    }
+
+    below = add_layer(below, pool, levels[at].layer, column, row, scene, at)
+    spec next = at + 1
+  }
+}
+
+inline fn add_layer(
+  stack: Stack,
+  pool: Pool,
+  layer: Layer,
+  column: Size,
+  row: Row,
+  scene: ProofOnly<Scene>,
+  at: Size,
+) -> Stack {
+  proved require column < columns,
+    at < scene.stages.size <= most_stages,
+    is_usable(layer, pool, scene.panel)
+  proved require identical(layer.label.dabs, scene.stages[at]),
+    is_stack_of(stack, scene, column, row, at)
+  claim is_stack_of(result, scene, column, row, at + 1)
+
+  tile = pool.tile(layer, column, row)
+  doubt = pool.doubt(layer, column, row)
+  proof tile_is_glazed(pool, layer, column, row)
+  proof glazed_is_tame(stack.site, tile, doubt, layer.label.dabs)
+  proof stay_alike(stack.site, stack.dabs, scene.dabs(at), layer.label.dabs)
+  stack.under(tile, doubt, proof_only(layer.label.dabs))
+}
+
+// Adds the levels that are `above`, which are all from `first` on, and scores the result.
+inline fn finish_stack(
+  lower: Stack,
+  levels: [Level],
+  pool: Pool,
+  above: u64,
+  column: Size,
+  row: Row,
+  target: [Wholes; 3],
+  scene: ProofOnly<Scene>,
+  first: Size,
+) -> Score {
+  spec site = site_of(scene.panel, column, row)
+  proved require column < columns,
+    levels.size == scene.stages.size,
+    are_usable(levels, pool, scene.panel)
+  proved require every at in first..levels.size {
+    identical(levels[at].layer.label.dabs, scene.stages[at])
+  }
+
+  proved require scene.are_left(site, above, first), is_stack_of(lower, scene, column, row, first)
+  proved require are_bytes_of(target, site, scene.original)
+  claim result.holds(scene.damage(column, row))
+
+  var stack = lower, left = above
+  spec var next: Int = first
+  while left != 0 {
+    invariant scene.are_left(site, left, next), is_stack_of(stack, scene, column, row, next)
+
+    at = masks.first_set_bit(left)
+    proof skips_stages(scene, site, stack.dabs, next, at)
+    left = masks.clear_first_set_bit(left)
+    stack = add_layer(stack, pool, levels[at].layer, column, row, scene, at)
+    spec next = at + 1
+  }
+
+  proof skips_stages(scene, site, stack.dabs, next, levels.size)
+  proof alike_are_as_far(site, scene.original, stack.dabs, scene.dabs(levels.size), tile_pixels)
+  stack.score(target, proof_only(scene.original))
 }

@@ -9,7 +9,7 @@ import ./meaning { all_dabs, damage_of, harm_of, is_painting, one_painting }
 import ./painter { Painter }
 import ./picture { Damage, Picture }
 import ./program { Change, Plan, Program, change_saves, fewer_is_cheaper }
-import ./sheaf { Harm }
+import ./scores { Harm }
 
 pub data Sitting {
   painting: Painting,
@@ -115,7 +115,7 @@ fn paint_within(program: Program, budget: Size) -> Sitting fails Declined {
     invariant drafts.are_of(painter)
     invariant plan == plan_after(program, taken)
     invariant if held { is_greedy(program, budget, taken) }
-    decreases plan.kept.sum()
+    decreases program.work(plan) - budget
 
     proof can_be_cut(program, plan)
     cuts = possible_cuts(program, plan, program.price(plan) - budget)
@@ -232,10 +232,15 @@ fn contenders(cuts: [Cut], harms: [Harm]) -> List<Cut> {
   for at, cut in cuts {
     invariant every each in found { cuts[..at].has(each) }
     invariant if are_in_order(cuts) { are_in_order(found) }
+    invariant every done in 0..at {
+      found.has(cuts[done])
+        or harms[first].most * cuts[done].saved < harms[done].least * cuts[first].saved
+    }
 
     if i128(harms[at].least) * leader.saved <= i128(leader.harm) * cut.saved { found.push(cut) }
   }
 
+  prove harms[first].least * cuts[first].saved <= harms[first].most * cuts[first].saved
   prove is_leader(cuts, harms, found, first)
   found
 }

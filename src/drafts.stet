@@ -9,13 +9,14 @@ import parallel
 import ./marks { WildPaint }
 import ./painter { Easel, Painter }
 import ./layers
-import ./meaning { all_dabs, is_painting }
+import ./meaning { all_dabs, harm_of, is_painting }
 import ./panel { dry_shows }
 import ./picture { Picture }
 import ./program { Change, Plan, Program }
 import ./scores { Harm }
-import ./sheaf { Sheaf, most_stages }
+import ./sheaf { Sheaf, are_panel_harms, most_stages }
 import ./stages { Stage, are_within, dabs_of }
+import ./tiling { panels_add_up }
 
 const any_harm = Harm { least: -picture.worst_damage, most: picture.worst_damage }
 
@@ -102,14 +103,20 @@ pub fn Drafts.portrait(self, painter: Painter) -> Picture {
   }
 }
 
+pub spec fn ranges_hold(program: Program, plan: Plan, changes: [Change], harms: [Harm]) -> Bool {
+  harms.size == changes.size
+    and every at, change in changes { harms[at].holds(harm_of(program, plan, change)) }
+}
+
 // Returns the harm that each change would do to the plan, which is any harm if there are no layers.
 // A loop may have two changes. The first plan is the full one, and each later one is the last with
 // one of its changes made.
 pub fn Drafts.weigh(edit self, edit painter: Painter, plan: Plan, changes: [Change]) -> List<Harm> {
   proved require painter.is_in_order(), @are_of(painter)
+  proved require plan.kept.size == painter.program.loops.size
   claim painter.is_in_order(), identical(painter.program, old painter.program)
   claim @are_of(painter)
-  claim result.size == changes.size
+  claim ranges_hold(painter.program, plan, changes, result)
 
   if edit self is :layered(sheaves) {
     if weigh_panels(edit sheaves, edit painter, plan, changes) is some(harms) { return harms }
@@ -126,21 +133,38 @@ fn weigh_panels(
   changes: [Change],
 ) -> List<Harm>? {
   proved require painter.stages is some(stages) and are_sheaves_of(sheaves, painter.program, stages)
-  proved require painter.is_in_order()
+  proved require painter.is_in_order(), plan.kept.size == painter.program.loops.size
+  claim if result is some(harms) { ranges_hold(painter.program, plan, changes, harms) }
   claim painter.stages is some(stages) and are_sheaves_of(sheaves, painter.program, stages)
   claim painter.is_in_order(), identical(painter.program, old painter.program)
 
   split = try painter.stages
+  spec program = painter.program
+  spec original = all_dabs(program, program.full_plan())
   var parts = List<List<Harm>?>.filled(layers.panels, none)
   edit easels = painter.easels[..]
   parallel.each_index(layers.panels, id => {
     invariant every each in 0..layers.panels { easels[each].panel.id == each }
-    invariant are_sheaves_of(sheaves, (old painter).program, split)
+    invariant are_sheaves_of(sheaves, program, split)
+    invariant every done in 0..id {
+      if parts[done] is some(part) { are_panel_harms(part, done, original, split, plan, changes) }
+    }
 
     parts[id] = sheaves[id].weigh(edit easels[id], split, plan, changes) catch _ { none }
   })
 
   [some(a), some(b), some(c), some(d)] = parts else return none
+  prove every at, change in changes {
+    a[at].least + b[at].least + c[at].least + d[at].least
+      <= harm_of(program, plan, change)
+      <= a[at].most + b[at].most + c[at].most + d[at].most
+  } by {
+    prove change.loop_id < plan.kept.size
+    prove identical(dabs_of(split, plan.after(change)), all_dabs(program, plan.after(change)))
+    panels_add_up(original, dabs_of(split, plan))
+    panels_add_up(original, dabs_of(split, plan.after(change)))
+  }
+
   List.filled_by(changes.size, at => Harm {
     least: a[at].least + b[at].least + c[at].least + d[at].least,
     most: a[at].most + b[at].most + c[at].most + d[at].most,

@@ -2,6 +2,7 @@
 import ./dabs { Dab }
 import ./glaze { Site, alike_are_as_far, missed_is_alike, site_of, stay_alike }
 import ./layers { PanelId, Region, columns, rows, tile_pixels }
+import ./tiling { in_row, in_rows }
 
 pub spec data Scene { panel: PanelId, original: List<Dab>, stages: List<List<Dab>> }
 
@@ -17,6 +18,14 @@ pub spec fn Scene.swapped(self, at: Int, dabs: [Dab]) -> Scene {
 
 pub spec fn Scene.damage(self, column: Int, row: Int) -> Int {
   site_of(@panel, column, row).distance(@original, @dabs(@stages.size))
+}
+
+pub spec fn Scene.damage_in_row(self, row: Int, n: Int) -> Int {
+  in_row(@original, @dabs(@stages.size), @panel, row, n)
+}
+
+pub spec fn Scene.damage_in_rows(self, n: Int) -> Int {
+  in_rows(@original, @dabs(@stages.size), @panel, n)
 }
 
 pub spec fn Scene.is_tame(self) -> Bool {

@@ -1,13 +1,15 @@
 // The range of each tile's damage, in one panel of a trial painting.
 import cpu/simd512
 import ./dabs { Dab }
-import ./glaze { no_distance, site_of }
+import ./glaze { no_distance, site_of, worst_tile }
 import ./layers { Region, Row, columns, rows, tile_pixels }
 import ./scene { Scene, agree_outside, swap_is_local }
 import ./stack { Score }
 
 // The damage that a cut adds is from `least` to `most`.
 pub data Harm { least: Int, most: Int } where least <= most
+
+pub spec fn Harm.holds(self, harm: Int) -> Bool { @least <= harm <= @most }
 
 pub type Scores {
   least: [[i32; rows]; columns] = [[0; rows]; columns],
@@ -145,22 +147,54 @@ inline fn select(bits: u64, set: [i32; rows], clear: [i32; rows]) -> [i32; rows]
 // Returns what this trial adds to the current damage. Outside `differing`, the two are the same.
 pub simd fn Scores.harm(self, current: Scores, differing: Region) -> Harm {
   require @cover(differing)
+  proved require current.is_full(), @scene.panel == current.scene.panel
+  proved require agree_outside(differing, current.scene, @scene)
+  claim result.holds(@scene.damage_in_rows(rows) - current.scene.damage_in_rows(rows))
 
   simd512.enable()
-
-  // A panel's damage is well within an i32.
   var least = [i32(0); rows], most = [i32(0); rows]
   for column in 0..columns {
-    for row in 0..rows {
-      differs = differing[column] & (u64(1) << row) != 0
-      low = @least[column][row] -% current.most[column][row]
-      high = @most[column][row] -% current.least[column][row]
-      least[row] = least[row] +% if differs { low } else { 0 }
-      most[row] = most[row] +% if differs { high } else { 0 }
+    invariant every row in 0..rows {
+      added = @scene.damage_in_row(row, column) - current.scene.damage_in_row(row, column)
+      -column * worst_tile <= least[row] <= added <= most[row] <= column * worst_tile
     }
+
+    prove every row in 0..rows {
+      holds(
+        current.least[column][row],
+        current.most[column][row],
+        current.scene.damage(column, row),
+      )
+    }
+
+    add_differences(edit least, @least[column], current.most[column], differing[column])
+    add_differences(edit most, @most[column], current.least[column], differing[column])
   }
 
   var low: i32 = 0, high: i32 = 0
-  for row in 0..rows { (low, high) = (low +% least[row], high +% most[row]) }
+  for row in 0..rows {
+    spec added = @scene.damage_in_rows(row) - current.scene.damage_in_rows(row)
+
+    invariant -row * columns * worst_tile <= low <= added <= high <= row * columns * worst_tile
+
+    (low, high) = (low +% least[row], high +% most[row])
+  }
+
   Harm { least: low, most: high }
+}
+
+inline fn add_differences(edit sums: [i32; rows], a: [i32; rows], b: [i32; rows], bits: u64) {
+  proved require every row in 0..rows {
+    -columns * worst_tile <= sums[row] <= columns * worst_tile
+      and if has_bit(bits, row) { 0 <= a[row] <= worst_tile and 0 <= b[row] <= worst_tile }
+  }
+
+  claim every row in 0..rows {
+    sums[row] == (old sums)[row] + if has_bit(bits, row) { a[row] - b[row] } else { 0 }
+  }
+
+  for row in 0..rows {
+    difference = a[row] -% b[row]
+    sums[row] = sums[row] +% if bits & (u64(1) << row) != 0 { difference } else { 0 }
+  }
 }

@@ -16,6 +16,7 @@ import ./scene { Scene, is_inside, is_tame_on, same_below, skips_stages, swap_is
 import ./scores { Harm, Scores }
 import ./stack { Score, Stack, Wholes, are_bytes_of, wholes }
 import ./stages { Stage, are_within, dabs_of }
+import ./tiling { in_rows }
 
 // A stage with a count that's being tried. One with no count is blank.
 type Draft { kept: Count? = none, layer: Layer }
@@ -112,9 +113,16 @@ pub fn Sheaf.weigh(
   changes: [Change],
 ) -> List<Harm> fails WildPaint {
   proved require identical(@split, split), @panel == easel.panel.id
+  proved require are_within(split, plan.kept.size)
+  claim if succeeds {
+    are_panel_harms(result, @panel, @original, split, plan, changes)
+  }
+
   claim easel.panel.id == old easel.panel.id
 
   for at, stage in split {
+    invariant every done in 0..at { @levels[done].kept == split[done].iterations(plan) }
+
     if stage.kept(plan) != @levels[at].kept { @adopt(at, stage.kept(plan)) }
     for d in 0..2 {
       kept = @levels[at].drafts[d].kept else continue
@@ -123,6 +131,8 @@ pub fn Sheaf.weigh(
   }
 
   for change in changes {
+    invariant every i, level in @levels { level.kept == split[i].iterations(plan) }
+
     at = position(split, change)
     if @levels[at].find_draft(change.kept) is none {
       @draft(edit easel, split[at], at, change.kept)
@@ -130,7 +140,35 @@ pub fn Sheaf.weigh(
   }
 
   for column in 0..columns { @update_scores(column) }
-  changes.map(change => @harm(position(split, change), change.kept))
+  changes.map(change => @harm(split, plan, change))
+}
+
+pub spec fn are_panel_harms(
+  harms: [Harm],
+  panel: Int,
+  original: [Dab],
+  split: [Stage],
+  plan: Plan,
+  changes: [Change],
+) -> Bool {
+  harms.size == changes.size and every at, change in changes {
+    is_panel_harm(harms[at], panel, original, split, plan, change)
+  }
+}
+
+pub spec fn is_panel_harm(
+  harm: Harm,
+  panel: Int,
+  original: [Dab],
+  split: [Stage],
+  plan: Plan,
+  change: Change,
+) -> Bool {
+  change.loop_id < plan.kept.size
+    and harm.holds(
+      in_rows(original, dabs_of(split, plan.after(change)), panel, rows)
+        - in_rows(original, dabs_of(split, plan), panel, rows)
+    )
 }
 
 fn position(split: [Stage], change: Change) -> Size {
@@ -140,6 +178,8 @@ fn position(split: [Stage], change: Change) -> Size {
 fn Level.find_draft(self, kept: Count?) -> Size? { @drafts.find_where(draft => draft.kept == kept) }
 
 fn Sheaf.discard(edit self, at: Size, d: Size) {
+  claim have_same_counts(@levels, old @levels)
+
   edit draft = @levels[at].drafts[d]
   @pool.erase(edit draft.layer)
   draft.kept = none
@@ -149,7 +189,7 @@ fn Sheaf.discard(edit self, at: Size, d: Size) {
 fn Sheaf.draft(edit self, edit easel: Easel, stage: Stage, at: Size, kept: Count) {
   proved require at < @split.size, identical(stage, @split[at]), stage.loop_id is not none
   proved require @panel == easel.panel.id
-  claim easel.panel.id == old easel.panel.id
+  claim easel.panel.id == old easel.panel.id, have_same_counts(@levels, old @levels)
 
   d = @levels[at].find_draft(none) else panic("a loop has two changes at most")
   easel.panel.clear()
@@ -165,6 +205,10 @@ fn Sheaf.draft(edit self, edit easel: Easel, stage: Stage, at: Size, kept: Count
 
 // Makes a draft the level's current layer.
 fn Sheaf.adopt(edit self, at: Size, kept: Count) {
+  claim every i, level in @levels {
+    level.kept == if i == at { kept } else { (old @levels)[i].kept }
+  }
+
   d = @levels[at].find_draft(kept) else panic("the change was weighed")
   changed = @differing(at, d)
   spec (was, dabs) = (@scores.scene, @levels[at].drafts[d].layer.label.dabs)
@@ -212,9 +256,17 @@ fn tiles_of_either(a: Layer, b: Layer) -> Region {
   either
 }
 
-fn Sheaf.harm(self, at: Size, kept: Count) -> Harm {
-  d = @levels[at].find_draft(kept) else panic("it was just drafted")
-  @trials[at][d].harm(@scores, @differing(at, d))
+fn Sheaf.harm(self, split: [Stage], plan: Plan, change: Change) -> Harm {
+  proved require identical(@split, split), are_within(split, plan.kept.size)
+  proved require every at, level in @levels { level.kept == split[at].iterations(plan) }
+  claim is_panel_harm(result, @panel, @original, split, plan, change)
+
+  at = position(split, change)
+  d = @levels[at].find_draft(change.kept) else panic("it was just drafted")
+  differing = @differing(at, d)
+  proof swap_is_local(@scores.scene, at, split[at].dabs(change.kept, change.kept), differing)
+  proof change_is_swap(@scores.scene, split, plan, change, at)
+  @trials[at][d].harm(@scores, differing)
 }
 
 // Returns the tiles of a column where a draft differs from the current painting, and isn't scored.

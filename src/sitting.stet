@@ -17,7 +17,6 @@ pub data Sitting {
   damage: Damage,
   trial_count: Size,
   changes: ProofOnly<List<Change>> = proof_only([]),  // the cuts that were taken
-  ranges_held: ProofOnly<Bool> = proof_only(true),  // each range from the drafts held the true harm
 }
 
 pub data Declined {}
@@ -56,9 +55,9 @@ pub fn commission(program: Program, fee: Fee) -> Sitting fails Declined {
     succeeds and result.plan == program.full_plan()
   }
 
-  // Each cut is the gentlest of its round, if the drafts' ranges were right.
+  // Each cut is the gentlest of its round.
   claim if succeeds { result.plan == plan_after(program, result.changes) }
-  claim if succeeds and result.ranges_held { is_greedy(program, 1000 * fee.units, result.changes) }
+  claim if succeeds { is_greedy(program, 1000 * fee.units, result.changes) }
 
   // The receipt's damage is the picture's distance from the full portrait.
   claim if succeeds { result.damage == damage_of(program, result.plan) }
@@ -96,7 +95,7 @@ fn paint_within(program: Program, budget: Size) -> Sitting fails Declined {
   claim if succeeds { is_painting(result.painting.picture, program, result.plan) }
   claim if succeeds { result.damage == damage_of(program, result.plan) }
   claim if succeeds { result.plan == plan_after(program, result.changes) }
-  claim if succeeds and result.ranges_held { is_greedy(program, budget, result.changes) }
+  claim if succeeds { is_greedy(program, budget, result.changes) }
 
   if budget < program.price(program.cheapest_plan()) { fail Declined {} }
 
@@ -108,13 +107,13 @@ fn paint_within(program: Program, budget: Size) -> Sitting fails Declined {
   var painter = Painter(program)
   var drafts =
     Drafts(edit painter, changes(possible_cuts(program, plan, program.price(plan) - budget)))
-  spec var taken = List<Change>(), held = true
+  spec var taken = List<Change>()
   while program.price(plan) > budget {
     invariant identical(painter.program, program) and painter.is_in_order() and program.allows(plan)
     invariant program.work(plan) > budget or is_nearly_spent(program, plan, budget)
     invariant drafts.are_of(painter)
     invariant plan == plan_after(program, taken)
-    invariant if held { is_greedy(program, budget, taken) }
+    invariant is_greedy(program, budget, taken)
     decreases program.work(plan) - budget
 
     proof can_be_cut(program, plan)
@@ -122,8 +121,7 @@ fn paint_within(program: Program, budget: Size) -> Sitting fails Declined {
     harms = drafts.weigh(edit painter, plan, changes(cuts))
     best = choose(edit painter, drafts, plan, cuts, harms)
     proof change_saves(program, plan, best.change, program.loops.size)
-    spec held = held and ranges_hold(program, plan, cuts, harms)
-    proof if held { one_more_round(program, budget, taken, best.change) }
+    proof one_more_round(program, budget, taken, best.change)
     spec taken = taken + [best.change]
     plan = plan.after(best.change)
     trial_count += cuts.size
@@ -136,7 +134,6 @@ fn paint_within(program: Program, budget: Size) -> Sitting fails Declined {
     plan,
     trial_count,
     changes: proof_only(taken),
-    ranges_held: proof_only(held),
   }
 }
 
@@ -162,10 +159,11 @@ fn paint_in_full(program: Program) -> Painting {
 fn choose(edit painter: Painter, drafts: Drafts, plan: Plan, cuts: [Cut], harms: [Harm]) -> Cut {
   proved require harms.size == cuts.size, cuts.size > 0, are_cuts_of(painter.program, plan, cuts)
   proved require painter.is_in_order(), drafts.are_of(painter)
+  proved require are_harms_of(painter.program, plan, cuts, harms)
 
   spec program = (old painter).program
   claim cuts.has(result)
-  claim if ranges_hold(program, plan, cuts, harms) { is_best_of(program, plan, cuts, result) }
+  claim is_best_of(program, plan, cuts, result)
   claim painter.is_in_order(), identical(painter.program, old painter.program)
 
   rivals = contenders(cuts, harms)
@@ -175,14 +173,12 @@ fn choose(edit painter: Painter, drafts: Drafts, plan: Plan, cuts: [Cut], harms:
     run_off(edit painter, drafts.portrait(painter), plan, rivals)
   }
 
-  proof if ranges_hold(program, plan, cuts, harms) {
-    best_rival_is_best(program, plan, cuts, harms, rivals, best)
-  }
+  proof best_rival_is_best(program, plan, cuts, harms, rivals, best)
 
   best
 }
 
-spec fn ranges_hold(program: Program, plan: Plan, cuts: [Cut], harms: [Harm]) -> Bool {
+spec fn are_harms_of(program: Program, plan: Plan, cuts: [Cut], harms: [Harm]) -> Bool {
   harms.size == cuts.size and every at, cut in cuts {
     harms[at].least <= harm_of(program, plan, cut.change) <= harms[at].most
   }

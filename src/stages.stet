@@ -101,9 +101,12 @@ pub spec fn is_split_of(stages: [Stage], program: Program) -> Bool {
   }
 }
 
+// Each stage's loop is one of the first `loop_count`, and no two stages have the same loop.
 pub spec fn are_within(stages: [Stage], loop_count: Int) -> Bool {
-  every stage in stages {
-    if stage.loop_id is some(id) { id < loop_count }
+  every at, stage in stages {
+    if stage.loop_id is some(id) {
+      id < loop_count and every earlier in 0..at { stages[earlier].loop_id != id }
+    }
   }
 }
 

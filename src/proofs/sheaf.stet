@@ -103,3 +103,20 @@ spec fn is_stack_of(stack: Stack, scene: Scene, column: Int, row: Int, n: Int) -
     and stack.height <= n
     and stack.site.are_alike(stack.dabs, scene.dabs(n))
 }
+
+spec fn have_same_counts(a: [Level], b: [Level]) -> Bool {
+  a.size == b.size and every at, level in a { level.kept == b[at].kept }
+}
+
+// A change alters just its own loop's stage.
+proof fn change_is_swap(scene: Scene, split: [Stage], plan: Plan, change: Change, at: Int) {
+  require is_scene_of(scene, split, plan), are_within(split, plan.kept.size)
+  require 0 <= at < split.size, split[at].is_for(change)
+
+  spec trial = scene.swapped(at, split[at].dabs(change.kept, change.kept))
+  claim identical(scene.dabs(split.size), dabs_of(split, plan))
+  claim identical(trial.dabs(split.size), dabs_of(split, plan.after(change)))
+
+  scene_has_dabs(scene, split, plan, split.size)
+  scene_has_dabs(trial, split, plan.after(change), split.size)
+}

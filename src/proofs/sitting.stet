@@ -18,7 +18,7 @@ proof fn best_rival_is_best(
   rivals: [Cut],
   best: Cut,
 ) {
-  require are_cuts_of(program, plan, cuts), ranges_hold(program, plan, cuts, harms)
+  require are_cuts_of(program, plan, cuts), are_harms_of(program, plan, cuts, harms)
   require any leader in 0..cuts.size { is_leader(cuts, harms, rivals, leader) }
   require cuts.has(best), is_best_of(program, plan, rivals, best)
   claim is_best_of(program, plan, cuts, best)

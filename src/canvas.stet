@@ -142,6 +142,8 @@ pub inline fn Canvas.paint(edit self, brush: Brush, stroke: Stroke) {
 
 // Clamps a number to the range from 0 to 1. NaN gives 0.
 pub inline fn within_unit(n: F32) -> F32 {
+  claim result == if n >= 1.0 { 1.0 } else if n >= 0.0 { n } else { 0.0 }
+
   positive = if n > 0.0 { n } else { 0.0 }
   if positive < 1.0 { positive } else { 1.0 }
 }
@@ -174,4 +176,10 @@ pub simd fn Canvas.dry(self) -> Picture {
   Picture { planes }
 }
 
-pub inline fn to_byte(channel: F32) -> u8 { u8((channel + 0.5).to_int_clamped(0, 255)) }
+pub inline fn to_byte(channel: F32) -> u8 {
+  claim if 0.0 <= channel <= 255.0 { (F64(result) - F64(channel)).abs() <= 0.5001 }
+  claim if channel <= 0.0 { result == 0 }
+  claim if channel >= 255.0 { result == 255 }
+
+  u8((channel + 0.5).to_int_clamped(0, 255))
+}

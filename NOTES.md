@@ -3,6 +3,7 @@
 ## Open questions
 - Should a higher fee always give less damage? The spec asks for a greedy search, which doesn't promise that. The trend holds, but a cent more is sometimes slightly worse, by up to 0.6 points of damage among the fees that were tried.
 - Does the fee pay for the trial paintings? The spec only limits the final painting, so they're free.
+- Does the fee pay for the fast painter's idle lanes and repeated work? I took "instructions" to mean the drawing program's, so it doesn't. README.md lists what's left out.
 
 ## Rules that must always hold
 1. If I pay in full, I get exactly the portrait with nothing skipped.

@@ -25,20 +25,34 @@ The longest sitting is about 900 trial paintings. That took 4 ms on four cores, 
 - **Many iterations at once.** `stages` splits a program into loops that don't depend on each other, and `marks` interprets 32 iterations of one in vector lanes.
 - **Four cores.** Each paints a `panel`, which has every fourth column of tiles.
 - **A trial repaints only one loop.** `drafts` keeps a layer for each loop at each count that's being tried, and a trial painting is a stack of those. After a cut, only the tiles that it touched are measured again (`layers`, `sheaf`).
-- **The same choices.** A stack rounds a little differently from the machine, so `stack` gives a range for its damage. If the ranges don't single out one cut, the rivals are painted stroke by stroke in a run-off. About one sitting in a hundred needs that. Your own painting is always made stroke by stroke.
+- **The same choices.** A stack rounds a little differently from the machine, so `stack` gives a range for its damage. If the ranges don't single out one cut, the rivals are painted stroke by stroke in a run-off. Fewer than one sitting in a hundred needs that. Your own painting is always made stroke by stroke.
+
+## What the fee counts
+The count is of the drawing program's instructions, as the plain machine would run them for your painting. The fast painter counts each instruction in the code once, and adds a loop's size for each further iteration that it paints. It doesn't charge for:
+- the idle lanes in a loop's last batch, which are fewer than 32 and leave no paint
+- the earlier instructions that a stage runs again as its setup
+- running the same iteration on all four panels, which counts once
+- the trial paintings, or a start that it gives up in order to fall back on the plain machine.
 
 ## What's proved
-These hold for any drawing program and any fee, in a sitting that doesn't panic.
-- The count of the instructions in your painting is never more than your fee covers. The fast painter charges the plan's price before it starts, and the plain machine checks its meter before every instruction.
+These hold for any drawing program and any fee, in a sitting that doesn't panic. Most are claims on `commission`, in src/sitting.stet.
+- Your painting never runs more instructions than your fee covers. The count comes from the iterations that are painted, and equals the plan's price.
 - A fee is declined exactly when it's below the price of the cheapest sketch.
-- A fee that covers the full price gives the picture that the fast painter paints with every loop at its full count.
-- A cut is only ruled out by its range if another's whole range has less added damage for each instruction saved. Of a run-off's results, the one that's chosen has the least.
+- Paying in full skips nothing, and gives exactly the plain machine's picture.
+- At any fee, your picture is exactly the one that the plain machine paints for the same plan.
+- Each cut does the least true damage for each instruction saved, of all those that its round has to try. A tie goes to the earlier loop, and then to the smaller cut. This includes that each range holds the true harm, despite rounding, and that no saved score is out of date.
+- Each loop keeps at least its fewest iterations, and what a short fee leaves unspent is less than an iteration of the longest loop.
+- The sitting's damage is your picture's distance from the full portrait.
 - A quoted price is the fewest cents that cover its instructions.
-- The plain machine always stops, and so does the fast painter's work on each stage.
+- A cut can always be found, and the search and every painting end.
+
+The plain machine never panics, and nor does the fast painter as it paints a plan's stages.
+
+The claims take a picture's definition from `meaning` and `dabs`, and the search's from `greedy`. Those are only for proofs, as are `slicing`, `glaze`, `scene`, `tiling` and src/proofs/. `rounding` has the bound on a stack's error. `stet doc FILE --code` prints a module without its proofs.
 
 ## What's only tested
-- That a plan runs as many instructions as its price says, and that the plain machine's meter counts every one.
-- That the fast painter's picture is the plain machine's, and that each range holds the true damage. Both are compared with the plain machine on generated programs and on cats. src/stack.stet argues for the range's width, but that isn't proved.
-- The rest of the search: which cuts are tried, how they're measured, and that it ends. It's compared with a plain model on small generated programs, and 44 whole sittings are compared with checksums from the plain painter.
-- The instructions, the brush, the builder, the cats, the receipt and what's shown in the terminal.
-- That a sitting takes seconds at most, and gives the same picture on one core as on several.
+- That the rest of a sitting doesn't panic. In particular, it's checked at run time that a cut has its draft, that a draft's tiles have all been scored before they're used, and that a pool has slots left. The search is compared with a plain model on small generated programs.
+- That the ranges are narrow and the cats need no fallback, so that a sitting takes seconds at most.
+- The arithmetic of `scatter`, `noise` and `sine`, which the claims share with the code, and that the instructions and the brush are the ones intended. 44 whole sittings are compared with checksums from the first, plain painter.
+- The builder, the cats, the command line, the receipt and what's shown in the terminal.
+- That the picture is the same on one core as on several. The proofs assume that parallel work gives a plain loop's result.

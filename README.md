@@ -51,7 +51,7 @@ The plain machine never panics, and nor does the fast painter as it paints a pla
 The claims take a picture's definition from `meaning` and `dabs`, and the search's from `greedy`. Those are only for proofs, as are `slicing`, `glaze`, `scene`, `tiling` and src/proofs/. `rounding` has the bound on a stack's error. `stet doc FILE --code` prints a module without its proofs.
 
 ## What's only tested
-- That the rest of a sitting doesn't panic. In particular, it's checked at run time that a cut has its draft, that a draft's tiles have all been scored before they're used, and that a pool has slots left. The search is compared with a plain model on small generated programs.
+- That the rest of a sitting doesn't panic. In particular, it's checked at run time that a cut has its draft, that a draft's tiles have all been scored before they're used, and that a pool has slots left. test/every_fee.sh runs each cat at every fee up to its full price, and the search is compared with a plain model on small generated programs.
 - That the ranges are narrow and the cats need no fallback, so that a sitting takes seconds at most.
 - The arithmetic of `scatter`, `noise` and `sine`, which the claims share with the code, and that the instructions and the brush are the ones intended. 44 whole sittings are compared with checksums from the first, plain painter.
 - The builder, the cats, the command line, the receipt and what's shown in the terminal.

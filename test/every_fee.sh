@@ -23,7 +23,7 @@ wait
 for cat in $cats; do
   awk -v cat=$cat '
     { covered = 1000 * $1 }
-    $2 == 1 && $5 == "declined" && !short && !full { declined++; next }
+    $2 == 1 && $6 == "declined" && !short && !full { declined++; next }
     $2 == 0 && $4 == "of" && !full && covered - 100 < $3 && $3 <= covered && covered < $5 {
       short++
       next

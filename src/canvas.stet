@@ -1,5 +1,5 @@
 // The wet canvas, which takes one kind of mark: a soft-edged oval of paint.
-import ./dabs { Dab, byte_at, one_more_coat, oval_of, shade, shows }
+import ./dabs { Dab, blend, byte_at, one_more_coat, oval_of, shade, shows }
 import ./picture { Picture, height, width }
 
 // The canvas is stored and painted in blocks of this many neighbors, which fill one vector.
@@ -115,7 +115,8 @@ pub inline fn Canvas.paint(edit self, brush: Brush, stroke: Stroke) {
       }
 
       edit block = @blocks[row * blocks_per_row + column]
-      prove block.shows(column, row, before)
+      spec was = block
+      prove block.shows(column, row, before), oval.reaches(column, row)
       prove every k in 0..lanes {
         identical(cover[k], oval.strength(F32(column * lanes + k), F32(row)) * brush.opacity)
       }
@@ -127,6 +128,11 @@ pub inline fn Canvas.paint(edit self, brush: Brush, stroke: Stroke) {
 
       for k in 0..lanes {
         block.blue[k] += (brush.color.blue - block.blue[k]) * cover[k]
+      }
+
+      // This step makes the next one much quicker to prove.
+      prove every k in 0..lanes {
+        identical(block.pixel(k), blend(was.pixel(k), brush.color, cover[k]))
       }
 
       prove every k in 0..lanes {
@@ -155,19 +161,6 @@ pub simd fn Canvas.dry(self) -> Picture {
   plane = width * height
   var planes = List<u8>.filled(3 * plane, 0)
   for i, block in @blocks {
-    invariant every at in 0..3 * plane {
-      if at % plane < i * lanes { planes[at] == byte_at(@dabs, at) }
-    }
-
-    prove every k in 0..lanes { byte_at(@dabs, i * lanes + k) == to_byte(block.red[k]) }
-    prove every k in 0..lanes {
-      byte_at(@dabs, plane + i * lanes + k) == to_byte(block.green[k])
-    }
-
-    prove every k in 0..lanes {
-      byte_at(@dabs, 2 * plane + i * lanes + k) == to_byte(block.blue[k])
-    }
-
     for k in 0..lanes { planes[i * lanes + k] = to_byte(block.red[k]) }
     for k in 0..lanes { planes[plane + i * lanes + k] = to_byte(block.green[k]) }
     for k in 0..lanes { planes[2 * plane + i * lanes + k] = to_byte(block.blue[k]) }

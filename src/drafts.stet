@@ -161,6 +161,8 @@ fn weigh_panels(
   } by {
     prove change.loop_id < plan.kept.size
     prove identical(dabs_of(split, plan.after(change)), all_dabs(program, plan.after(change)))
+
+    // The damage is the sum of the panels', both before the change and after it.
     panels_add_up(original, dabs_of(split, plan))
     panels_add_up(original, dabs_of(split, plan.after(change)))
   }

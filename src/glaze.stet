@@ -50,8 +50,6 @@ pub proof fn goes_over(spot: Spot, below: [Dab], dabs: [Dab]) {
   if dabs.size == 0 { return }
   (earlier, last) = (dabs[..dabs.size - 1], dabs[dabs.size - 1])
   goes_over(spot, below, earlier)
-  prove identical(below + dabs, below + earlier + [last])
-  one_more_coat(below + earlier, last, spot.x, spot.y)
 }
 
 // Over any paint, this color and clearness give what the dabs would, to within the doubt.
@@ -94,20 +92,6 @@ pub proof fn missed_is_clear(site: Site, dabs: [Dab]) {
   unfold site.is_missed(dabs)
   prove every c in 0..3 {
     every k in 0..tile_pixels { site.spot(c, k).is_glazed(0.0, 1.0, 0.0, dabs) }
-  } by {
-    missed_spot_is_clear(site.spot(c, k), dabs)
-  }
-}
-
-proof fn missed_spot_is_clear(spot: Spot, dabs: [Dab]) {
-  require spot.is_missed(dabs)
-  claim spot.is_glazed(0.0, 1.0, 0.0, dabs)
-
-  unfold spot.is_missed(dabs)
-  prove every under: F32 {
-    if is_mild(under) { glazes(0.0, 1.0, 0.0, under, under) }
-  } by {
-    clear_glazes(0.0, 1.0, 0.0, under)
   }
 }
 
@@ -132,12 +116,6 @@ pub proof fn starts_wet(spot: Spot, wet: Wet) {
     wet.clearness == 1.0,
     wet.doubt == 0.0
   claim spot.is_wet(wet, [])
-
-  prove every under: F32 {
-    if is_mild(under) { foretells(wet, under, spot.over(under, [])) }
-  } by {
-    ground_is_tracked(wet, under)
-  }
 }
 
 pub proof fn stays_wet(spot: Spot, wet: Wet, dabs: [Dab], dab: Dab, strength: F32) {
@@ -153,7 +131,6 @@ pub proof fn stays_wet(spot: Spot, wet: Wet, dabs: [Dab], dab: Dab, strength: F3
 
   claim spot.is_wet(wet.after(paint, cover), dabs + [dab])
 
-  unfold spot.is_wet(wet, dabs)
   prove 0.0 <= strength <= 1.0, 0.0 <= cover <= 1.0
   prove every level: F32 {
     if is_mild(level) {
@@ -169,8 +146,6 @@ pub proof fn stays_wet(spot: Spot, wet: Wet, dabs: [Dab], dab: Dab, strength: F3
       foretells(wet.after(paint, cover), under, spot.over(under, dabs + [dab]))
     }
   } by {
-    prove foretells(wet, under, spot.over(under, dabs))
-    prove identical(spot.over(under, dabs + [dab]), blended(spot.over(under, dabs), paint, cover))
     stays_mild(spot.over(under, dabs), paint, cover)
     stroke_is_tracked(wet, under, spot.over(under, dabs), paint, cover)
   }
@@ -179,20 +154,11 @@ pub proof fn stays_wet(spot: Spot, wet: Wet, dabs: [Dab], dab: Dab, strength: F3
 pub proof fn misses_spot(spot: Spot, wet: Wet, dabs: [Dab], dab: Dab) {
   require spot.is_wet(wet, dabs), not oval_of(dab).reaches(spot.x / 8, spot.y)
   claim spot.is_wet(wet, dabs + [dab])
-
-  unfold spot.is_wet(wet, dabs)
-  prove every under: F32 {
-    identical(spot.over(under, dabs + [dab]), spot.over(under, dabs))
-  }
 }
 
 pub proof fn no_doubt_is_missed(spot: Spot, wet: Wet, dabs: [Dab]) {
   require spot.is_wet(wet, dabs), not (wet.doubt > 0.0)
   claim spot.is_missed(dabs), identical(wet.level, wet.ground), spot.is_wet(wet, [])
-
-  unfold spot.is_wet(wet, dabs)
-  prove foretells(wet, wet.ground, spot.over(wet.ground, dabs))
-  starts_wet(spot, wet)
 }
 
 pub proof fn lifted_is_glazed(spot: Spot, wet: Wet, dabs: [Dab], most: i32) {
@@ -201,7 +167,6 @@ pub proof fn lifted_is_glazed(spot: Spot, wet: Wet, dabs: [Dab], most: i32) {
   spec color = peeled(wet.level, wet.ground, wet.clearness)
   claim spot.is_glazed(color, wet.clearness, F32(most), dabs)
 
-  unfold spot.is_wet(wet, dabs)
   prove every under: F32 {
     if is_mild(under) {
       glazes(color, wet.clearness, F32(most), under, spot.over(under, dabs))
@@ -271,19 +236,12 @@ pub proof fn glazed_is_tame(site: Site, tile: Tile, doubt: F32, dabs: [Dab]) {
   claim site.is_tame(dabs)
 
   unfold site.is_glazed(tile, doubt, dabs)
-  prove every c in 0..3 {
-    every k in 0..tile_pixels { site.spot(c, k).is_tame(dabs) }
-  } by {
-    unfold site.spot(c, k).is_glazed(tile.color[c][k], tile.clearness[k], doubt, dabs)
-  }
 }
 
 pub proof fn stay_alike(site: Site, a: [Dab], b: [Dab], more: [Dab]) {
   require site.are_alike(a, b), site.is_tame(more)
   claim site.are_alike(a + more, b + more)
 
-  unfold site.are_alike(a, b)
-  unfold site.is_tame(more)
   prove every c in 0..3 {
     every k in 0..tile_pixels {
       spot = site.spot(c, k)
@@ -300,13 +258,11 @@ pub proof fn missed_is_alike(site: Site, a: [Dab], b: [Dab], more: [Dab]) {
   claim site.are_alike(a, b + more), site.are_alike(b + more, a)
 
   unfold site.are_alike(a, b)
-  unfold site.is_missed(more)
   prove every c in 0..3 {
     every k in 0..tile_pixels {
       identical(site.spot(c, k).level(a), site.spot(c, k).level(b + more))
     }
   } by {
-    unfold site.spot(c, k).is_missed(more)
     goes_over(site.spot(c, k), b, more)
   }
 }
@@ -317,10 +273,6 @@ pub proof fn alike_are_as_far(site: Site, original: [Dab], a: [Dab], b: [Dab], p
 
   if pixels <= 0 { return }
   alike_are_as_far(site, original, a, b, pixels - 1)
-  unfold site.are_alike(a, b)
-  prove every c in 0..3 {
-    site.spot(c, pixels - 1).distance(original, a) == site.spot(c, pixels - 1).distance(original, b)
-  }
 }
 
 pub proof fn no_distance(site: Site, dabs: [Dab], pixels: Int) {

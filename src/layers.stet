@@ -131,8 +131,6 @@ pub proof fn tile_is_glazed(pool: Pool, layer: Layer, column: Size, row: Row) {
   claim site_of(layer.label.panel, column, row)
     .is_glazed(pool.tile(layer, column, row), pool.doubt(layer, column, row), layer.label.dabs)
 
-  unfold pool.holds(layer)
-  unfold layer.is_whole()
   if not has_bit(layer.painted[column], row) {
     missed_is_clear(site_of(layer.label.panel, column, row), layer.label.dabs)
   }
@@ -193,7 +191,6 @@ pub fn Pool.erase(edit self, edit layer: Layer) {
     invariant are_free(@unused, @owners), layer.is_freed_but(left, @owners, old @owners)
 
     while left[column] != 0 {
-      invariant are_free(@unused, @owners), layer.is_freed_but(left, @owners, old @owners)
       decreases left[column]
 
       row = 63 - left[column].leading_zeros()

@@ -110,10 +110,6 @@ pub fn Interpreter.run_batch(
       stage.dabs(kept, done + k) + dabs_in(@marks[..strokes], k),
     ) and (stage.loop_id is none or stage.is_ready(@state(k), kept))
   } by {
-    prove identical(
-      turn_in(stage.stretch(kept), u32(kept - 1 - done), k),
-      turn_of(stage.count, kept, done + k),
-    )
     one_more_iteration(stage, kept, done + k, (old self).state(k))
   }
 
@@ -148,7 +144,6 @@ simd fn Interpreter.execute(
   for k in 0..lanes { countdown[k] = first -% u32(k) }
 
   for next, instruction in code {
-    invariant strokes <= @marks.size and every at in 0..strokes { @marks[at].are_for(panel) }
     invariant every k in 0..lanes {
       identical(@state(k), (old self).state(k).after(code[..next], turn_in(stretch, first, k)))
     }
@@ -240,10 +235,6 @@ inline fn is_tame(color: [Row; 3], opacity: Row) -> Bool {
 
   var wild: u32 = 0
   for k in 0..lanes {
-    invariant if wild == 0 {
-      every j in 0..k { is_tame_paint(color_in(color, j), opacity[j]) }
-    }
-
     is_within = (0.0 <= opacity[k])
       & (opacity[k] <= 1.0)
       & (darkest <= color[0][k])

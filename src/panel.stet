@@ -112,7 +112,6 @@ pub simd fn Panel.paint(edit self, strokes: [Marks], used: Size, under: ProofOnl
   var hits = lanes_on_panel(strokes, used)
   spec var next = 0
   while hits != 0 {
-    invariant 0 <= next <= used
     invariant every k in 0..marks.lanes {
       if has_bit(hits, k) {
         next <= k < used
@@ -120,8 +119,6 @@ pub simd fn Panel.paint(edit self, strokes: [Marks], used: Size, under: ProofOnl
         k < next or k >= used or is_off_panel(strokes, k)
       }
     }
-
-    invariant if was_right { @shows(with_batch(under, strokes, next)) }
 
     lane = masks.first_set_bit(hits)
     proof if was_right { skips_lanes(@tiles, @bed(), under, strokes, next, lane) }
@@ -140,11 +137,7 @@ inline fn lanes_on_panel(strokes: [Marks], used: Size) -> u32 {
   }
 
   var hits: u32 = 0
-  for at, mark in strokes {
-    invariant every k in 0..marks.lanes {
-      if has_bit(hits, k) { k < used } else { k >= used or is_off_panel(strokes[..at], k) }
-    }
-
+  for mark in strokes {
     hits |= masks.bitmask_x32(k => (k < used) & (mark.first_column[k] < mark.end_column[k]))
   }
 
@@ -159,10 +152,6 @@ inline fn Panel.paint_lane(edit self, strokes: [Marks], lane: Size, under: Proof
     invariant if (old self).shows(under) { @shows(under + dabs_in(strokes[..at], lane)) }
 
     @paint_oval(mark, lane, proof_only(under + dabs_in(strokes[..at], lane)))
-    prove identical(
-      under + dabs_in(strokes[..at + 1], lane),
-      under + dabs_in(strokes[..at], lane) + [mark.dab(lane)],
-    )
   }
 }
 
@@ -172,9 +161,7 @@ inline fn Panel.paint_oval(edit self, mark: Marks, lane: Size, under: ProofOnly<
 
   spec (was_right, dab) = (@shows(under), mark.dab(lane))
   proof if was_right { only_box_is_left(@tiles, @bed(), under, mark, lane) }
-  prove mark.has_paint(lane, dab.brush) and mark.has_oval(lane, oval_of(dab), @id) by {
-    unfold mark.are_for(@id)
-  }
+  prove mark.has_paint(lane, dab.brush) and mark.has_oval(lane, oval_of(dab), @id)
 
   (top, bottom) = (Int(mark.top[lane]), Int(mark.bottom[lane]))
   color = [mark.color[0][lane], mark.color[1][lane], mark.color[2][lane]]
@@ -182,7 +169,6 @@ inline fn Panel.paint_oval(edit self, mark: Marks, lane: Size, under: ProofOnly<
   // The masks only change a box with no rows, and that has no columns either.
   from_top = u64.max_value() <<% ((top / 2) & 63)
   to_bottom = u64.max_value() >> (((height - bottom) / 2) & 63)
-  prove every row in top / 2..(bottom + 1) / 2 { has_bit(from_top & to_bottom, row) }
 
   for column in Int(mark.first_column[lane])..Int(mark.end_column[lane]) {
     invariant if was_right { is_painted_to(@tiles, @bed(), under, mark, lane, column, 0) }
@@ -328,19 +314,15 @@ pub simd fn Panel.peel(
   (@is_clear, @beneath) = (false, proof_only(raised(@beneath, label.dabs)))
   for column in 0..columns {
     invariant is_peeled_but(@touched, @tiles, ground, layer.painted, bed, label.dabs)
-    invariant identical(layer.label, label), pool.holds(layer), pool.keeps(old pool, none)
     invariant every done in 0..column { @touched[done] == 0 }
 
     while @touched[column] != 0 {
       invariant is_peeled_but(@touched, @tiles, ground, layer.painted, bed, label.dabs)
-      invariant identical(layer.label, label), pool.holds(layer), pool.keeps(old pool, none)
-      invariant every done in 0..column { @touched[done] == 0 }
       decreases @touched[column]
 
       row = masks.first_set_bit(@touched[column])
       edit tile = @tiles[column][row]
       spec under = color_at(ground, column, row)
-      prove tile.shows(bed, column, row, label.dabs) and bed.has_ground(under, column, row)
       if tile.most_doubt() is some(doubt) {
         paint = tile.peeled(color_at(ground, column, row))
         proof peels_tile(tile, under, paint, doubt, bed, column, row, label.dabs)
@@ -397,7 +379,6 @@ pub simd fn Panel.dry(self, below: ProofOnly<List<Dab>>, dabs: ProofOnly<List<Da
     invariant dry_shows(dried[..column], @id, below + dabs)
 
     for row, tile in tiles[..] {
-      invariant dry_shows(dried[..column], @id, below + dabs)
       invariant every j in 0..row {
         dry_tile_shows(dried[column][j], column * panels + @id, j, below + dabs)
       }
@@ -429,7 +410,6 @@ pub fn assemble(dried: [DryPanel], dabs: ProofOnly<List<Dab>> = untracked()) -> 
 
   var planes = List<u8>.filled(3 * width * height, 0)
   for id in 0..panels {
-    invariant planes.size == 3 * width * height
     invariant if every each in 0..panels { dry_shows(dried[each], each, dabs) } {
       every at in 0..planes.size {
         if column_at(at) % panels < id { planes[at] == byte_at(dabs, at) }
@@ -453,8 +433,6 @@ fn place_panel(edit planes: [u8], dried: DryPanel, id: PanelId, dabs: ProofOnly<
   }
 
   for column, tiles in dried {
-    invariant is_placed_to(planes, old planes, dried, id, column, 0)
-
     for row, tile in tiles {
       invariant is_placed_to(planes, old planes, dried, id, column, row)
 
@@ -483,11 +461,6 @@ inline fn place_tile(edit planes: [u8], tile: DryTile, column: Size, row: Row) {
   }
 
   for c in 0..3 {
-    invariant every i in 0..planes.size {
-      is_placed = column_at(i) == column and row_at(i) == row and i / (width * height) < c
-      planes[i] == if is_placed { byte_in(tile, i) } else { (old planes)[i] }
-    }
-
     at = (c * height + 2 * row) * width + column * tile_width
     planes[at..at + tile_width].copy_from(tile[c][..tile_width])
     planes[at + width..at + width + tile_width].copy_from(tile[c][tile_width..])

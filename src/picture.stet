@@ -40,7 +40,6 @@ pub simd fn damage(original: Picture, other: Picture) -> Damage {
 
   var total: u32 = 0  // The largest Damage is just under 2^32, so this never wraps.
   for at in 0..3 * width * height {
-    invariant total <= at * 255 * 255
     invariant total == range_list(0, at).sum(i => squared_gap(original.planes[i], other.planes[i]))
 
     gap = i32(original.planes[at]) - i32(other.planes[at])

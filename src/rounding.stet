@@ -132,6 +132,8 @@ pub proof fn stroke_is_tracked(wet: Wet, under: F32, painted: F32, paint: F32, c
   if not (cover > 0.0) { return }
 
   (clearness, dimmed) = (unsigned(wet.clearness), unsigned(now.clearness))
+
+  // Both the layer and the machine round their blends.
   blend_rounds(wet.level, paint, cover)
   blend_rounds(painted, paint, cover)
   gap_is_small(painted, under, wet.level, wet.ground, clearness)

@@ -70,8 +70,6 @@ pub proof fn swap_is_local(scene: Scene, at: Int, dabs: [Dab], region: Region) {
   spec (next, n) = (scene.swapped(at, dabs), scene.stages.size)
   claim agree_outside(region, scene, next)
 
-  unfold is_inside(region, scene.panel, dabs)
-  unfold is_inside(region, scene.panel, scene.stages[at])
   prove every column in 0..columns {
     every row in 0..rows {
       if not has_bit(region[column], row) { scene.damage(column, row) == next.damage(column, row) }
@@ -103,9 +101,7 @@ proof fn swap_is_unseen(scene: Scene, at: Int, dabs: [Dab], column: Int, row: In
   swap_is_unseen(scene, at, dabs, column, row, n - 1)
   if n - 1 == at {
     missed_is_alike(site, scene.dabs(at), next.dabs(at), dabs)
-    missed_is_alike(site, next.dabs(n), scene.dabs(at), scene.stages[at])
   } else {
-    unfold is_tame_on(scene.panel, scene.stages[n - 1])
     stay_alike(site, scene.dabs(n - 1), next.dabs(n - 1), scene.stages[n - 1])
   }
 }

@@ -121,12 +121,6 @@ inline fn copy_region(
   }
 
   for column in 0..columns {
-    invariant every i in 0..columns {
-      every j in 0..rows {
-        to[i][j] == if i < column and has_bit(region[i], j) { from[i][j] } else { (old to)[i][j] }
-      }
-    }
-
     to[column] = select(region[column], from[column], to[column])
   }
 }
@@ -157,14 +151,6 @@ pub simd fn Scores.harm(self, current: Scores, differing: Region) -> Harm {
     invariant every row in 0..rows {
       added = @scene.damage_in_row(row, column) - current.scene.damage_in_row(row, column)
       -column * worst_tile <= least[row] <= added <= most[row] <= column * worst_tile
-    }
-
-    prove every row in 0..rows {
-      holds(
-        current.least[column][row],
-        current.most[column][row],
-        current.scene.damage(column, row),
-      )
     }
 
     add_differences(edit least, @least[column], current.most[column], differing[column])

@@ -63,10 +63,7 @@ pub fn Sheaf.new(edit easel: Easel, split: [Stage], full: Plan) -> Sheaf fails W
     invariant easel.panel.beneath is some(beneath)
       and identical(beneath, dabs_of(split[..at], full))
     invariant easel.panel.shows([]), is_ground(ground, easel.panel.id, easel.panel.beneath)
-    invariant levels.size == at
-      and every done, level in levels { level.is_of(split[done], easel.panel.id) }
     invariant every done, level in levels { level.is_in(pool, done) }
-    invariant every done, level in levels { level.kept == split[done].iterations(full) }
 
     kept = stage.kept(full)
     spec label = Label { name: 3 * at, panel: easel.panel.id, dabs: stage.dabs(kept, kept) }
@@ -131,8 +128,6 @@ pub fn Sheaf.weigh(
   }
 
   for change in changes {
-    invariant every i, level in @levels { level.kept == split[i].iterations(plan) }
-
     at = position(split, change)
     if @levels[at].find_draft(change.kept) is none {
       @draft(edit easel, split[at], at, change.kept)
@@ -242,7 +237,6 @@ fn Sheaf.differing(self, at: Size, d: Size) -> Region {
   proved require at < @levels.size, d < 2, @levels[at].drafts[d].kept is not none
   claim @scores.scene.can_swap(at, @levels[at].drafts[d].layer.label.dabs, result)
 
-  proof layer_is_tame(@levels[at].drafts[d].layer, @pool, @panel)
   tiles_of_either(@levels[at].layer, @levels[at].drafts[d].layer)
 }
 
@@ -301,8 +295,6 @@ inline fn Sheaf.backlog(self, column: Size) -> Backlog {
 
   var backlog = Backlog {}
   for at, level in @levels {
-    invariant backlog.is_for(@levels[..at], column)
-
     first = level.unscored(0, @trials[at][0], column)
     second = level.unscored(1, @trials[at][1], column)
     backlog.unscored[at] = [first, second]
@@ -329,8 +321,6 @@ simd fn Sheaf.update_scores(edit self, column: Size) {
   scene = @scores.scene
   prove are_usable(@levels, @pool, scene.panel)
   each_row(backlog.wanted, row => {
-    invariant are_tried_in(@levels, @trials, scene)
-
     target = target_at(@portrait, column, row, scene)
     score_tile(edit @trials, @levels, @pool, backlog, column, row, target, scene)
   })
@@ -384,8 +374,6 @@ inline fn score_tile(
     above = masks.clear_first_set_bit(above)
     prove scene.are_left(site, above, at + 1)
     for d in 0..2 {
-      invariant are_tried_in(levels, trials, scene)
-
       if (backlog.unscored[at][d] >> row) & 1 == 0 { continue }
       draft = levels[at].drafts[d].layer
       spec trial = scene.swapped(at, draft.label.dabs)

@@ -69,7 +69,7 @@ pub fn commission(program: Program, fee: Fee) -> Sitting fails Declined {
         == machine.run(program, program.full_plan(), program.price(program.full_plan()))
   }
 
-  proof fewer_is_cheaper(program, program.cheapest_plan(), program.full_plan(), program.loops.size)
+  // The machine and the fast painter both give the plan's picture, and there's only one.
   proof one_painting(program, program.full_plan())
   paint_within(program, fees.covered(fee, program.price(program.full_plan())))
 }
@@ -227,7 +227,6 @@ fn contenders(cuts: [Cut], harms: [Harm]) -> List<Cut> {
   var found = List<Cut>()
   for at, cut in cuts {
     invariant every each in found { cuts[..at].has(each) }
-    invariant if are_in_order(cuts) { are_in_order(found) }
     invariant every done in 0..at {
       found.has(cuts[done])
         or harms[first].most * cuts[done].saved < harms[done].least * cuts[first].saved
@@ -237,7 +236,6 @@ fn contenders(cuts: [Cut], harms: [Harm]) -> List<Cut> {
   }
 
   prove harms[first].least * cuts[first].saved <= harms[first].most * cuts[first].saved
-  prove is_leader(cuts, harms, found, first)
   found
 }
 
@@ -254,7 +252,6 @@ fn run_off(edit painter: Painter, portrait: Picture, plan: Plan, cuts: [Cut]) ->
   damage = measure(portrait, painter.picture(plan), painter.program, plan)
   var trials = List<Trial>()
   for at, cut in cuts {
-    invariant painter.is_in_order(), identical(painter.program, old painter.program)
     invariant trials.size == at and every done in 0..at {
       trials[done].harm == harm_of(program, plan, cuts[done].change)
         and trials[done].saved == cuts[done].saved

@@ -59,7 +59,6 @@ proof fn reads_only_inputs(
 
   if instruction is :stroke(x, y, dx, dy) {
     prove agree_on(a, b, brush_color), agree_on(a, b, brush_shape)
-    prove agree_on(a, b, x), agree_on(a, b, y), agree_on(a, b, dx), agree_on(a, b, dy)
   }
 }
 
@@ -138,7 +137,6 @@ proof fn kept_step(source: Source, at: Int, a: State, b: State, a_turn: Turn, b_
   claim identical(a.made(source.code[at]), b.made(source.code[at]))
 
   instruction = source.code[at]
-  unfold source.agree(at, a, b)
   reads_only_inputs(a, b, instruction, a_turn, b_turn)
   prove every place in 0..=brush_shape {
     if source.needs(at + 1, place) {
@@ -155,13 +153,6 @@ proof fn kept_step(source: Source, at: Int, a: State, b: State, a_turn: Turn, b_
 proof fn dropped_step(source: Source, at: Int, a: State, b: State, turn: Turn) {
   require source.is_valid(), 0 <= at < source.end, not source.keeps(at), source.agree(at, a, b)
   claim source.agree(at + 1, a.step(source.code[at], turn), b)
-
-  unfold source.agree(at, a, b)
-  prove every place in 0..=brush_shape {
-    if source.needs(at + 1, place) { agree_on(a.step(source.code[at], turn), b, place) }
-  } by {
-    writes_only_output(a, source.code[at], turn, place)
-  }
 }
 
 // Running all of the earlier code leaves what the slice does.
@@ -184,7 +175,6 @@ pub proof fn stays_ready(
   if from == to { return }
   at = to - 1
   stays_ready(source, from, at, state, turn, stretch)
-  one_more_step(state, source.code, from, at, turn)
   now = state.after(between(source.code, from, at), turn)
   if source.keeps(at) {
     kept_step(source, at, now, source.prepared(at, stretch), turn, Turn { stretch, countdown: 0 })
@@ -202,7 +192,6 @@ pub proof fn ready_across(source: Source, from: Int, to: Int, state: State, stre
 
   if from == to { return }
   ready_across(source, from, to - 1, state, stretch)
-  prove every place in 0..=brush_shape { source.needs(to, place) == source.needs(to - 1, place) }
 }
 
 proof fn zeroes(source: Source, n: Int, state: State, turn: Turn) {
@@ -233,7 +222,6 @@ pub proof fn setup_prepares(source: Source, at: Int, state: State, turn: Turn) {
   setup_prepares(source, at - 1, state, turn)
   earlier = source.zeroing(256) + source.slice(at - 1)
   if source.keeps(at - 1) {
-    prove identical(source.zeroing(256) + source.slice(at), earlier + [source.code[at - 1]])
     kept_step(
       source,
       at - 1,
@@ -242,8 +230,6 @@ pub proof fn setup_prepares(source: Source, at: Int, state: State, turn: Turn) {
       turn,
       Turn { stretch: turn.stretch, countdown: 0 },
     )
-  } else {
-    ready_across(source, at - 1, at, state.after(earlier, turn), turn.stretch)
   }
 }
 
@@ -257,8 +243,6 @@ pub proof fn same_strokes(source: Source, to: Int, a: State, b: State, turn: Tur
 
   if to == source.start { return }
   same_strokes(source, to - 1, a, b, turn)
-  one_more_step(a, source.code, source.start, to - 1, turn)
-  one_more_step(b, source.code, source.start, to - 1, turn)
   earlier = between(source.code, source.start, to - 1)
   kept_step(source, to - 1, a.after(earlier, turn), b.after(earlier, turn), turn, turn)
 }
@@ -273,9 +257,4 @@ pub proof fn leaves_needs(source: Source, to: Int, a: State, b: State, turn: Tur
   one_more_step(a, source.code, source.start, to - 1, turn)
   now = a.after(between(source.code, source.start, to - 1), turn)
   unfold source.agree(source.start, now, b)
-  prove every place in 0..=brush_shape {
-    if source.needs(source.start, place) { agree_on(now.step(source.code[to - 1], turn), b, place) }
-  } by {
-    writes_only_output(now, source.code[to - 1], turn, place)
-  }
 }

@@ -26,7 +26,6 @@ pub inline fn Stack.bare(site: ProofOnly<Site>) -> Stack {
   proved require site.is_valid()
   claim result.site == site, result.dabs.size == 0, result.height == 0
 
-  prove is_near(232.0, 0.0, 0, 232.0), is_near(222.0, 0.0, 0, 222.0), is_near(200.0, 0.0, 0, 200.0)
   Stack { color: layers.bare_color, doubt: [0.0; tile_pixels], site }
 }
 
@@ -40,7 +39,6 @@ pub inline fn Stack.under(self, tile: Tile, added: F32, dabs: ProofOnly<List<Dab
   }
 
   doubt = channel(k => stacked_doubt(@doubt[k], tile.clearness[k], added))
-  proof unfold @site.is_glazed(tile, added, dabs)
   prove every c in 0..3 {
     every k in 0..tile_pixels {
       is_near(color[c][k], doubt[k], @height + 1, @site.spot(c, k).level(@dabs + dabs))
@@ -90,8 +88,6 @@ proof fn spot_stays_near(
   )
 
   under = spot.level(below)
-  prove rounding.is_mild(under) by { unfold is_near(stacked, doubt, height, under) }
-  unfold spot.is_glazed(color, clearness, added, dabs)
   goes_over(spot, below, dabs)
   stacking_stays_near(
     stacked,
@@ -177,7 +173,6 @@ inline fn score_gaps(low: [Wholes; 3], high: [Wholes; 3], pair: ProofOnly<Pair>)
   unsure =
     wholes(k => (low[0][k] ^ high[0][k]) | (low[1][k] ^ high[1][k]) | (low[2][k] ^ high[2][k]))
   if masks.bitmask_x16(k => unsure[k] != 0) == 0 {
-    prove every k in 0..tile_pixels { unsure[k] == 0 }
     prove every k in 0..tile_pixels {
       low[0][k] == high[0][k] and low[1][k] == high[1][k] and low[2][k] == high[2][k]
     }

@@ -144,6 +144,7 @@ pub fn split(program: Program) -> List<Stage>? {
     proof gap_is_added(stages, program, program.loops.size, gap)
     stages.push(gap)
   } else {
+    // Code with no strokes needs no stage.
     proof gap_is_skipped(stages, program, program.loops.size, code.size)
   }
 

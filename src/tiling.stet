@@ -78,6 +78,8 @@ proof fn pixels_add_up(a: [Dab], b: [Dab], n: Int) {
 
   if n == 0 { return }
   pixels_add_up(a, b, n - 1)
+
+  // A pixel has a byte in each plane.
   one_more_byte(a, b, 0, n - 1)
   one_more_byte(a, b, 1, n - 1)
   one_more_byte(a, b, 2, n - 1)
@@ -107,6 +109,8 @@ proof fn row_adds_up(a: [Dab], b: [Dab], row: Int, n: Int) {
 
   if n == 0 { return }
   row_adds_up(a, b, row, n - 1)
+
+  // The four panels' tiles lie side by side.
   tile_is_runs(a, b, site_of(0, n - 1, row))
   tile_is_runs(a, b, site_of(1, n - 1, row))
   tile_is_runs(a, b, site_of(2, n - 1, row))

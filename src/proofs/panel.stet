@@ -46,7 +46,6 @@ proof fn has_levels(tile: WetTile, bed: Bed, column: Int, row: Int, below: [Dab]
         and is_mild(tile.paint.color[c][k])
     }
   } by {
-    unfold tile.shows(bed, column, row, dabs)
     unfold site.spot(c, k).is_wet(tile.wet(c, k, bed.ground(site.spot(c, k))), dabs)
     goes_over(site.spot(c, k), below, dabs)
   }
@@ -66,7 +65,6 @@ proof fn fresh_shows_nothing(color: [Channel; 3], bed: Bed, column: Int, row: In
   claim fresh(color).shows(bed, column, row, [])
 
   site = site_of(bed.id, column, row)
-  unfold bed.has_ground(color, column, row)
   prove every c in 0..3 {
     every k in 0..tile_pixels {
       site.spot(c, k).is_wet(fresh(color).wet(c, k, bed.ground(site.spot(c, k))), [])
@@ -113,7 +111,6 @@ proof fn coats_tile(
 
   claim now.shows(bed, column, row, under + [dab])
 
-  unfold was.shows(bed, column, row, under)
   unfold now.is_blend_of(was, paint, cover)
   prove every c in 0..3 {
     every k in 0..tile_pixels {
@@ -121,10 +118,6 @@ proof fn coats_tile(
     }
   } by {
     ground = bed.ground(site.spot(c, k))
-    prove identical(
-      now.wet(c, k, ground),
-      was.wet(c, k, ground).after(channel_of(paint, c), cover[k]),
-    )
     stays_wet(
       site.spot(c, k),
       was.wet(c, k, ground),
@@ -158,7 +151,6 @@ proof fn misses_tile(tile: WetTile, bed: Bed, column: Int, row: Int, under: [Dab
 
   claim tile.shows(bed, column, row, under + [dab])
 
-  unfold tile.shows(bed, column, row, under)
   prove every c in 0..3 {
     every k in 0..tile_pixels {
       site.spot(c, k).is_wet(tile.wet(c, k, bed.ground(site.spot(c, k))), under + [dab])
@@ -221,7 +213,6 @@ proof fn only_box_is_left(
     tiles_show(tiles, bed, under)
   claim is_painted_to(tiles, bed, under, mark, lane, 0, 0)
 
-  unfold mark.are_for(bed.id)
   prove every i in 0..columns {
     every j in 0..rows {
       if not is_in_box(mark, lane, i, j) { tiles[i][j].shows(bed, i, j, under + [mark.dab(lane)]) }
@@ -307,9 +298,6 @@ spec fn byte_in(tile: DryTile, at: Int) -> u8 {
 proof fn byte_is_right(tile: DryTile, at: Int, dabs: [Dab]) {
   require 0 <= at < 3 * width * height, dry_tile_shows(tile, column_at(at), row_at(at), dabs)
   claim byte_in(tile, at) == byte_at(dabs, at)
-
-  k = at / width % 2 * 8 + at % 8
-  prove column_at(at) * 8 + k % 8 == at % width, 2 * row_at(at) + k / 8 == at / width % height
 }
 
 // The panel's tiles that come before this column and row have been copied into the planes.

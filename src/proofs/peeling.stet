@@ -98,9 +98,6 @@ proof fn skips_tile(
 
   claim tile.is_fresh(ground, next, column, row), site.is_missed(dabs)
 
-  unfold tile.shows(bed, column, row, dabs)
-  unfold tile.has_paint()
-  unfold bed.has_ground(ground, column, row)
   prove every c in 0..3 {
     every k in 0..tile_pixels {
       spot = site.spot(c, k)
@@ -139,9 +136,6 @@ proof fn peels_tile(
       site.spot(c, k).is_glazed(paint.color[c][k], paint.clearness[k], F32(doubt), dabs)
     }
   } by {
-    unfold tile.shows(bed, column, row, dabs)
-    unfold tile.is_within(doubt)
-    unfold tile.peels_to(paint, ground)
     unfold bed.has_ground(ground, column, row)
     lifted_is_glazed(site.spot(c, k), tile.wet(c, k, bed.ground(site.spot(c, k))), dabs, doubt)
   }

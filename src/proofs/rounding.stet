@@ -45,10 +45,7 @@ proof fn clearness_rounds(clearness: F32, cover: F32) {
   claim 0.0 <= now <= 1.0
   claim if cover == 0.0 { now == clearness }
   claim if cover == 0.0 { identical(unsigned(now), unsigned(clearness)) }
-  claim is_dimmed(unsigned(now), unsigned(clearness), cover) by {
-    prove is_dimmed(now, clearness, cover) by { cases now >= 0.0 }
-    cases now > 0.0, clearness > 0.0
-  }
+  claim is_dimmed(unsigned(now), unsigned(clearness), cover)
 }
 
 proof fn gap_is_small(painted: F32, under: F32, wet: F32, ground: F32, clearness: F32) {

@@ -64,12 +64,6 @@ proof fn layer_is_tame(layer: Layer, pool: Pool, panel: Int) {
     every row in 0..rows { site_of(panel, column, row).is_tame(layer.label.dabs) }
   } by {
     tile_is_glazed(pool, layer, column, row)
-    glazed_is_tame(
-      site_of(panel, column, row),
-      pool.tile(layer, column, row),
-      pool.doubt(layer, column, row),
-      layer.label.dabs,
-    )
   }
 }
 
@@ -117,6 +111,5 @@ proof fn change_is_swap(scene: Scene, split: [Stage], plan: Plan, change: Change
   claim identical(scene.dabs(split.size), dabs_of(split, plan))
   claim identical(trial.dabs(split.size), dabs_of(split, plan.after(change)))
 
-  scene_has_dabs(scene, split, plan, split.size)
   scene_has_dabs(trial, split, plan.after(change), split.size)
 }

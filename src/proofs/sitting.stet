@@ -4,10 +4,6 @@ part of sitting
 proof fn can_be_cut(program: Program, plan: Plan) {
   require program.allows(plan), program.work(plan) > program.work(program.cheapest_plan())
   claim any id, each in program.loops { plan.kept[id] > each.fewest }
-
-  if every id, each in program.loops { plan.kept[id] <= each.fewest } {
-    fewer_is_cheaper(program, plan, program.cheapest_plan(), program.loops.size)
-  }
 }
 
 proof fn best_rival_is_best(

@@ -51,10 +51,8 @@ proof fn ready_past_loops(source: Source, program: Program, plan: Plan, n: Int, 
   (past, from) = (past_loops(program, plan, n - 1), after_loops(program.loops, n - 1))
   stays_ready(source, from, each.begin, past.state, outside(), stretch)
   at_begin = past.state.after(between(program.code, from, each.begin), outside())
-  prove varies_with(program, n, each.begin)
   stays_ready(source, each.begin, each.start, at_begin, turn_of(each.count, kept, 0), stretch)
 
-  prove every at in each.start..each.end() { varies_with(program, n, at) }
   ready_in_dropped_loop(source, each, past.entered(program, n - 1, kept), kept, kept, stretch)
   ready_across(source, each.start, each.end() + 1, past_loops(program, plan, n).state, stretch)
 }
@@ -116,7 +114,6 @@ proof fn loop_is_stage(program: Program, plan: Plan, n: Int, stage: Stage) {
   at_begin = past.state.after(between(program.code, from, each.begin), outside())
   stays_ready(stage.source, each.begin, each.start, at_begin, turn, turn.stretch)
   makes_no_dabs(at_begin, between(program.code, each.begin, each.start), turn)
-  prove identical(past.entered(program, n, kept).dabs, dabs_to(program, plan, n, each.begin))
   loops_as_stage(stage, past.entered(program, n, kept), kept, kept)
 }
 
@@ -150,7 +147,6 @@ proof fn gap_is_skipped(stages: [Stage], program: Program, n: Int, to: Int) {
 
   claim are_past_gap(stages, program, n, to)
 
-  unfold are_past_loops(stages, program, n)
   prove every plan: Plan {
     identical(dabs_to(program, plan, n, to), past_loops(program, plan, n).dabs)
   } by {
@@ -163,7 +159,6 @@ proof fn gap_is_added(stages: [Stage], program: Program, n: Int, gap: Stage) {
   require gap.source.start == after_loops(program.loops, n), gap.loop_id is none, gap.count == 1
   claim are_past_gap(stages + [gap], program, n, gap.source.end)
 
-  unfold are_past_loops(stages, program, n)
   prove every plan: Plan {
     if plan.kept.size == program.loops.size {
       identical(dabs_of(stages + [gap], plan), dabs_to(program, plan, n, gap.source.end))
@@ -178,7 +173,6 @@ proof fn loop_is_added(stages: [Stage], program: Program, n: Int, stage: Stage) 
   require is_loop_of(stage, program, n), are_past_gap(stages, program, n, program.loops[n].begin)
   claim are_past_loops(stages + [stage], program, n + 1)
 
-  unfold are_past_gap(stages, program, n, program.loops[n].begin)
   prove every plan: Plan {
     if plan.kept.size == program.loops.size {
       identical(dabs_of(stages + [stage], plan), past_loops(program, plan, n + 1).dabs)

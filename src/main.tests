@@ -1,5 +1,6 @@
 // These tests run the real main on a simulated machine. A whole sitting is slow without the
 // optimizer, so test/run.sh has the deep cuts.
+import extra/tui
 import server/scenarios { CommandResult, run_command, start_command }
 import ./machine
 import ./plain_screen
@@ -52,4 +53,29 @@ test "a terminal gets a picture that fits it, with its caption" with scenarios {
     output = process.terminal_output()
     expect output.lines().size == 23 and output.lines()[0].size == 52
   })
+}
+
+// Returns what the command writes to a terminal of this size.
+fn terminal_output(arguments: Str, columns: Int, rows: Int) -> Text {
+  process = start_command(arguments, has_terminal: true)
+  process.resize(columns, rows)
+  expect process.wait_for_exit(1m) == 0
+  process.terminal_output()
+}
+
+// Returns how many rows have gone off the top of a terminal by the time its prompt is back.
+fn rows_lost(output: Str, columns: Int, rows: Int) -> Int {
+  var pane = tui.Pane.new(columns, rows, 0)
+  _ = pane.push(output.lines().join("\r\n") + "\r\n")
+  pane.lines_scrolled
+}
+
+test "the list of loops doesn't push the cat's ears off the screen" with scenarios {
+  with_tool(() => {
+    expect rows_lost(terminal_output("10 --itemize", 80, 24), 80, 24) == 0
+  })
+}
+
+test "nor does a caption that wraps" with scenarios {
+  with_tool(() => { expect rows_lost(terminal_output("10", 50, 20), 50, 20) == 0 })
 }

@@ -1,5 +1,6 @@
 // These tests run the real main on a simulated machine. A whole sitting is slow without the
 // optimizer, so test/run.sh has the deep cuts.
+import random
 import extra/tui
 import server/scenarios { CommandResult, run_command, start_command }
 import ./machine
@@ -78,4 +79,29 @@ test "the list of loops doesn't push the cat's ears off the screen" with scenari
 
 test "nor does a caption that wraps" with scenarios {
   with_tool(() => { expect rows_lost(terminal_output("10", 50, 20), 50, 20) == 0 })
+}
+
+// A sitting is slow, so this gets few inputs. Its sizes come from a seed, which spreads them
+// evenly, and its fees give both kinds of caption in few trial paintings.
+test "the picture is the largest that leaves everything on the screen" (
+  seed: u32,
+  cat: Cat,
+  color: Coloring,
+) with scenarios {
+  set_time_limit(120s)
+  var rng = random.new(seed)
+  (columns, rows) = (1 + rng.below(200), 1 + rng.below(80))
+  fee = ["9.97", "10", "90000000000000000"][rng.below(3)]
+  arguments = "{fee} --cat {cat.name} --color {color.name}{each("", " --itemize")}"
+  with_tool(() => {
+    output = terminal_output(arguments, columns, rows)
+    top = output.lines()[0]
+    width = if top.contains("▀") { top.count("▀") } else { top.size }
+    expect width <= columns
+    expect width == 1 or rows_lost(output, columns, rows) == 0
+    if width < min(columns, 160) {
+      wider = terminal_output("{arguments} --width {width + 1}", columns, rows)
+      expect rows_lost(wider, columns, rows) > 0
+    }
+  })
 }

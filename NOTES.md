@@ -21,6 +21,7 @@
 - A cut skips no more than it takes to meet the fee, so less than one iteration's worth goes unspent.
 - If two cuts are equally good, the earlier loop's is taken, and then the smaller.
 - Damage is measured on the whole 160 by 128 canvas, so `--width` and `--color` don't change the painting.
+- The picture shrinks to leave room for its caption, the `--itemize` list and the prompt. If those alone fill the terminal, it's one character wide, unless `--width` says otherwise.
 - A pipe, or a terminal of unknown size, gets a picture 80 characters wide.
 - With `--color auto`, a pipe, `NO_COLOR` or a terminal with fewer than 256 colors gets shades in ASCII, drawn for a dark background.
 - If a pipe's reader leaves before the picture is written, as `head` may, the painter stops quietly with exit code 141.

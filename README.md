@@ -9,7 +9,7 @@ Name a fee, and it paints you a cat in the terminal, doing only the work that yo
     out/catpainter 0.10 --cat pewter     # or marmalade, domino or mocha
     out/catpainter 0.05                  # declined
 
-The picture fits the terminal, and is best in a large one. `--width` sets its width, up to 160 characters. `--color` is `auto`, `full` (24-bit), `basic` (256 colors) or `off`. The exit code is 1 for a declined fee, and 2 for a bad command line.
+The picture fits the terminal along with the words under it, and is best in a large one. `--width` sets its width, up to 160 characters. `--color` is `auto`, `full` (24-bit), `basic` (256 colors) or `off`. The exit code is 1 for a declined fee, and 2 for a bad command line.
 
 ## How it works
 The drawing program has nine loops, over the backdrop, fur, ears, stripes, eyes, whiskers and so on. While the painting costs more than the fee, the painter tries skipping a half and three quarters of what's left of each loop. It measures each trial's damage against the full portrait, and takes the cut that adds the least damage for each instruction saved. Damage is the squared difference in color, summed over the pixels, and the caption gives it as a root mean square.

@@ -30,13 +30,14 @@ Options is cli.Cli {
 
 const piped_width = 80
 
-// The picture leaves this many of the terminal's rows free, for its caption and the prompt.
-const spare_rows = 3
+const prompt_rows = 1
 
-fn fitted_width() -> Columns {
+// The picture leaves room on a terminal for the words under it, and for the prompt.
+fn fitted_width(words: Str) -> Columns {
   if not Terminal.is_terminal(:output) { return piped_width }
   :ok(columns, rows) = Terminal.size(:output) else return piped_width
-  screen.fit(columns, rows - spare_rows)
+  if columns <= 0 { return piped_width }
+  screen.fit(columns, rows - screen.text_rows(words, columns) - prompt_rows)
 }
 
 fn color_support(coloring: Coloring) -> ColorSupport {
@@ -55,9 +56,11 @@ fn main() -> u8 {
     return io.report(1, "catpainter: {system.unquoted_line(receipt.refusal(options.fee, program))}")
   }
 
-  columns = options.width else fitted_width()
+  var words = receipt.caption(options.cat.title, options.fee, program, done)
+  if options.itemize { words.add("\n{receipt.itemize(program, done)}") }
+
+  columns = options.width else fitted_width(words)
   screen.render(done.painting.picture, columns, color_support(options.color), Stdout.write)
-  Console.print(receipt.caption(options.cat.title, options.fee, program, done))
-  if options.itemize { Console.print(receipt.itemize(program, done)) }
+  Console.print(words)
   0
 }

@@ -81,6 +81,13 @@ test "nor does a caption that wraps" with scenarios {
   with_tool(() => { expect rows_lost(terminal_output("10", 50, 20), 50, 20) == 0 })
 }
 
+test "a terminal of no size is like a pipe, and a tiny one gets a tiny cat" with scenarios {
+  (columns, rows, width) = each((0, 0, 80), (0, 24, 80), (2, 4, 1))
+  with_tool(() => {
+    expect terminal_output("10", columns, rows).lines()[0].size == width
+  })
+}
+
 // A sitting is slow, so this gets few inputs. Its sizes come from a seed, which spreads them
 // evenly, and its fees give both kinds of caption in few trial paintings.
 test "the picture is the largest that leaves everything on the screen" (

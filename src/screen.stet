@@ -12,6 +12,13 @@ pub fn fit(columns: Int, rows: Int) -> Columns {
   min(columns, rows.clamp(0, height) * 2 * width / height).clamp(1, width)
 }
 
+// Returns how many rows some lines of ASCII take on a terminal, which wraps the long ones.
+pub fn text_rows(text: Str, columns: Int) -> Int {
+  require columns > 0
+
+  text.lines().sum(line => max(line.size.ceil_div(columns), 1))
+}
+
 // Passes the text to `write` in pieces. With 256 colors or more, each character shows two pixels.
 // With fewer, it shows one shade.
 pub fn render(picture: Picture, columns: Columns, support: ColorSupport, write: fn([u8])) {

@@ -67,3 +67,10 @@ test "a fitted picture fits" (columns: Int, rows: Int) {
     expect fit(columns, rows) <= columns and rows_for(fit(columns, rows)) <= rows
   }
 }
+
+test text_rows {
+  "abc", 4         => 1
+  "abcd", 4        => 1
+  "abcde", 4       => 2
+  "abcde\n\nab", 2 => 5
+}

@@ -1,9 +1,10 @@
 # Notes
 
 ## Open questions
-- Should a higher fee always give less damage? The spec asks for a greedy search, which doesn't promise that. The trend holds, but a cent more is sometimes slightly worse, by up to 0.6 points of damage among the fees that were tried.
+- Should a higher fee always give less damage? The spec asks for a greedy search, which doesn't promise that. The trend holds, but over every cat and fee, a cent more is slightly worse about one time in seven. The worst case is pewter, whose damage is 0.6 points higher for $0.09 than for $0.08.
 - Does the fee pay for the trial paintings? The spec only limits the final painting, so they're free.
-- Does the fee pay for the fast painter's idle lanes and repeated work? I took "instructions" to mean the drawing program's, so it doesn't. README.md lists what's left out.
+- Does the fee pay for the fast painter's idle lanes and repeated work? I took "instructions" to mean the drawing program's, so it doesn't. README.md lists what's left out. If every lane of every panel counted, the final painting would run 4 times what the full price covers, and 17 times what $0.06 does. If an instruction counted once for a whole batch, it would run at most 55% of any fee. Making the final painting on the plain machine would leave no doubt, and takes up to about 9 ms.
+- Should `--itemize` shrink the picture, even in a short terminal? I assumed so, since the top of the cat would otherwise scroll away. That makes it 30 characters wide at 80 by 24, and just one at 12 rows or fewer.
 
 ## Rules that must always hold
 1. If I pay in full, I get exactly the portrait with nothing skipped.

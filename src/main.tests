@@ -64,6 +64,12 @@ fn terminal_output(arguments: Str, columns: Int, rows: Int) -> Text {
   process.terminal_output()
 }
 
+// Returns the width of the picture that the output begins with, in color or in shades.
+fn picture_width(output: Str) -> Int {
+  top = output.lines()[0]
+  if top.contains("▀") { top.count("▀") } else { top.size }
+}
+
 // Returns how many rows have gone off the top of a terminal by the time its prompt is back.
 fn rows_lost(output: Str, columns: Int, rows: Int) -> Int {
   var pane = tui.Pane.new(columns, rows, 0)
@@ -88,6 +94,23 @@ test "a terminal of no size is like a pipe, and a tiny one gets a tiny cat" with
   })
 }
 
+test "a short terminal still gets a cat, and all of the words" with scenarios {
+  set_time_limit(120s)
+  (columns, rows, arguments, width) = each(
+    (120, 12, "0.50 --itemize", 20),
+    (120, 15, "0.50 --itemize", 20),
+    (80, 21, "0.50 --itemize", 22),
+    (15, 8, "0.50", 15),
+    (120, 12, "0.50 --itemize --width 5", 5),
+  )
+  word_lines = if arguments.contains("--itemize") { 11 } else { 2 }
+  with_tool(() => {
+    output = terminal_output(arguments, columns, rows)
+    expect picture_width(output) == width
+    expect output.lines().size == (2 * width).ceil_div(5) + word_lines
+  })
+}
+
 // A sitting is slow, so this gets few inputs. Its sizes come from a seed, which spreads them
 // evenly, and its fees give both kinds of caption in few trial paintings.
 test "the picture is the largest that leaves everything on the screen" (
@@ -102,8 +125,7 @@ test "the picture is the largest that leaves everything on the screen" (
   arguments = "{fee} --cat {cat.name} --color {color.name}{each("", " --itemize")}"
   with_tool(() => {
     output = terminal_output(arguments, columns, rows)
-    top = output.lines()[0]
-    width = if top.contains("▀") { top.count("▀") } else { top.size }
+    width = picture_width(output)
     expect width <= columns
     expect width == 1 or rows_lost(output, columns, rows) == 0
     if width < min(columns, 160) {

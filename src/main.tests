@@ -112,22 +112,24 @@ test "a short terminal still gets a cat, and all of the words" with scenarios {
 }
 
 // A sitting is slow, so this gets few inputs. Its sizes come from a seed, which spreads them
-// evenly, and its fees give both kinds of caption in few trial paintings.
-test "the picture is the largest that leaves everything on the screen" (
+// evenly, and its fees give both kinds of caption in few trial paintings. Each input is also tried
+// in a short terminal.
+test "the picture is the largest that leaves everything on the screen, but is still a cat" (
   seed: u32,
   cat: Cat,
   color: Coloring,
 ) with scenarios {
   set_time_limit(120s)
   var rng = random.new(seed)
-  (columns, rows) = (1 + rng.below(200), 1 + rng.below(80))
+  (columns, rows) = (1 + rng.below(200), 1 + rng.below(each(80, 20)))
   fee = ["9.97", "10", "90000000000000000"][rng.below(3)]
   arguments = "{fee} --cat {cat.name} --color {color.name}{each("", " --itemize")}"
   with_tool(() => {
     output = terminal_output(arguments, columns, rows)
     width = picture_width(output)
-    expect width <= columns
-    expect width == 1 or rows_lost(output, columns, rows) == 0
+    narrowest = min(columns, 20)
+    expect narrowest <= width <= columns
+    expect width == narrowest or rows_lost(output, columns, rows) == 0
     if width < min(columns, 160) {
       wider = terminal_output("{arguments} --width {width + 1}", columns, rows)
       expect rows_lost(wider, columns, rows) > 0

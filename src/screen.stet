@@ -9,6 +9,15 @@ fn rows_for(columns: Columns) -> Int { (columns * height).ceil_div(2 * width) }
 
 // Returns the widest picture that fits in a space of this size, or the narrowest if none does.
 pub fn fit(columns: Int, rows: Int) -> Columns {
+  // The picture never wraps, and however few the rows, it's wide enough to be a cat.
+  claim if columns > 0 { min(columns, 20) <= result <= columns }
+
+  // It's only too tall if it can't be narrower, and no wider one would fit.
+  claim result <= 20 or rows_for(result) <= rows
+  claim every wider: Columns {
+    if result < wider <= columns { rows_for(wider) > rows }
+  }
+
   min(columns, rows.clamp(0, height) * 2 * width / height).clamp(1, width)
 }
 

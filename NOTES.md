@@ -4,7 +4,6 @@
 - Should a higher fee always give less damage? The spec asks for a greedy search, which doesn't promise that. The trend holds, but over every cat and fee, a cent more is slightly worse about one time in seven. The worst case is pewter, whose damage is 0.6 points higher for $0.09 than for $0.08.
 - Does the fee pay for the trial paintings? The spec only limits the final painting, so they're free.
 - Does the fee pay for the fast painter's idle lanes and repeated work? I took "instructions" to mean the drawing program's, so it doesn't. README.md lists what's left out. If every lane of every panel counted, the final painting would run 4 times what the full price covers, and 17 times what $0.06 does. If an instruction counted once for a whole batch, it would run at most 55% of any fee. Making the final painting on the plain machine would leave no doubt, and takes up to about 9 ms.
-- Should `--itemize` shrink the picture, even in a short terminal? I assumed so, since the top of the cat would otherwise scroll away. That makes it 30 characters wide at 80 by 24, and just one at 12 rows or fewer.
 
 ## Rules that must always hold
 1. If I pay in full, I get exactly the portrait with nothing skipped.
@@ -13,6 +12,7 @@
 4. Each cut is the one, of those tried, that does the least damage for the work that it saves.
 5. The same cat and the same fee always give me the same picture.
 6. A sitting is over in seconds, whatever I pay.
+7. Unless I give `--width`, my picture on a terminal is never wider than the terminal, and is at least 20 characters wide if the terminal is.
 
 ## Other rules
 - A fee is a number of dollars in whole cents, with no `$`. Paying over the full price buys nothing more.
@@ -22,7 +22,7 @@
 - A cut skips no more than it takes to meet the fee, so less than one iteration's worth goes unspent.
 - If two cuts are equally good, the earlier loop's is taken, and then the smaller.
 - Damage is measured on the whole 160 by 128 canvas, so `--width` and `--color` don't change the painting.
-- The picture shrinks to leave room for its caption, the `--itemize` list and the prompt. If those alone fill the terminal, it's one character wide, unless `--width` says otherwise.
+- The picture shrinks to leave room for its caption, the `--itemize` list and one row for the prompt, counting lines that wrap, down to the limit in rule 7.
 - A pipe, or a terminal of unknown size, gets a picture 80 characters wide.
 - With `--color auto`, a pipe, `NO_COLOR` or a terminal with fewer than 256 colors gets shades in ASCII, drawn for a dark background.
 - If a pipe's reader leaves before the picture is written, as `head` may, the painter stops quietly with exit code 141.

@@ -9,7 +9,7 @@ Name a fee, and it paints you a cat in the terminal, doing only the work that yo
     out/catpainter 0.10 --cat pewter     # or marmalade, domino or mocha
     out/catpainter 0.05                  # declined
 
-The picture fits the terminal along with the words under it, and is best in a large one. `--width` sets its width, up to 160 characters. `--color` is `auto`, `full` (24-bit), `basic` (256 colors) or `off`. The exit code is 1 for a declined fee, and 2 for a bad command line.
+The picture fits the terminal along with the words under it, and is best in a large one. But it's never narrower than 20 characters, or than the terminal if that has fewer columns. Where that doesn't fit, everything is printed anyway, and the top scrolls. `--width` sets the exact width, from 1 to 160 characters. `--color` is `auto`, `full` (24-bit), `basic` (256 colors) or `off`. The exit code is 1 for a declined fee, and 2 for a bad command line.
 
 ## How it works
 The drawing program has nine loops, over the backdrop, fur, ears, stripes, eyes, whiskers and so on. While the painting costs more than the fee, the painter tries skipping a half and three quarters of what's left of each loop. It measures each trial's damage against the full portrait, and takes the cut that adds the least damage for each instruction saved. Damage is the squared difference in color, summed over the pixels, and the caption gives it as a root mean square.
@@ -45,6 +45,8 @@ These hold for any drawing program and any fee, in a sitting that doesn't panic.
 - The sitting's damage is your picture's distance from the full portrait.
 - A quoted price is the fewest cents that cover its instructions.
 - A cut can always be found, and the search and every painting end.
+
+Given the columns and rows that are free, the width that's chosen is never more than the columns, and is at least 20 if they are. Within that, it's the largest that fits. Finding the terminal's size and the rows that the words take is only tested.
 
 The plain machine never panics, and nor does the fast painter as it paints a plan's stages.
 

@@ -88,7 +88,7 @@ test "nor does a caption that wraps" with scenarios {
 }
 
 test "a terminal of no size is like a pipe, and a tiny one gets a tiny cat" with scenarios {
-  (columns, rows, width) = each((0, 0, 80), (0, 24, 80), (2, 4, 1))
+  (columns, rows, width) = each((0, 0, 80), (0, 24, 80), (2, 4, 2))
   with_tool(() => {
     expect terminal_output("10", columns, rows).lines()[0].size == width
   })

@@ -7,7 +7,11 @@ pub type Columns = Int where 1 <= it <= width
 // A character is about twice as tall as it's wide.
 fn rows_for(columns: Columns) -> Int { (columns * height).ceil_div(2 * width) }
 
-// Returns the widest picture that fits in a space of this size, or the narrowest if none does.
+// A picture that's any narrower is only a smudge.
+const narrowest_cat = 20
+
+// Returns the widest picture that fits in a space of this size. Too few rows never make it
+// narrower than `narrowest_cat`, though too few columns do.
 pub fn fit(columns: Int, rows: Int) -> Columns {
   // The picture never wraps, and however few the rows, it's wide enough to be a cat.
   claim if columns > 0 { min(columns, 20) <= result <= columns }
@@ -18,7 +22,8 @@ pub fn fit(columns: Int, rows: Int) -> Columns {
     if result < wider <= columns { rows_for(wider) > rows }
   }
 
-  min(columns, rows.clamp(0, height) * 2 * width / height).clamp(1, width)
+  widest_for_rows = rows.clamp(0, height) * 2 * width / height
+  min(columns, max(widest_for_rows, narrowest_cat)).clamp(1, width)
 }
 
 // Returns how many rows some lines of ASCII take on a terminal, which wraps the long ones.

@@ -59,12 +59,18 @@ test fit {
   80, 50  => 80
   80, 20  => 50
   300, 90 => 160
-  80, -2  => 1
+  80, 9   => 22
+  80, 8   => 20
+  80, 7   => 20
+  80, -2  => 20
+  19, 2   => 19
+  1, 0    => 1
 }
 
-test "a fitted picture fits" (columns: Int, rows: Int) {
+test "a fitted picture fits, if the narrowest cat would" (columns: Int, rows: Int) {
   if columns > 0 and rows > 0 {
-    expect fit(columns, rows) <= columns and rows_for(fit(columns, rows)) <= rows
+    expect fit(columns, rows) <= columns
+    expect rows_for(fit(columns, rows)) <= max(rows, rows_for(min(columns, 20)))
   }
 }
 

@@ -22,6 +22,65 @@ test "paying in full, or more, shows exactly the portrait with nothing skipped" 
   })
 }
 
+test "a picture with the slightest damage isn't called undamaged" with scenarios {
+  with_tool(() => {
+    expect run_command("9.93 --cat mocha --width 20 --color off") == CommandResult {
+      stdout: """
+        .:::::--------:::::.
+        :::--====++====---::
+        ::---*####*##*+----:
+        ----*%*=-----+*+---:
+        :--=##*=-::-=+**=--:
+        ::--=*##+::+**+=---:
+        .:::=*+*#***+==-:::.
+        ...-###%%%%%#***-...
+        Mocha, a Siamese, for $9.93 (full price $9.98)
+        992,969 of 997,127 instructions, under 0.1% damage, 10 trial paintings.
+
+        """,
+    }
+  })
+}
+
+test "damage that rounds up to 0.1% is called that, and any less is under it" with scenarios {
+  (fee, ran, damage) = each(("9.82", "981,960", "0.1%"), ("9.83", "982,968", "under 0.1%"))
+  with_tool(() => {
+    expect run_command("{fee} --cat domino --width 8 --color off") == CommandResult {
+      stdout: """
+        =+=++===
+        ++::::++
+        ++:++:++
+        --:#*.--
+        Domino, a tuxedo cat, for ${fee} (full price $9.98)
+        {ran} of 997,128 instructions, {damage} damage, 12 trial paintings.
+
+        """,
+    }
+  })
+}
+
+test "damage is owned up to even if the picture is too narrow to show it" with scenarios {
+  with_tool(() => {
+    expect run_command("9.97 --cat mocha --width 1 --color off --itemize") == CommandResult {
+      stdout: """
+        =
+        Mocha, a Siamese, for $9.97 (full price $9.98)
+        996,979 of 997,127 instructions, under 0.1% damage, 9 trial paintings.
+        backdrop  ####################  4,400 of 4,400
+        body fur  ####################  5,000 of 5,000
+        ears      ####################  1,800 of 1,800
+        face fur  #################### 10,500 of 10,500
+        stripes   ####################  1,600 of 1,600
+        muzzle    ####################    800 of 800
+        eyes      ####################  1,000 of 1,000
+        nose      ####################    156 of 160
+        whiskers  ####################    400 of 400
+
+        """,
+    }
+  })
+}
+
 test "a fee below the cheapest sketch is declined" with scenarios {
   with_tool(() => {
     expect run_command("0.01") == CommandResult {

@@ -38,6 +38,9 @@ pub simd fn damage(original: Picture, other: Picture) -> Damage {
   claim result == range_list(0, 3 * width * height)
     .sum(at => squared_gap(original.planes[at], other.planes[at]))
 
+  // Any difference at all counts.
+  claim (result == 0) == (original == other)
+
   var total: u32 = 0  // The largest Damage is just under 2^32, so this never wraps.
   for at in 0..3 * width * height {
     invariant total == range_list(0, at).sum(i => squared_gap(original.planes[i], other.planes[i]))

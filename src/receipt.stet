@@ -1,6 +1,6 @@
 // The words that go under a picture.
 import ./fees { Fee }
-import ./picture
+import ./picture { Damage }
 import ./program { Program }
 import ./sitting { Sitting }
 
@@ -12,9 +12,16 @@ pub fn caption(title: Str, fee: Fee, program: Program, sitting: Sitting) -> Text
     return "{offer}\nPaid in full: all {full.with_commas()} instructions."
   }
 
-  damage = picture.damage_percent(sitting.damage).to_fixed(1)
+  damage = damage_text(sitting.damage)
   trials = sitting.trial_count.with_noun("trial painting", "trial paintings")
-  "{offer}\n{ran.with_commas()} of {full.with_commas()} instructions, {damage}% damage, {trials}."
+  "{offer}\n{ran.with_commas()} of {full.with_commas()} instructions, {damage} damage, {trials}."
+}
+
+fn damage_text(damage: Damage) -> Text {
+  // However slight the damage, it isn't called none.
+  claim if damage > 0 { result != "0.0%" }
+
+  "{picture.damage_percent(damage).to_fixed(1)}%"
 }
 
 // Returns a line for each loop, with the iterations that were run.

@@ -1,3 +1,4 @@
+import random
 import ./builder
 import ./canvas { Canvas }
 import ./machine { Painting }
@@ -21,4 +22,41 @@ test "a cut-price receipt" {
     == "Tom, for $0.05 (full price $0.21)\n4,998 of 20,010 instructions, 20.0% damage, 7 trial paintings."
   expect itemize(program, sitting)
     == "fur       #####...............    499 of 2,000\neyes      ####################      4 of 4"
+}
+
+// Returns what the caption of a cut-price sitting says of its damage.
+fn stated_damage(damage: Damage) -> Text {
+  program = builder.build((edit studio) => {
+    studio.repeat("fur", 2, 1, (edit b, _) => { _ = b.noise() })
+  })
+
+  plan = program.cheapest_plan()
+  painting = Painting { picture: Canvas().dry(), executed: program.price(plan) }
+  words = caption("Tom", 0.01, program, Sitting { painting, plan, damage, trial_count: 1 })
+  words.split_text(", ").first_where(part => part.ends_with(" damage")) else panic("it's not said")
+}
+
+// An error of 0.05% in every channel would be a damage of 998.8.
+test stated_damage {
+  0                    => "0.0% damage"
+  1                    => "under 0.1% damage"
+  998                  => "under 0.1% damage"
+  999                  => "0.1% damage"
+  picture.worst_damage => "100.0% damage"
+}
+
+// Rounds the root mean square error to tenths of a percent, in whole numbers only.
+fn model_tenths(damage: Damage) -> Int {
+  twentieths = (2000 * 2000 * damage / (160 * 128 * 3 * 255 * 255)).isqrt()
+  (twentieths + 1) / 2
+}
+
+test "damage of any size is stated to the nearest tenth, but never rounded away" (seed: u32) {
+  var rng = random.new(seed)
+  for bits in 0..32 {
+    damage = 1 + rng.below(picture.worst_damage >> bits)
+    tenths = model_tenths(damage)
+    figure = if tenths == 0 { "under 0.1" } else { "{tenths / 10}.{tenths % 10}" }
+    expect stated_damage(damage) == "{figure}% damage"
+  }
 }

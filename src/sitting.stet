@@ -62,6 +62,11 @@ pub fn commission(program: Program, fee: Fee) -> Sitting fails Declined {
   // The receipt's damage is the picture's distance from the full portrait.
   claim if succeeds { result.damage == damage_of(program, result.plan) }
 
+  // It's zero only if the picture is the full portrait.
+  claim if succeeds and result.damage == 0 {
+    is_painting(result.painting.picture, program, program.full_plan())
+  }
+
   // So paying in full gives just what the plain machine paints with nothing skipped.
   claim if 1000 * fee.units >= program.price(program.full_plan()) {
     succeeds
@@ -96,6 +101,9 @@ fn paint_within(program: Program, budget: Size) -> Sitting fails Declined {
   claim if succeeds { result.damage == damage_of(program, result.plan) }
   claim if succeeds { result.plan == plan_after(program, result.changes) }
   claim if succeeds { is_greedy(program, budget, result.changes) }
+  claim if succeeds and result.damage == 0 {
+    is_painting(result.painting.picture, program, program.full_plan())
+  }
 
   if budget < program.price(program.cheapest_plan()) { fail Declined {} }
 
@@ -141,6 +149,7 @@ fn measure(portrait: Picture, painted: Picture, program: Program, plan: Plan) ->
   proved require is_painting(portrait, program, program.full_plan()),
     is_painting(painted, program, plan)
   claim result == damage_of(program, plan)
+  claim if result == 0 { is_painting(painted, program, program.full_plan()) }
 
   picture.damage(portrait, painted)
 }

@@ -3,12 +3,14 @@
 # so this shows that no sitting that the command can start panics or takes long.
 set -eu
 
+dollars() { echo "$(($1 / 100)).$(($1 / 10 % 10))$(($1 % 10))"; }
+
 # Prints a line for each fee, with the cents, the exit code and the last line of the output.
 sit_at_every_fee() {
   for cents in $(seq 0 1001); do
     code=0
-    STET_CORES=1 timeout 10 "$PROGRAM" "$((cents / 100)).$((cents / 10 % 10))$((cents % 10))" \
-      --cat "$1" --width 8 > "$1.out" 2>&1 || code=$?
+    STET_CORES=1 timeout 10 "$PROGRAM" "$(dollars "$cents")" --cat "$1" --width 8 \
+      > "$1.out" 2>&1 || code=$?
     last=
     while read -r line; do last=$line; done < "$1.out"
     echo "$cents $code $last"
@@ -32,4 +34,14 @@ for cat in $cats; do
     { print cat ": " $0 }
     END { exit !(declined && short && full && declined + short + full == 1002) }
   ' $cat
+done
+
+# A sitting whose caption reports no damage has to show the full portrait, pixel for pixel.
+pixels() { "$PROGRAM" "$(dollars "$2")" --cat "$1" --width 160 --color full | sed -n 1,64p; }
+
+for cat in $cats; do
+  pixels $cat 1001 > full
+  for cents in $(awk '$3 == "Paid" || / 0\.0% damage/ { print $1 }' $cat); do
+    pixels $cat "$cents" | cmp -s - full || { echo "$cat hides damage at $cents cents"; exit 1; }
+  done
 done

@@ -13,6 +13,7 @@
 5. The same cat and the same fee always give me the same picture.
 6. A sitting is over in seconds, whatever I pay.
 7. Unless I give `--width`, my picture on a terminal is never wider than the terminal, and is at least 20 characters wide if the terminal is.
+8. The caption never tells me that a picture has no damage when it differs from the full portrait.
 
 ## Other rules
 - A fee is a number of dollars in whole cents, with no `$`. Paying over the full price buys nothing more.
@@ -21,7 +22,7 @@
 - No loop is dropped altogether. Each has a fewest number of iterations, so that the result is still a cat, and the cheapest sketch has every loop at its fewest.
 - A cut skips no more than it takes to meet the fee, so less than one iteration's worth goes unspent.
 - If two cuts are equally good, the earlier loop's is taken, and then the smaller.
-- Damage is measured on the whole 160 by 128 canvas, so `--width` and `--color` don't change the painting.
+- Damage is measured on the whole 160 by 128 canvas, so `--width` and `--color` don't change the painting or its caption.
 - The picture shrinks to leave room for its caption, the `--itemize` list and one row for the prompt, counting lines that wrap, down to the limit in rule 7.
 - A pipe, or a terminal of unknown size, gets a picture 80 characters wide.
 - With `--color auto`, a pipe, `NO_COLOR` or a terminal with fewer than 256 colors gets shades in ASCII, drawn for a dark background.

@@ -12,7 +12,7 @@ Name a fee, and it paints you a cat in the terminal, doing only the work that yo
 The picture fits the terminal along with the words under it, and is best in a large one. But it's never narrower than 20 characters, or than the terminal if that has fewer columns. Where that doesn't fit, everything is printed anyway, and the top scrolls. `--width` sets the exact width, from 1 to 160 characters. `--color` is `auto`, `full` (24-bit), `basic` (256 colors) or `off`. The exit code is 1 for a declined fee, and 2 for a bad command line.
 
 ## How it works
-The drawing program has nine loops, over the backdrop, fur, ears, stripes, eyes, whiskers and so on. While the painting costs more than the fee, the painter tries skipping a half and three quarters of what's left of each loop. It measures each trial's damage against the full portrait, and takes the cut that adds the least damage for each instruction saved. Damage is the squared difference in color, summed over the pixels, and the caption gives it as a root mean square.
+The drawing program has nine loops, over the backdrop, fur, ears, stripes, eyes, whiskers and so on. While the painting costs more than the fee, the painter tries skipping a half and three quarters of what's left of each loop. It measures each trial's damage against the full portrait, and takes the cut that adds the least damage for each instruction saved. Damage is the squared difference in color, summed over the pixels, and the caption gives it as a root mean square, to the nearest tenth of a percent. If that would be 0.0%, but the picture differs at all from the full portrait, it says "under 0.1% damage".
 
 A loop can tell how much of it is being skipped, and makes up for that with a bigger brush and rougher color.
 
@@ -42,7 +42,8 @@ These hold for any drawing program and any fee, in a sitting that doesn't panic.
 - At any fee, your picture is exactly the one that the plain machine paints for the same plan.
 - Each cut does the least true damage for each instruction saved, of all those that its round has to try. A tie goes to the earlier loop, and then to the smaller cut. This includes that each range holds the true harm, despite rounding, and that no saved score is out of date.
 - Each loop keeps at least its fewest iterations, and what a short fee leaves unspent is less than an iteration of the longest loop.
-- The sitting's damage is your picture's distance from the full portrait.
+- The sitting's damage is your picture's distance from the full portrait, and is zero only if your picture is the full portrait.
+- A damage above zero is never worded as "0.0%". That the figure is otherwise right, and the rest of the caption, are only tested.
 - A quoted price is the fewest cents that cover its instructions.
 - A cut can always be found, and the search and every painting end.
 
@@ -56,5 +57,5 @@ The claims take a picture's definition from `meaning` and `dabs`, and the search
 - That the rest of a sitting doesn't panic. In particular, it's checked at run time that a cut has its draft, that a draft's tiles have all been scored before they're used, and that a pool has slots left. test/every_fee.sh runs each cat at every fee up to its full price, and the search is compared with a plain model on small generated programs.
 - That the ranges are narrow and the cats need no fallback, so that a sitting takes seconds at most.
 - The arithmetic of `scatter`, `noise` and `sine`, which the claims share with the code, and that the instructions and the brush are the ones intended. 44 whole sittings are compared with checksums from the first, plain painter.
-- The builder, the cats, the command line, the receipt and what's shown in the terminal.
+- The builder, the cats, the command line, the rest of the receipt and what's shown in the terminal. For each cat and fee whose caption reports no damage, test/every_fee.sh compares the pixels with the full portrait's.
 - That the picture is the same on one core as on several. The proofs assume that parallel work gives a plain loop's result.

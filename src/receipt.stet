@@ -21,7 +21,8 @@ fn damage_text(damage: Damage) -> Text {
   // However slight the damage, it isn't called none.
   claim if damage > 0 { result != "0.0%" }
 
-  "{picture.damage_percent(damage).to_fixed(1)}%"
+  rounded = "{picture.damage_percent(damage).to_fixed(1)}%"
+  if damage > 0 and rounded == "0.0%" { "under 0.1%" } else { rounded }
 }
 
 // Returns a line for each loop, with the iterations that were run.

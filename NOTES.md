@@ -1,9 +1,7 @@
 # Notes
 
 ## Open questions
-- Should a higher fee always give less damage? The spec asks for a greedy search, which doesn't promise that. The trend holds, but over every cat and fee, a cent more is slightly worse about one time in seven. The worst case is pewter, whose damage is 0.6 points higher for $0.09 than for $0.08.
-- Does the fee pay for the trial paintings? The spec only limits the final painting, so they're free.
-- Does the fee pay for the fast painter's idle lanes and repeated work? I took "instructions" to mean the drawing program's, so it doesn't. README.md lists what's left out. If every lane of every panel counted, the final painting would run 4 times what the full price covers, and 17 times what $0.06 does. If an instruction counted once for a whole batch, it would run at most 55% of any fee. Making the final painting on the plain machine would leave no doubt, and takes up to about 9 ms.
+None.
 
 ## Rules that must always hold
 1. If I pay in full, I get exactly the portrait with nothing skipped.
@@ -17,10 +15,13 @@
 
 ## Other rules
 - A fee is a number of dollars in whole cents, with no `$`. Paying over the full price buys nothing more.
+- The trial paintings are free.
+- The fee counts the drawing program's instructions, as the plain machine would run them. Idle lanes and repeated work are free.
 - Every instruction costs the same, including a stroke, however big the brush.
 - The iterations that are skipped are a loop's earliest, whose paint would mostly have been covered.
 - No loop is dropped altogether. Each has a fewest number of iterations, so that the result is still a cat, and the cheapest sketch has every loop at its fewest.
 - A cut skips no more than it takes to meet the fee, so less than one iteration's worth goes unspent.
+- A higher fee need not give less damage, since the search is greedy.
 - If two cuts are equally good, the earlier loop's is taken, and then the smaller.
 - Damage is measured on the whole 160 by 128 canvas, so `--width` and `--color` don't change the painting or its caption.
 - The picture shrinks to leave room for its caption, the `--itemize` list and one row for the prompt, counting lines that wrap, down to the limit in rule 7.

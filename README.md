@@ -14,6 +14,8 @@ The picture fits the terminal along with the words under it, and is best in a la
 ## How it works
 The drawing program has nine loops, over the backdrop, fur, ears, stripes, eyes, whiskers and so on. While the painting costs more than the fee, the painter tries skipping a half and three quarters of what's left of each loop. It measures each trial's damage against the full portrait, and takes the cut that adds the least damage for each instruction saved. Damage is the squared difference in color, summed over the pixels, and the caption gives it as a root mean square, to the nearest tenth of a percent. If that would be 0.0%, but the picture differs at all from the full portrait, it says "under 0.1% damage".
 
+The search is greedy, so a higher fee need not give less damage. The trend holds, but a cent more is sometimes slightly worse.
+
 A loop can tell how much of it is being skipped, and makes up for that with a bigger brush and rougher color.
 
 In src/, `program` is the instruction set, `machine` runs it on a `canvas`, `builder` makes programs by calls, `portrait` is the drawing program, and `sitting` is the search.
@@ -47,7 +49,7 @@ These hold for any drawing program and any fee, in a sitting that doesn't panic.
 - A quoted price is the fewest cents that cover its instructions.
 - A cut can always be found, and the search and every painting end.
 
-Given the columns and rows that are free, the width that's chosen is never more than the columns, and is at least 20 if they are. Within that, it's the largest that fits. Finding the terminal's size and the rows that the words take is only tested.
+Given the columns and rows that are free, the width that's chosen is never more than the columns, and is at least 20 if they are. Within that, it's the largest that fits, up to 160. Finding the terminal's size and the rows that the words take is only tested.
 
 The plain machine never panics, and nor does the fast painter as it paints a plan's stages.
 

@@ -6,16 +6,19 @@ None.
 ## Rules that must always hold
 1. If I pay in full, I get exactly the portrait with nothing skipped.
 2. My painting never runs more instructions than my fee covers.
-3. My fee is declined if it's below the cheapest sketch, and never otherwise.
+3. My fee is declined if it's below the cheapest sketch, and never otherwise. Then nothing in my order is painted. A limit is never declined.
 4. Each cut is the one, of those tried, that does the least damage for the work that it saves.
 5. The same cat and the same fee always give me the same picture.
-6. A sitting is over in seconds, whatever I pay.
-7. Unless I give `--width`, my picture on a terminal is never wider than the terminal, and is at least 20 characters wide if the terminal is.
-8. The caption never tells me that a picture has no damage when it differs from the full portrait.
+6. Any order is over in seconds, whatever I pay, and even with eight limits near 0.
+7. Unless I give `--width`, no row of pictures is wider than my terminal, and each picture is at least 20 characters wide if the terminal is.
+8. The words under a picture never tell me that it has no damage when it differs from the full portrait.
+9. The cat that I get for a limit is within it, and no lower fee would have given me one that is.
+10. Each picture in my order, with its instructions and damage, is exactly what its fee gives alone at that width.
 
 ## Other rules
 - A fee is a number of dollars in whole cents, with no `$`. Paying over the full price buys nothing more.
-- The trial paintings are free.
+- A limit is read as a fee is, by its value, so `5.00` is 5 and `4.95` is refused.
+- The trial paintings are free, and so is finding a limit's fee. A lone limit's caption counts only the trial paintings of that fee's own sitting.
 - The fee counts the drawing program's instructions, as the plain machine would run them. Idle lanes and repeated work are free.
 - Every instruction costs the same, including a stroke, however big the brush.
 - The iterations that are skipped are a loop's earliest, whose paint would mostly have been covered.
@@ -24,7 +27,8 @@ None.
 - A higher fee need not give less damage, since the search is greedy.
 - If two cuts are equally good, the earlier loop's is taken, and then the smaller.
 - Damage is measured on the whole 160 by 128 canvas, so `--width` and `--color` don't change the painting or its caption.
-- The picture shrinks to leave room for its caption, the `--itemize` list and one row for the prompt, counting lines that wrap, down to the limit in rule 7.
-- A pipe, or a terminal of unknown size, gets a picture 80 characters wide.
+- The pictures shrink to leave room for their labels, the words, the `--itemize` list or table and one row for the prompt, counting lines that wrap, down to the limit in rule 7.
+- A pipe, or a terminal of unknown size, counts as 80 columns, and gets the largest width that puts all of the pictures in one row, or 20 if that's more. A terminal's size is unknown if it reports none, or no columns.
+- A label is like `2. $1.62`, or just `2` if that would be wider than the picture. A lone picture has none.
 - With `--color auto`, a pipe, `NO_COLOR` or a terminal with fewer than 256 colors gets shades in ASCII, drawn for a dark background.
 - If a pipe's reader leaves before the picture is written, as `head` may, the painter stops quietly with exit code 141.

@@ -8,24 +8,26 @@ import system
 import terminal
 import ./cats { Cat }
 import ./fees { Fee }
+import ./limits { Limit }
+import ./order
 import ./portrait
 import ./receipt
 import ./screen { Columns }
-import ./sitting
 
 // Paints a cat, doing only the work that you pay for.
 data Options {
-  fee: Fee,                 // in dollars, such as 0.40. A cent buys 1,000 instructions
+  fees: List<Fee>,          // in dollars, such as 0.40. A cent buys 1,000 instructions
+  within: List<Limit>,      // the cheapest cat with at most this percentage of damage, such as 2.5
   itemize: Bool,            // list how much of each loop was painted
   cat: Cat = :marmalade,    // who sits for the portrait
   width: Columns?,          // the picture's width in characters, if not the terminal's
   color: Coloring = :auto,  // how many colors to use
-}
+} where fees.size + within.size == 1, "give a fee or a limit"
 
 type Coloring = auto | full | basic | off
 
 Options is cli.Cli {
-  fee as "FEE", cat as "--cat", width as "--width", color as "--color"
+  fees as "FEE", within as "--within LIMIT", cat as "--cat", width as "--width", color as "--color"
 }
 
 const piped_width = 80
@@ -52,15 +54,19 @@ fn color_support(coloring: Coloring) -> ColorSupport {
 fn main() -> u8 {
   options = cli.read<Options>("catpainter") catch e { return cli.report(e) }
   program = portrait.program_for(options.cat)
-  done = sitting.commission(program, options.fee) catch _ {
-    return io.report(1, "catpainter: {system.unquoted_line(receipt.refusal(options.fee, program))}")
+  pieces = order.fill(program, options.fees, options.within) catch e {
+    return io.report(1, "catpainter: {system.unquoted_line(receipt.refusal(e.fee, program))}")
   }
 
-  var words = receipt.caption(options.cat.title, options.fee, program, done)
-  if options.itemize { words.add("\n{receipt.itemize(program, done)}") }
+  words = receipt.words(options.cat.title, program, pieces[0], options.itemize)
 
   columns = options.width else fitted_width(words)
-  screen.render(done.painting.picture, columns, color_support(options.color), Stdout.write)
+  screen.render(
+    pieces[0].sitting.painting.picture,
+    columns,
+    color_support(options.color),
+    Stdout.write,
+  )
   Console.print(words)
   0
 }

@@ -195,3 +195,47 @@ test "the picture is the largest that leaves everything on the screen, but is st
     }
   })
 }
+
+test "a lone limit prints what its fee would, and says that it's the cheapest" with scenarios {
+  set_time_limit(120s)
+  with_tool(() => {
+    expect run_command("--within 16 --cat pewter --width 8 --color off --itemize")
+      == CommandResult {
+        stdout: """
+          ::==-=--
+          --++++--
+          :=+#*+=-
+          .=+#*=-:
+          Pewter, a silver tabby, for $0.08 (full price $9.98)
+          7,978 of 997,123 instructions, 15.9% damage, 867 trial paintings.
+          This is the cheapest cat within 16.0% damage.
+          backdrop  #...................     40 of 4,400
+          body fur  #...................     39 of 5,000
+          ears      #...................     28 of 1,800
+          face fur  #...................     40 of 10,500
+          stripes   #...................     12 of 1,600
+          muzzle    #...................      4 of 800
+          eyes      #...................      8 of 1,000
+          nose      #...................      5 of 160
+          whiskers  ##..................     25 of 400
+
+          """,
+      }
+  })
+}
+
+test "the picture leaves room for a limit's line" with scenarios {
+  set_time_limit(120s)
+  with_tool(() => {
+    output = terminal_output("--within 10", 80, 24)
+    expect picture_width(output) == 50 and rows_lost(output, 80, 24) == 0
+  })
+}
+
+test "a bad limit paints nothing" with scenarios {
+  limit = each("", "4.95", "5%", "-0.1", "100.1", "some", "1e30")
+  with_tool(() => {
+    outcome = run_command("--within {limit}")
+    expect outcome.exit_code == 2 and outcome.stdout == ""
+  })
+}

@@ -1,10 +1,21 @@
 // The words that go under a picture.
 import ./fees { Fee }
+import ./order { Piece }
 import ./picture { Damage }
 import ./program { Program }
 import ./sitting { Sitting }
 
-pub fn caption(title: Str, fee: Fee, program: Program, sitting: Sitting) -> Text {
+pub fn words(title: Str, program: Program, piece: Piece, is_itemized: Bool) -> Text {
+  var lines: List<Text> = [caption(title, piece.fee, program, piece.sitting)]
+  if piece.limit is some(limit) {
+    lines.push("This is the cheapest cat within {limit}% damage.")
+  }
+
+  if is_itemized { lines.push(itemize(program, piece.sitting)) }
+  lines.join("\n")
+}
+
+fn caption(title: Str, fee: Fee, program: Program, sitting: Sitting) -> Text {
   full = program.price(program.full_plan())
   ran = sitting.painting.executed
   offer = "{title}, for ${fee} (full price ${fees.cost(full)})"
@@ -26,7 +37,7 @@ fn damage_text(damage: Damage) -> Text {
 }
 
 // Returns a line for each loop, with the iterations that were run.
-pub fn itemize(program: Program, sitting: Sitting) -> Text {
+fn itemize(program: Program, sitting: Sitting) -> Text {
   var lines = List<Text>()
   for id, each in program.loops {
     kept = sitting.plan.kept[id]

@@ -62,7 +62,7 @@ fn main() -> u8 {
 
   columns = options.width else fitted_width(words)
   screen.render(
-    pieces[0].sitting.painting.picture,
+    pieces.map(piece => piece.sitting.painting.picture),
     columns,
     color_support(options.color),
     Stdout.write,

@@ -1,4 +1,4 @@
-// Turns a picture into text for a terminal.
+// Turns pictures into text for a terminal.
 import colors { ColorSupport }
 import ./picture { Picture, Pixel, height, width }
 
@@ -6,6 +6,9 @@ pub type Columns = Int where 1 <= it <= width
 
 // A character is about twice as tall as it's wide.
 fn rows_for(columns: Columns) -> Int { (columns * height).ceil_div(2 * width) }
+
+// This goes between the pictures in a row.
+pub const gap = "  "
 
 // A picture that's any narrower is only a smudge.
 const narrowest_cat = 20
@@ -33,33 +36,42 @@ pub fn text_rows(text: Str, columns: Int) -> Int {
   text.lines().sum(line => max(line.size.ceil_div(columns), 1))
 }
 
-// Passes the text to `write` in pieces. With 256 colors or more, each character shows two pixels.
-// With fewer, it shows one shade.
-pub fn render(picture: Picture, columns: Columns, support: ColorSupport, write: fn([u8])) {
+// Shows pictures side by side, each `columns` wide, and passes the text to `write` in pieces. With
+// 256 colors or more, each character shows two pixels. With fewer, it shows one shade.
+pub fn render(pictures: [Picture], columns: Columns, support: ColorSupport, write: fn([u8])) {
   rows = rows_for(columns)
   var piece = [u8(0); piece_size], used: Size = 0
   for row in 0..rows {
-    upper = shrink(picture, columns, 2 * row, 2 * rows)
-    lower = shrink(picture, columns, 2 * row + 1, 2 * rows)
-    edit line = piece[used..used + longest_line]
-    used += match support {
-      :true_color => write_true_color(edit line, upper, lower, columns)
-      :ansi256 => write_palette(edit line, upper, lower, columns)
-      :ansi16 | :no_color | :plain => write_shades(edit line, upper, lower, columns)
-    }
+    for at, picture in pictures {
+      if used + longest_line > piece_size {
+        write(piece[..used])
+        used = 0
+      }
 
-    if used + longest_line > piece_size or row == rows - 1 {
-      write(piece[..used])
-      used = 0
+      upper = shrink(picture, columns, 2 * row, 2 * rows)
+      lower = shrink(picture, columns, 2 * row + 1, 2 * rows)
+      edit line = piece[used..used + longest_line]
+      end = match support {
+        :true_color => write_true_color(edit line, upper, lower, columns)
+        :ansi256 => write_palette(edit line, upper, lower, columns)
+        :ansi16 | :no_color | :plain => write_shades(edit line, upper, lower, columns)
+      }
+
+      used += put(edit line, end, if at < pictures.size - 1 { gap } else { "\n" })
     }
   }
+
+  write(piece[..used])
 }
 
 // This is well under what a pipe holds, so that its reader can work while the next piece is made.
 const piece_size = 16 * 1024
 
-const longest_line = width * "\u{1b}[38;2;255;255;255;48;2;255;255;255m▀".size + line_end.size
-const line_end = "\u{1b}[0m\n"
+// This is one picture's part of a line, and what follows it.
+const longest_line =
+  width * "\u{1b}[38;2;255;255;255;48;2;255;255;255m▀".size + no_color.size + gap.size
+
+const no_color = "\u{1b}[0m"
 
 // Each of these fills the line from its start, and returns its size.
 fn write_true_color(edit line: [u8], upper: Row, lower: Row, columns: Columns) -> Size {
@@ -72,7 +84,7 @@ fn write_true_color(edit line: [u8], upper: Row, lower: Row, columns: Columns) -
     at = put(edit line, at - 1, "m▀")
   }
 
-  put(edit line, at, line_end)
+  put(edit line, at, no_color)
 }
 
 fn write_palette(edit line: [u8], upper: Row, lower: Row, columns: Columns) -> Size {
@@ -85,12 +97,12 @@ fn write_palette(edit line: [u8], upper: Row, lower: Row, columns: Columns) -> S
     at = put(edit line, at - 1, "m▀")
   }
 
-  put(edit line, at, line_end)
+  put(edit line, at, no_color)
 }
 
 fn write_shades(edit line: [u8], upper: Row, lower: Row, columns: Columns) -> Size {
   for x in 0..columns { line[x] = shade(pixel_of(upper, x), pixel_of(lower, x)) }
-  put(edit line, columns, "\n")
+  columns
 }
 
 inline fn put(edit line: [u8], at: Size, text: [u8]) -> Size {

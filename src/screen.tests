@@ -2,8 +2,12 @@ import random
 import ./plain_screen
 
 fn rendered(picture: Picture, columns: Columns, support: ColorSupport) -> Text {
+  rendered_row([picture], columns, support)
+}
+
+fn rendered_row(pictures: [Picture], columns: Columns, support: ColorSupport) -> Text {
   var bytes = List<u8>()
-  render(picture, columns, support, piece => bytes.extend(piece))
+  render(pictures, columns, support, piece => bytes.extend(piece))
   bytes.into_text() else panic("the text is UTF-8")
 }
 
@@ -53,6 +57,23 @@ test "so are the widest pictures, and the longest lines" {
   columns = each(159, 160)
   support = each(ColorSupport.true_color, :ansi256, :plain)
   expect rendered(picture, columns, support) == plain_screen.render(picture, columns, support)
+}
+
+test "pictures in a row have two uncolored spaces between them" {
+  cell = "\u{1b}[38;5;208;48;5;244m▀\u{1b}[0m"
+  expect rendered_row([flag(), flag()], 1, :ansi256) == "{cell}  {cell}\n"
+  expect rendered_row([flag(), flag()], 5, :plain) == "*****  *****\n  =@@    =@@\n"
+}
+
+test "each picture in a row is just as it would be alone" {
+  (count, columns) = each((3, 21), (8, 160))
+  support = each(ColorSupport.true_color, :ansi256, :plain)
+  white = Picture { planes: List.filled(3 * width * height, 255) }
+  pictures = List.filled_by(count, at => if at % 3 == 0 { speckled(u8(at)) } else { white })
+  alone = pictures.map(picture => rendered(picture, columns, support))
+  lines = alone.map(text => text.lines())
+  expected = List.filled_by(lines[0].size, row => lines.map(own => own[row]).join("  ") + "\n")
+  expect rendered_row(pictures, columns, support) == expected.join("")
 }
 
 test fit {

@@ -30,16 +30,14 @@ Options is cli.Cli {
   fees as "FEE", within as "--within LIMIT", cat as "--cat", width as "--width", color as "--color"
 }
 
-const piped_width = 80
-
 const prompt_rows = 1
 
-// The picture leaves room on a terminal for the words under it, and for the prompt.
-fn fitted_width(words: Str) -> Columns {
-  if not Terminal.is_terminal(:output) { return piped_width }
-  :ok(columns, rows) = Terminal.size(:output) else return piped_width
-  if columns <= 0 { return piped_width }
-  screen.fit(columns, rows - screen.text_rows(words, columns) - prompt_rows)
+// The pictures leave room on a terminal for the words under them, and for the prompt.
+fn fitted_width(count: Size, words: Str) -> Columns {
+  if not Terminal.is_terminal(:output) { return screen.fit_pipe(count) }
+  :ok(columns, rows) = Terminal.size(:output) else return screen.fit_pipe(count)
+  if columns <= 0 { return screen.fit_pipe(count) }
+  screen.fit(count, columns, rows - screen.text_rows(words, columns) - prompt_rows)
 }
 
 fn color_support(coloring: Coloring) -> ColorSupport {
@@ -60,7 +58,7 @@ fn main() -> u8 {
 
   words = receipt.words(options.cat.title, program, pieces[0], options.itemize)
 
-  columns = options.width else fitted_width(words)
+  columns = options.width else fitted_width(pieces.size, words)
   screen.render(
     pieces.map(piece => piece.sitting.painting.picture),
     columns,

@@ -13,20 +13,56 @@ pub const gap = "  "
 // A picture that's any narrower is only a smudge.
 const narrowest_cat = 20
 
-// Returns the widest picture that fits in a space of this size. Too few rows never make it
-// narrower than `narrowest_cat`, though too few columns do.
-pub fn fit(columns: Int, rows: Int) -> Columns {
-  // The picture never wraps, and however few the rows, it's wide enough to be a cat.
-  claim if columns > 0 { min(columns, 20) <= result <= columns }
+// A pipe counts as having this many columns, and so does a terminal of unknown size.
+pub const piped_columns = 80
 
-  // It's only too tall if it can't be narrower, and no wider one would fit.
-  claim result <= 20 or rows_for(result) <= rows
+spec fn row_width(count: Int, each: Int) -> Int { count * each + (count - 1) * 2 }
+
+// Returns how many pictures of one width a row holds.
+pub fn per_row(each: Columns, columns: Int) -> Int {
+  // It's at least one and as many as fit, and a row is only too wide if one picture is.
+  claim result >= 1 and row_width(result + 1, each) > columns
+  claim if each <= columns { row_width(result, each) <= columns }
+
+  if each > columns { 1 } else { 1 + (columns - each) / (gap.size + each) }
+}
+
+// If there are several pictures, each row of them has a line of labels.
+fn rows_taken(count: Size, each: Columns, columns: Int) -> Int {
+  claim if count == 1 { result == rows_for(each) }
+
+  label_rows = if count > 1 { 1 } else { 0 }
+  count.ceil_div(per_row(each, columns)) * (rows_for(each) + label_rows)
+}
+
+// Returns the largest width at which `count` pictures fit in a space of this size. Too few rows
+// never make them narrower than `narrowest_cat`, though too few columns do.
+pub fn fit(count: Size, columns: Int, rows: Int) -> Columns {
+  require columns > 0
+
+  // No row of pictures wraps, and however few the rows, each is wide enough to be a cat.
+  claim min(columns, 20) <= result <= columns
+  claim row_width(per_row(result, columns), result) <= columns
+
+  // They're only too tall if they can't be narrower, and no wider ones would fit.
+  claim result <= 20 or rows_taken(count, result, columns) <= rows
   claim every wider: Columns {
-    if result < wider <= columns { rows_for(wider) > rows }
+    if result < wider <= columns { rows_taken(count, wider, columns) > rows }
   }
 
-  widest_for_rows = rows.clamp(0, height) * 2 * width / height
-  min(columns, max(widest_for_rows, narrowest_cat)).clamp(1, width)
+  var each: Columns = min(columns, width)
+  while each > narrowest_cat and rows_taken(count, each, columns) > rows { each -= 1 }
+  each
+}
+
+// Returns the largest width that puts `count` pictures in one row of a pipe, if they'd be cats.
+pub fn fit_pipe(count: Size) -> Columns {
+  require count > 0
+  claim 20 <= result <= 80
+  claim result == 20 or row_width(count, result) <= 80
+  claim row_width(count, result + 1) > 80
+
+  max((piped_columns + gap.size) / count - gap.size, narrowest_cat)
 }
 
 // Returns how many rows some lines of ASCII take on a terminal, which wraps the long ones.

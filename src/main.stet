@@ -56,7 +56,7 @@ fn main() -> u8 {
     return io.report(1, "catpainter: {system.unquoted_line(receipt.refusal(e.fee, program))}")
   }
 
-  words = receipt.words(options.cat.title, program, pieces[0], options.itemize)
+  words = receipt.words(options.cat.title, program, pieces, options.itemize)
 
   columns = options.width else fitted_width(pieces.size, words)
   screen.render(

@@ -1,18 +1,57 @@
-// The words that go under a picture.
+// The words that go under the pictures.
 import ./fees { Fee }
 import ./order { Piece }
 import ./picture { Damage }
 import ./program { Program }
+import ./screen { Columns }
 import ./sitting { Sitting }
 
-pub fn words(title: Str, program: Program, piece: Piece, is_itemized: Bool) -> Text {
-  var lines: List<Text> = [caption(title, piece.fee, program, piece.sitting)]
-  if piece.limit is some(limit) {
-    lines.push("This is the cheapest cat within {limit}% damage.")
+// Returns all that follows the last row of pictures.
+pub fn words(title: Str, program: Program, pieces: [Piece], is_itemized: Bool) -> Text {
+  var lines = List<Text>()
+  if pieces is [piece] {
+    lines.push(caption(title, piece.fee, program, piece.sitting))
+    if piece.limit is some(limit) {
+      lines.push("This is the cheapest cat within {limit}% damage.")
+    }
+
+    if is_itemized { lines.push(itemize(program, piece.sitting)) }
+  } else {
+    full = program.price(program.full_plan())
+    lines.push("{title} (full price ${fees.cost(full)}, {full.with_commas()} instructions)")
+    for at, piece in pieces {
+      lines.push("{label(at + 1, piece)}: {summary(piece, full)}.")
+    }
+
+    if is_itemized { lines.push(tabulate(program, pieces)) }
   }
 
-  if is_itemized { lines.push(itemize(program, piece.sitting)) }
   lines.join("\n")
+}
+
+// Returns the line under a row of pictures of this width, which are numbered from `first`.
+pub fn labels(row: [Piece], first: Int, width: Columns) -> Text {
+  var line = ""
+  for at, piece in row {
+    whole = label(first + at, piece)
+    line = line.pad_end(at * (screen.gap.size + width))
+    line.add(if whole.size <= width { whole } else { "{first + at}" })
+  }
+
+  line
+}
+
+fn label(number: Int, piece: Piece) -> Text { "{number}. ${piece.fee}" }
+
+fn summary(piece: Piece, full: Size) -> Text {
+  ran = piece.sitting.painting.executed
+  work = if ran == full {
+    "paid in full"
+  } else {
+    "{ran.with_commas()} instructions, {damage_text(piece.sitting.damage)} damage"
+  }
+
+  if piece.limit is some(limit) { "{work}, the cheapest within {limit}%" } else { work }
 }
 
 fn caption(title: Str, fee: Fee, program: Program, sitting: Sitting) -> Text {
@@ -44,14 +83,32 @@ fn itemize(program: Program, sitting: Sitting) -> Text {
     filled = (kept * bar_width).ceil_div(each.count)
     bar = "#".repeat(filled) + ".".repeat(bar_width - filled)
     lines.push(
-      "{each.name.pad_end(9)} {bar} {kept.with_commas().pad_start(6)} of {each.count.with_commas()}"
+      "{each.name.pad_end(name_width)} {bar} {kept.with_commas().pad_start(6)} of {each.count.with_commas()}"
     )
   }
 
   lines.join("\n")
 }
 
+// Returns a line for each loop, with a column for the iterations that each piece ran.
+fn tabulate(program: Program, pieces: [Piece]) -> Text {
+  numbers = List.filled_by(pieces.size, at => "{at + 1}.")
+  var lines: List<Text> = [table_row("", numbers)]
+  for id, each in program.loops {
+    kept = pieces.map(piece => piece.sitting.plan.kept[id].with_commas())
+    lines.push("{table_row(each.name, kept)} of {each.count.with_commas()}")
+  }
+
+  lines.join("\n")
+}
+
+fn table_row(name: Str, cells: [Text]) -> Text {
+  name.pad_end(name_width) + cells.map(cell => cell.pad_start(cell_width)).join("")
+}
+
+const name_width = 9
 const bar_width = 20
+const cell_width = 7
 
 pub fn refusal(fee: Fee, program: Program) -> Text {
   cheapest = fees.cost(program.price(program.cheapest_plan()))

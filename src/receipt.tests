@@ -1,16 +1,20 @@
 import random
 import ./builder
 import ./canvas { Canvas }
+import ./limits { Limit }
 import ./machine { Painting }
-import ./program { Plan }
+import ./program { Count, Plan }
 
-test "a cut-price receipt" {
-  // Each loop also has a `begin` and a `repeat`.
-  program = builder.build((edit studio) => {
+// Each loop also has a `begin` and a `repeat`.
+fn fur_and_eyes() -> Program {
+  builder.build((edit studio) => {
     studio.repeat("fur", 2000, 1, (edit b, _) => for _ in 0..9 { _ = b.noise() })
     studio.repeat("eyes", 4, 1, (edit b, _) => { _ = b.noise() })
   })
+}
 
+test "a cut-price receipt" {
+  program = fur_and_eyes()
   sitting = Sitting {
     painting: Painting { picture: Canvas().dry(), executed: 4998 },
     plan: Plan { kept: [499, 4] },
@@ -22,6 +26,55 @@ test "a cut-price receipt" {
     == "Tom, for $0.05 (full price $0.21)\n4,998 of 20,010 instructions, 20.0% damage, 7 trial paintings."
   expect itemize(program, sitting)
     == "fur       #####...............    499 of 2,000\neyes      ####################      4 of 4"
+}
+
+fn piece_of(fee: Fee, limit: Limit?, fur: Count, damage: Damage) -> Piece {
+  plan = Plan { kept: [fur, 4] }
+  painting = Painting { picture: Canvas().dry(), executed: fur_and_eyes().price(plan) }
+  Piece { fee, limit, sitting: Sitting { painting, plan, damage, trial_count: 7 } }
+}
+
+test "a lone limit has a third line, even when it's paid in full" {
+  expect words("Tom", fur_and_eyes(), [piece_of(0.21, 0.0, 2000, 0)], false) == """
+    Tom, for $0.21 (full price $0.21)
+    Paid in full: all 20,010 instructions.
+    This is the cheapest cat within 0.0% damage.
+    """
+}
+
+test "several pieces get a heading, a line each and one table" {
+  pieces = [
+    piece_of(10.00, none, 2000, 0),
+    piece_of(0.20, none, 1999, 1),
+    piece_of(0.05, 20.5, 499, 61_440 * 51 * 51),
+    piece_of(0.21, 0.0, 2000, 0),
+  ]
+
+  list = """
+    Tom (full price $0.21, 20,010 instructions)
+    1. $10.00: paid in full.
+    2. $0.20: 20,000 instructions, under 0.1% damage.
+    3. $0.05: 5,000 instructions, 20.0% damage, the cheapest within 20.5%.
+    4. $0.21: paid in full, the cheapest within 0.0%.
+    """
+  expect words("Tom", fur_and_eyes(), pieces, false) == list
+  expect words("Tom", fur_and_eyes(), pieces, true) == """
+    {list}
+                  1.     2.     3.     4.
+    fur        2,000  1,999    499  2,000 of 2,000
+    eyes           4      4      4      4 of 4
+    """
+}
+
+fn labels_from_third(offers: List<Fee>, width: Columns) -> Text {
+  labels(offers.map(fee => piece_of(fee, none, 2000, 0)), 3, width)
+}
+
+test labels_from_third {
+  [1.62], 20              => "3. $1.62"
+  [10.00, 1.62], 9        => "3. $10.00  4. $1.62"
+  [10.00, 1.62, 10.00], 8 => "3         4. $1.62  5"
+  [1.62, 1.62], 1         => "3  4"
 }
 
 // Returns what the caption of a cut-price sitting says of its damage.

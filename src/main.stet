@@ -9,20 +9,24 @@ import terminal
 import ./cats { Cat }
 import ./fees { Fee }
 import ./limits { Limit }
-import ./order
+import ./order { Piece }
 import ./portrait
 import ./receipt
 import ./screen { Columns }
 
 // Paints a cat, doing only the work that you pay for.
+// An order has 1 to 8 items, each a FEE or a --within LIMIT, and all for the same cat.
+// Several are hung side by side, with the fees first and then the limits.
 data Options {
-  fees: List<Fee>,          // in dollars, such as 0.40. A cent buys 1,000 instructions
-  within: List<Limit>,      // the cheapest cat with at most this percentage of damage, such as 2.5
-  itemize: Bool,            // list how much of each loop was painted
-  cat: Cat = :marmalade,    // who sits for the portrait
-  width: Columns?,          // the picture's width in characters, if not the terminal's
+  fees: List<Fee>,  // in dollars, such as 0.40. A cent buys 1,000 instructions
+  within: List<Limit>,  // pay the lowest fee for at most this % of damage, such as 2.5 (0 to 100)
+  itemize: Bool,  // list how much of each loop was painted
+  cat: Cat = :marmalade,  // who sits for the portrait
+  width: Columns?,  // each picture's width in characters, if not the largest that fits
   color: Coloring = :auto,  // how many colors to use
-} where fees.size + within.size == 1, "give a fee or a limit"
+}
+  where 1 <= fees.size + within.size <= 8,
+    "an order has 1 to 8 items, each a FEE or a --within LIMIT"
 
 type Coloring = auto | full | basic | off
 
@@ -32,12 +36,29 @@ Options is cli.Cli {
 
 const prompt_rows = 1
 
+data Window { columns: Int, rows: Int } where columns > 0
+
+// Returns none for a pipe, or a terminal of unknown size.
+fn output_window() -> Window? {
+  if not Terminal.is_terminal(:output) { return none }
+  :ok(columns, rows) = Terminal.size(:output) else return none
+  if columns <= 0 { none } else { Window { columns, rows } }
+}
+
 // The pictures leave room on a terminal for the words under them, and for the prompt.
-fn fitted_width(count: Size, words: Str) -> Columns {
-  if not Terminal.is_terminal(:output) { return screen.fit_pipe(count) }
-  :ok(columns, rows) = Terminal.size(:output) else return screen.fit_pipe(count)
-  if columns <= 0 { return screen.fit_pipe(count) }
+fn fitted_width(count: Size, words: Str, window: Window?) -> Columns {
+  Window { columns, rows } = window else return screen.fit_pipe(count)
   screen.fit(count, columns, rows - screen.text_rows(words, columns) - prompt_rows)
+}
+
+// Shows the pictures in rows that fit the columns. A lone picture has no label.
+fn hang(pieces: [Piece], width: Columns, columns: Int, support: ColorSupport) {
+  per_row = screen.per_row(width, columns)
+  for first in 0..pieces.size by per_row {
+    row = pieces[first..].first_items(per_row)
+    screen.render(row.map(piece => piece.sitting.painting.picture), width, support, Stdout.write)
+    if pieces.size > 1 { Console.print(receipt.labels(row, first + 1, width)) }
+  }
 }
 
 fn color_support(coloring: Coloring) -> ColorSupport {
@@ -58,13 +79,9 @@ fn main() -> u8 {
 
   words = receipt.words(options.cat.title, program, pieces, options.itemize)
 
-  columns = options.width else fitted_width(pieces.size, words)
-  screen.render(
-    pieces.map(piece => piece.sitting.painting.picture),
-    columns,
-    color_support(options.color),
-    Stdout.write,
-  )
+  window = output_window()
+  width = options.width else fitted_width(pieces.size, words, window)
+  hang(pieces, width, window?.columns else screen.piped_columns, color_support(options.color))
   Console.print(words)
   0
 }

@@ -239,3 +239,109 @@ test "a bad limit paints nothing" with scenarios {
     expect outcome.exit_code == 2 and outcome.stdout == ""
   })
 }
+
+test "duplicates are kept, and a label that's too wide is just its number" with scenarios {
+  set_time_limit(120s)
+  with_tool(() => {
+    expect run_command("10.00 0.09 0.09 --cat pewter --width 8 --color off") == CommandResult {
+      stdout: """
+        ::=--=::  :-==-=:-  :-==-=:-
+        :-++++-:  -=++++--  -=++++--
+        :-*##+-:  :=+##+==  :=+##+==
+        .-+##=:.  .-+**=:-  .-+**=:-
+        1         2. $0.09  3. $0.09
+        Pewter, a silver tabby (full price $9.98, 997,123 instructions)
+        1. $10.00: paid in full.
+        2. $0.09: 8,998 instructions, 16.5% damage.
+        3. $0.09: 8,998 instructions, 16.5% damage.
+
+        """,
+    }
+  })
+}
+
+test "an order with a fee that's too low paints nothing, and names the first" with scenarios {
+  with_tool(() => {
+    expect run_command("1.00 0.05 0.01 --within 10 --cat marmalade --color off") == CommandResult {
+      exit_code: 1,
+      stderr: "catpainter: $0.05 is declined, as the cheapest sketch costs $0.06\n",
+    }
+  })
+}
+
+test "more than eight items is a bad command line, even if one would be declined" with scenarios {
+  arguments = each(
+    "1.00 2.00 3.00 4.00 5.00 6.00 7.00 8.00 --within 10 --cat marmalade --color off",
+    "0 ".repeat(9),
+    "--within 100 ".repeat(9),
+  )
+  with_tool(() => {
+    outcome = run_command(arguments)
+    expect outcome.exit_code == 2 and outcome.stdout == ""
+  })
+}
+
+// Returns the width of the pictures, and how many each row has. It goes by the colored cells in
+// the line above each line of labels.
+fn hanging(output: Str) -> (Int, List<Int>) {
+  lines = output.lines()
+  var counts = List<Int>()
+  for at, line in lines {
+    if line.contains("▀") and not lines[at + 1].contains("▀") { counts.push(line.count("  ") + 1) }
+  }
+
+  (picture_width(output) / counts[0], counts)
+}
+
+test "several pictures fit the terminal together, and the rest wrap" with scenarios {
+  set_time_limit(120s)
+  (columns, rows, arguments, width, counts) = each(
+    (200, 50, "10 2 0.50 0.10", 52, "[3, 1]"),
+    (120, 70, "10 2 0.50 0.10", 59, "[2, 2]"),
+    (80, 24, "10 2 0.50 0.10", 20, "[3, 1]"),
+    (120, 24, "10 0.50 --itemize", 22, "[2]"),
+    (15, 8, "10 0.50", 15, "[1, 1]"),
+    (62, 24, "10 2 0.50 --width 30", 30, "[2, 1]"),
+  )
+  with_tool(() => {
+    hung = hanging(terminal_output("{arguments} --color full", columns, rows))
+    expect hung.0 == width and "{hung.1}" == counts
+  })
+}
+
+test "a pipe, or a terminal of no size, counts as 80 columns" with scenarios {
+  (arguments, width, counts) = each(
+    ("10 10", 39, "[2]"),
+    ("10 10 10", 25, "[3]"),
+    ("10 ".repeat(8), 20, "[3, 3, 2]"),
+    ("10 10 --width 40", 40, "[1, 1]"),
+    ("10 10 --width 81", 81, "[1, 1]"),
+  )
+  with_tool(() => {
+    piped = run_command("{arguments} --color full").stdout
+    expect hanging(piped).0 == width and "{hanging(piped).1}" == counts
+    expect terminal_output("{arguments} --color full", 0, 0).lines() == piped.lines()
+  })
+}
+
+test "an order's pictures are the largest that stay on the screen, but are still cats" (seed: u32)
+    with scenarios {
+  set_time_limit(120s)
+  var rng = random.new(seed)
+  (columns, rows, count) = (1 + rng.below(300), 1 + rng.below(120), 2 + rng.below(7))
+  offers = List.filled_by(count, _ => ["10", "90000000000000000"][rng.below(2)])
+  arguments = "{offers.join(" ")} --color basic{each("", " --itemize")}"
+  with_tool(() => {
+    output = terminal_output(arguments, columns, rows)
+    (width, counts) = hanging(output)
+    narrowest = min(columns, 20)
+    expect width >= narrowest and counts.sum() == count
+    expect counts.all(hung => hung * (width + 2) - 2 <= columns)
+    expect counts[..counts.size - 1].all(hung => hung * (width + 2) + width > columns)
+    expect width == narrowest or rows_lost(output, columns, rows) == 0
+    if width < min(columns, 160) {
+      wider = terminal_output("{arguments} --width {width + 1}", columns, rows)
+      expect rows_lost(wider, columns, rows) > 0
+    }
+  })
+}

@@ -8,20 +8,37 @@ Name a fee, and it paints you a cat in the terminal, doing only the work that yo
     out/catpainter 0.50 --itemize        # a twentieth of the work, and where it went
     out/catpainter 0.10 --cat pewter     # or marmalade, domino or mocha
     out/catpainter 0.05                  # declined
+    out/catpainter --within 5            # the cheapest cat with at most 5% damage
+    out/catpainter 10 0.50 --within 2    # three cats, side by side
 
 The picture fits the terminal along with the words under it, and is best in a large one. But it's never narrower than 20 characters, or than the terminal if that has fewer columns. Where that doesn't fit, everything is printed anyway, and the top scrolls. `--width` sets the exact width, from 1 to 160 characters. `--color` is `auto`, `full` (24-bit), `basic` (256 colors) or `off`. The exit code is 1 for a declined fee, and 2 for a bad command line.
+
+## Orders
+One run takes an order of one to eight items, all for the same cat. An item is a fee, or `--within LIMIT`. The fees are shown first and then the limits, each as given, duplicates included. If any fee is below the cheapest sketch, the first such fee is declined, and you get no pictures.
+
+A limit is a percentage from 0 to 100, with at most one decimal place and no `%`. It stands for the lowest fee whose usual painting has at most that damage. The exact damage counts, so 5.04% isn't within 5, and only the full portrait is within 0. Finding the fee is free, and a limit is never declined. A lone limit prints what its fee would, and a line to say that it's the cheapest.
+
+Several pictures have one width, and hang left to right, with as many in a row as fit and a label under each. On a terminal, the width is the largest at which everything fits, with the same floor of 20. A pipe counts as 80 columns, and gets the largest width that puts them all in one row, or else 20. `--width` is each picture's. A list takes the place of the captions, and `--itemize` adds one table, with a column for each item. `catpainter 10 9.83 --within 5 --within 0 --cat domino` ends with:
+
+    Domino, a tuxedo cat (full price $9.98, 997,128 instructions)
+    1. $10.00: paid in full.
+    2. $9.83: 982,968 instructions, under 0.1% damage.
+    3. $1.62: 161,970 instructions, 5.0% damage, the cheapest within 5.0%.
+    4. $9.98: paid in full, the cheapest within 0.0%.
 
 ## How it works
 The drawing program has nine loops, over the backdrop, fur, ears, stripes, eyes, whiskers and so on. While the painting costs more than the fee, the painter tries skipping a half and three quarters of what's left of each loop. It measures each trial's damage against the full portrait, and takes the cut that adds the least damage for each instruction saved. Damage is the squared difference in color, summed over the pixels, and the caption gives it as a root mean square, to the nearest tenth of a percent. If that would be 0.0%, but the picture differs at all from the full portrait, it says "under 0.1% damage".
 
-The search is greedy, so a higher fee need not give less damage. The trend holds, but a cent more is sometimes slightly worse.
+The search is greedy, so a higher fee need not give less damage. The trend holds, but a cent more is sometimes slightly worse. So a limit's fee is found by holding a sitting for every fee, from the lowest up, until one is within it.
 
 A loop can tell how much of it is being skipped, and makes up for that with a bigger brush and rougher color.
 
-In src/, `program` is the instruction set, `machine` runs it on a `canvas`, `builder` makes programs by calls, `portrait` is the drawing program, and `sitting` is the search.
+In src/, `program` is the instruction set, `machine` runs it on a `canvas`, `builder` makes programs by calls, `portrait` is the drawing program, and `sitting` is the search. `limits` finds a limit's fee, and `order` paints each item.
 
 ## Why it's quick
 The longest sitting is about 900 trial paintings. That took 4 ms on four cores, and 10 on one, in 5.4 MB of memory. Every sitting runs its own search, and no picture or choice is worked out in advance.
+
+An order's limits share one survey of the fees, which holds eight sittings at a time. So the longest order is about a thousand sittings, however many limits it has. That took 3 s on four cores, and 10 on one, in 21 MB.
 
 `machine` and `canvas` are the plain definition of a painting. The fast `painter` gives the same picture, and falls back on them for a program that it can't handle, which none of the cats is.
 - **Many iterations at once.** `stages` splits a program into loops that don't depend on each other, and `marks` interprets 32 iterations of one in vector lanes.
@@ -49,7 +66,13 @@ These hold for any drawing program and any fee, in a sitting that doesn't panic.
 - A quoted price is the fewest cents that cover its instructions.
 - A cut can always be found, and the search and every painting end.
 
-Given the columns and rows that are free, the width that's chosen is never more than the columns, and is at least 20 if they are. Within that, it's the largest that fits, up to 160. Finding the terminal's size and the rows that the words take is only tested.
+These hold for any order that doesn't panic, and are claims on `fill`, in src/order.stet.
+- There's a painting for each fee and then for each limit, in the order given.
+- Each painting, with its instructions and damage, is exactly the one that its fee gives alone. Showing it beside the others is only tested.
+- A limit's painting is within it, and no lower fee gives one that is. Only no damage at all is within 0, and any is within 100. That the comparison is right for the limits in between is only tested.
+- An order is declined exactly when one of its fees is below the cheapest sketch, and it's the first such fee that's named.
+
+Given the columns and rows that are free, the width and the number in a row that are chosen never make a row wider than the columns, and the width is at least 20 if the columns are. Within that, it's the largest that fits, up to 160. Finding the terminal's size, counting the rows that the pictures, labels and words take, and printing the rows as chosen are only tested.
 
 The plain machine never panics, and nor does the fast painter as it paints a plan's stages.
 
@@ -57,7 +80,7 @@ The claims take a picture's definition from `meaning` and `dabs`, and the search
 
 ## What's only tested
 - That the rest of a sitting doesn't panic. In particular, it's checked at run time that a cut has its draft, that a draft's tiles have all been scored before they're used, and that a pool has slots left. test/every_fee.sh runs each cat at every fee up to its full price, and the search is compared with a plain model on small generated programs.
-- That the ranges are narrow and the cats need no fallback, so that a sitting takes seconds at most.
+- That the ranges are narrow and the cats need no fallback, so that a sitting takes seconds at most. test/orders.sh times the longest order.
 - The arithmetic of `scatter`, `noise` and `sine`, which the claims share with the code, and that the instructions and the brush are the ones intended. 44 whole sittings are compared with checksums from the first, plain painter.
-- The builder, the cats, the command line, the rest of the receipt and what's shown in the terminal. For each cat and fee whose caption reports no damage, test/every_fee.sh compares the pixels with the full portrait's.
+- The builder, the cats, the command line, the labels, the rest of the receipt and what's shown in the terminal. For each cat and fee whose caption reports no damage, test/every_fee.sh compares the pixels with the full portrait's.
 - That the picture is the same on one core as on several. The proofs assume that parallel work gives a plain loop's result.

@@ -80,7 +80,8 @@ The claims take a picture's definition from `meaning` and `dabs`, and the search
 
 ## What's only tested
 - That the rest of a sitting doesn't panic. In particular, it's checked at run time that a cut has its draft, that a draft's tiles have all been scored before they're used, and that a pool has slots left. test/every_fee.sh runs each cat at every fee up to its full price, and the search is compared with a plain model on small generated programs.
-- That the ranges are narrow and the cats need no fallback, so that a sitting takes seconds at most. test/orders.sh times the longest order.
+- That a limit always finds a fee, at the full price if not before. That's checked at run time too.
+- That the ranges are narrow and the cats need no fallback, so that a sitting takes seconds at most. test/orders.sh times the longest order, so it needs the optimized build of `stet test --thorough --scripts`.
 - The arithmetic of `scatter`, `noise` and `sine`, which the claims share with the code, and that the instructions and the brush are the ones intended. 44 whole sittings are compared with checksums from the first, plain painter.
 - The builder, the cats, the command line, the labels, the rest of the receipt and what's shown in the terminal. For each cat and fee whose caption reports no damage, test/every_fee.sh compares the pixels with the full portrait's.
 - That the picture is the same on one core as on several. The proofs assume that parallel work gives a plain loop's result.

@@ -4,7 +4,8 @@ set -eu
 
 fail() { echo "$*"; exit 1; }
 
-# Leaves the output in `out`. The time allows for the other scripts, which share the cores.
+# Leaves the output in `out`. The time allows for the other scripts, which share the cores, but not
+# for the far slower build that `stet test` makes without --thorough.
 order() { timeout 30 "$PROGRAM" "$@" > out || fail "$*: exit code $?"; }
 
 prints() { order "$@"; diff - out; }

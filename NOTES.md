@@ -1,7 +1,7 @@
 # Notes
 
 ## Open questions
-None.
+- **Is `<1% damage` the right label for slight damage?** The ticket for labels asks for the nearest whole percent. That would put `0% damage` under a picture with some damage but less than 0.5%, such as Domino for $9.83, which rule 8 forbids. So just those labels are like `2. $9.83, <1% damage`. That's shorter than `under 1%`, so that it fits a picture 20 characters wide.
 
 ## Rules that must always hold
 1. If I pay in full, I get exactly the portrait with nothing skipped.
@@ -14,6 +14,8 @@ None.
 8. The words under a picture never tell me that it has no damage when it differs from the full portrait.
 9. The cat that I get for a limit is within it, and no lower fee would have given me one that is.
 10. Each picture in my order, with its instructions and damage, is exactly what its fee gives alone at that width.
+11. No label is wider than its picture.
+12. A label never changes a picture, its width or where it hangs.
 
 ## Other rules
 - A fee is a number of dollars in whole cents, with no `$`. Paying over the full price buys nothing more.
@@ -29,6 +31,8 @@ None.
 - Damage is measured on the whole 160 by 128 canvas, so `--width` and `--color` don't change the painting or its caption.
 - The pictures shrink to leave room for their labels, the words, the `--itemize` list or table and one row for the prompt, counting lines that wrap, down to the limit in rule 7.
 - A pipe, or a terminal of unknown size, counts as 80 columns, and gets the largest width that puts all of the pictures in one row, or 20 if that's more. A terminal's size is unknown if it reports none, or no columns.
-- A label is like `2. $1.62`, or just `2` if that would be wider than the picture. A lone picture has none.
+- A label is the first of `2. $1.62, 5% damage`, `2. $1.62` and `2` that's no wider than its picture, whatever the other labels are. A lone picture has none.
+- A label's damage is the exact damage to the nearest whole percent, and a half goes up. But only the full portrait has `0%`, and any other that would round to it has `<1%`.
+- A limit's label has the fee that was found and that painting's own damage, and doesn't mention the limit.
 - With `--color auto`, a pipe, `NO_COLOR` or a terminal with fewer than 256 colors gets shades in ASCII, drawn for a dark background.
 - If a pipe's reader leaves before the picture is written, as `head` may, the painter stops quietly with exit code 141.

@@ -56,3 +56,15 @@ pub simd fn damage(original: Picture, other: Picture) -> Damage {
 pub fn damage_percent(total: Damage) -> F64 {
   (F64(total) / F64(3 * width * height)).sqrt() * 100.0 / 255.0
 }
+
+// Returns the same percentage to the nearest whole number, where a half goes up. It uses no floats,
+// so that damage right beside a half goes the right way.
+pub fn whole_percent(total: Damage) -> Int {
+  // It's within a half of 100 * sqrt(total / worst_damage). Both sides are doubled and squared.
+  claim 0 <= result <= 100
+  claim result == 0 or (2 * result - 1) * (2 * result - 1) * worst_damage <= 200 * 200 * total
+  claim 200 * 200 * total < (2 * result + 1) * (2 * result + 1) * worst_damage
+
+  halves = (200 * 200 * total / worst_damage).isqrt()
+  (halves + 1) / 2
+}

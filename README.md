@@ -18,7 +18,15 @@ One run takes an order of one to eight items, all for the same cat. An item is a
 
 A limit is a percentage from 0 to 100, with at most one decimal place and no `%`. It stands for the lowest fee whose usual painting has at most that damage. The exact damage counts, so 5.04% isn't within 5, and only the full portrait is within 0. Finding the fee is free, and a limit is never declined. A lone limit prints what its fee would, and a line to say that it's the cheapest.
 
-Several pictures have one width, and hang left to right, with as many in a row as fit and a label under each. On a terminal, the width is the largest at which everything fits, with the same floor of 20. A pipe counts as 80 columns, and gets the largest width that puts them all in one row, or else 20. `--width` is each picture's. A list takes the place of the captions, and `--itemize` adds one table, with a column for each item. `catpainter 10 9.83 --within 5 --within 0 --cat domino` ends with:
+Several pictures have one width, and hang left to right, with as many in a row as fit and a label under each. On a terminal, the width is the largest at which everything fits, with the same floor of 20. A pipe counts as 80 columns, and gets the largest width that puts them all in one row, or else 20. `--width` is each picture's.
+
+A label has the picture's number, its fee and its damage:
+
+    1. $10.00, 0% damage  2. $1.62, 5% damage   3. $0.06, 18% damage
+
+That's the exact damage to the nearest whole percent, and a half goes up. But only the full portrait says `0% damage`, and any other picture with less than 0.5% says `<1% damage`. A limit's label has the fee that was found and that painting's own damage. A label that would be wider than its picture is cut down to `2. $1.62`, or else to `2`.
+
+A list takes the place of the captions, and `--itemize` adds one table, with a column for each item. `catpainter 10 9.83 --within 5 --within 0 --cat domino` ends with:
 
     Domino, a tuxedo cat (full price $9.98, 997,128 instructions)
     1. $10.00: paid in full.

@@ -260,6 +260,15 @@ test "duplicates are kept, and a label that's too wide is just its number" with 
   })
 }
 
+test "a label doesn't call slight damage none, whether or not it has room" with scenarios {
+  (width, labels) =
+    each((20, "1. $9.98, 0% damage   2. $9.83, <1% damage"), (19, "1. $9.98, 0% damage  2. $9.83"))
+  with_tool(() => {
+    lines = run_command("9.98 9.83 --cat domino --width {width} --color off").stdout.lines()
+    expect lines[8] == labels
+  })
+}
+
 test "an order with a fee that's too low paints nothing, and names the first" with scenarios {
   with_tool(() => {
     expect run_command("1.00 0.05 0.01 --within 10 --cat marmalade --color off") == CommandResult {

@@ -20,7 +20,7 @@ pub fn words(title: Str, program: Program, pieces: [Piece], is_itemized: Bool) -
     full = program.price(program.full_plan())
     lines.push("{title} (full price ${fees.cost(full)}, {full.with_commas()} instructions)")
     for at, piece in pieces {
-      lines.push("{label(at + 1, piece)}: {summary(piece, full)}.")
+      lines.push("{number_and_fee(at + 1, piece)}: {summary(piece, full)}.")
     }
 
     if is_itemized { lines.push(tabulate(program, pieces)) }
@@ -33,15 +33,21 @@ pub fn words(title: Str, program: Program, pieces: [Piece], is_itemized: Bool) -
 pub fn labels(row: [Piece], first: Int, width: Columns) -> Text {
   var line = ""
   for at, piece in row {
-    whole = label(first + at, piece)
     line = line.pad_end(at * (screen.gap.size + width))
-    line.add(if whole.size <= width { whole } else { "{first + at}" })
+    line.add(label(first + at, piece, width))
   }
 
   line
 }
 
-fn label(number: Int, piece: Piece) -> Text { "{number}. ${piece.fee}" }
+// Says as much about a piece as fits under its picture.
+fn label(number: Int, piece: Piece, width: Columns) -> Text {
+  short = number_and_fee(number, piece)
+  long = "{short}, {brief_damage_text(piece.sitting.damage)} damage"
+  if long.size <= width { long } else if short.size <= width { short } else { "{number}" }
+}
+
+fn number_and_fee(number: Int, piece: Piece) -> Text { "{number}. ${piece.fee}" }
 
 fn summary(piece: Piece, full: Size) -> Text {
   ran = piece.sitting.painting.executed
@@ -73,6 +79,11 @@ fn damage_text(damage: Damage) -> Text {
 
   rounded = "{picture.damage_percent(damage).to_fixed(1)}%"
   if damage > 0 and rounded == "0.0%" { "under 0.1%" } else { rounded }
+}
+
+fn brief_damage_text(damage: Damage) -> Text {
+  percent = picture.whole_percent(damage)
+  if damage > 0 and percent == 0 { "<1%" } else { "{percent}%" }
 }
 
 // Returns a line for each loop, with the iterations that were run.

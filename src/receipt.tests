@@ -71,10 +71,31 @@ fn labels_from_third(offers: List<Fee>, width: Columns) -> Text {
 }
 
 test labels_from_third {
-  [1.62], 20              => "3. $1.62"
+  [1.62], 20              => "3. $1.62, 0% damage"
+  [1.62, 10.00, 1.62], 19 => "3. $1.62, 0% damage  4. $10.00            5. $1.62, 0% damage"
   [10.00, 1.62], 9        => "3. $10.00  4. $1.62"
   [10.00, 1.62, 10.00], 8 => "3         4. $1.62  5"
   [1.62, 1.62], 1         => "3  4"
+}
+
+fn second_label(limit: Limit?, damage: Damage, width: Columns) -> Text {
+  labels([piece_of(1.62, limit, 499, damage)], 2, width)
+}
+
+// A damage of 99,878 is just under 0.5%, and 2,496,960 is exactly 2.5%.
+test second_label {
+  none, 0, 20                    => "2. $1.62, 0% damage"
+  none, 1, 20                    => "2. $1.62, <1% damage"
+  none, 1, 19                    => "2. $1.62"
+  none, 99_878, 20               => "2. $1.62, <1% damage"
+  none, 99_879, 20               => "2. $1.62, 1% damage"
+  none, 2_496_959, 20            => "2. $1.62, 2% damage"
+  none, 2_496_960, 19            => "2. $1.62, 3% damage"
+  none, 2_496_960, 18            => "2. $1.62"
+  none, 2_496_960, 8             => "2. $1.62"
+  none, 2_496_960, 7             => "2"
+  none, picture.worst_damage, 21 => "2. $1.62, 100% damage"
+  50.0, 2_496_960, 160           => "2. $1.62, 3% damage"
 }
 
 // Returns what the caption of a cut-price sitting says of its damage.

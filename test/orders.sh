@@ -40,7 +40,7 @@ prints 10.00 0.50 --within 8.7 --within 100 --cat marmalade --color off <<'END'
 ::--=+**####*+=---::  ::--==+*####+===---:  ::--==+*####+===---:
 .:::-==*****+---:::.  ::::-==*****+----:::  ::::-==*****+----:::
 ...-+++#%%%%*===:...  ..::+++*%%#%*===:...  ..::+++*%%#%*===:...
-1. $10.00             2. $0.50              3. $0.48
+1. $10.00, 0% damage  2. $0.50, 9% damage   3. $0.48, 9% damage
 -:::=+--=---:-+=---=
 ----=++*+--++++-::--
 ----=+*++==+=++-----
@@ -49,7 +49,7 @@ prints 10.00 0.50 --within 8.7 --within 100 --cat marmalade --color off <<'END'
 ::-=+==*####++++=---
 ::-+*+=**##+==+---::
 ..--**+##%#*=+*=:::=
-4. $0.06
+4. $0.06, 18% damage
 Marmalade, a ginger tabby (full price $9.98, 997,129 instructions)
 1. $10.00: paid in full.
 2. $0.50: 49,974 instructions, 8.6% damage.

@@ -82,6 +82,11 @@ These hold for any order that doesn't panic, and are claims on `fill`, in src/or
 
 Given the columns and rows that are free, the width and the number in a row that are chosen never make a row wider than the columns, and the width is at least 20 if the columns are. Within that, it's the largest that fits, up to 160. Finding the terminal's size, counting the rows that the pictures, labels and words take, and printing the rows as chosen are only tested.
 
+These hold for the labels in an order of up to eight items, and are claims in src/receipt.stet and src/picture.stet.
+- No label is empty or wider than its picture, and a row's line of labels ends under its last picture.
+- The whole percent is the nearest to the exact damage, and a half goes up.
+- A damage is worded as "0%" exactly when it's zero. That a label has the right number, fee and figure, is the longest form that fits and starts at its picture's left edge is only tested.
+
 The plain machine never panics, and nor does the fast painter as it paints a plan's stages.
 
 The claims take a picture's definition from `meaning` and `dabs`, and the search's from `greedy`. Those are only for proofs, as are `slicing`, `glaze`, `scene`, `tiling` and src/proofs/. `rounding` has the bound on a stack's error. `stet doc FILE --code` prints a module without its proofs.
@@ -91,5 +96,5 @@ The claims take a picture's definition from `meaning` and `dabs`, and the search
 - That a limit always finds a fee, at the full price if not before. That's checked at run time too.
 - That the ranges are narrow and the cats need no fallback, so that a sitting takes seconds at most. test/orders.sh times the longest order, so it needs the optimized build of `stet test --thorough --scripts`.
 - The arithmetic of `scatter`, `noise` and `sine`, which the claims share with the code, and that the instructions and the brush are the ones intended. 44 whole sittings are compared with checksums from the first, plain painter.
-- The builder, the cats, the command line, the labels, the rest of the receipt and what's shown in the terminal. For each cat and fee whose caption reports no damage, test/every_fee.sh compares the pixels with the full portrait's.
+- The builder, the cats, the command line, the rest of the labels and the receipt, and what's shown in the terminal, including that a label never changes or moves a picture. For each cat and fee whose caption reports no damage, test/every_fee.sh compares the pixels with the full portrait's.
 - That the picture is the same on one core as on several. The proofs assume that parallel work gives a plain loop's result.

@@ -31,8 +31,17 @@ pub fn words(title: Str, program: Program, pieces: [Piece], is_itemized: Bool) -
 
 // Returns the line under a row of pictures of this width, which are numbered from `first`.
 pub fn labels(row: [Piece], first: Int, width: Columns) -> Text {
+  // It ends under the last picture, so it can only wrap if the pictures do.
+  claim if row.size > 0 and first >= 1 and first + row.size - 1 <= 8 {
+    0 < result.char_count() - (row.size - 1) * (width + 2) <= width
+  }
+
   var line = ""
   for at, piece in row {
+    invariant if first >= 1 and first + row.size - 1 <= 8 {
+      if at == 0 { line == "" } else { 0 < line.char_count() - (at - 1) * (width + 2) <= width }
+    }
+
     line = line.pad_end(at * (screen.gap.size + width))
     line.add(label(first + at, piece, width))
   }
@@ -42,6 +51,9 @@ pub fn labels(row: [Piece], first: Int, width: Columns) -> Text {
 
 // Says as much about a piece as fits under its picture.
 fn label(number: Int, piece: Piece, width: Columns) -> Text {
+  // An order has at most eight items, so even the narrowest picture has room for the number.
+  claim if 1 <= number <= 8 { 1 <= result.size <= width }
+
   short = number_and_fee(number, piece)
   long = "{short}, {brief_damage_text(piece.sitting.damage)} damage"
   if long.size <= width { long } else if short.size <= width { short } else { "{number}" }
@@ -82,6 +94,9 @@ fn damage_text(damage: Damage) -> Text {
 }
 
 fn brief_damage_text(damage: Damage) -> Text {
+  // It's called none if there is none, and never otherwise.
+  claim (result == "0%") == (damage == 0)
+
   percent = picture.whole_percent(damage)
   if damage > 0 and percent == 0 { "<1%" } else { "{percent}%" }
 }

@@ -62,30 +62,33 @@ The count is of the drawing program's instructions, as the plain machine would r
 - the trial paintings, or a start that it gives up in order to fall back on the plain machine.
 
 ## What's proved
-These hold for any drawing program and any fee, in a sitting that doesn't panic. Most are claims on `commission`, in src/sitting.stet.
-- Your painting never runs more instructions than your fee covers. The count comes from the iterations that are painted, and equals the plan's price.
+These rules are about the painting, fee, width and words that are worked out. Reading your command line, putting the right figures into the captions, labels and list, and printing it all are only tested.
+
+**A sitting** is the painting of one cat for one fee, and its *plan* says how many iterations of each loop to run. These hold for any drawing program and any fee, unless the painter panics. Most are claims on `commission`, in src/sitting.stet.
+- Your painting never runs more instructions than your fee covers, counted as in "What the fee counts".
 - A fee is declined exactly when it's below the price of the cheapest sketch.
-- Paying in full skips nothing, and gives exactly the plain machine's picture.
-- At any fee, your picture is exactly the one that the plain machine paints for the same plan.
-- Each cut does the least true damage for each instruction saved, of all those that its round has to try. A tie goes to the earlier loop, and then to the smaller cut. This includes that each range holds the true harm, despite rounding, and that no saved score is out of date.
-- Each loop keeps at least its fewest iterations, and what a short fee leaves unspent is less than an iteration of the longest loop.
-- The sitting's damage is your picture's distance from the full portrait, and is zero only if your picture is the full portrait.
-- A damage above zero is never worded as "0.0%". That the figure is otherwise right, and the rest of the caption, are only tested.
-- A quoted price is the fewest cents that cover its instructions.
-- A cut can always be found, and the search and every painting end.
+- Your picture is exactly the one that the plain machine paints for the same plan, and paying in full skips nothing.
+- Each cut does the least damage for each instruction saved, of all those that its round has to try, despite the shortcuts in "Why it's quick". A tie goes to the earlier loop, and then to the smaller cut.
+- Each loop keeps at least its fewest iterations. If you pay less than the full price, what goes unspent is less than one iteration of the loop that costs the most to repeat.
+- The damage is your picture's distance from the full portrait, and is zero only if your picture is the full portrait.
+- A price is the fewest cents that cover its instructions.
+- A cut can always be found, and the search and every painting end. It takes `stet release` to check that all of them end.
 
-These hold for any order that doesn't panic, and are claims on `fill`, in src/order.stet.
+**An order.** These hold unless the painter panics, and are claims on `fill`, in src/order.stet.
 - There's a painting for each fee and then for each limit, in the order given.
-- Each painting, with its instructions and damage, is exactly the one that its fee gives alone. Showing it beside the others is only tested.
-- A limit's painting is within it, and no lower fee gives one that is. Only no damage at all is within 0, and any is within 100. That the comparison is right for the limits in between is only tested.
-- An order is declined exactly when one of its fees is below the cheapest sketch, and it's the first such fee that's named.
+- Each painting, with its instructions and damage, is exactly the one that its fee gives alone.
+- A limit's painting is within it, and no lower fee gives one that is. The comparison of a damage with a limit is proved right for limits of 0 and 100, and only tested for those in between.
+- An order is declined exactly when one of its fees is below the cheapest sketch, and it's declined for the first such fee.
 
-Given the columns and rows that are free, the width and the number in a row that are chosen never make a row wider than the columns, and the width is at least 20 if the columns are. Within that, it's the largest that fits, up to 160. Finding the terminal's size, counting the rows that the pictures, labels and words take, and printing the rows as chosen are only tested.
+**The width,** unless you give `--width`. These are claims in src/screen.stet. Finding the terminal's size, and counting the lines that the pictures, labels and words take, are only tested.
+- No row of pictures is wider than your terminal, and each picture is at least 20 characters wide if the terminal is.
+- Within those bounds, the width is the largest at which everything fits on the screen, up to 160.
+- A pipe gets the largest width that puts all of the pictures in 80 columns, or 20 if that's more.
 
-These hold for the labels in an order of up to eight items, and are claims in src/receipt.stet and src/picture.stet.
-- No label is empty or wider than its picture, and a row's line of labels ends under its last picture.
-- The whole percent is the nearest to the exact damage, and a half goes up.
-- A damage is worded as "0%" exactly when it's zero. That a label has the right number, fee and figure, is the longest form that fits and starts at its picture's left edge is only tested.
+**The words.** These are claims in src/receipt.stet and src/picture.stet.
+- No label is empty or wider than its picture, and a row's line of labels ends under its last picture. That each is the longest form that fits, and starts at its picture's left edge, is only tested.
+- The rounding for labels gives the nearest whole percent, and a half goes up. The rounding to a tenth, for captions and the list, is only tested.
+- A damage above zero is never worded as "0.0%" or "0%", and a label's wording for no damage is always "0%".
 
 The plain machine never panics, and nor does the fast painter as it paints a plan's stages.
 

@@ -354,3 +354,28 @@ test "an order's pictures are the largest that stay on the screen, but are still
     }
   })
 }
+
+test "a terminal that reports no rows is like a pipe, but no wider than its columns"
+    with scenarios {
+  set_time_limit(120s)
+  (columns, arguments, width, counts) = each(
+    (60, "1", 60, "[1]"),
+    (60, "1 2", 29, "[2]"),
+    (60, "1 2 3", 20, "[2, 1]"),
+    (60, "1 2 3 --width 25", 25, "[2, 1]"),
+    (10, "1 2", 10, "[1, 1]"),
+  )
+  with_tool(() => {
+    hung = hanging(terminal_output("{arguments} --color full", columns, 0))
+    expect hung.0 == width and "{hung.1}" == counts
+  })
+}
+
+test "with no rows, and 80 columns or more or none, it gets just what a pipe does" with scenarios {
+  set_time_limit(120s)
+  columns = each(80, 200, 0)
+  with_tool(() => {
+    piped = run_command("1 2 3 --color off").stdout
+    expect terminal_output("1 2 3 --color off", columns, 0).lines() == piped.lines()
+  })
+}

@@ -10,7 +10,7 @@
 4. Each cut is the one, of those tried, that does the least damage for the work that it saves.
 5. The same cat and the same fee always give me the same picture.
 6. Any order is over in seconds, whatever I pay, and even with eight limits near 0.
-7. Unless I give `--width`, no row of pictures is wider than my terminal, and each picture is at least 20 characters wide if the terminal is.
+7. Unless I give `--width`, no row of pictures is wider than the columns that my terminal reports, whatever it reports for rows, and each picture is at least 20 characters wide if the terminal is.
 8. The words under a picture never tell me that it has no damage when it differs from the full portrait.
 9. The cat that I get for a limit is within it, and no lower fee would have given me one that is.
 10. Each picture in my order, with its instructions and damage, is exactly what its fee gives alone at that width.
@@ -30,7 +30,8 @@
 - If two cuts are equally good, the earlier loop's is taken, and then the smaller.
 - Damage is measured on the whole 160 by 128 canvas, so `--width` and `--color` don't change the painting or its caption.
 - The pictures shrink to leave room for their labels, the words, the `--itemize` list or table and one row for the prompt, counting lines that wrap, down to the limit in rule 7.
-- A pipe, or a terminal of unknown size, counts as 80 columns, and gets the largest width that puts all of the pictures in one row, or 20 if that's more. A terminal's size is unknown if it reports none, or no columns.
+- A pipe, or a terminal that reports no columns, counts as 80 columns, and gets the largest width that puts all of the pictures in one row, or 20 if that's more.
+- A terminal that reports columns but no rows is laid out as a pipe is, but with its own columns if it has fewer than 80. That also decides how many pictures hang in a row, even with `--width`. Under 20 columns, each picture is as wide as the terminal, unless there's a `--width`.
 - A label is the first of `2. $1.62, 5% damage`, `2. $1.62` and `2` that's no wider than its picture, whatever the other labels are. A lone picture has none.
 - A label's damage is the exact damage to the nearest whole percent, and a half goes up. But only the full portrait has `0%`, and any other that would round to it has `<1%`.
 - A limit's label has the fee that was found and that painting's own damage, and doesn't mention the limit.

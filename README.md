@@ -18,7 +18,7 @@ One run takes an order of one to eight items, all for the same cat. An item is a
 
 A limit is a percentage from 0 to 100, with at most one decimal place and no `%`. It stands for the lowest fee whose usual painting has at most that damage. The exact damage counts, so 5.04% isn't within 5, and only the full portrait is within 0. Finding the fee is free, and a limit is never declined. A lone limit prints what its fee would, and a line to say that it's the cheapest.
 
-Several pictures have one width, and hang left to right, with as many in a row as fit and a label under each. On a terminal, the width is the largest at which everything fits, with the same floor of 20. A pipe counts as 80 columns, and gets the largest width that puts them all in one row, or else 20. `--width` is each picture's.
+Several pictures have one width, and hang left to right, with as many in a row as fit and a label under each. On a terminal, the width is the largest at which everything fits, with the same floor of 20. A pipe counts as 80 columns, and gets the largest width that puts them all in one row, or else 20. So does a terminal that reports no columns. One that reports columns but no rows, as a serial console may, is laid out as a pipe is, but with its own columns if it has fewer than 80. `--width` is each picture's.
 
 A label has the picture's number, its fee and its damage:
 
@@ -81,9 +81,9 @@ These rules are about the painting, fee, width and words that are worked out. Re
 - An order is declined exactly when one of its fees is below the cheapest sketch, and it's declined for the first such fee.
 
 **The width,** unless you give `--width`. These are claims in src/screen.stet. Finding the terminal's size, and counting the lines that the pictures, labels and words take, are only tested.
-- No row of pictures is wider than your terminal, and each picture is at least 20 characters wide if the terminal is.
-- Within those bounds, the width is the largest at which everything fits on the screen, up to 160.
-- A pipe gets the largest width that puts all of the pictures in 80 columns, or 20 if that's more.
+- No row of pictures is wider than the columns that your terminal reports, whatever it reports for rows, and each picture is at least 20 characters wide if the terminal is.
+- Within those bounds, if it reports rows too, the width is the largest at which everything fits on the screen, up to 160.
+- A pipe gets the largest width that puts all of the pictures in 80 columns, or 20 if that's more. So does a terminal that reports no columns or no rows, but with its own columns if it reports fewer, even if that's under 20.
 
 **The words.** These are claims in src/receipt.stet and src/picture.stet.
 - No label is empty or wider than its picture, and a row's line of labels ends under its last picture. That each is the longest form that fits, and starts at its picture's left edge, is only tested.
@@ -100,4 +100,5 @@ The claims take a picture's definition from `meaning` and `dabs`, and the search
 - That the ranges are narrow and the cats need no fallback, so that a sitting takes seconds at most. test/orders.sh times the longest order, so it needs the optimized build of `stet test --thorough --scripts`.
 - The arithmetic of `scatter`, `noise` and `sine`, which the claims share with the code, and that the instructions and the brush are the ones intended. 44 whole sittings are compared with checksums from the first, plain painter.
 - The builder, the cats, the command line, the rest of the labels and the receipt, and what's shown in the terminal, including that a label never changes or moves a picture. For each cat and fee whose caption reports no damage, test/every_fee.sh compares the pixels with the full portrait's.
+- Finding the terminal's size. test/terminals.sh tries real terminals of many sizes, and is skipped without util-linux's `script`.
 - That the picture is the same on one core as on several. The proofs assume that parallel work gives a plain loop's result.

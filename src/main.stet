@@ -3,6 +3,7 @@ must terminate
 
 import cli
 import colors { ColorSupport }
+import exec
 import io
 import system
 import terminal
@@ -12,7 +13,7 @@ import ./limits { Limit }
 import ./order { Piece }
 import ./portrait
 import ./receipt
-import ./screen { Columns }
+import ./screen { Columns, Window }
 
 // Paints a cat, doing only the work that you pay for.
 // An order has 1 to 8 items, each a FEE or a --within LIMIT, and all for the same cat.
@@ -34,21 +35,15 @@ Options is cli.Cli {
   fees as "FEE", within as "--within LIMIT", cat as "--cat", width as "--width", color as "--color"
 }
 
-const prompt_rows = 1
+fn output_window() -> Window {
+  if not Terminal.is_terminal(:output) { return Window {} }
+  if Terminal.size(:output) is :ok(columns, rows) { return Window { columns, rows } }
 
-data Window { columns: Int, rows: Int } where columns > 0
-
-// Returns none for a pipe, or a terminal of unknown size.
-fn output_window() -> Window? {
-  if not Terminal.is_terminal(:output) { return none }
-  :ok(columns, rows) = Terminal.size(:output) else return none
-  if columns <= 0 { none } else { Window { columns, rows } }
-}
-
-// The pictures leave room on a terminal for the words under them, and for the prompt.
-fn fitted_width(count: Size, words: Str, window: Window?) -> Columns {
-  Window { columns, rows } = window else return screen.fit_pipe(count)
-  screen.fit(count, columns, rows - screen.text_rows(words, columns) - prompt_rows)
+  // That size is unknown if either number is 0, but `window_size` gives each as it's reported. The
+  // stream is never closed, since that would end the output.
+  :ok(output) = Exec.standard_stream(:output) else return Window {}
+  :ok(rows, columns) = Exec.window_size(output) else return Window {}
+  Window { columns, rows }
 }
 
 // Shows the pictures in rows that fit the columns. A lone picture has no label.
@@ -80,8 +75,8 @@ fn main() -> u8 {
   words = receipt.words(options.cat.title, program, pieces, options.itemize)
 
   window = output_window()
-  width = options.width else fitted_width(pieces.size, words, window)
-  hang(pieces, width, window?.columns else screen.piped_columns, color_support(options.color))
+  width = options.width else window.fitted_width(pieces.size, words)
+  hang(pieces, width, window.usable_columns(), color_support(options.color))
   Console.print(words)
   0
 }

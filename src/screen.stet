@@ -13,8 +13,48 @@ pub const gap = "  "
 // A picture that's any narrower is only a smudge.
 const narrowest_cat = 20
 
-// A pipe counts as having this many columns, and so does a terminal of unknown size.
-pub const piped_columns = 80
+// A pipe counts as having this many columns, and so does a terminal that reports none.
+const piped_columns = 80
+
+const prompt_rows = 1
+
+// The size that an output reports. A terminal may leave either number at 0, and a pipe has neither.
+pub data Window { columns: Int = 0, rows: Int = 0 }
+
+// Returns how many columns the pictures are hung in.
+pub fn Window.usable_columns(self) -> Int {
+  claim result > 0
+  claim if @columns > 0 { result <= @columns }
+  claim if @columns > 0 and @rows > 0 { result == @columns }
+
+  if @columns <= 0 { return piped_columns }
+  if @rows > 0 { @columns } else { min(@columns, piped_columns) }
+}
+
+// Returns the width for `count` pictures. If the window has a height, they leave room in it for the
+// words under them, and for the prompt.
+pub fn Window.fitted_width(self, count: Size, words: Str) -> Columns {
+  require count > 0
+
+  // Whatever the rows, no row of pictures wraps, and each picture is wide enough to be a cat.
+  claim if @columns > 0 {
+    row_width(per_row(result, @usable_columns()), result) <= @columns
+      and result >= min(@columns, 20)
+  }
+
+  // With no height to fill, they're as wide as they can be in one row, if they'd be cats.
+  spec room = if 0 < @columns < 80 { @columns } else { 80 }
+  claim if @columns <= 0 or @rows <= 0 {
+    @usable_columns() == room
+      and result >= min(room, 20)
+      and (result == min(room, 20) or row_width(count, result) <= room)
+      and row_width(count, result + 1) > room
+  }
+
+  columns = @usable_columns()
+  if @columns <= 0 or @rows <= 0 { return fit_row(count, columns) }
+  fit(count, columns, @rows - text_rows(words, columns) - prompt_rows)
+}
 
 spec fn row_width(count: Int, each: Int) -> Int { count * each + (count - 1) * 2 }
 
@@ -37,7 +77,7 @@ fn rows_taken(count: Size, each: Columns, columns: Int) -> Int {
 
 // Returns the largest width at which `count` pictures fit in a space of this size. Too few rows
 // never make them narrower than `narrowest_cat`, though too few columns do.
-pub fn fit(count: Size, columns: Int, rows: Int) -> Columns {
+fn fit(count: Size, columns: Int, rows: Int) -> Columns {
   require columns > 0
 
   // No row of pictures wraps, and however few the rows, each is wide enough to be a cat.
@@ -55,18 +95,15 @@ pub fn fit(count: Size, columns: Int, rows: Int) -> Columns {
   each
 }
 
-// Returns the largest width that puts `count` pictures in one row of a pipe, if they'd be cats.
-pub fn fit_pipe(count: Size) -> Columns {
+// Returns the largest width that puts `count` pictures in one row, if they'd be cats.
+fn fit_row(count: Size, columns: Columns) -> Columns {
   require count > 0
-  claim 20 <= result <= 80
-  claim result == 20 or row_width(count, result) <= 80
-  claim row_width(count, result + 1) > 80
 
-  max((piped_columns + gap.size) / count - gap.size, narrowest_cat)
+  max((columns + gap.size) / count - gap.size, min(columns, narrowest_cat))
 }
 
 // Returns how many rows some lines of ASCII take on a terminal, which wraps the long ones.
-pub fn text_rows(text: Str, columns: Int) -> Int {
+fn text_rows(text: Str, columns: Int) -> Int {
   require columns > 0
 
   text.lines().sum(line => max(line.size.ceil_div(columns), 1))

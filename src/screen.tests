@@ -97,12 +97,15 @@ test fit {
   2, 15, 4    => 15
 }
 
-test fit_pipe {
-  1 => 80
-  2 => 39
-  3 => 25
-  4 => 20
-  8 => 20
+test fit_row {
+  1, 80 => 80
+  2, 80 => 39
+  3, 80 => 25
+  4, 80 => 20
+  8, 80 => 20
+  2, 60 => 29
+  3, 60 => 20
+  2, 10 => 10
 }
 
 test per_row {

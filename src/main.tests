@@ -379,3 +379,66 @@ test "with no rows, and 80 columns or more or none, it gets just what a pipe doe
     expect terminal_output("1 2 3 --color off", columns, 0).lines() == piped.lines()
   })
 }
+
+const fee_places = "catpainter: FEE has to be a number with at most 2 decimal places (see --help)\n"
+const fee_negative = "catpainter: FEE: can't be negative (see --help)\n"
+
+const fee_too_large =
+  "catpainter: FEE is too large, and can be at most 92233720368547758.07 (see --help)\n"
+
+const limit_places =
+  "catpainter: --within has to be a number with at most 1 decimal place (see --help)\n"
+
+const limit_range = "catpainter: --within: has to be from 0 to 100 (see --help)\n"
+
+test "a fee is refused for the true reason, however many digits it has" with scenarios {
+  nines = "9".repeat(5000)
+  (arguments, stderr) = each(
+    ("92233720368547758.08", fee_too_large),
+    ("1.00 1e30", fee_too_large),
+    (nines, fee_too_large),
+    ("1e{nines}", fee_too_large),
+    ("-1", fee_negative),
+    ("-99999999999999999999", fee_negative),
+    ("-1e{nines}", fee_negative),
+    ("1.005", fee_places),
+    ("1e-{nines}", fee_places),
+    ("free", fee_places),
+  )
+  with_tool(() => {
+    expect run_command(arguments) == CommandResult { exit_code: 2, stderr }
+  })
+}
+
+test "so is a limit" with scenarios {
+  nines = "9".repeat(5000)
+  (limit, stderr) = each(
+    ("101", limit_range),
+    ("99999999999999999999999", limit_range),
+    ("-{nines}", limit_range),
+    ("1e{nines}", limit_range),
+    ("4.95", limit_places),
+    ("0.05", limit_places),
+    ("1e-{nines}", limit_places),
+    ("5%", limit_places),
+  )
+  with_tool(() => {
+    expect run_command("--within {limit}") == CommandResult { exit_code: 2, stderr }
+  })
+}
+
+test "the largest fee is accepted" with scenarios {
+  with_tool(() => {
+    expect run_command("92233720368547758.07 --cat pewter --width 8 --color off") == CommandResult {
+      stdout: """
+        ::=--=::
+        :-++++-:
+        :-*##+-:
+        .-+##=:.
+        Pewter, a silver tabby, for $92233720368547758.07 (full price $9.98)
+        Paid in full: all 997,123 instructions.
+
+        """,
+    }
+  })
+}

@@ -4,6 +4,7 @@ import random
 import extra/tui
 import server/scenarios { CommandResult, run_command, start_command }
 import ./machine
+import ./numerals
 import ./plain_screen
 
 fn with_tool(scene: fn()) { scenarios.run(main, autostart: false, scene) }
@@ -439,6 +440,36 @@ test "the largest fee is accepted" with scenarios {
         Paid in full: all 997,123 instructions.
 
         """,
+    }
+  })
+}
+
+// Expects an order to be refused for one of the rules that it breaks. It begins with a fee of 0, so
+// if it breaks none, it's declined and needs no painting.
+fn expect_true_reason(item: Str, rules: [(Bool, Str)]) {
+  reasons = rules.filter(rule => rule.0).map(rule => rule.1)
+  outcome = run_command("0 {item}")
+  expect outcome.stdout == "" and outcome.exit_code == if reasons.is_empty() { 1 } else { 2 }
+  expect reasons.is_empty() or reasons.has(outcome.stderr)
+}
+
+test "any number is refused just if it breaks a rule, and the reason is true of it" (seed: u32)
+    with scenarios {
+  set_time_limit(120s)
+  var rng = random.new(seed)
+  with_tool(() => {
+    for _ in 0..10 {
+      amount = numerals.thousandths(edit rng)
+      text = numerals.spelling(amount, edit rng)
+      expect_true_reason(text, [
+        (amount < 0, fee_negative),
+        (amount > 92_233_720_368_547_758_070, fee_too_large),
+        (amount % 10 != 0, fee_places),
+      ])
+      expect_true_reason("--within {text}", [
+        (amount < 0 or amount > 100_000, limit_range),
+        (amount % 100 != 0, limit_places),
+      ])
     }
   })
 }

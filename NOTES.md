@@ -16,10 +16,13 @@
 10. Each picture in my order, with its instructions and damage, is exactly what its fee gives alone at that width.
 11. No label is wider than its picture.
 12. A label never changes a picture, its width or where it hangs.
+13. When my fee or limit is refused, the reason given is true of it.
 
 ## Other rules
 - A fee is a number of dollars in whole cents, with no `$`. Paying over the full price buys nothing more.
-- A limit is read as a fee is, by its value, so `5.00` is 5 and `4.95` is refused.
+- A limit is read as a fee is, by its value, so `5.00` and `5e0000` are 5, and `4.95` is refused.
+- A value that's out of range and has too many decimal places is refused for its range. Text that isn't a number gets the message about decimal places.
+- Any other mistake in a command line is reported before a bad fee, and a bad fee before a bad limit.
 - The trial paintings are free, and so is finding a limit's fee. A lone limit's caption counts only the trial paintings of that fee's own sitting.
 - The fee counts the drawing program's instructions, as the plain machine would run them. Idle lanes and repeated work are free.
 - Every instruction costs the same, including a stroke, however big the brush.

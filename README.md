@@ -11,7 +11,9 @@ Name a fee, and it paints you a cat in the terminal, doing only the work that yo
     out/catpainter --within 5            # the cheapest cat with at most 5% damage
     out/catpainter 10 0.50 --within 2    # three cats, side by side
 
-The picture fits the terminal along with the words under it, and is best in a large one. But it's never narrower than 20 characters, or than the terminal if that has fewer columns. Where that doesn't fit, everything is printed anyway, and the top scrolls. `--width` sets the exact width, from 1 to 160 characters. `--color` is `auto`, `full` (24-bit), `basic` (256 colors) or `off`. The exit code is 1 for a declined fee, and 2 for a bad command line.
+The picture fits the terminal along with the words under it, and is best in a large one. But it's never narrower than 20 characters, or than the terminal if that has fewer columns. Where that doesn't fit, everything is printed anyway, and the top scrolls. `--width` sets the exact width, from 1 to 160 characters. `--color` is `auto`, `full` (24-bit), `basic` (256 colors) or `off`.
+
+A fee is a number of dollars from 0 to 92233720368547758.07, with at most two decimal places. A fee or a limit that's refused is told which rule it breaks. The exit code is 1 for a declined fee, and 2 for a bad command line.
 
 ## Orders
 One run takes an order of one to eight items, all for the same cat. An item is a fee, or `--within LIMIT`. The fees are shown first and then the limits, each as given, duplicates included. If any fee is below the cheapest sketch, the first such fee is declined, and you get no pictures.
@@ -101,4 +103,5 @@ The claims take a picture's definition from `meaning` and `dabs`, and the search
 - The arithmetic of `scatter`, `noise` and `sine`, which the claims share with the code, and that the instructions and the brush are the ones intended. 44 whole sittings are compared with checksums from the first, plain painter.
 - The builder, the cats, the command line, the rest of the labels and the receipt, and what's shown in the terminal, including that a label never changes or moves a picture. For each cat and fee whose caption reports no damage, test/every_fee.sh compares the pixels with the full portrait's.
 - Finding the terminal's size. test/terminals.sh tries real terminals of many sizes, and is skipped without util-linux's `script`.
+- That a fee or a limit is read at its value, and is refused only for a reason that's true of it. The tests draw numbers of many sizes and spellings.
 - That the picture is the same on one core as on several. The proofs assume that parallel work gives a plain loop's result.

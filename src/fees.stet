@@ -1,7 +1,24 @@
-// The exchange rate between money and work.
+// Fees, and the exchange rate between money and work.
+import decimal { Unbounded }
 
 pub type Dollars = Decimal(2)
-pub type Fee = Dollars where it >= 0, "can't be negative"
+pub type Fee = Dollars where it >= 0
+
+pub table BadFee | message: LogLine {
+  malformed      | "FEE has to be a number with at most 2 decimal places"
+  negative       | "FEE: can't be negative"
+  too_large      | "FEE is too large, and can be at most 92233720368547758.07"
+}
+
+const largest = Dollars.units(Int.max_value())
+
+// The number is read at any size, since `Dollars.read` doesn't say why one won't fit.
+pub fn parse(text: Str) -> Fee fails BadFee {
+  amount = Unbounded.read(text) else fail BadFee.malformed
+  if amount.is_negative { fail BadFee.negative }
+  if amount.compare(Unbounded.of(largest)) > 0 { fail BadFee.too_large }
+  amount.to<Dollars>() else fail BadFee.malformed
+}
 
 const instructions_per_cent = 1000
 

@@ -1,4 +1,5 @@
 // Limits on damage, and the search for the lowest fee that keeps within one.
+import decimal { Unbounded }
 import parallel
 import ./fees { Dollars, Fee }
 import ./picture { Damage, worst_damage }
@@ -6,7 +7,18 @@ import ./program { Program }
 import ./sitting { commission }
 
 pub type Percent = Decimal(1)
-pub type Limit = Percent where 0 <= it <= 100, "has to be from 0 to 100"
+pub type Limit = Percent where 0 <= it <= 100
+
+pub table BadLimit | message: LogLine {
+  malformed        | "--within has to be a number with at most 1 decimal place"
+  out_of_range     | "--within: has to be from 0 to 100"
+}
+
+pub fn parse(text: Str) -> Limit fails BadLimit {
+  amount = Unbounded.read(text) else fail BadLimit.malformed
+  if amount.is_negative or amount.compare(Unbounded.of_int(100)) > 0 { fail BadLimit.out_of_range }
+  amount.to<Percent>() else fail BadLimit.malformed
+}
 
 // A percentage is a root mean square, so squaring the limit compares them with no rounding.
 pub fn is_within(damage: Damage, limit: Limit) -> Bool {

@@ -8,8 +8,8 @@ import io
 import system
 import terminal
 import ./cats { Cat }
-import ./fees { Fee }
-import ./limits { Limit }
+import ./fees
+import ./limits
 import ./order { Piece }
 import ./portrait
 import ./receipt
@@ -19,8 +19,8 @@ import ./screen { Columns, Window }
 // An order has 1 to 8 items, each a FEE or a --within LIMIT, and all for the same cat.
 // Several are hung side by side, with the fees first and then the limits.
 data Options {
-  fees: List<Fee>,  // in dollars, such as 0.40. A cent buys 1,000 instructions
-  within: List<Limit>,  // pay the lowest fee for at most this % of damage, such as 2.5 (0 to 100)
+  fees: List<Text>,  // in dollars, such as 0.40. A cent buys 1,000 instructions
+  within: List<Text>,  // pay the lowest fee for at most this % of damage, such as 2.5 (0 to 100)
   itemize: Bool,  // list how much of each loop was painted
   cat: Cat = :marmalade,  // who sits for the portrait
   width: Columns?,  // each picture's width in characters, if not the largest that fits
@@ -65,10 +65,14 @@ fn color_support(coloring: Coloring) -> ColorSupport {
   }
 }
 
+fn refuse(reason: LogLine) -> u8 { cli.report(cli.invalid("catpainter", reason)) }
+
 fn main() -> u8 {
   options = cli.read<Options>("catpainter") catch e { return cli.report(e) }
+  offers = options.fees.map(text => fees.parse(text)) catch e { return refuse(e.message) }
+  wanted = options.within.map(text => limits.parse(text)) catch e { return refuse(e.message) }
   program = portrait.program_for(options.cat)
-  pieces = order.fill(program, options.fees, options.within) catch e {
+  pieces = order.fill(program, offers, wanted) catch e {
     return io.report(1, "catpainter: {system.unquoted_line(receipt.refusal(e.fee, program))}")
   }
 

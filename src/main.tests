@@ -473,3 +473,15 @@ test "any number is refused just if it breaks a rule, and the reason is true of 
     }
   })
 }
+
+test "a fee or a limit keeps its value, however it's written" (seed: u32) {
+  var rng = random.new(seed)
+  amount = numerals.thousandths(edit rng)
+  text = numerals.spelling(amount, edit rng)
+  if 0 <= amount <= 92_233_720_368_547_758_070 and amount % 10 == 0 {
+    expect fees.parse(text).units == amount / 10
+  }
+
+  tenths = rng.below(1001)
+  expect limits.parse(numerals.spelling(100 * tenths, edit rng)).units == tenths
+}

@@ -1,7 +1,7 @@
 # Notes
 
 ## Open questions
-- **Is `<1% damage` the right label for slight damage?** The ticket for labels asks for the nearest whole percent. That would put `0% damage` under a picture with some damage but less than 0.5%, such as Domino for $9.83, which rule 8 forbids. So just those labels are like `2. $9.83, <1% damage`. That's shorter than `under 1%`, so that it fits a picture 20 characters wide.
+None.
 
 ## Rules that must always hold
 1. If I pay in full, I get exactly the portrait with nothing skipped.
@@ -9,7 +9,7 @@
 3. My fee is declined if it's below the cheapest sketch, and never otherwise. Then nothing in my order is painted. A limit is never declined.
 4. Each cut is the one, of those tried, that does the least damage for the work that it saves.
 5. The same cat and the same fee always give me the same picture.
-6. Any order is over in seconds, whatever I pay, and even with eight limits near 0.
+6. Any order is over in seconds, whatever I pay, and even with eight limits near 0. This doesn't cover x86 processors without AVX2 and fused multiply-add.
 7. Unless I give `--width`, no row of pictures is wider than the columns that my terminal reports, whatever it reports for rows, and each picture is at least 20 characters wide if the terminal is.
 8. The words under a picture never tell me that it has no damage when it differs from the full portrait.
 9. The cat that I get for a limit is within it, and no lower fee would have given me one that is.
@@ -29,7 +29,7 @@
 - The iterations that are skipped are a loop's earliest, whose paint would mostly have been covered.
 - No loop is dropped altogether. Each has a fewest number of iterations, so that the result is still a cat, and the cheapest sketch has every loop at its fewest.
 - A cut skips no more than it takes to meet the fee, so less than one iteration's worth goes unspent.
-- A higher fee need not give less damage, since the search is greedy.
+- A higher fee need not give less damage, since the search is greedy. A fee gets its own painting even then.
 - If two cuts are equally good, the earlier loop's is taken, and then the smaller.
 - Damage is measured on the whole 160 by 128 canvas, so `--width` and `--color` don't change the painting or its caption.
 - The pictures shrink to leave room for their labels, the words, the `--itemize` list or table and one row for the prompt, counting lines that wrap, down to the limit in rule 7.

@@ -26,7 +26,7 @@ A label has the picture's number, its fee and its damage:
 
     1. $10.00, 0% damage  2. $1.62, 5% damage   3. $0.06, 18% damage
 
-That's the exact damage to the nearest whole percent, and a half goes up. But only the full portrait says `0% damage`, and any other picture with less than 0.5% says `<1% damage`. A limit's label has the fee that was found and that painting's own damage. A label that would be wider than its picture is cut down to `2. $1.62`, or else to `2`.
+That's the exact damage to the nearest whole percent, and a half goes up. But only the full portrait says `0% damage`, and any other picture with less than 0.5% says `<1% damage`. A limit's label has the fee that was found and that painting's own damage, which may round up past the limit, as `5% damage` does for `--within 4.6`. A label that would be wider than its picture is cut down to `2. $1.62`, or else to `2`.
 
 A list takes the place of the captions, and `--itemize` adds one table, with a column for each item. `catpainter 10 9.83 --within 5 --within 0 --cat domino` ends with:
 
@@ -39,13 +39,15 @@ A list takes the place of the captions, and `--itemize` adds one table, with a c
 ## How it works
 The drawing program has nine loops, over the backdrop, fur, ears, stripes, eyes, whiskers and so on. While the painting costs more than the fee, the painter tries skipping a half and three quarters of what's left of each loop. It measures each trial's damage against the full portrait, and takes the cut that adds the least damage for each instruction saved. Damage is the squared difference in color, summed over the pixels, and the caption gives it as a root mean square, to the nearest tenth of a percent. If that would be 0.0%, but the picture differs at all from the full portrait, it says "under 0.1% damage".
 
-The search is greedy, so a higher fee need not give less damage. The trend holds, but a cent more is sometimes slightly worse. So a limit's fee is found by holding a sitting for every fee, from the lowest up, until one is within it.
+The search is greedy, so a higher fee need not give less damage. The trend holds, but a cent more is sometimes slightly worse, and a fee gets its own painting even then. So a limit's fee is found by holding a sitting for every fee, from the lowest up, until one is within it.
 
 A loop can tell how much of it is being skipped, and makes up for that with a bigger brush and rougher color.
 
 In src/, `program` is the instruction set, `machine` runs it on a `canvas`, `builder` makes programs by calls, `portrait` is the drawing program, and `sitting` is the search. `limits` finds a limit's fee, and `order` paints each item.
 
 ## Why it's quick
+These times are for an x86 server processor with AVX-512. **On an x86 processor without AVX2 and fused multiply-add, a limit near 0 may take minutes,** and nothing is printed meanwhile. Those include older PCs and some virtual machines.
+
 The longest sitting is about 900 trial paintings. That took 4 ms on four cores, and 10 on one, in 5.4 MB of memory. Every sitting runs its own search, and no picture or choice is worked out in advance.
 
 An order's limits share one survey of the fees, which holds eight sittings at a time. So the longest order is about a thousand sittings, however many limits it has. That took 3 s on four cores, and 10 on one, in 21 MB.

@@ -142,3 +142,20 @@ prints 0.50 --cat pewter --width 24 --color off <<'END'
 Pewter, a silver tabby, for $0.50 (full price $9.98)
 49,970 of 997,123 instructions, 8.5% damage, 573 trial paintings.
 END
+
+# A limit's label may round up past the limit.
+prints 9.98 9.83 --within 4.6 --cat domino --width 20 --color off <<'END'
+-==+=-++++++++-=====  -==+=-++++++++-=====  ===+=-++++++++-=+===
+=+++==--====--==+++=  =+++==--====--==+++=  =+++=---====---=+++=
++++*=-:.......:=++++  +++*=-:.......:=++++  +++*=-:.......-=++++
++++*-.::::::::.:*+++  +++*-.::::::::.:*+++  ++**-.:::::-::.-*+++
++++*-::-====-:::*++=  +++*-::-====-:::*++=  +++*-::-====-::-*+++
+=++*+::-*#%*-::+*++=  =++*+::-*#%*-::+*++=  =++**::-*##+-::+**++
+-==+-..+*+++=. -+===  -==+-..+*+++=. -+===  ===+-..+*+*+=. -+===
+--=-...+%%%%+...----  --=-...+%%%%+...----  --=-...+%%%%=...----
+1. $9.98, 0% damage   2. $9.83, <1% damage  3. $1.96, 5% damage
+Domino, a tuxedo cat (full price $9.98, 997,128 instructions)
+1. $9.98: paid in full.
+2. $9.83: 982,968 instructions, under 0.1% damage.
+3. $1.96: 195,970 instructions, 4.6% damage, the cheapest within 4.6%.
+END

@@ -1,5 +1,12 @@
 import random
 import ./builder
+import ./numerals
+
+test "a limit keeps its value, however it's written" (seed: u32) {
+  var rng = random.new(seed)
+  tenths = rng.below(1001)
+  expect parse(numerals.spelling(100 * tenths, edit rng)).units == tenths
+}
 
 // An error of 20% in every channel is 51 levels, and 5% would be a damage of 9,987,840.
 test is_within {

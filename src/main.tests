@@ -1,13 +1,15 @@
 // These tests run the real main on a simulated machine. A whole sitting is slow without the
-// optimizer, so test/run.sh has the deep cuts.
+// optimizer, so the scripts in test/ have most of the deep cuts.
 import random
-import extra/tui
 import server/scenarios { CommandResult, run_command, start_command }
 import ./machine
 import ./numerals
 import ./plain_screen
+import ./terminals { hanging, picture_width, rows_lost, terminal_output }
 
 fn with_tool(scene: fn()) { scenarios.run(main, autostart: false, scene) }
+
+// ---- A lone picture and its caption ----
 
 test "paying in full, or more, shows exactly the portrait with nothing skipped" with scenarios {
   program = portrait.program_for(:domino)
@@ -19,6 +21,22 @@ test "paying in full, or more, shows exactly the portrait with nothing skipped" 
       stdout: plain_screen.render(full.picture, 160, :true_color)
         + "Domino, a tuxedo cat, for ${fee} (full price ${price})\n"
         + "Paid in full: all {full.executed.with_commas()} instructions.\n",
+    }
+  })
+}
+
+test "the largest fee is accepted" with scenarios {
+  with_tool(() => {
+    expect run_command("92233720368547758.07 --cat pewter --width 8 --color off") == CommandResult {
+      stdout: """
+        ::=--=::
+        :-++++-:
+        :-*##+-:
+        .-+##=:.
+        Pewter, a silver tabby, for $92233720368547758.07 (full price $9.98)
+        Paid in full: all 997,123 instructions.
+
+        """,
     }
   })
 }
@@ -82,121 +100,6 @@ test "damage is owned up to even if the picture is too narrow to show it" with s
   })
 }
 
-test "a fee below the cheapest sketch is declined" with scenarios {
-  with_tool(() => {
-    expect run_command("0.01") == CommandResult {
-      exit_code: 1,
-      stderr: "catpainter: $0.01 is declined, as the cheapest sketch costs $0.06\n",
-    }
-  })
-}
-
-test "a bad command line paints nothing" with scenarios {
-  arguments = each("", "-1", "0.001", "free", "1e30", "0 --cat dog", "0 --width 0", "0 --width 161")
-  with_tool(() => {
-    outcome = run_command(arguments)
-    expect outcome.exit_code == 2 and outcome.stdout == ""
-  })
-}
-
-test "a pipe gets plain text, 80 characters wide" with scenarios {
-  with_tool(() => {
-    outcome = run_command("10")
-    lines = outcome.stdout.lines()
-    expect lines.size == 34 and lines[..32].all(line => line.size == 80)
-  })
-}
-
-test "a terminal gets a picture that fits it, with its caption" with scenarios {
-  with_tool(() => {
-    process = start_command("10 --color off", has_terminal: true)
-    expect process.wait_for_exit(1m) == 0
-    output = process.terminal_output()
-    expect output.lines().size == 23 and output.lines()[0].size == 52
-  })
-}
-
-// Returns what the command writes to a terminal of this size.
-fn terminal_output(arguments: Str, columns: Int, rows: Int) -> Text {
-  process = start_command(arguments, has_terminal: true)
-  process.resize(columns, rows)
-  expect process.wait_for_exit(1m) == 0
-  process.terminal_output()
-}
-
-// Returns the width of the picture that the output begins with, in color or in shades.
-fn picture_width(output: Str) -> Int {
-  top = output.lines()[0]
-  if top.contains("▀") { top.count("▀") } else { top.size }
-}
-
-// Returns how many rows have gone off the top of a terminal by the time its prompt is back.
-fn rows_lost(output: Str, columns: Int, rows: Int) -> Int {
-  var pane = tui.Pane.new(columns, rows, 0)
-  _ = pane.push(output.lines().join("\r\n") + "\r\n")
-  pane.lines_scrolled
-}
-
-test "the list of loops doesn't push the cat's ears off the screen" with scenarios {
-  with_tool(() => {
-    expect rows_lost(terminal_output("10 --itemize", 80, 24), 80, 24) == 0
-  })
-}
-
-test "nor does a caption that wraps" with scenarios {
-  with_tool(() => { expect rows_lost(terminal_output("10", 50, 20), 50, 20) == 0 })
-}
-
-test "a terminal of no size is like a pipe, and a tiny one gets a tiny cat" with scenarios {
-  (columns, rows, width) = each((0, 0, 80), (0, 24, 80), (2, 4, 2))
-  with_tool(() => {
-    expect terminal_output("10", columns, rows).lines()[0].size == width
-  })
-}
-
-test "a short terminal still gets a cat, and all of the words" with scenarios {
-  set_time_limit(120s)
-  (columns, rows, arguments, width) = each(
-    (120, 12, "0.50 --itemize", 20),
-    (120, 15, "0.50 --itemize", 20),
-    (80, 21, "0.50 --itemize", 22),
-    (15, 8, "0.50", 15),
-    (120, 12, "0.50 --itemize --width 5", 5),
-  )
-  word_lines = if arguments.contains("--itemize") { 11 } else { 2 }
-  with_tool(() => {
-    output = terminal_output(arguments, columns, rows)
-    expect picture_width(output) == width
-    expect output.lines().size == (2 * width).ceil_div(5) + word_lines
-  })
-}
-
-// A sitting is slow, so this gets few inputs. Its sizes come from a seed, which spreads them
-// evenly, and its fees give both kinds of caption in few trial paintings. Each input is also tried
-// in a short terminal.
-test "the picture is the largest that leaves everything on the screen, but is still a cat" (
-  seed: u32,
-  cat: Cat,
-  color: Coloring,
-) with scenarios {
-  set_time_limit(120s)
-  var rng = random.new(seed)
-  (columns, rows) = (1 + rng.below(200), 1 + rng.below(each(80, 20)))
-  fee = ["9.97", "10", "90000000000000000"][rng.below(3)]
-  arguments = "{fee} --cat {cat.name} --color {color.name}{each("", " --itemize")}"
-  with_tool(() => {
-    output = terminal_output(arguments, columns, rows)
-    width = picture_width(output)
-    narrowest = min(columns, 20)
-    expect narrowest <= width <= columns
-    expect width == narrowest or rows_lost(output, columns, rows) == 0
-    if width < min(columns, 160) {
-      wider = terminal_output("{arguments} --width {width + 1}", columns, rows)
-      expect rows_lost(wider, columns, rows) > 0
-    }
-  })
-}
-
 test "a lone limit prints what its fee would, and says that it's the cheapest" with scenarios {
   set_time_limit(120s)
   with_tool(() => {
@@ -225,21 +128,7 @@ test "a lone limit prints what its fee would, and says that it's the cheapest" w
   })
 }
 
-test "the picture leaves room for a limit's line" with scenarios {
-  set_time_limit(120s)
-  with_tool(() => {
-    output = terminal_output("--within 10", 80, 24)
-    expect picture_width(output) == 50 and rows_lost(output, 80, 24) == 0
-  })
-}
-
-test "a bad limit paints nothing" with scenarios {
-  limit = each("", "4.95", "5%", "-0.1", "100.1", "some", "1e30")
-  with_tool(() => {
-    outcome = run_command("--within {limit}")
-    expect outcome.exit_code == 2 and outcome.stdout == ""
-  })
-}
+// ---- An order's labels and list ----
 
 test "duplicates are kept, and a label that's too wide is just its number" with scenarios {
   set_time_limit(120s)
@@ -270,37 +159,50 @@ test "a label doesn't call slight damage none, whether or not it has room" with 
   })
 }
 
-test "an order with a fee that's too low paints nothing, and names the first" with scenarios {
+// ---- Layout on a terminal that reports its size ----
+
+test "a terminal gets a picture that fits it, with its caption" with scenarios {
   with_tool(() => {
-    expect run_command("1.00 0.05 0.01 --within 10 --cat marmalade --color off") == CommandResult {
-      exit_code: 1,
-      stderr: "catpainter: $0.05 is declined, as the cheapest sketch costs $0.06\n",
-    }
+    process = start_command("10 --color off", has_terminal: true)
+    expect process.wait_for_exit(1m) == 0
+    output = process.terminal_output()
+    expect output.lines().size == 23 and output.lines()[0].size == 52
   })
 }
 
-test "more than eight items is a bad command line, even if one would be declined" with scenarios {
-  arguments = each(
-    "1.00 2.00 3.00 4.00 5.00 6.00 7.00 8.00 --within 10 --cat marmalade --color off",
-    "0 ".repeat(9),
-    "--within 100 ".repeat(9),
+test "the list of loops doesn't push the cat's ears off the screen" with scenarios {
+  with_tool(() => {
+    expect rows_lost(terminal_output("10 --itemize", 80, 24), 80, 24) == 0
+  })
+}
+
+test "a caption that wraps doesn't push the cat's ears off the screen" with scenarios {
+  with_tool(() => { expect rows_lost(terminal_output("10", 50, 20), 50, 20) == 0 })
+}
+
+test "the picture leaves room for a limit's line" with scenarios {
+  set_time_limit(120s)
+  with_tool(() => {
+    output = terminal_output("--within 10", 80, 24)
+    expect picture_width(output) == 50 and rows_lost(output, 80, 24) == 0
+  })
+}
+
+test "a short terminal still gets a cat, and all of the words" with scenarios {
+  set_time_limit(120s)
+  (columns, rows, arguments, width) = each(
+    (120, 12, "0.50 --itemize", 20),
+    (120, 15, "0.50 --itemize", 20),
+    (80, 21, "0.50 --itemize", 22),
+    (15, 8, "0.50", 15),
+    (120, 12, "0.50 --itemize --width 5", 5),
   )
+  word_lines = if arguments.contains("--itemize") { 11 } else { 2 }
   with_tool(() => {
-    outcome = run_command(arguments)
-    expect outcome.exit_code == 2 and outcome.stdout == ""
+    output = terminal_output(arguments, columns, rows)
+    expect picture_width(output) == width
+    expect output.lines().size == (2 * width).ceil_div(5) + word_lines
   })
-}
-
-// Returns the width of the pictures, and how many each row has. It goes by the colored cells in
-// the line above each line of labels.
-fn hanging(output: Str) -> (Int, List<Int>) {
-  lines = output.lines()
-  var counts = List<Int>()
-  for at, line in lines {
-    if line.contains("▀") and not lines[at + 1].contains("▀") { counts.push(line.count("  ") + 1) }
-  }
-
-  (picture_width(output) / counts[0], counts)
 }
 
 test "several pictures fit the terminal together, and the rest wrap" with scenarios {
@@ -319,18 +221,29 @@ test "several pictures fit the terminal together, and the rest wrap" with scenar
   })
 }
 
-test "a pipe, or a terminal of no size, counts as 80 columns" with scenarios {
-  (arguments, width, counts) = each(
-    ("10 10", 39, "[2]"),
-    ("10 10 10", 25, "[3]"),
-    ("10 ".repeat(8), 20, "[3, 3, 2]"),
-    ("10 10 --width 40", 40, "[1, 1]"),
-    ("10 10 --width 81", 81, "[1, 1]"),
-  )
+// A sitting is slow, so this gets few inputs. Its sizes come from a seed, which spreads them
+// evenly, and its fees give both kinds of caption in few trial paintings. Each input is also tried
+// in a short terminal.
+test "the picture is the largest that leaves everything on the screen, but is still a cat" (
+  seed: u32,
+  cat: Cat,
+  color: Coloring,
+) with scenarios {
+  set_time_limit(120s)
+  var rng = random.new(seed)
+  (columns, rows) = (1 + rng.below(200), 1 + rng.below(each(80, 20)))
+  fee = ["9.97", "10", "90000000000000000"][rng.below(3)]
+  arguments = "{fee} --cat {cat.name} --color {color.name}{each("", " --itemize")}"
   with_tool(() => {
-    piped = run_command("{arguments} --color full").stdout
-    expect hanging(piped).0 == width and "{hanging(piped).1}" == counts
-    expect terminal_output("{arguments} --color full", 0, 0).lines() == piped.lines()
+    output = terminal_output(arguments, columns, rows)
+    width = picture_width(output)
+    narrowest = min(columns, 20)
+    expect narrowest <= width <= columns
+    expect width == narrowest or rows_lost(output, columns, rows) == 0
+    if width < min(columns, 160) {
+      wider = terminal_output("{arguments} --width {width + 1}", columns, rows)
+      expect rows_lost(wider, columns, rows) > 0
+    }
   })
 }
 
@@ -356,6 +269,47 @@ test "an order's pictures are the largest that stay on the screen, but are still
   })
 }
 
+// ---- Layout in a pipe, or on a terminal that doesn't report its size ----
+
+test "a pipe gets plain text, 80 characters wide" with scenarios {
+  with_tool(() => {
+    outcome = run_command("10")
+    lines = outcome.stdout.lines()
+    expect lines.size == 34 and lines[..32].all(line => line.size == 80)
+  })
+}
+
+test "a pipe, or a terminal of no size, counts as 80 columns" with scenarios {
+  (arguments, width, counts) = each(
+    ("10 10", 39, "[2]"),
+    ("10 10 10", 25, "[3]"),
+    ("10 ".repeat(8), 20, "[3, 3, 2]"),
+    ("10 10 --width 40", 40, "[1, 1]"),
+    ("10 10 --width 81", 81, "[1, 1]"),
+  )
+  with_tool(() => {
+    piped = run_command("{arguments} --color full").stdout
+    expect hanging(piped).0 == width and "{hanging(piped).1}" == counts
+    expect terminal_output("{arguments} --color full", 0, 0).lines() == piped.lines()
+  })
+}
+
+test "a terminal of no size is like a pipe, and a tiny one gets a tiny cat" with scenarios {
+  (columns, rows, width) = each((0, 0, 80), (0, 24, 80), (2, 4, 2))
+  with_tool(() => {
+    expect terminal_output("10", columns, rows).lines()[0].size == width
+  })
+}
+
+test "with no rows, and 80 columns or more or none, it gets just what a pipe does" with scenarios {
+  set_time_limit(120s)
+  columns = each(80, 200, 0)
+  with_tool(() => {
+    piped = run_command("1 2 3 --color off").stdout
+    expect terminal_output("1 2 3 --color off", columns, 0).lines() == piped.lines()
+  })
+}
+
 test "a terminal that reports no rows is like a pipe, but no wider than its columns"
     with scenarios {
   set_time_limit(120s)
@@ -372,14 +326,27 @@ test "a terminal that reports no rows is like a pipe, but no wider than its colu
   })
 }
 
-test "with no rows, and 80 columns or more or none, it gets just what a pipe does" with scenarios {
-  set_time_limit(120s)
-  columns = each(80, 200, 0)
+// ---- Declined fees ----
+
+test "a fee below the cheapest sketch is declined" with scenarios {
   with_tool(() => {
-    piped = run_command("1 2 3 --color off").stdout
-    expect terminal_output("1 2 3 --color off", columns, 0).lines() == piped.lines()
+    expect run_command("0.01") == CommandResult {
+      exit_code: 1,
+      stderr: "catpainter: $0.01 is declined, as the cheapest sketch costs $0.06\n",
+    }
   })
 }
+
+test "an order with a fee that's too low paints nothing, and names the first" with scenarios {
+  with_tool(() => {
+    expect run_command("1.00 0.05 0.01 --within 10 --cat marmalade --color off") == CommandResult {
+      exit_code: 1,
+      stderr: "catpainter: $0.05 is declined, as the cheapest sketch costs $0.06\n",
+    }
+  })
+}
+
+// ---- Bad command lines ----
 
 const fee_places = "catpainter: FEE has to be a number with at most 2 decimal places (see --help)\n"
 const fee_negative = "catpainter: FEE: can't be negative (see --help)\n"
@@ -411,7 +378,7 @@ test "a fee is refused for the true reason, however many digits it has" with sce
   })
 }
 
-test "so is a limit" with scenarios {
+test "a limit is refused for the true reason, however many digits it has" with scenarios {
   nines = "9".repeat(5000)
   (limit, stderr) = each(
     ("101", limit_range),
@@ -425,22 +392,6 @@ test "so is a limit" with scenarios {
   )
   with_tool(() => {
     expect run_command("--within {limit}") == CommandResult { exit_code: 2, stderr }
-  })
-}
-
-test "the largest fee is accepted" with scenarios {
-  with_tool(() => {
-    expect run_command("92233720368547758.07 --cat pewter --width 8 --color off") == CommandResult {
-      stdout: """
-        ::=--=::
-        :-++++-:
-        :-*##+-:
-        .-+##=:.
-        Pewter, a silver tabby, for $92233720368547758.07 (full price $9.98)
-        Paid in full: all 997,123 instructions.
-
-        """,
-    }
   })
 }
 
@@ -474,14 +425,30 @@ test "any number is refused just if it breaks a rule, and the reason is true of 
   })
 }
 
-test "a fee or a limit keeps its value, however it's written" (seed: u32) {
-  var rng = random.new(seed)
-  amount = numerals.thousandths(edit rng)
-  text = numerals.spelling(amount, edit rng)
-  if 0 <= amount <= 92_233_720_368_547_758_070 and amount % 10 == 0 {
-    expect fees.parse(text).units == amount / 10
-  }
+test "a bad command line paints nothing" with scenarios {
+  arguments = each("", "-1", "0.001", "free", "1e30", "0 --cat dog", "0 --width 0", "0 --width 161")
+  with_tool(() => {
+    outcome = run_command(arguments)
+    expect outcome.exit_code == 2 and outcome.stdout == ""
+  })
+}
 
-  tenths = rng.below(1001)
-  expect limits.parse(numerals.spelling(100 * tenths, edit rng)).units == tenths
+test "a bad limit paints nothing" with scenarios {
+  limit = each("", "4.95", "5%", "-0.1", "100.1", "some", "1e30")
+  with_tool(() => {
+    outcome = run_command("--within {limit}")
+    expect outcome.exit_code == 2 and outcome.stdout == ""
+  })
+}
+
+test "more than eight items is a bad command line, even if one would be declined" with scenarios {
+  arguments = each(
+    "1.00 2.00 3.00 4.00 5.00 6.00 7.00 8.00 --within 10 --cat marmalade --color off",
+    "0 ".repeat(9),
+    "--within 100 ".repeat(9),
+  )
+  with_tool(() => {
+    outcome = run_command(arguments)
+    expect outcome.exit_code == 2 and outcome.stdout == ""
+  })
 }

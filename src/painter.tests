@@ -21,7 +21,7 @@ test "any program is painted as the plain machine paints it" (seed: u32, is_odd:
   }
 }
 
-test "so is each cat, without the plain machine's help" {
+test "each cat is painted as the plain machine paints it, without its help" {
   set_time_limit(120s)
   program = portrait.program_for(each(Cat.all))
   split = stages.split(program) else panic("a cat can't be split")
@@ -30,7 +30,7 @@ test "so is each cat, without the plain machine's help" {
   expect painter.paint(split, plan) == machine.run(program, plan, 1_000_000)
 }
 
-test "so are strokes and paint that are absurd" {
+test "absurd strokes and paint are painted as the plain machine paints them" {
   absurd = each(0.0, -1.0, 1.0e-25, 600.0, 1.0e20, F64.infinity(), F64.nan())
   var numbers = [10.0, 3.0, 0.5, 9.25, 9.5, 4.0, 1.0]
   numbers[each(0..numbers.size)] = absurd

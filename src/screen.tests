@@ -52,7 +52,7 @@ test "any width is shown as the plain version shows it" (
   expect rendered(picture, columns, support) == plain_screen.render(picture, columns, support)
 }
 
-test "so are the widest pictures, and the longest lines" {
+test "the widest pictures, and the longest lines, are shown as the plain version shows them" {
   picture = each(speckled(1), Picture { planes: List.filled(3 * width * height, 255) })
   columns = each(159, 160)
   support = each(ColorSupport.true_color, :ansi256, :plain)

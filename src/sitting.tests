@@ -146,7 +146,7 @@ test "the search matches a plain greedy model" (rows: Rows, shortfall: u8) {
   expect_model(program_of(rows), shortfall)
 }
 
-test "it does so too when the loops paint over each other" (
+test "the search matches the model when the loops paint over each other" (
   seed: u32,
   is_odd: Bool,
   shortfall: u8,

@@ -188,13 +188,14 @@ test "the picture leaves room for a limit's line" with scenarios {
   })
 }
 
-test "a short terminal still gets a cat, and all of the words" with scenarios {
+test "a small terminal still gets a cat, and all of the words" with scenarios {
   set_time_limit(120s)
   (columns, rows, arguments, width) = each(
     (120, 12, "0.50 --itemize", 20),
     (120, 15, "0.50 --itemize", 20),
     (80, 21, "0.50 --itemize", 22),
     (15, 8, "0.50", 15),
+    (2, 4, "10", 2),
     (120, 12, "0.50 --itemize --width 5", 5),
   )
   word_lines = if arguments.contains("--itemize") { 11 } else { 2 }
@@ -221,10 +222,26 @@ test "several pictures fit the terminal together, and the rest wrap" with scenar
   })
 }
 
+// Expects `count` pictures to be as wide as they can be while everything stays on the screen, and
+// each row to hold as many as fit. They may only scroll if they're at their narrowest.
+fn expect_largest_fit(arguments: Str, count: Int, columns: Int, rows: Int) {
+  output = terminal_output(arguments, columns, rows)
+  (width, counts) = hanging(output)
+  narrowest = min(columns, 20)
+  expect width >= narrowest and counts.sum() == count
+  expect counts.all(hung => hung * (width + 2) - 2 <= columns)
+  expect counts[..counts.size - 1].all(hung => hung * (width + 2) + width > columns)
+  expect width == narrowest or rows_lost(output, columns, rows) == 0
+  if width < min(columns, 160) {
+    wider = terminal_output("{arguments} --width {width + 1}", columns, rows)
+    expect rows_lost(wider, columns, rows) > 0
+  }
+}
+
 // A sitting is slow, so this gets few inputs. Its sizes come from a seed, which spreads them
 // evenly, and its fees give both kinds of caption in few trial paintings. Each input is also tried
 // in a short terminal.
-test "the picture is the largest that leaves everything on the screen, but is still a cat" (
+test "a lone picture is the largest that stays on the screen, but is still a cat" (
   seed: u32,
   cat: Cat,
   color: Coloring,
@@ -234,17 +251,7 @@ test "the picture is the largest that leaves everything on the screen, but is st
   (columns, rows) = (1 + rng.below(200), 1 + rng.below(each(80, 20)))
   fee = ["9.97", "10", "90000000000000000"][rng.below(3)]
   arguments = "{fee} --cat {cat.name} --color {color.name}{each("", " --itemize")}"
-  with_tool(() => {
-    output = terminal_output(arguments, columns, rows)
-    width = picture_width(output)
-    narrowest = min(columns, 20)
-    expect narrowest <= width <= columns
-    expect width == narrowest or rows_lost(output, columns, rows) == 0
-    if width < min(columns, 160) {
-      wider = terminal_output("{arguments} --width {width + 1}", columns, rows)
-      expect rows_lost(wider, columns, rows) > 0
-    }
-  })
+  with_tool(() => expect_largest_fit(arguments, 1, columns, rows))
 }
 
 test "an order's pictures are the largest that stay on the screen, but are still cats" (seed: u32)
@@ -254,19 +261,7 @@ test "an order's pictures are the largest that stay on the screen, but are still
   (columns, rows, count) = (1 + rng.below(300), 1 + rng.below(120), 2 + rng.below(7))
   offers = List.filled_by(count, _ => ["10", "90000000000000000"][rng.below(2)])
   arguments = "{offers.join(" ")} --color basic{each("", " --itemize")}"
-  with_tool(() => {
-    output = terminal_output(arguments, columns, rows)
-    (width, counts) = hanging(output)
-    narrowest = min(columns, 20)
-    expect width >= narrowest and counts.sum() == count
-    expect counts.all(hung => hung * (width + 2) - 2 <= columns)
-    expect counts[..counts.size - 1].all(hung => hung * (width + 2) + width > columns)
-    expect width == narrowest or rows_lost(output, columns, rows) == 0
-    if width < min(columns, 160) {
-      wider = terminal_output("{arguments} --width {width + 1}", columns, rows)
-      expect rows_lost(wider, columns, rows) > 0
-    }
-  })
+  with_tool(() => expect_largest_fit(arguments, count, columns, rows))
 }
 
 // ---- Layout in a pipe, or on a terminal that doesn't report its size ----
@@ -279,7 +274,7 @@ test "a pipe gets plain text, 80 characters wide" with scenarios {
   })
 }
 
-test "a pipe, or a terminal of no size, counts as 80 columns" with scenarios {
+test "an order in a pipe is hung in 80 columns" with scenarios {
   (arguments, width, counts) = each(
     ("10 10", 39, "[2]"),
     ("10 10 10", 25, "[3]"),
@@ -288,25 +283,28 @@ test "a pipe, or a terminal of no size, counts as 80 columns" with scenarios {
     ("10 10 --width 81", 81, "[1, 1]"),
   )
   with_tool(() => {
-    piped = run_command("{arguments} --color full").stdout
-    expect hanging(piped).0 == width and "{hanging(piped).1}" == counts
-    expect terminal_output("{arguments} --color full", 0, 0).lines() == piped.lines()
+    hung = hanging(run_command("{arguments} --color full").stdout)
+    expect hung.0 == width and "{hung.1}" == counts
   })
 }
 
-test "a terminal of no size is like a pipe, and a tiny one gets a tiny cat" with scenarios {
-  (columns, rows, width) = each((0, 0, 80), (0, 24, 80), (2, 4, 2))
-  with_tool(() => {
-    expect terminal_output("10", columns, rows).lines()[0].size == width
-  })
-}
-
-test "with no rows, and 80 columns or more or none, it gets just what a pipe does" with scenarios {
+test "a terminal with no columns, or with 80 or more and no rows, gets just what a pipe does"
+    with scenarios {
   set_time_limit(120s)
-  columns = each(80, 200, 0)
+  arguments = each(
+    "10",
+    "1 2 3 --color off",
+    "10 10 --color full",
+    "10 10 10 --color full",
+    "10 ".repeat(8) + "--color full",
+    "10 10 --width 40 --color full",
+    "10 10 --width 81 --color full",
+  )
   with_tool(() => {
-    piped = run_command("1 2 3 --color off").stdout
-    expect terminal_output("1 2 3 --color off", columns, 0).lines() == piped.lines()
+    piped = run_command(arguments).stdout
+    for (columns, rows) in [(0, 0), (0, 24), (80, 0), (200, 0)] {
+      expect terminal_output(arguments, columns, rows).lines() == piped.lines()
+    }
   })
 }
 
@@ -363,12 +361,14 @@ test "a fee is refused for the true reason, however many digits it has" with sce
   nines = "9".repeat(5000)
   (arguments, stderr) = each(
     ("92233720368547758.08", fee_too_large),
+    ("1e30", fee_too_large),
     ("1.00 1e30", fee_too_large),
     (nines, fee_too_large),
     ("1e{nines}", fee_too_large),
     ("-1", fee_negative),
     ("-99999999999999999999", fee_negative),
     ("-1e{nines}", fee_negative),
+    ("0.001", fee_places),
     ("1.005", fee_places),
     ("1e-{nines}", fee_places),
     ("free", fee_places),
@@ -381,7 +381,10 @@ test "a fee is refused for the true reason, however many digits it has" with sce
 test "a limit is refused for the true reason, however many digits it has" with scenarios {
   nines = "9".repeat(5000)
   (limit, stderr) = each(
+    ("-0.1", limit_range),
+    ("100.1", limit_range),
     ("101", limit_range),
+    ("1e30", limit_range),
     ("99999999999999999999999", limit_range),
     ("-{nines}", limit_range),
     ("1e{nines}", limit_range),
@@ -389,6 +392,7 @@ test "a limit is refused for the true reason, however many digits it has" with s
     ("0.05", limit_places),
     ("1e-{nines}", limit_places),
     ("5%", limit_places),
+    ("some", limit_places),
   )
   with_tool(() => {
     expect run_command("--within {limit}") == CommandResult { exit_code: 2, stderr }
@@ -425,30 +429,30 @@ test "any number is refused just if it breaks a rule, and the reason is true of 
   })
 }
 
-test "a bad command line paints nothing" with scenarios {
-  arguments = each("", "-1", "0.001", "free", "1e30", "0 --cat dog", "0 --width 0", "0 --width 161")
+test "a bad option is refused, and named" with scenarios {
+  (arguments, reason) = each(
+    ("0 --cat dog", "--cat has to be one of marmalade, pewter, domino, mocha"),
+    ("0 --width 0", "--width must be 1 to 160"),
+    ("0 --width 161", "--width must be 1 to 160"),
+    ("--within", "--within needs a value after it: LIMIT"),
+  )
   with_tool(() => {
-    outcome = run_command(arguments)
-    expect outcome.exit_code == 2 and outcome.stdout == ""
+    expect run_command(arguments)
+      == CommandResult { exit_code: 2, stderr: "catpainter: {reason} (see --help)\n" }
   })
 }
 
-test "a bad limit paints nothing" with scenarios {
-  limit = each("", "4.95", "5%", "-0.1", "100.1", "some", "1e30")
-  with_tool(() => {
-    outcome = run_command("--within {limit}")
-    expect outcome.exit_code == 2 and outcome.stdout == ""
-  })
-}
-
-test "more than eight items is a bad command line, even if one would be declined" with scenarios {
+test "no items, or more than eight, is refused even if one would be declined" with scenarios {
   arguments = each(
+    "",
     "1.00 2.00 3.00 4.00 5.00 6.00 7.00 8.00 --within 10 --cat marmalade --color off",
     "0 ".repeat(9),
     "--within 100 ".repeat(9),
   )
   with_tool(() => {
-    outcome = run_command(arguments)
-    expect outcome.exit_code == 2 and outcome.stdout == ""
+    expect run_command(arguments) == CommandResult {
+      exit_code: 2,
+      stderr: "catpainter: an order has 1 to 8 items, each a FEE or a --within LIMIT (see --help)\n",
+    }
   })
 }

@@ -17,8 +17,10 @@ pub fn picture_width(output: Str) -> Int {
 }
 
 // Returns the width of the pictures, and how many each row has. It goes by the colored cells in
-// the line above each line of labels.
+// the last line of each row. Shades don't show where a picture ends, so those count as one.
 pub fn hanging(output: Str) -> (Int, List<Int>) {
+  if not output.contains("▀") { return (picture_width(output), [1]) }
+
   lines = output.lines()
   var counts = List<Int>()
   for at, line in lines {

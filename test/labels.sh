@@ -1,8 +1,7 @@
 #!/bin/sh
 # Checks the labels under real paintings, through the built program, $PROGRAM.
 set -eu
-
-prints() { "$PROGRAM" "$@" > out; diff - out; }
+. "$(dirname "$0")/helpers.sh"
 
 # Each label starts at its picture's left edge.
 prints 10.00 1.62 0.06 --cat marmalade --color off <<'END'

@@ -1,14 +1,11 @@
 #!/bin/sh
 # Runs the orders whose limits take many sittings to find, through the built program, $PROGRAM.
 set -eu
+. "$(dirname "$0")/helpers.sh"
 
-fail() { echo "$*"; exit 1; }
-
-# Leaves the output in `out`. The time allows for the other scripts, which share the cores, but not
-# for the far slower build that `stet test` makes without --thorough.
-order() { timeout 30 "$PROGRAM" "$@" > out || fail "$*: exit code $?"; }
-
-prints() { order "$@"; diff - out; }
+# This allows for the other scripts, which share the cores, but not for the far slower build that
+# `stet test` makes without --thorough.
+time_limit=30
 
 ends_with() {
   order "$@"

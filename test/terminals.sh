@@ -2,8 +2,7 @@
 # Runs the built program, $PROGRAM, on real terminals. The simulated one in src/main.tests differs
 # from these, since it gives its size even if it has no rows.
 set -eu
-
-fail() { echo "$*"; exit 1; }
+. "$(dirname "$0")/helpers.sh"
 
 if ! script -qec true /dev/null < /dev/null > /dev/null 2>&1; then
   echo "this needs util-linux's script, and a pseudo-terminal" > "$SKIP_FILE"

@@ -41,6 +41,21 @@ test "the largest fee is accepted" with scenarios {
   })
 }
 
+test "in full color, each character has the colors of two pixels" with scenarios {
+  set_time_limit(120s)
+  with_tool(() => {
+    expect run_command("0.50 --width 3 --color full") == CommandResult {
+      stdout: """
+        \u{1b}[38;2;73;97;110;48;2;98;113;108m▀\u{1b}[38;2;79;110;117;48;2;194;134;58m▀\u{1b}[38;2;74;96;108;48;2;90;107;102m▀\u{1b}[0m
+        \u{1b}[38;2;93;110;111;48;2;90;87;82m▀\u{1b}[38;2;208;169;117;48;2;193;166;132m▀\u{1b}[38;2;88;111;114;48;2;76;77;78m▀\u{1b}[0m
+        Marmalade, a ginger tabby, for $0.50 (full price $9.98)
+        49,974 of 997,129 instructions, 8.6% damage, 538 trial paintings.
+
+        """,
+    }
+  })
+}
+
 test "a picture with the slightest damage isn't called undamaged" with scenarios {
   with_tool(() => {
     expect run_command("9.93 --cat mocha --width 20 --color off") == CommandResult {
@@ -156,6 +171,23 @@ test "a label doesn't call slight damage none, whether or not it has room" with 
   with_tool(() => {
     lines = run_command("9.98 9.83 --cat domino --width {width} --color off").stdout.lines()
     expect lines[8] == labels
+  })
+}
+
+test "in 256 colors, the gaps and the labels are left uncolored" with scenarios {
+  set_time_limit(120s)
+  with_tool(() => {
+    expect run_command("10 0.06 --cat domino --width 4 --color basic") == CommandResult {
+      stdout: """
+        \u{1b}[38;5;130;48;5;137m▀\u{1b}[38;5;131;48;5;237m▀\u{1b}[38;5;131;48;5;237m▀\u{1b}[38;5;130;48;5;136m▀\u{1b}[0m  \u{1b}[38;5;137;48;5;137m▀\u{1b}[38;5;95;48;5;238m▀\u{1b}[38;5;95;48;5;238m▀\u{1b}[38;5;137;48;5;137m▀\u{1b}[0m
+        \u{1b}[38;5;137;48;5;94m▀\u{1b}[38;5;242;48;5;243m▀\u{1b}[38;5;241;48;5;242m▀\u{1b}[38;5;137;48;5;94m▀\u{1b}[0m  \u{1b}[38;5;137;48;5;95m▀\u{1b}[38;5;243;48;5;244m▀\u{1b}[38;5;243;48;5;244m▀\u{1b}[38;5;173;48;5;172m▀\u{1b}[0m
+        1     2
+        Domino, a tuxedo cat (full price $9.98, 997,128 instructions)
+        1. $10.00: paid in full.
+        2. $0.06: 5,982 instructions, 19.6% damage.
+
+        """,
+    }
   })
 }
 
@@ -344,7 +376,28 @@ test "an order with a fee that's too low paints nothing, and names the first" wi
   })
 }
 
-// ---- Bad command lines ----
+// ---- Help, and bad command lines ----
+
+test "the help gives every option" with scenarios {
+  with_tool(() => {
+    expect run_command("--help") == CommandResult {
+      stdout: """
+        usage: catpainter [options] [FEE...]
+        Paints a cat, doing only the work that you pay for.
+        An order has 1 to 8 items, each a FEE or a --within LIMIT, and all for the same cat.
+        Several are hung side by side, with the fees first and then the limits.
+          FEE             in dollars, such as 0.40. A cent buys 1,000 instructions
+          --within LIMIT  pay the lowest fee for at most this % of damage, such as 2.5 (0 to 100) (can be repeated)
+          --itemize       list how much of each loop was painted
+          --cat NAME      who sits for the portrait (one of marmalade, pewter, domino, mocha) (marmalade by default)
+          --width N       each picture's width in characters, if not the largest that fits (1 to 160)
+          --color NAME    how many colors to use (one of auto, full, basic, off) (auto by default)
+          -h, --help
+
+        """,
+    }
+  })
+}
 
 const fee_places = "catpainter: FEE has to be a number with at most 2 decimal places (see --help)\n"
 const fee_negative = "catpainter: FEE: can't be negative (see --help)\n"
@@ -454,5 +507,13 @@ test "no items, or more than eight, is refused even if one would be declined" wi
       exit_code: 2,
       stderr: "catpainter: an order has 1 to 8 items, each a FEE or a --within LIMIT (see --help)\n",
     }
+  })
+}
+
+test "any other mistake is named before a bad fee, and a bad fee before a bad limit"
+    with scenarios {
+  with_tool(() => {
+    expect run_command("x --cat dog") == run_command("0 --cat dog")
+    expect run_command("--within 4.95 1.005") == CommandResult { exit_code: 2, stderr: fee_places }
   })
 }

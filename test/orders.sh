@@ -84,6 +84,70 @@ Domino, a tuxedo cat (full price $9.98, 997,128 instructions)
 4. $9.98: paid in full, the cheapest within 0.0%.
 END
 
+# A fee or a limit is shown at its value, however it was written.
+prints +.5 1e0002 --within 0.10e2 --cat mocha --width 12 --color off <<'END'
+::---------:  ::-------:::  :----------:
+---*#***+---  :--*#***+--:  --=*#**++---
+--+*=-:=*=--  --+#=::=*+-:  --+#=-:=*+--
+:-=+*==++=--  :-=**==*+=-:  :-=+*==++=--
+.:+####*+=::  .:+##%#*+=..  ::+####*+-::
+1. $0.50      2. $100.00    3. $0.29
+Mocha, a Siamese (full price $9.98, 997,127 instructions)
+1. $0.50: 49,984 instructions, 8.4% damage.
+2. $100.00: paid in full.
+3. $0.29: 28,971 instructions, 9.9% damage, the cheapest within 10.0%.
+END
+
+# An order can have eight items, and its table has a column for each.
+prints 9.98 5 2 1 0.50 0.25 0.10 --within 17.4 --cat pewter --itemize <<'END'
+..::-=-::::::-=-::..  ..::-=-:::::::=-:::.  .:::-=-::::::-=-:::.
+::::=++=----=++=::::  ::::=++=----=++=::::  ::::=++=----=++=-:::
+:::-=+*+*++++++=::::  :::-=+*+*+++=++=::::  :::-=+*+*+++=++=::::
+:::-+++=+##+-===-:::  :::-+++=+##+-===-:::  ::--+++=+##+-===-:::
+::--++**###*+++=--::  ::--++**###*+++=--::  ::--++**###*+++=--::
+.::--+**####*+=---::  .::--=**####*+=---::  .::--++*####*+=---::
+..::-==*****+--:::..  ..::-==*****+--:::..  ..::-==*****+---::..
+...:+++#%%%%*===:...  ...:+++#%%%%*===:...  ...:++=#%%%%*===:...
+1. $9.98, 0% damage   2. $5.00, 2% damage   3. $2.00, 4% damage
+.:::-=-::-:::-=-::::  .:::-=----:::-=-::::  .:::-+-----::-+-::::
+:::-=++=-=--=++=::::  :::-=++=-=--=++=-:::  :::-=+++=---+++-::::
+:::-=+++*+++=+++::::  :::-=+++*+=+=+++::::  -::-=+*+*==+=++=-:::
+::--=++=+##+-===-:::  ::--=++=+##+-===-:::  :---+++=*##+-===-::-
+::--++***#***++=--::  ::--++***##**++=--::  :---++****#*+++=---:
+:::--=+*####+==---::  ::--==+*####+==---::  ::-=-==*####+===---:
+.:::-==*****+---::::  .:::-=-+***+=---::::  ::::-=-+***+=---::::
+...:++=#%%%%*===:...  ...:++=*%#%#*==-....  ...:+++*%%%#*=--...:
+4. $1.00, 6% damage   5. $0.50, 9% damage   6. $0.25, 11% damage
+::::-+------:-+-:::-  -::.-+-:=--::-+-:::=
+::---+++=-+=+*+-:-::  -::-=++++:-=+*+-:::-
++-:-=+*+=--==++=::--  ----=+*+=--==++=:---
+----==*=###*=+==--:-  -::-==*+####=+==----
+--:-++***##***+=---:  .::-*+**####**++=--+
+::-====*####++==---:  ::-====*####++==----
+::::=+=**##+=--:-::+  :::+*+=**##+=-=--:::
+..::**=##*#+==-+:...  ..:-**+####*==*=:::-
+7. $0.10, 15% damage  8. $0.07, 17% damage
+Pewter, a silver tabby (full price $9.98, 997,123 instructions)
+1. $9.98: paid in full.
+2. $5.00: 499,997 instructions, 2.4% damage.
+3. $2.00: 199,985 instructions, 4.3% damage.
+4. $1.00: 99,981 instructions, 6.3% damage.
+5. $0.50: 49,970 instructions, 8.5% damage.
+6. $0.25: 24,999 instructions, 11.0% damage.
+7. $0.10: 9,973 instructions, 15.1% damage.
+8. $0.07: 6,974 instructions, 16.7% damage, the cheapest within 17.4%.
+              1.     2.     3.     4.     5.     6.     7.     8.
+backdrop   4,400  2,200  1,100    550    439    275    110     40 of 4,400
+body fur   5,000  3,422    873    625     78     63     20     20 of 5,000
+ears       1,800  1,800    450    225    225     28     28     28 of 1,800
+face fur  10,500  2,625  1,312    396    164     82     40     40 of 10,500
+stripes    1,600    800    400    200    100     25     12     12 of 1,600
+muzzle       800    400    100    100     50      6      4      4 of 800
+eyes       1,000  1,000    500    250    125    125     15      7 of 1,000
+nose         160    160     80     40     40      5      5      2 of 160
+whiskers     400    400    400    200    100     50     25     23 of 400
+END
+
 # This is the longest order, with eight limits that each need most of the fees to be tried.
 order --within 2 --within 0.1 --within 0 --within 0.2 --within 0.3 --within 0.1 --within 0.4 \
   --within 0 --width 160 --color full --itemize

@@ -14,6 +14,44 @@ for cat in $cats; do
   done
 done
 
+# This is the cheapest sketch, with no options.
+prints 0.06 <<'END'
+:::::::::::::::::--=-:::::::::-----------------::::::::::::-===--------------=+#
+-::::::::::::::::=***=:::::::::---===---------:::::::::::-=***+--------------=*#
+*+=-::::::::::::::+*****+-::::--==++=---------::::::::=+******----:::::::::---=+
+---------:::::::::-********+======++=--------::::::-=********=--::::::::::::::::
+----::::----------=+**********+==+*+------::-----=+*********+=::::::::::::::::::
+------:::::-------=++++**********+=-----------=+*******+*++++=-:::::::::::::::::
+----------::------=+++===+*********+--:::-===*********==+++++=---:::::::::::::::
+--------::-------==+++====+=-=+****+++----++++***+=-=++++++++--:::::::::---==++*
++=-----------------+++++***+----+*--=+=--=+=--*+----++++++++=:::::::::::-----=+*
+------------------==++***###*+---=---======--=+=--=+++++++++=------------------=
+----------------====++***######*+==---++++--=+**++++++++++++=----------------:--
+-------------=======+++***#########*++***+=+****++*+++++*+++=-------------:-----
++=----------========++*+***###########****************++*****+===---------------
+=-----------=========++=+***++=+*###%####****##*+=+++++=++++++=======-----------
+------------========+*******## :*################ :*+++++++++=======------------
+-----------::----=+=--:--=***   **############**   ***=-:::--======------------=
+:::::::::::::::-+**++=++***##-.-**############**-.-##**+===========-----------+#
+......:::::::::=***********###################*######*****++======-----------=*%
+..::::----=====+***##***#**++*#######******##****************+**#*+++========+%%
+::::..:::::::---=++**********#%%####%%++++%%#**###***##******###+-----------+#%#
+:::..:::::::-==++++**++++++*###%@%%%%%%++%%%%%%@#**+++*+*++*****===--------=++=-
+:::.:::::::===+++*+++++=+=**###%%%%%#+***++#%%%%#***++++=++++**+=====-----------
+:::::::::----====+*++++==-=++****#%%%%%%%%%%###+++++====+++++*+------=----------
+::::::::::--=*##*+==--------=+*++*####%%%%%##+++++++===============-------------
+-----------=*%%%%%*+-====---=**+++++*###%%#++===+++===--=====-------------------
+----------=+###%%%%#****+=-=+********######**=-=======--=++=--------------------
+-::::...::------==*******+=+*********######***=======+--+*+-----------:::::::::-
+...........:-----+*******+++******#**#######**+=====++==**=---------::::::::::::
+...........:----=*******++++****############*#*+++++++=+#*=-------::::::::::::::
+..........:-----+*******+++=*#######%%#####%##*=+++++=++#*+==--:::::::::::::::::
+........::-----=********+++=*########%%###%%%#+==+++=+++*%#*+=-:::::::::::::::-+
+.....:=+*++++***********++-=*########%%%%%%%%*======++++*%%%#*+=--:::::---=+*#%%
+Marmalade, a ginger tabby, for $0.06 (full price $9.98)
+5,986 of 997,129 instructions, 17.7% damage, 879 trial paintings.
+END
+
 # Adds a whole sitting to a file, with every pixel of its picture.
 add_to() { order "$3" --cat "$2" --width 160 --color full --itemize; cat out >> "$1"; }
 

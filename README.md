@@ -84,7 +84,7 @@ These rules are about the painting, fee, width and words that are worked out. Re
 - A limit's painting is within it, and no lower fee gives one that is. The comparison of a damage with a limit is proved right for limits of 0 and 100, and only tested for those in between.
 - An order is declined exactly when one of its fees is below the cheapest sketch, and it's declined for the first such fee.
 
-**The width,** unless you give `--width`. These are claims in src/screen.stet. Finding the terminal's size, and counting the lines that the pictures, labels and words take, are only tested.
+**The width,** unless you give `--width`. These are claims in src/layout.stet. Finding the terminal's size, and counting the lines that the pictures, labels and words take, are only tested.
 - No row of pictures is wider than the columns that your terminal reports, whatever it reports for rows, and each picture is at least 20 characters wide if the terminal is.
 - Within those bounds, if it reports rows too, the width is the largest at which everything fits on the screen, up to 160.
 - A pipe gets the largest width that puts all of the pictures in 80 columns, or 20 if that's more. So does a terminal that reports no columns or no rows, but with its own columns if it reports fewer, even if that's under 20.

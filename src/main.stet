@@ -9,11 +9,12 @@ import system
 import terminal
 import ./cats { Cat }
 import ./fees
+import ./layout { Columns, Window }
 import ./limits
 import ./order { Piece }
 import ./portrait
 import ./receipt
-import ./screen { Columns, Window }
+import ./screen
 
 // Paints a cat, doing only the work that you pay for.
 // An order has 1 to 8 items, each a FEE or a --within LIMIT, and all for the same cat.
@@ -48,7 +49,7 @@ fn output_window() -> Window {
 
 // Shows the pictures in rows that fit the columns. A lone picture has no label.
 fn hang(pieces: [Piece], width: Columns, columns: Int, support: ColorSupport) {
-  per_row = screen.per_row(width, columns)
+  per_row = layout.per_row(width, columns)
   for first in 0..pieces.size by per_row {
     row = pieces[first..].first_items(per_row)
     screen.render(row.map(piece => piece.sitting.painting.picture), width, support, Stdout.write)

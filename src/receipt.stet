@@ -1,9 +1,9 @@
 // The words that go under the pictures.
 import ./fees { Fee }
+import ./layout { Columns }
 import ./order { Piece }
 import ./picture { Damage }
 import ./program { Program }
-import ./screen { Columns }
 import ./sitting { Sitting }
 
 // Returns all that follows the last row of pictures.
@@ -42,7 +42,7 @@ pub fn labels(row: [Piece], first: Int, width: Columns) -> Text {
       if at == 0 { line == "" } else { 0 < line.char_count() - (at - 1) * (width + 2) <= width }
     }
 
-    line = line.pad_end(at * (screen.gap.size + width))
+    line = line.pad_end(at * (layout.gap.size + width))
     line.add(label(first + at, piece, width))
   }
 

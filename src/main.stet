@@ -9,7 +9,7 @@ import system
 import terminal
 import ./cats { Cat }
 import ./fees
-import ./layout { Columns, Window }
+import ./layout { Width, Window }
 import ./limits
 import ./order { Piece }
 import ./portrait
@@ -24,7 +24,7 @@ data Options {
   within: List<Text>,  // pay the lowest fee for at most this % of damage, such as 2.5 (0 to 100)
   itemize: Bool,  // list how much of each loop was painted
   cat: Cat = :marmalade,  // who sits for the portrait
-  width: Columns?,  // each picture's width in characters, if not the largest that fits
+  width: Width?,  // each picture's width in characters, if not the largest that fits
   color: Coloring = :auto,  // how many colors to use
 }
   where 1 <= fees.size + within.size <= 8,
@@ -48,7 +48,7 @@ fn output_window() -> Window {
 }
 
 // Shows the pictures in rows that fit the columns. A lone picture has no label.
-fn hang(pieces: [Piece], width: Columns, columns: Int, support: ColorSupport) {
+fn hang(pieces: [Piece], width: Width, columns: Int, support: ColorSupport) {
   per_row = layout.per_row(width, columns)
   for first in 0..pieces.size by per_row {
     row = pieces[first..].first_items(per_row)

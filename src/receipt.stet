@@ -1,6 +1,6 @@
 // The words that go under the pictures.
 import ./fees { Fee }
-import ./layout { Columns }
+import ./layout { Width }
 import ./order { Piece }
 import ./picture { Damage }
 import ./program { Program }
@@ -30,7 +30,7 @@ pub fn words(title: Str, program: Program, pieces: [Piece], is_itemized: Bool) -
 }
 
 // Returns the line under a row of pictures of this width, which are numbered from `first`.
-pub fn labels(row: [Piece], first: Int, width: Columns) -> Text {
+pub fn labels(row: [Piece], first: Int, width: Width) -> Text {
   // It ends under the last picture, so it can only wrap if the pictures do.
   claim if row.size > 0 and first >= 1 and first + row.size - 1 <= 8 {
     0 < result.char_count() - (row.size - 1) * (width + 2) <= width
@@ -50,7 +50,7 @@ pub fn labels(row: [Piece], first: Int, width: Columns) -> Text {
 }
 
 // Says as much about a piece as fits under its picture.
-fn label(number: Int, piece: Piece, width: Columns) -> Text {
+fn label(number: Int, piece: Piece, width: Width) -> Text {
   // An order has at most eight items, so even the narrowest picture has room for the number.
   claim if 1 <= number <= 8 { 1 <= result.size <= width }
 

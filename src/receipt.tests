@@ -66,7 +66,7 @@ test "several pieces get a heading, a line each and one table" {
     """
 }
 
-fn labels_from_third(offers: List<Fee>, width: Columns) -> Text {
+fn labels_from_third(offers: List<Fee>, width: Width) -> Text {
   labels(offers.map(fee => piece_of(fee, none, 2000, 0)), 3, width)
 }
 
@@ -78,7 +78,7 @@ test labels_from_third {
   [1.62, 1.62], 1         => "3  4"
 }
 
-fn second_label(limit: Limit?, damage: Damage, width: Columns) -> Text {
+fn second_label(limit: Limit?, damage: Damage, width: Width) -> Text {
   labels([piece_of(1.62, limit, 499, damage)], 2, width)
 }
 

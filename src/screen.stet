@@ -1,12 +1,16 @@
 // Turns pictures into text for a terminal.
 import colors { ColorSupport }
-import ./layout { Columns, gap, rows_for }
-import ./picture { Picture, Pixel, height, width }
+import ./layout { Width, gap, rows_for }
+import ./picture { Picture, Pixel }
 
-// Shows pictures side by side, each `columns` wide, and passes the text to `write` in pieces. With
+// A picture has this many pixels, whatever its `width` in characters.
+const pixels_wide = picture.width
+const pixels_high = picture.height
+
+// Shows pictures side by side, all of one width, and passes the text to `write` in pieces. With
 // 256 colors or more, each character shows two pixels. With fewer, it shows one shade.
-pub fn render(pictures: [Picture], columns: Columns, support: ColorSupport, write: fn([u8])) {
-  rows = rows_for(columns)
+pub fn render(pictures: [Picture], width: Width, support: ColorSupport, write: fn([u8])) {
+  rows = rows_for(width)
   var piece = [u8(0); piece_size], used: Size = 0
   for row in 0..rows {
     for at, picture in pictures {
@@ -15,13 +19,13 @@ pub fn render(pictures: [Picture], columns: Columns, support: ColorSupport, writ
         used = 0
       }
 
-      upper = shrink(picture, columns, 2 * row, 2 * rows)
-      lower = shrink(picture, columns, 2 * row + 1, 2 * rows)
+      upper = shrink(picture, width, 2 * row, 2 * rows)
+      lower = shrink(picture, width, 2 * row + 1, 2 * rows)
       edit line = piece[used..used + longest_line]
       end = match support {
-        :true_color => write_true_color(edit line, upper, lower, columns)
-        :ansi256 => write_palette(edit line, upper, lower, columns)
-        :ansi16 | :no_color | :plain => write_shades(edit line, upper, lower, columns)
+        :true_color => write_true_color(edit line, upper, lower, width)
+        :ansi256 => write_palette(edit line, upper, lower, width)
+        :ansi16 | :no_color | :plain => write_shades(edit line, upper, lower, width)
       }
 
       used += put(edit line, end, if at < pictures.size - 1 { gap } else { "\n" })
@@ -36,40 +40,40 @@ const piece_size = 16 * 1024
 
 // This is one picture's part of a line, and what follows it.
 const longest_line =
-  width * "\u{1b}[38;2;255;255;255;48;2;255;255;255m▀".size + no_color.size + gap.size
+  pixels_wide * "\u{1b}[38;2;255;255;255;48;2;255;255;255m▀".size + no_color.size + gap.size
 
 const no_color = "\u{1b}[0m"
 
 // Each of these fills the line from its start, and returns its size.
-fn write_true_color(edit line: [u8], upper: Row, lower: Row, columns: Columns) -> Size {
+fn write_true_color(edit line: [u8], upper: Cells, lower: Cells, width: Width) -> Size {
   var at: Size = 0
-  for x in 0..columns {
+  for x in 0..width {
     at = put(edit line, at, "\u{1b}[38;2;")
     for channel in 0..3 { at = put_code(edit line, at, upper[channel][x]) }
     at = put(edit line, at, "48;2;")
     for channel in 0..3 { at = put_code(edit line, at, lower[channel][x]) }
-    at = put(edit line, at - 1, "m▀")
+    at = end_character(edit line, at)
   }
 
   put(edit line, at, no_color)
 }
 
-fn write_palette(edit line: [u8], upper: Row, lower: Row, columns: Columns) -> Size {
+fn write_palette(edit line: [u8], upper: Cells, lower: Cells, width: Width) -> Size {
   var at: Size = 0
-  for x in 0..columns {
+  for x in 0..width {
     at = put(edit line, at, "\u{1b}[38;5;")
     at = put_code(edit line, at, palette_code(pixel_of(upper, x)))
     at = put(edit line, at, "48;5;")
     at = put_code(edit line, at, palette_code(pixel_of(lower, x)))
-    at = put(edit line, at - 1, "m▀")
+    at = end_character(edit line, at)
   }
 
   put(edit line, at, no_color)
 }
 
-fn write_shades(edit line: [u8], upper: Row, lower: Row, columns: Columns) -> Size {
-  for x in 0..columns { line[x] = shade(pixel_of(upper, x), pixel_of(lower, x)) }
-  columns
+fn write_shades(edit line: [u8], upper: Cells, lower: Cells, width: Width) -> Size {
+  for x in 0..width { line[x] = shade(pixel_of(upper, x), pixel_of(lower, x)) }
+  width
 }
 
 inline fn put(edit line: [u8], at: Size, text: [u8]) -> Size {
@@ -93,37 +97,41 @@ inline fn put_code(edit line: [u8], at: Size, number: u8) -> Size {
   at + code.size
 }
 
-// The red, green and blue of each cell in a row.
-type Row = [[u8; width]; 3]
+// Every code is written with a semicolon after it, so the "m" that ends the colors goes over the
+// last one. The half block then shows the upper color above the lower.
+inline fn end_character(edit line: [u8], at: Size) -> Size { put(edit line, at - ";".size, "m▀") }
 
-fn pixel_of(row: Row, x: Size) -> Pixel {
-  Pixel { red: row[0][x], green: row[1][x], blue: row[2][x] }
+// The red, green and blue of each cell in a row.
+type Cells = [[u8; pixels_wide]; 3]
+
+fn pixel_of(cells: Cells, x: Size) -> Pixel {
+  Pixel { red: cells[0][x], green: cells[1][x], blue: cells[2][x] }
 }
 
 // Lays a grid over the picture, and returns the average colors of one row of its cells.
-fn shrink(picture: Picture, columns: Columns, row: Size, rows: Size) -> Row {
-  var cells = [[u8(0); width]; 3]
+fn shrink(picture: Picture, width: Width, row: Size, rows: Size) -> Cells {
+  var cells = [[u8(0); pixels_wide]; 3]
   for channel in 0..3 {
-    if columns == width and rows == height {
+    if width == pixels_wide and rows == pixels_high {
       cells[channel].copy_from(picture.row(channel, row))
       continue
     }
 
-    var sums = [0; width]
-    for y in row * height / rows..((row + 1) * height).ceil_div(rows) {
-      weight = overlap(y, height, row, rows)
+    var sums = [0; pixels_wide]
+    for y in row * pixels_high / rows..((row + 1) * pixels_high).ceil_div(rows) {
+      weight = overlap(y, pixels_high, row, rows)
       for x, level in picture.row(channel, y) { sums[x] += weight * level }
     }
 
     // No cell is narrower than a pixel, so each pixel is in one cell or two.
-    var column: Size = 0, sum = 0
-    for x in 0..width {
-      weight = overlap(x, width, column, columns)
+    var cell: Size = 0, sum = 0
+    for x in 0..pixels_wide {
+      weight = overlap(x, pixels_wide, cell, width)
       sum += weight * sums[x]
-      if (x + 1) * columns >= (column + 1) * width {
-        cells[channel][column] = u8(sum / (width * height))
-        sum = (columns - weight) * sums[x]
-        column += 1
+      if (x + 1) * width >= (cell + 1) * pixels_wide {
+        cells[channel][cell] = u8(sum / (pixels_wide * pixels_high))
+        sum = (width - weight) * sums[x]
+        cell += 1
       }
     }
   }

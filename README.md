@@ -96,7 +96,7 @@ These rules are about the painting, fee, width and words that are worked out. Re
 
 The plain machine never panics, and nor does the fast painter as it paints a plan's stages.
 
-The claims take a picture's definition from `meaning` and `dabs`, and the search's from `greedy`. Those are only for proofs, as are `slicing`, `glaze`, `scene`, `tiling` and src/proofs/. `rounding` has the bound on a stack's error. `stet doc FILE --code` prints a module without its proofs.
+The modules directly in src/ run. Those in src/definitions/ define what the claims mean, so read them before you trust a claim. Those in src/proofs/ are steps in the proofs, which the prover checks. `rounding` has the bound on a stack's error. `stet doc FILE --code` prints a module without its proofs.
 
 ## What's only tested
 - That the rest of a sitting doesn't panic. In particular, it's checked at run time that a cut has its draft, that a draft's tiles have all been scored before they're used, and that a pool has slots left. test/every_fee.sh runs each cat at every fee up to its full price, and the search is compared with a plain model on small generated programs.

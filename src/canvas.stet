@@ -1,6 +1,6 @@
 // The wet canvas, which takes one kind of mark: a soft-edged oval of paint.
-import ./dabs { Dab, blend, byte_at, one_more_coat, oval_of, shade, shows }
 import ./picture { Picture, height, width }
+import ./definitions/dabs { Dab, blend, byte_at, one_more_coat, oval_of, shade, shows }
 
 // The canvas is stored and painted in blocks of this many neighbors, which fill one vector.
 const lanes = 8

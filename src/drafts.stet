@@ -6,17 +6,17 @@
 // halfway between two bytes could be either. A measurement is therefore a range, which always holds
 // the true answer, and is nearly always narrow enough to choose by.
 import parallel
+import ./layers
 import ./marks { WildPaint }
 import ./painter { Easel, Painter }
-import ./layers
-import ./meaning { all_dabs, harm_of, is_painting }
 import ./panel { dry_shows }
 import ./picture { Picture }
 import ./program { Change, Plan, Program }
 import ./scores { Harm }
 import ./sheaf { Sheaf, are_panel_harms, most_stages }
 import ./stages { Stage, are_within, dabs_of }
-import ./tiling { panels_add_up }
+import ./definitions/meaning { all_dabs, harm_of, is_painting }
+import ./proofs/tiling { panels_add_up }
 
 const any_harm = Harm { least: -picture.worst_damage, most: picture.worst_damage }
 

@@ -1,9 +1,9 @@
 // Layers of paint, which are kept in tiles of 8 by 2 pixels, so that a channel fills one vector.
 import masks
 import ./canvas { linen }
-import ./dabs { Dab }
-import ./glaze { missed_is_clear, site_of }
 import ./picture { height, width }
+import ./definitions/dabs { Dab }
+import ./proofs/glaze { missed_is_clear, site_of }
 
 pub const tile_width = 8
 pub const tile_pixels = 2 * tile_width

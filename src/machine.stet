@@ -2,11 +2,11 @@
 part proofs/machine
 
 import ./canvas { Brush, Canvas, Color, Stroke, within_unit }
-import ./meaning {
-  Run, State, Turn, between, is_painting, one_more_step, outside, past_loops, turn_of,
-}
 import ./picture { Picture }
 import ./program { Plan, Program, after_loops, repeated_work, work_grows }
+import ./definitions/meaning {
+  Run, State, Turn, between, is_painting, one_more_step, outside, past_loops, turn_of,
+}
 
 pub data Painting { picture: Picture, executed: Size }
 pub data OutOfFuel {}

@@ -4,13 +4,13 @@ part proofs/marks
 
 import cpu/simd512
 import ./canvas { Brush, Color, Stroke, within_unit }
-import ./dabs { Dab, Oval, oval_of }
 import ./layers { PanelId, panels, tile_width }
 import ./machine { hash, sine, to_fraction }
-import ./meaning { State, Turn, first_state, turn_of }
 import ./picture { height, width }
 import ./program { Count, Instruction }
 import ./stages { Stage, has_no_jumps, one_more_iteration, setup_makes_ready }
+import ./definitions/dabs { Dab, Oval, oval_of }
+import ./definitions/meaning { State, Turn, first_state, turn_of }
 
 pub const lanes = 32
 type Lane = Int where 0 <= it < lanes

@@ -1,15 +1,15 @@
 // The fast way to run a program, a stage at a time.
 import parallel
 import ./canvas { Brush }
-import ./dabs { Dab, untracked }
 import ./layers
-import ./meaning { State, all_dabs, is_painting, turn_of }
 import ./machine { OutOfFuel, Painting }
 import ./marks { Interpreter, Marks, WildPaint, dabs_in }
 import ./panel { DryPanel, Panel, dry_shows, with_batch }
 import ./picture { Picture }
 import ./program { Count, Plan, Program }
 import ./stages { Stage, are_within, dabs_of, is_split_of, repeated_in }
+import ./definitions/dabs { Dab }
+import ./definitions/meaning { State, all_dabs, is_painting, turn_of }
 
 // The memory is used again from one painting to the next.
 pub type Painter {
@@ -135,7 +135,7 @@ pub fn Easel.paint(
   edit self,
   stage: Stage,
   kept: Count,
-  under: ProofOnly<List<Dab>> = untracked(),
+  under: ProofOnly<List<Dab>> = panel.untracked(),
 ) -> ignorable Size fails WildPaint {
   proved require stage.loop_id is not none or kept == 1
   claim if succeeds and (old @panel).shows(under) { @panel.shows(under + stage.dabs(kept, kept)) }

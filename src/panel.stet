@@ -4,13 +4,6 @@ part proofs/panel, proofs/peeling
 import masks
 import cpu/simd512
 import ./canvas { Brush, Color, to_byte }
-import ./dabs {
-  Dab, Oval, blend, byte_at, channel_of, one_more_coat, oval_of, shade, shows, untracked,
-}
-import ./glaze {
-  Spot, goes_over, lifted_is_glazed, misses_spot, no_doubt_is_missed, site_of, starts_wet,
-  stays_wet,
-}
 import ./layers {
   Channel, Label, Layer, PanelId, Pool, Region, Row, Tile, channel, columns, each_row, panels, rows,
   tile_pixels, tile_width,
@@ -18,6 +11,13 @@ import ./layers {
 import ./marks { Marks, dabs_in, is_tame_paint }
 import ./picture { Picture, height, width }
 import ./rounding { Wet, blended, clearness_after, doubt_after, is_mild, most_doubt, peeled }
+import ./definitions/dabs {
+  Dab, Oval, blend, byte_at, channel_of, one_more_coat, oval_of, shade, shows,
+}
+import ./proofs/glaze {
+  Spot, goes_over, lifted_is_glazed, misses_spot, no_doubt_is_missed, site_of, starts_wet,
+  stays_wet,
+}
 
 // A pixel has some doubt, as `rounding` counts it, if it has had paint since it was last lifted.
 type WetTile { paint: Tile, doubt: Channel }
@@ -466,3 +466,6 @@ inline fn place_tile(edit planes: [u8], tile: DryTile, column: Size, row: Row) {
     planes[at + width..at + width + tile_width].copy_from(tile[c][tile_width..])
   }
 }
+
+// A default for callers that make no claim about what's painted.
+pub fn untracked() -> ProofOnly<List<Dab>> { proof_only([]) }

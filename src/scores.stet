@@ -1,10 +1,10 @@
 // The range of each tile's damage, in one panel of a trial painting.
 import cpu/simd512
-import ./dabs { Dab }
-import ./glaze { no_distance, site_of, worst_tile }
 import ./layers { Region, Row, columns, rows, tile_pixels }
-import ./scene { Scene, agree_outside, swap_is_local }
 import ./stack { Score }
+import ./definitions/dabs { Dab }
+import ./proofs/glaze { no_distance, site_of, worst_tile }
+import ./proofs/scene { Scene, agree_outside, swap_is_local }
 
 // The damage that a cut adds is from `least` to `most`.
 pub data Harm { least: Int, most: Int } where least <= most

@@ -3,8 +3,6 @@ part proofs/sheaf
 
 import masks
 import cpu/simd512
-import ./dabs { Dab }
-import ./glaze { alike_are_as_far, glazed_is_tame, site_of, stay_alike }
 import ./layers {
   Label, Layer, PanelId, Pool, Region, Row, columns, each_row, rows, tile_is_glazed, tile_pixels,
 }
@@ -12,11 +10,13 @@ import ./marks { WildPaint }
 import ./painter { Easel }
 import ./panel { DryPanel, dry_shows, is_ground }
 import ./program { Change, Count, Plan }
-import ./scene { Scene, is_inside, is_tame_on, same_below, skips_stages, swap_is_local }
 import ./scores { Harm, Scores }
 import ./stack { Score, Stack, Wholes, are_bytes_of, wholes }
 import ./stages { Stage, are_within, dabs_of }
-import ./tiling { in_rows }
+import ./definitions/dabs { Dab }
+import ./proofs/glaze { alike_are_as_far, glazed_is_tame, site_of, stay_alike }
+import ./proofs/scene { Scene, is_inside, is_tame_on, same_below, skips_stages, swap_is_local }
+import ./proofs/tiling { in_rows }
 
 // A stage with a count that's being tried. One with no count is blank.
 type Draft { kept: Count? = none, layer: Layer }

@@ -3,13 +3,15 @@ part proofs/sitting
 
 import ./drafts { Drafts }
 import ./fees { Fee }
-import ./greedy { comes_before, is_greedy, is_preferred, is_tried, one_more_round, plan_after }
 import ./machine { Painting }
-import ./meaning { all_dabs, damage_of, harm_of, is_painting, one_painting }
 import ./painter { Painter }
 import ./picture { Damage, Picture }
 import ./program { Change, Plan, Program, change_saves, fewer_is_cheaper }
 import ./scores { Harm }
+import ./definitions/greedy {
+  comes_before, is_greedy, is_preferred, is_tried, one_more_round, plan_after,
+}
+import ./definitions/meaning { all_dabs, damage_of, harm_of, is_painting, one_painting }
 
 pub data Sitting {
   painting: Painting,

@@ -1,10 +1,10 @@
 // Stacks one tile of several layers, and bounds its damage.
 import masks
-import ./dabs { Dab }
-import ./glaze { Site, Spot, goes_over, worst_tile }
 import ./layers { Channel, Pixel, Tile, channel, tile_pixels }
 import ./picture
 import ./rounding { is_near, margin, margin_is_enough, stacked_doubt, stacking_stays_near }
+import ./definitions/dabs { Dab }
+import ./proofs/glaze { Site, Spot, goes_over, worst_tile }
 
 // A tile of some layers, stacked on the linen.
 pub type Stack {

@@ -4,12 +4,12 @@ part proofs/stages
 
 import bitset { BitSet }
 import ./canvas { Brush }
-import ./dabs { Dab }
-import ./meaning { Run, State, Turn, all_dabs, between, outside, past_loops, turn_of }
 import ./program {
   Change, Count, Instruction, Loop, LoopId, Plan, Program, Register, after_loops, repeated_work,
 }
-import ./slicing {
+import ./definitions/dabs { Dab }
+import ./definitions/meaning { Run, State, Turn, all_dabs, between, outside, past_loops, turn_of }
+import ./proofs/slicing {
   Source, leaves_needs, reads, ready_across, same_strokes, setup_prepares, stays_ready,
 }
 

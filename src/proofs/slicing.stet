@@ -1,9 +1,9 @@
 // Which earlier instructions a stretch of code relies on, and why running just those is enough.
-// This is only for the proofs in `stages`.
-import ./canvas { Brush }
-import ./meaning { State, Turn, between, first_state, one_more_step }
-import ./program { Instruction }
-import ./stages { brush_color, brush_shape, output }
+// This is a step in the proofs of `stages`.
+import ../canvas { Brush }
+import ../program { Instruction }
+import ../stages { brush_color, brush_shape, output }
+import ../definitions/meaning { State, Turn, between, first_state, one_more_step }
 
 pub spec fn reads(instruction: Instruction, place: Int) -> Bool {
   match instruction {

@@ -1,13 +1,10 @@
-// What a list of strokes looks like, a pixel at a time. This is only for claims, and both the plain
-// canvas and the fast painter's panels are proved to match it.
-import ./canvas { Brush, Color, Stroke, linen, to_byte, within_unit }
-import ./picture { Picture, height, squared_gap, width }
+// What a list of strokes looks like, a pixel at a time. This defines what the claims mean, and
+// never runs. Both the plain canvas and the fast painter's panels are proved to match it.
+import ../canvas { Brush, Color, Stroke, linen, to_byte, within_unit }
+import ../picture { Picture, height, squared_gap, width }
 
 // A stroke, and the brush that made it.
 pub data Dab { brush: Brush, stroke: Stroke }
-
-// A default for callers that make no claim about what's painted.
-pub fn untracked() -> ProofOnly<List<Dab>> { proof_only([]) }
 
 // The picture is what the dabs leave on bare linen.
 pub spec fn shows(picture: Picture, dabs: [Dab]) -> Bool {

@@ -1,7 +1,7 @@
-// One panel of a trial painting, as the strokes of each stage. This is only for claims.
-import ./dabs { Dab }
+// One panel of a trial painting, as the strokes of each stage. This is a step in the proofs.
+import ../layers { PanelId, Region, columns, rows, tile_pixels }
+import ../definitions/dabs { Dab }
 import ./glaze { Site, alike_are_as_far, missed_is_alike, site_of, stay_alike }
-import ./layers { PanelId, Region, columns, rows, tile_pixels }
 import ./tiling { in_row, in_rows }
 
 pub spec data Scene { panel: PanelId, original: List<Dab>, stages: List<List<Dab>> }

@@ -1,6 +1,7 @@
-// Which cuts a sitting has to take. This is only for claims, and knows nothing of drafts or ranges.
+// Which cuts a sitting has to take. This defines what the claims mean, and never runs. It knows
+// nothing of drafts or ranges.
+import ../program { Change, Plan, Program }
 import ./meaning { harm_of }
-import ./program { Change, Plan, Program }
 
 // Each change is the gentlest of its round, starting from the full plan.
 pub spec fn is_greedy(program: Program, budget: Int, changes: [Change]) -> Bool {

@@ -1,9 +1,9 @@
-// A picture's damage is the sum of its panels', and a panel's is the sum of its tiles'. This is
-// only for claims.
-import ./dabs { Dab, byte_at, distance }
+// A picture's damage is the sum of its panels', and a panel's is the sum of its tiles'. This is a
+// step in the proofs.
+import ../layers { columns, rows }
+import ../picture { height, squared_gap, width }
+import ../definitions/dabs { Dab, byte_at, distance }
 import ./glaze { Site, Spot, site_of }
-import ./layers { columns, rows }
-import ./picture { height, squared_gap, width }
 
 const plane = width * height
 

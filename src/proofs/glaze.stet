@@ -1,12 +1,12 @@
-// What it means for a tile of a layer to stand for some strokes. This is only for claims.
-import ./canvas { to_byte }
-import ./dabs { Dab, channel_of, one_more_coat, oval_of, shade }
-import ./layers { Tile, clear_tile, tile_pixels }
-import ./picture { height, squared_gap, width }
-import ./rounding {
+// What it means for a tile of a layer to stand for some strokes. This is a step in the proofs.
+import ../canvas { to_byte }
+import ../layers { Tile, clear_tile, tile_pixels }
+import ../picture { height, squared_gap, width }
+import ../rounding {
   Wet, blended, clear_glazes, glazes, ground_is_tracked, is_mild, lifting_is_tracked, most_doubt,
   peeled, stays_mild, stays_valid, stroke_is_tracked,
 }
+import ../definitions/dabs { Dab, channel_of, one_more_coat, oval_of, shade }
 
 // Where a tile is. Its column counts across the whole canvas.
 pub spec data Site { column: Int, row: Int }

@@ -1,10 +1,10 @@
-// Which strokes a program makes, and in what order. This is only for claims, and both the plain
-// machine and the fast painter are proved to match it.
-import ./canvas { Brush, Color, Stroke, within_unit }
+// Which strokes a program makes, and in what order. This defines what the claims mean, and never
+// runs. Both the plain machine and the fast painter are proved to match it.
+import ../canvas { Brush, Color, Stroke, within_unit }
+import ../machine { hash, sine, to_fraction }
+import ../picture { Picture }
+import ../program { Change, Count, Instruction, Plan, Program, Register, after_loops }
 import ./dabs { Dab, distance, one_picture, shows }
-import ./machine { hash, sine, to_fraction }
-import ./picture { Picture }
-import ./program { Change, Count, Instruction, Plan, Program, Register, after_loops }
 
 // The picture is the one that the plan paints.
 pub spec fn is_painting(picture: Picture, program: Program, plan: Plan) -> Bool {

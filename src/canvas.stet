@@ -3,8 +3,8 @@ import ./picture { Picture, height, width }
 import ./definitions/dabs { Dab, blend, byte_at, one_more_coat, oval_of, shade, shows }
 
 // The canvas is stored and painted in blocks of this many neighbors, which fill one vector.
-const lanes = 8
-const blocks_per_row = width / lanes
+const block_width = 8
+const blocks_per_row = width / block_width
 
 // Each channel goes from 0 to 255.
 pub data Color { red: F32, green: F32, blue: F32 }
@@ -17,20 +17,22 @@ pub data Brush { color: Color = linen, radius: F32 = 1.0, opacity: F32 = 1.0 }
 // An oval that's centered on (x, y), and has one of its tips at (x + dx, y + dy).
 pub data Stroke { x: F32, y: F32, dx: F32, dy: F32 }
 
-type Block { red: [F32; lanes], green: [F32; lanes], blue: [F32; lanes] }
+type Block { red: [F32; block_width], green: [F32; block_width], blue: [F32; block_width] }
 
 pub type Canvas { blocks: List<Block>, pub readonly dabs: ProofOnly<List<Dab>> = proof_only([]) }
   where blocks.size == blocks_per_row * height
   claim every at, block in @blocks { block.shows(at % blocks_per_row, at / blocks_per_row, @dabs) }
 
 spec fn Block.pixel(self, k: Int) -> Color {
-  require 0 <= k < lanes
+  require 0 <= k < block_width
 
   Color { red: @red[k], green: @green[k], blue: @blue[k] }
 }
 
 spec fn Block.shows(self, column: Int, row: Int, dabs: [Dab]) -> Bool {
-  every k in 0..lanes { identical(@pixel(k), shade(dabs, column * lanes + k, row)) }
+  every k in 0..block_width {
+    identical(@pixel(k), shade(dabs, column * block_width + k, row))
+  }
 }
 
 proof fn misses_block(block: Block, column: Int, row: Int, dabs: [Dab], dab: Dab) {
@@ -40,7 +42,12 @@ proof fn misses_block(block: Block, column: Int, row: Int, dabs: [Dab], dab: Dab
 }
 
 pub fn Canvas.new() -> Canvas {
-  bare = Block { red: [linen.red; lanes], green: [linen.green; lanes], blue: [linen.blue; lanes] }
+  bare = Block {
+    red: [linen.red; block_width],
+    green: [linen.green; block_width],
+    blue: [linen.blue; block_width],
+  }
+
   Canvas { blocks: List.filled(blocks_per_row * height, bare) }
 }
 
@@ -79,7 +86,7 @@ pub inline fn Canvas.paint(edit self, brush: Brush, stroke: Stroke) {
   top = (y - reach_y + 1.0).to_int_clamped(0, height)
   bottom = (y + reach_y + 1.0).to_int_clamped(0, height)
 
-  for column in left / lanes..(right + lanes - 1) / lanes {
+  for column in left / block_width..(right + block_width - 1) / block_width {
     invariant every at, block in @blocks {
       (i, j) = (at % blocks_per_row, at / blocks_per_row)
       if oval.reaches(i, j) and i >= column {
@@ -89,9 +96,9 @@ pub inline fn Canvas.paint(edit self, brush: Brush, stroke: Stroke) {
       }
     }
 
-    var u_of_x = [F32(0); lanes], v_of_x = [F32(0); lanes]
-    for k in 0..lanes {
-      offset_x = F32(column * lanes + k) - x
+    var u_of_x = [F32(0); block_width], v_of_x = [F32(0); block_width]
+    for k in 0..block_width {
+      offset_x = F32(column * block_width + k) - x
       u_of_x[k] = offset_x * (dx * along)
       v_of_x[k] = offset_x * (dy * across)
     }
@@ -107,8 +114,8 @@ pub inline fn Canvas.paint(edit self, brush: Brush, stroke: Stroke) {
       }
 
       offset_y = F32(row) - y
-      var cover = [F32(0); lanes]
-      for k in 0..lanes {
+      var cover = [F32(0); block_width]
+      for k in 0..block_width {
         u = u_of_x[k] + offset_y * (dy * along)
         v = v_of_x[k] - offset_y * (dx * across)
         cover[k] = within_unit((u * u + v * v).mul_add(-2.0, 2.0)) * brush.opacity
@@ -117,28 +124,28 @@ pub inline fn Canvas.paint(edit self, brush: Brush, stroke: Stroke) {
       edit block = @blocks[row * blocks_per_row + column]
       spec was = block
       prove block.shows(column, row, before), oval.reaches(column, row)
-      prove every k in 0..lanes {
-        identical(cover[k], oval.strength(F32(column * lanes + k), F32(row)) * brush.opacity)
+      prove every k in 0..block_width {
+        identical(cover[k], oval.strength(F32(column * block_width + k), F32(row)) * brush.opacity)
       }
 
-      for k in 0..lanes { block.red[k] += (brush.color.red - block.red[k]) * cover[k] }
-      for k in 0..lanes {
+      for k in 0..block_width { block.red[k] += (brush.color.red - block.red[k]) * cover[k] }
+      for k in 0..block_width {
         block.green[k] += (brush.color.green - block.green[k]) * cover[k]
       }
 
-      for k in 0..lanes {
+      for k in 0..block_width {
         block.blue[k] += (brush.color.blue - block.blue[k]) * cover[k]
       }
 
       // This step makes the next one much quicker to prove.
-      prove every k in 0..lanes {
+      prove every k in 0..block_width {
         identical(block.pixel(k), blend(was.pixel(k), brush.color, cover[k]))
       }
 
-      prove every k in 0..lanes {
-        identical(block.pixel(k), shade(before + [dab], column * lanes + k, row))
+      prove every k in 0..block_width {
+        identical(block.pixel(k), shade(before + [dab], column * block_width + k, row))
       } by {
-        one_more_coat(before, dab, column * lanes + k, row)
+        one_more_coat(before, dab, column * block_width + k, row)
       }
 
       prove block.shows(column, row, before + [dab])
@@ -161,9 +168,14 @@ pub simd fn Canvas.dry(self) -> Picture {
   plane = width * height
   var planes = List<u8>.filled(3 * plane, 0)
   for i, block in @blocks {
-    for k in 0..lanes { planes[i * lanes + k] = to_byte(block.red[k]) }
-    for k in 0..lanes { planes[plane + i * lanes + k] = to_byte(block.green[k]) }
-    for k in 0..lanes { planes[2 * plane + i * lanes + k] = to_byte(block.blue[k]) }
+    for k in 0..block_width { planes[i * block_width + k] = to_byte(block.red[k]) }
+    for k in 0..block_width {
+      planes[plane + i * block_width + k] = to_byte(block.green[k])
+    }
+
+    for k in 0..block_width {
+      planes[2 * plane + i * block_width + k] = to_byte(block.blue[k])
+    }
   }
 
   Picture { planes }

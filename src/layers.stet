@@ -18,11 +18,12 @@ pub type PanelId = Int where 0 <= it < panels
 // Returns the x of the leftmost pixels in one of a panel's columns.
 pub fn left_edge(panel: PanelId, column: Size) -> Int { (column * panels + panel) * tile_width }
 
-pub type Row = Int where 0 <= it < rows
-pub type Pixel = Int where 0 <= it < tile_pixels
+// A tile's place down a column, and a pixel's place in a tile.
+pub type RowIndex = Int where 0 <= it < rows
+pub type PixelIndex = Int where 0 <= it < tile_pixels
 pub type Channel = [F32; tile_pixels]
 
-pub inline fn channel(value: fn(Pixel) -> F32) -> Channel {
+pub inline fn channel(value: fn(PixelIndex) -> F32) -> Channel {
   var values = [F32(0); tile_pixels]
   for k in 0..tile_pixels { values[k] = value(k) }
   values
@@ -42,7 +43,7 @@ pub const bare_color = [
 // A set of tiles, as a bit for each row of each column.
 pub type Region = [u64; columns]
 
-pub inline fn each_row(bits: u64, visit: fn(Row)) {
+pub inline fn each_row(bits: u64, visit: fn(RowIndex)) {
   var left = bits
   while left != 0 {
     visit(masks.first_set_bit(left))
@@ -54,18 +55,18 @@ pub inline fn each_row(bits: u64, visit: fn(Row)) {
 type Slot = u16
 
 // What a layer is of. Its name tells its tiles from those of the pool's other layers.
-pub spec data Label { name: Int, panel: Int, dabs: List<Dab> }
+pub spec data Subject { name: Int, panel: Int, dabs: List<Dab> }
 
 pub type Layer {
   pub readonly painted: Region = [0; columns],
   slots: [[Slot; rows]; columns] = [[0; rows]; columns],
-  pub readonly label: ProofOnly<Label>,
+  pub readonly subject: ProofOnly<Subject>,
 }
 
-pub fn Layer.new(label: ProofOnly<Label>) -> Layer {
-  claim identical(result.label, label), every pool: Pool { pool.holds(result) }
+pub fn Layer.new(subject: ProofOnly<Subject>) -> Layer {
+  claim identical(result.subject, subject), every pool: Pool { pool.holds(result) }
 
-  Layer { label }
+  Layer { subject }
 }
 
 // It has a tile wherever its dabs leave paint.
@@ -73,7 +74,8 @@ pub spec fn Layer.is_whole(self) -> Bool {
   opaque
   every column in 0..columns {
     every row in 0..rows {
-      has_bit(@painted[column], row) or site_of(@label.panel, column, row).is_missed(@label.dabs)
+      has_bit(@painted[column], row)
+        or site_of(@subject.panel, column, row).is_missed(@subject.dabs)
     }
   }
 }
@@ -109,9 +111,9 @@ pub spec fn Pool.holds(self, layer: Layer) -> Bool {
       slot = layer.slots[column][row]
       if has_bit(layer.painted[column], row) {
         0 < slot < @tiles.size
-          and @owners[slot] == Owner { name: layer.label.name, column, row }
-          and site_of(layer.label.panel, column, row)
-            .is_glazed(@tiles[slot], @doubts[slot], layer.label.dabs)
+          and @owners[slot] == Owner { name: layer.subject.name, column, row }
+          and site_of(layer.subject.panel, column, row)
+            .is_glazed(@tiles[slot], @doubts[slot], layer.subject.dabs)
       } else {
         slot == 0
       }
@@ -122,17 +124,17 @@ pub spec fn Pool.holds(self, layer: Layer) -> Bool {
 // It holds all the layers that it did, but for one that was erased.
 pub spec fn Pool.keeps(self, was: Pool, erased: Int?) -> Bool {
   every layer: Layer {
-    if was.holds(layer) and erased != layer.label.name { @holds(layer) }
+    if was.holds(layer) and erased != layer.subject.name { @holds(layer) }
   }
 }
 
-pub proof fn tile_is_glazed(pool: Pool, layer: Layer, column: Size, row: Row) {
+pub proof fn tile_is_glazed(pool: Pool, layer: Layer, column: Size, row: RowIndex) {
   require pool.holds(layer), layer.is_whole(), column < columns
-  claim site_of(layer.label.panel, column, row)
-    .is_glazed(pool.tile(layer, column, row), pool.doubt(layer, column, row), layer.label.dabs)
+  claim site_of(layer.subject.panel, column, row)
+    .is_glazed(pool.tile(layer, column, row), pool.doubt(layer, column, row), layer.subject.dabs)
 
   if not has_bit(layer.painted[column], row) {
-    missed_is_clear(site_of(layer.label.panel, column, row), layer.label.dabs)
+    missed_is_clear(site_of(layer.subject.panel, column, row), layer.subject.dabs)
   }
 }
 
@@ -151,13 +153,14 @@ pub inline fn Pool.add(
   edit self,
   edit layer: Layer,
   column: Size,
-  row: Row,
+  row: RowIndex,
   tile: Tile,
   doubt: F32,
 ) {
   proved require column < columns, @holds(layer)
-  proved require site_of(layer.label.panel, column, row).is_glazed(tile, doubt, layer.label.dabs)
-  claim @holds(layer), @keeps(old self, none), identical(layer.label, old layer.label)
+  proved require site_of(layer.subject.panel, column, row)
+    .is_glazed(tile, doubt, layer.subject.dabs)
+  claim @holds(layer), @keeps(old self, none), identical(layer.subject, old layer.subject)
   claim every i in 0..columns {
     every j in 0..rows {
       has_bit(layer.painted[i], j)
@@ -165,7 +168,7 @@ pub inline fn Pool.add(
     }
   }
 
-  spec owner = Owner { name: layer.label.name, column, row }
+  spec owner = Owner { name: layer.subject.name, column, row }
   layer.painted[column] |= u64(1) << row
   if @unused.pop() is some(slot) {
     layer.slots[column][row] = slot
@@ -182,7 +185,9 @@ pub inline fn Pool.add(
 // Makes the layer clear, so that its tiles can be used again.
 pub fn Pool.erase(edit self, edit layer: Layer) {
   proved require @holds(layer)
-  claim @holds(layer), @keeps(old self, layer.label.name), identical(layer.label, old layer.label)
+  claim @holds(layer),
+    @keeps(old self, layer.subject.name),
+    identical(layer.subject, old layer.subject)
 
   // They're freed from last to first, so that the next layer gets them in the same order, which is
   // quicker to read.
@@ -200,29 +205,29 @@ pub fn Pool.erase(edit self, edit layer: Layer) {
     }
   }
 
-  layer = Layer(layer.label)
+  layer = Layer(layer.subject)
 }
 
 spec fn Layer.is_freed_but(self, left: Region, owners: [Owner?], were: [Owner?]) -> Bool {
   owners.size == were.size
     and (every slot, owner in were {
-      if owner is some(other) and other.name != @label.name { owners[slot] == owner }
+      if owner is some(other) and other.name != @subject.name { owners[slot] == owner }
     })
     and every column in 0..columns {
       every row in 0..rows {
         slot = @slots[column][row]
         if has_bit(left[column], row) {
-          0 < slot < owners.size and owners[slot] == Owner { name: @label.name, column, row }
+          0 < slot < owners.size and owners[slot] == Owner { name: @subject.name, column, row }
         }
       }
     }
 }
 
-pub inline fn Pool.tile(self, layer: Layer, column: Size, row: Row) -> edit Tile {
+pub inline fn Pool.tile(self, layer: Layer, column: Size, row: RowIndex) -> edit Tile {
   @tiles[layer.slots[column][row]]
 }
 
-pub inline fn Pool.doubt(self, layer: Layer, column: Size, row: Row) -> F32 {
+pub inline fn Pool.doubt(self, layer: Layer, column: Size, row: RowIndex) -> F32 {
   @doubts[layer.slots[column][row]]
 }
 

@@ -14,23 +14,25 @@ import ./definitions/meaning { State, Turn, first_state, turn_of }
 
 pub const lanes = 32
 type Lane = Int where 0 <= it < lanes
-type Row = [F32; lanes]
+
+// A number for each iteration of a batch.
+type PerLane = [F32; lanes]
 
 type ColumnEdge = u32 where it <= layers.columns
 type RowEdge = u32 where it <= height
 
 // What one `stroke` instruction paints in each iteration of a batch.
 pub data Marks {
-  x: Row,
-  y: Row,
+  x: PerLane,
+  y: PerLane,
 
   // These turn an offset from (x, y) into a point (u, v), where the oval is a circle of radius 1.
-  u_per_x: Row,
-  u_per_y: Row,
-  v_per_x: Row,
-  v_per_y: Row,
-  color: [Row; 3],
-  opacity: Row,
+  u_per_x: PerLane,
+  u_per_y: PerLane,
+  v_per_x: PerLane,
+  v_per_y: PerLane,
+  color: [PerLane; 3],
+  opacity: PerLane,
 
   // The box around the oval, as a range of the panel's columns, and a range of rows of pixels.
   first_column: [ColumnEdge; lanes],
@@ -49,10 +51,10 @@ const brightest: F32 = 384.0
 pub data WildPaint {}
 
 pub type Interpreter {
-  registers: [Row; 256] = [[0.0; lanes]; 256],
-  color: [Row; 3] = [[0.0; lanes]; 3],
-  radius: Row = [0.0; lanes],
-  opacity: Row = [0.0; lanes],
+  registers: [PerLane; 256] = [[0.0; lanes]; 256],
+  color: [PerLane; 3] = [[0.0; lanes]; 3],
+  radius: PerLane = [0.0; lanes],
+  opacity: PerLane = [0.0; lanes],
   pub readonly marks: List<Marks> = [],
 }
 
@@ -194,19 +196,19 @@ inline fn Interpreter.step(
   match instruction {
     :constant(to, value) => r[to] = [value; lanes]
     :begin(to, _) => r[to] = [stretch; lanes]
-    :scatter(to, step) => r[to] = row(k => to_fraction(countdown[k] *% step +% 0x8000_0000))
-    :noise(to, salt) => r[to] = row(k => 2.0 * to_fraction(hash(countdown[k], salt)) - 1.0)
-    :add(to, a, b) => r[to] = row(k => r[a][k] + r[b][k])
-    :subtract(to, a, b) => r[to] = row(k => r[a][k] - r[b][k])
-    :multiply(to, a, b) => r[to] = row(k => r[a][k] * r[b][k])
-    :multiply_add(to, a, b, c) => r[to] = row(k => r[a][k] * r[b][k] + r[c][k])
-    :ramp(to, a, b, c) => r[to] = row(k => within_unit(r[a][k] * r[b][k] + r[c][k]))
-    :mix(to, a, b, c) => r[to] = row(k => r[a][k] + (r[b][k] - r[a][k]) * r[c][k])
-    :minimum(to, a, b) => r[to] = row(k => if r[a][k] < r[b][k] { r[a][k] } else { r[b][k] })
-    :absolute(to, a) => r[to] = row(k => r[a][k].abs())
-    :square_root(to, a) => r[to] = row(k => r[a][k].sqrt())
-    :floor(to, a) => r[to] = row(k => r[a][k].floor())
-    :sine(to, a) => r[to] = row(k => sine(r[a][k]))
+    :scatter(to, step) => r[to] = per_lane(k => to_fraction(countdown[k] *% step +% 0x8000_0000))
+    :noise(to, salt) => r[to] = per_lane(k => 2.0 * to_fraction(hash(countdown[k], salt)) - 1.0)
+    :add(to, a, b) => r[to] = per_lane(k => r[a][k] + r[b][k])
+    :subtract(to, a, b) => r[to] = per_lane(k => r[a][k] - r[b][k])
+    :multiply(to, a, b) => r[to] = per_lane(k => r[a][k] * r[b][k])
+    :multiply_add(to, a, b, c) => r[to] = per_lane(k => r[a][k] * r[b][k] + r[c][k])
+    :ramp(to, a, b, c) => r[to] = per_lane(k => within_unit(r[a][k] * r[b][k] + r[c][k]))
+    :mix(to, a, b, c) => r[to] = per_lane(k => r[a][k] + (r[b][k] - r[a][k]) * r[c][k])
+    :minimum(to, a, b) => r[to] = per_lane(k => if r[a][k] < r[b][k] { r[a][k] } else { r[b][k] })
+    :absolute(to, a) => r[to] = per_lane(k => r[a][k].abs())
+    :square_root(to, a) => r[to] = per_lane(k => r[a][k].sqrt())
+    :floor(to, a) => r[to] = per_lane(k => r[a][k].floor())
+    :sine(to, a) => r[to] = per_lane(k => sine(r[a][k]))
     :color(red, green, blue) => @color = [r[red], r[green], r[blue]]
     :brush(radius, opacity) => (@radius, @opacity) = (r[radius], r[opacity])
     :stroke(x, y, dx, dy) => {
@@ -222,13 +224,13 @@ inline fn Interpreter.step(
   }
 }
 
-inline fn row(value: fn(Lane) -> F32) -> Row {
+inline fn per_lane(value: fn(Lane) -> F32) -> PerLane {
   var values = [F32(0); lanes]
   for k in 0..lanes { values[k] = value(k) }
   values
 }
 
-inline fn is_tame(color: [Row; 3], opacity: Row) -> Bool {
+inline fn is_tame(color: [PerLane; 3], opacity: PerLane) -> Bool {
   claim if result {
     every k in 0..lanes { is_tame_paint(color_in(color, k), opacity[k]) }
   }
@@ -250,7 +252,7 @@ inline fn is_tame(color: [Row; 3], opacity: Row) -> Bool {
 }
 
 // Works out each oval and its box. The operations and their order are those of `Canvas.paint`.
-inline fn Marks.shape(edit self, dx: Row, dy: Row, radius: Row, panel: PanelId) {
+inline fn Marks.shape(edit self, dx: PerLane, dy: PerLane, radius: PerLane, panel: PanelId) {
   proved require every k in 0..lanes {
     identical(@dab(k).stroke, Stroke { x: @x[k], y: @y[k], dx: dx[k], dy: dy[k] })
       and identical(@dab(k).brush.radius, radius[k])
@@ -259,17 +261,17 @@ inline fn Marks.shape(edit self, dx: Row, dy: Row, radius: Row, panel: PanelId) 
 
   claim @are_for(panel), identical(@dabs, old @dabs)
 
-  length_squared = row(k => dx[k] * dx[k] + dy[k] * dy[k])
-  along = row(k => 1.0 / length_squared[k])
-  across = row(k => 1.0 / (length_squared[k].sqrt() * radius[k]))
-  @u_per_x = row(k => dx[k] * along[k])
-  @u_per_y = row(k => dy[k] * along[k])
-  @v_per_x = row(k => dy[k] * across[k])
-  @v_per_y = row(k => dx[k] * across[k])
+  length_squared = per_lane(k => dx[k] * dx[k] + dy[k] * dy[k])
+  along = per_lane(k => 1.0 / length_squared[k])
+  across = per_lane(k => 1.0 / (length_squared[k].sqrt() * radius[k]))
+  @u_per_x = per_lane(k => dx[k] * along[k])
+  @u_per_y = per_lane(k => dy[k] * along[k])
+  @v_per_x = per_lane(k => dy[k] * across[k])
+  @v_per_y = per_lane(k => dx[k] * across[k])
 
-  slimness = row(k => radius[k] * radius[k] * along[k])
-  reach_x = row(k => (dx[k] * dx[k] + dy[k] * dy[k] * slimness[k]).sqrt())
-  reach_y = row(k => (dy[k] * dy[k] + dx[k] * dx[k] * slimness[k]).sqrt())
+  slimness = per_lane(k => radius[k] * radius[k] * along[k])
+  reach_x = per_lane(k => (dx[k] * dx[k] + dy[k] * dy[k] * slimness[k]).sqrt())
+  reach_y = per_lane(k => (dy[k] * dy[k] + dx[k] * dx[k] * slimness[k]).sqrt())
   for k in 0..lanes {
     @top[k] = pixel(@y[k] - reach_y[k] + 1.0, height)
     @bottom[k] = pixel(@y[k] + reach_y[k] + 1.0, height)

@@ -5,8 +5,8 @@ import masks
 import cpu/simd512
 import ./canvas { Brush, Color, to_byte }
 import ./layers {
-  Channel, Label, Layer, PanelId, Pool, Region, Row, Tile, channel, columns, each_row, panels, rows,
-  tile_pixels, tile_width,
+  Channel, Layer, PanelId, Pool, Region, RowIndex, Subject, Tile, channel, columns, each_row,
+  panels, rows, tile_pixels, tile_width,
 }
 import ./marks { Marks, dabs_in, is_tame_paint }
 import ./picture { Picture, height, width }
@@ -228,7 +228,7 @@ inline fn covers(
   u_of_x: Channel,
   v_of_x: Channel,
   column: ProofOnly<Int>,
-  row: Row,
+  row: RowIndex,
   outside: Size,
 ) -> Channel {
   spec oval = oval_of(mark.dab(lane))
@@ -278,15 +278,15 @@ pub fn bare_ground() -> Ground {
 }
 
 // Returns the paint on a panel that was clear, and leaves the panel clear again.
-pub fn Panel.lift(edit self, edit pool: Pool, label: ProofOnly<Label>) -> Layer {
-  proved require @beneath is none, label.panel == @id, @shows(label.dabs)
-  claim identical(result.label, label),
+pub fn Panel.lift(edit self, edit pool: Pool, subject: ProofOnly<Subject>) -> Layer {
+  proved require @beneath is none, subject.panel == @id, @shows(subject.dabs)
+  claim identical(result.subject, subject),
     result.is_whole(),
     pool.holds(result),
     pool.keeps(old pool, none)
 
   var ground = Ground()
-  layer = @peel(edit pool, edit ground, label)
+  layer = @peel(edit pool, edit ground, subject)
   @is_clear = true
   layer
 }
@@ -297,27 +297,27 @@ pub simd fn Panel.peel(
   edit self,
   edit pool: Pool,
   edit ground: Ground,
-  label: ProofOnly<Label>,
+  subject: ProofOnly<Subject>,
 ) -> Layer {
-  proved require is_ground(ground, @id, @beneath), label.panel == @id, @shows(label.dabs)
-  claim identical(result.label, label),
+  proved require is_ground(ground, @id, @beneath), subject.panel == @id, @shows(subject.dabs)
+  claim identical(result.subject, subject),
     result.is_whole(),
     pool.holds(result),
     pool.keeps(old pool, none)
-  claim identical(@beneath, raised(old @beneath, label.dabs))
+  claim identical(@beneath, raised(old @beneath, subject.dabs))
   claim is_ground(ground, @id, @beneath), @shows([])
 
   simd512.enable()
   spec bed = @bed()
-  var layer = Layer(label)
-  proof only_touched_are_left(@tiles, ground, @touched, layer.painted, bed, label.dabs)
-  (@is_clear, @beneath) = (false, proof_only(raised(@beneath, label.dabs)))
+  var layer = Layer(subject)
+  proof only_touched_are_left(@tiles, ground, @touched, layer.painted, bed, subject.dabs)
+  (@is_clear, @beneath) = (false, proof_only(raised(@beneath, subject.dabs)))
   for column in 0..columns {
-    invariant is_peeled_but(@touched, @tiles, ground, layer.painted, bed, label.dabs)
+    invariant is_peeled_but(@touched, @tiles, ground, layer.painted, bed, subject.dabs)
     invariant every done in 0..column { @touched[done] == 0 }
 
     while @touched[column] != 0 {
-      invariant is_peeled_but(@touched, @tiles, ground, layer.painted, bed, label.dabs)
+      invariant is_peeled_but(@touched, @tiles, ground, layer.painted, bed, subject.dabs)
       decreases @touched[column]
 
       row = masks.first_set_bit(@touched[column])
@@ -325,12 +325,12 @@ pub simd fn Panel.peel(
       spec under = color_at(ground, column, row)
       if tile.most_doubt() is some(doubt) {
         paint = tile.peeled(color_at(ground, column, row))
-        proof peels_tile(tile, under, paint, doubt, bed, column, row, label.dabs)
+        proof peels_tile(tile, under, paint, doubt, bed, column, row, subject.dabs)
         pool.add(edit layer, column, row, paint, F32(doubt))
         if not ground.is_empty() { ground[column][row] = tile.paint.color }
         tile = fresh(color_at(ground, column, row))
       } else {
-        proof skips_tile(tile, under, bed, column, row, label.dabs)
+        proof skips_tile(tile, under, bed, column, row, subject.dabs)
       }
 
       @touched[column] = masks.clear_first_set_bit(@touched[column])
@@ -340,7 +340,7 @@ pub simd fn Panel.peel(
   layer
 }
 
-inline fn color_at(ground: Ground, column: Size, row: Row) -> [Channel; 3] {
+inline fn color_at(ground: Ground, column: Size, row: RowIndex) -> [Channel; 3] {
   if column < ground.size { ground[column][row] } else { black }
 }
 
@@ -449,7 +449,7 @@ fn place_panel(edit planes: [u8], dried: DryPanel, id: PanelId, dabs: ProofOnly<
   }
 }
 
-inline fn place_tile(edit planes: [u8], tile: DryTile, column: Size, row: Row) {
+inline fn place_tile(edit planes: [u8], tile: DryTile, column: Size, row: RowIndex) {
   proved require planes.size == 3 * width * height, column < columns * panels
   claim every at in 0..planes.size {
     planes[at]

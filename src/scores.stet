@@ -1,6 +1,6 @@
 // The range of each tile's damage, in one panel of a trial painting.
 import cpu/simd512
-import ./layers { Region, Row, columns, rows, tile_pixels }
+import ./layers { Region, RowIndex, columns, rows, tile_pixels }
 import ./stack { Score }
 import ./definitions/dabs { Dab }
 import ./proofs/glaze { no_distance, site_of, worst_tile }
@@ -54,7 +54,7 @@ pub fn Scores.start_over(edit self, scene: ProofOnly<Scene>) {
   (@scored, @scene) = ([0; columns], scene)
 }
 
-pub inline fn Scores.set(edit self, column: Size, row: Row, score: Score) {
+pub inline fn Scores.set(edit self, column: Size, row: RowIndex, score: Score) {
   proved require column < columns, score.holds(@scene.damage(column, row))
   claim identical(@scene, old @scene)
 

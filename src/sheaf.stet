@@ -4,7 +4,8 @@ part proofs/sheaf
 import masks
 import cpu/simd512
 import ./layers {
-  Label, Layer, PanelId, Pool, Region, Row, columns, each_row, rows, tile_is_glazed, tile_pixels,
+  Layer, PanelId, Pool, Region, RowIndex, Subject, columns, each_row, rows, tile_is_glazed,
+  tile_pixels,
 }
 import ./marks { WildPaint }
 import ./painter { Easel }
@@ -66,12 +67,12 @@ pub fn Sheaf.new(edit easel: Easel, split: [Stage], full: Plan) -> Sheaf fails W
     invariant every done, level in levels { level.is_in(pool, done) }
 
     kept = stage.kept(full)
-    spec label = Label { name: 3 * at, panel: easel.panel.id, dabs: stage.dabs(kept, kept) }
+    spec subject = Subject { name: 3 * at, panel: easel.panel.id, dabs: stage.dabs(kept, kept) }
     easel.paint(stage, kept)
-    layer = easel.panel.peel(edit pool, edit ground, proof_only(label))
+    layer = easel.panel.peel(edit pool, edit ground, proof_only(subject))
     drafts = [
-      Draft { layer: Layer(proof_only(Label { ..label, name: 3 * at + 1 })) },
-      Draft { layer: Layer(proof_only(Label { ..label, name: 3 * at + 2 })) },
+      Draft { layer: Layer(proof_only(Subject { ..subject, name: 3 * at + 1 })) },
+      Draft { layer: Layer(proof_only(Subject { ..subject, name: 3 * at + 2 })) },
     ]
     levels.push(Level { kept, layer, drafts })
   }
@@ -80,11 +81,11 @@ pub fn Sheaf.new(edit easel: Easel, split: [Stage], full: Plan) -> Sheaf fails W
   spec scene = Scene {
     panel: easel.panel.id,
     original: dabs_of(split, full),
-    stages: levels.map(level => level.layer.label.dabs),
+    stages: levels.map(level => level.layer.subject.dabs),
   }
 
   proof scene_has_dabs(scene, split, full, split.size)
-  prove every level in levels { is_tame_on(scene.panel, level.layer.label.dabs) } by {
+  prove every level in levels { is_tame_on(scene.panel, level.layer.subject.dabs) } by {
     layer_is_tame(level.layer, pool, scene.panel)
   }
 
@@ -191,11 +192,16 @@ fn Sheaf.draft(edit self, edit easel: Easel, stage: Stage, at: Size, kept: Count
   easel.paint(stage, kept)
 
   edit blank = @levels[at].drafts[d]
-  spec label = Label { name: blank.layer.label.name, panel: @panel, dabs: stage.dabs(kept, kept) }
-  blank.layer = easel.panel.lift(edit @pool, proof_only(label))
+  spec subject = Subject {
+    name: blank.layer.subject.name,
+    panel: @panel,
+    dabs: stage.dabs(kept, kept),
+  }
+
+  blank.layer = easel.panel.lift(edit @pool, proof_only(subject))
   blank.kept = kept
   proof layer_is_tame(blank.layer, @pool, @panel)
-  @trials[at][d].start_over(proof_only(@scores.scene.swapped(at, label.dabs)))
+  @trials[at][d].start_over(proof_only(@scores.scene.swapped(at, subject.dabs)))
 }
 
 // Makes a draft the level's current layer.
@@ -206,7 +212,7 @@ fn Sheaf.adopt(edit self, at: Size, kept: Count) {
 
   d = @levels[at].find_draft(kept) else panic("the change was weighed")
   changed = @differing(at, d)
-  spec (was, dabs) = (@scores.scene, @levels[at].drafts[d].layer.label.dabs)
+  spec (was, dabs) = (@scores.scene, @levels[at].drafts[d].layer.subject.dabs)
   proof swap_is_local(was, at, dabs, changed)
   @scores.adopt(@trials[at][d], changed)
 
@@ -219,8 +225,8 @@ fn Sheaf.adopt(edit self, at: Size, kept: Count) {
       }
     }
 
-    proof swaps_commute(was, at, dabs, other, level.drafts[0].layer.label.dabs)
-    proof swaps_commute(was, at, dabs, other, level.drafts[1].layer.label.dabs)
+    proof swaps_commute(was, at, dabs, other, level.drafts[0].layer.subject.dabs)
+    proof swaps_commute(was, at, dabs, other, level.drafts[1].layer.subject.dabs)
     if other == at { continue }
     if level.drafts[0].kept is not none { @trials[other][0].forget(changed, at, proof_only(dabs)) }
     if level.drafts[1].kept is not none { @trials[other][1].forget(changed, at, proof_only(dabs)) }
@@ -235,15 +241,15 @@ fn Sheaf.adopt(edit self, at: Size, kept: Count) {
 // Returns the tiles of a draft and of the layer that it would replace.
 fn Sheaf.differing(self, at: Size, d: Size) -> Region {
   proved require at < @levels.size, d < 2, @levels[at].drafts[d].kept is not none
-  claim @scores.scene.can_swap(at, @levels[at].drafts[d].layer.label.dabs, result)
+  claim @scores.scene.can_swap(at, @levels[at].drafts[d].layer.subject.dabs, result)
 
   tiles_of_either(@levels[at].layer, @levels[at].drafts[d].layer)
 }
 
 fn tiles_of_either(a: Layer, b: Layer) -> Region {
   proved require a.is_whole(), b.is_whole()
-  claim is_inside(result, a.label.panel, a.label.dabs),
-    is_inside(result, b.label.panel, b.label.dabs)
+  claim is_inside(result, a.subject.panel, a.subject.dabs),
+    is_inside(result, b.subject.panel, b.subject.dabs)
 
   var either = a.painted
   for column in 0..columns { either[column] |= b.painted[column] }
@@ -329,7 +335,7 @@ simd fn Sheaf.update_scores(edit self, column: Size) {
 inline fn target_at(
   portrait: DryPanel,
   column: Size,
-  row: Row,
+  row: RowIndex,
   scene: ProofOnly<Scene>,
 ) -> [Wholes; 3] {
   proved require column < columns, dry_shows(portrait, scene.panel, scene.original)
@@ -346,7 +352,7 @@ inline fn score_tile(
   pool: Pool,
   backlog: Backlog,
   column: Size,
-  row: Row,
+  row: RowIndex,
   target: [Wholes; 3],
   scene: ProofOnly<Scene>,
 ) {
@@ -376,8 +382,8 @@ inline fn score_tile(
     for d in 0..2 {
       if (backlog.unscored[at][d] >> row) & 1 == 0 { continue }
       draft = levels[at].drafts[d].layer
-      spec trial = scene.swapped(at, draft.label.dabs)
-      proof same_below(scene, at, draft.label.dabs, at)
+      spec trial = scene.swapped(at, draft.subject.dabs)
+      proof same_below(scene, at, draft.subject.dabs, at)
       stack = add_layer(below, pool, draft, column, row, proof_only(trial), at)
       score =
         finish_stack(stack, levels, pool, above, column, row, target, proof_only(trial), at + 1)
@@ -394,23 +400,23 @@ inline fn add_layer(
   pool: Pool,
   layer: Layer,
   column: Size,
-  row: Row,
+  row: RowIndex,
   scene: ProofOnly<Scene>,
   at: Size,
 ) -> Stack {
   proved require column < columns,
     at < scene.stages.size <= most_stages,
     is_usable(layer, pool, scene.panel)
-  proved require identical(layer.label.dabs, scene.stages[at]),
+  proved require identical(layer.subject.dabs, scene.stages[at]),
     is_stack_of(stack, scene, column, row, at)
   claim is_stack_of(result, scene, column, row, at + 1)
 
   tile = pool.tile(layer, column, row)
   doubt = pool.doubt(layer, column, row)
   proof tile_is_glazed(pool, layer, column, row)
-  proof glazed_is_tame(stack.site, tile, doubt, layer.label.dabs)
-  proof stay_alike(stack.site, stack.dabs, scene.dabs(at), layer.label.dabs)
-  stack.under(tile, doubt, proof_only(layer.label.dabs))
+  proof glazed_is_tame(stack.site, tile, doubt, layer.subject.dabs)
+  proof stay_alike(stack.site, stack.dabs, scene.dabs(at), layer.subject.dabs)
+  stack.under(tile, doubt, proof_only(layer.subject.dabs))
 }
 
 // Adds the levels that are `above`, which are all from `first` on, and scores the result.
@@ -420,7 +426,7 @@ inline fn finish_stack(
   pool: Pool,
   above: u64,
   column: Size,
-  row: Row,
+  row: RowIndex,
   target: [Wholes; 3],
   scene: ProofOnly<Scene>,
   first: Size,
@@ -430,7 +436,7 @@ inline fn finish_stack(
     levels.size == scene.stages.size,
     are_usable(levels, pool, scene.panel)
   proved require every at in first..levels.size {
-    identical(levels[at].layer.label.dabs, scene.stages[at])
+    identical(levels[at].layer.subject.dabs, scene.stages[at])
   }
 
   proved require scene.are_left(site, above, first), is_stack_of(lower, scene, column, row, first)

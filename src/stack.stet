@@ -1,6 +1,6 @@
 // Stacks one tile of several layers, and bounds its damage.
 import masks
-import ./layers { Channel, Pixel, Tile, channel, tile_pixels }
+import ./layers { Channel, PixelIndex, Tile, channel, tile_pixels }
 import ./picture
 import ./rounding { is_near, margin, margin_is_enough, stacked_doubt, stacking_stays_near }
 import ./definitions/dabs { Dab }
@@ -104,7 +104,7 @@ proof fn spot_stays_near(
 // A whole number for each pixel.
 pub type Wholes = [i32; tile_pixels]
 
-pub inline fn wholes(value: fn(Pixel) -> i32) -> Wholes {
+pub inline fn wholes(value: fn(PixelIndex) -> i32) -> Wholes {
   var values = [i32(0); tile_pixels]
   for k in 0..tile_pixels { values[k] = value(k) }
   values

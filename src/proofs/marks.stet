@@ -6,10 +6,10 @@ pub spec fn Interpreter.state(self, k: Int) -> State {
 }
 
 spec fn state_in(
-  registers: [Row; 256],
-  color: [Row; 3],
-  radius: Row,
-  opacity: Row,
+  registers: [PerLane; 256],
+  color: [PerLane; 3],
+  radius: PerLane,
+  opacity: PerLane,
   k: Int,
 ) -> State {
   if not (0 <= k < lanes) { return first_state() }
@@ -19,7 +19,7 @@ spec fn state_in(
   }
 }
 
-spec fn registers_in(registers: [Row; 256], k: Int) -> [F32; 256] {
+spec fn registers_in(registers: [PerLane; 256], k: Int) -> [F32; 256] {
   opaque
 
   require 0 <= k < lanes
@@ -30,7 +30,7 @@ spec fn registers_in(registers: [Row; 256], k: Int) -> [F32; 256] {
   r
 }
 
-spec fn color_in(color: [Row; 3], k: Int) -> Color {
+spec fn color_in(color: [PerLane; 3], k: Int) -> Color {
   require 0 <= k < lanes
 
   Color { red: color[0][k], green: color[1][k], blue: color[2][k] }

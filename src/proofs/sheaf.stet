@@ -9,13 +9,13 @@ spec fn Level.is_of(self, stage: Stage, panel: Int) -> Bool {
 
 spec fn is_layer_of(layer: Layer, stage: Stage, kept: Count, panel: Int) -> Bool {
   layer.is_whole()
-    and layer.label.panel == panel
-    and identical(layer.label.dabs, stage.dabs(kept, kept))
+    and layer.subject.panel == panel
+    and identical(layer.subject.dabs, stage.dabs(kept, kept))
 }
 
 // The pool holds its three layers, whose names no others have.
 spec fn Level.is_in(self, pool: Pool, at: Int) -> Bool {
-  (a, b, c) = (@layer.label.name, @drafts[0].layer.label.name, @drafts[1].layer.label.name)
+  (a, b, c) = (@layer.subject.name, @drafts[0].layer.subject.name, @drafts[1].layer.subject.name)
   3 * at <= min(a, min(b, c))
     and max(a, max(b, c)) < 3 * at + 3
     and a != b
@@ -27,12 +27,12 @@ spec fn Level.is_in(self, pool: Pool, at: Int) -> Bool {
 }
 
 spec fn is_usable(layer: Layer, pool: Pool, panel: Int) -> Bool {
-  pool.holds(layer) and layer.is_whole() and layer.label.panel == panel
+  pool.holds(layer) and layer.is_whole() and layer.subject.panel == panel
 }
 
 spec fn show_scene(levels: [Level], scene: Scene) -> Bool {
   levels.size == scene.stages.size
-    and every at, level in levels { identical(level.layer.label.dabs, scene.stages[at]) }
+    and every at, level in levels { identical(level.layer.subject.dabs, scene.stages[at]) }
 }
 
 spec fn are_usable(levels: [Level], pool: Pool, panel: Int) -> Bool {
@@ -47,7 +47,7 @@ spec fn are_usable(levels: [Level], pool: Pool, panel: Int) -> Bool {
 spec fn Level.is_tried_in(self, trials: [Scores; 2], scene: Scene, at: Int) -> Bool {
   every d in 0..2 {
     @drafts[d].kept is none
-      or identical(trials[d].scene, scene.swapped(at, @drafts[d].layer.label.dabs))
+      or identical(trials[d].scene, scene.swapped(at, @drafts[d].layer.subject.dabs))
   }
 }
 
@@ -58,10 +58,10 @@ spec fn are_tried_in(levels: [Level], trials: [[Scores; 2]], scene: Scene) -> Bo
 
 proof fn layer_is_tame(layer: Layer, pool: Pool, panel: Int) {
   require is_usable(layer, pool, panel)
-  claim is_tame_on(panel, layer.label.dabs)
+  claim is_tame_on(panel, layer.subject.dabs)
 
   prove every column in 0..columns {
-    every row in 0..rows { site_of(panel, column, row).is_tame(layer.label.dabs) }
+    every row in 0..rows { site_of(panel, column, row).is_tame(layer.subject.dabs) }
   } by {
     tile_is_glazed(pool, layer, column, row)
   }

@@ -13,8 +13,8 @@ import ./panel { dry_shows }
 import ./picture { Picture }
 import ./program { Change, Plan, Program }
 import ./scores { Harm }
-import ./sheaf { Sheaf, are_panel_harms, most_stages }
-import ./stages { Stage, are_within, dabs_of }
+import ./sheaf { Sheaf, are_panel_harms }
+import ./stages { Stage, are_within, dabs_of, most_stages }
 import ./definitions/meaning { all_dabs, harm_of, is_painting }
 import ./proofs/tiling { panels_add_up }
 
@@ -109,8 +109,8 @@ pub spec fn ranges_hold(program: Program, plan: Plan, changes: [Change], harms: 
 }
 
 // Returns the harm that each change would do to the plan, which is any harm if there are no layers.
-// A loop may have two changes. The first plan is the full one, and each later one is the last with
-// one of its changes made.
+// A loop may have up to `sheaf.most_drafts` changes. The first plan is the full one, and each later
+// one is the last with one of its changes made.
 pub fn Drafts.weigh(edit self, edit painter: Painter, plan: Plan, changes: [Change]) -> List<Harm> {
   proved require painter.is_in_order(), @are_of(painter)
   proved require plan.kept.size == painter.program.loops.size

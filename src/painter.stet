@@ -66,9 +66,13 @@ pub fn Painter.picture(edit self, plan: Plan) -> Picture {
   take painting.picture
 }
 
+// Instructions are counted in a Size. Any plan that has enough fuel is within this, so the count
+// can't overflow.
+const most_work = Size.largest()
+
 fn Painter.paint(edit self, split: [Stage], plan: Plan) -> Painting fails WildPaint {
   proved require plan.kept.size == @program.loops.size, is_split_of(split, @program)
-  proved require @program.work(plan) <= 1 << 56, @is_in_order()
+  proved require @program.work(plan) <= most_work, @is_in_order()
   claim if succeeds { is_painting(result.picture, @program, plan) }
   claim @is_in_order()
   claim if succeeds { result.executed == @program.work(plan) }
@@ -110,7 +114,7 @@ pub type Easel { pub panel: Panel, interpreter: Box<Interpreter> }
 data Part { dried: DryPanel, repeated: Int }
 
 fn Easel.paint_all(edit self, split: [Stage], plan: Plan) -> Part fails WildPaint {
-  proved require are_within(split, plan.kept.size), repeated_in(split, plan) <= 1 << 56
+  proved require are_within(split, plan.kept.size), repeated_in(split, plan) <= most_work
   claim never panics
   claim terminates
   claim if succeeds { result.repeated == repeated_in(split, plan) }

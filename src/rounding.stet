@@ -9,6 +9,8 @@
 // - Lifting a layer and stacking it add less than 60, and scoring less than 55.
 part proofs/rounding
 
+import ./stages { most_stages }
+
 // This much leaves every color in doubt.
 pub const most_doubt = 1 << 30
 
@@ -77,7 +79,7 @@ pub spec fn glazes(color: F32, clearness: F32, doubt: F32, under: F32, painted: 
 pub spec fn is_near(stacked: F32, doubt: F32, layers: Int, painted: F32) -> Bool {
   opaque
   is_mild(painted)
-    and 0 <= layers <= 16
+    and 0 <= layers <= most_stages
     and -30_000.0 <= stacked <= 30_000.0
     and 0.0 <= doubt <= 2.0e10
     and F64(doubt) <= 1.2e9 * F64(layers)
@@ -184,7 +186,7 @@ pub proof fn stacking_stays_near(
   added: F32,
   painted: F32,
 ) {
-  require layers < 16, is_near(stacked, doubt, layers, under)
+  require layers < most_stages, is_near(stacked, doubt, layers, under)
   require is_mild(painted), glazes(color, clearness, added, under, painted)
 
   spec (now, grown) = (stacked.mul_add(clearness, color), stacked_doubt(doubt, clearness, added))

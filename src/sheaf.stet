@@ -13,17 +13,24 @@ import ./panel { DryPanel, dry_shows, is_ground }
 import ./program { Change, Count, Plan }
 import ./scores { Harm, Scores }
 import ./stack { Score, Stack, Wholes, are_bytes_of, wholes }
-import ./stages { Stage, are_within, dabs_of }
+import ./stages { Stage, are_within, dabs_of, most_stages }
 import ./definitions/dabs { Dab }
 import ./proofs/glaze { alike_are_as_far, glazed_is_tame, site_of, stay_alike }
 import ./proofs/scene { Scene, is_inside, is_tame_on, same_below, skips_stages, swap_is_local }
 import ./proofs/tiling { in_rows }
 
+// How many changes to one loop can be weighed at once. Where the code lists a level's drafts one by
+// one, it uses an array's literal or pattern, which has to be of this size.
+pub const most_drafts = 2
+
 // A stage with a count that's being tried. One with no count is blank.
 type Draft { kept: Count? = none, layer: Layer }
 
 // A stage as it is in the current plan, and the drafts that might replace it.
-type Level { kept: Count, layer: Layer, drafts: [Draft; 2] }
+type Level { kept: Count, layer: Layer, drafts: [Draft; most_drafts] }
+
+// The scores of the whole picture with each of a level's drafts swapped in.
+type Trials = [Scores; most_drafts]
 
 // The layers of one panel, with a level for each stage.
 pub type Sheaf {
@@ -31,7 +38,7 @@ pub type Sheaf {
   pool: Pool,
   levels: List<Level>,
   scores: Scores,
-  trials: List<[Scores; 2]>,  // the scores of the whole picture with each draft swapped in
+  trials: List<Trials>,
   pub readonly panel: ProofOnly<PanelId>,
   pub readonly original: ProofOnly<List<Dab>>,
   pub readonly split: ProofOnly<List<Stage>>,
@@ -46,9 +53,6 @@ pub type Sheaf {
 pub spec fn Sheaf.is_of(self, split: [Stage], id: Int, original: [Dab]) -> Bool {
   identical(@split, split) and @panel == id and identical(@original, original)
 }
-
-// A tile's levels are kept as a bit each. That also keeps a pool's slots from running out.
-pub const most_stages = 16
 
 // Paints the full portrait, and keeps each stage's layer.
 pub fn Sheaf.new(edit easel: Easel, split: [Stage], full: Plan) -> Sheaf fails WildPaint {
@@ -67,12 +71,17 @@ pub fn Sheaf.new(edit easel: Easel, split: [Stage], full: Plan) -> Sheaf fails W
     invariant every done, level in levels { level.is_in(pool, done) }
 
     kept = stage.kept(full)
-    spec subject = Subject { name: 3 * at, panel: easel.panel.id, dabs: stage.dabs(kept, kept) }
+    spec subject = Subject {
+      name: first_name(at),
+      panel: easel.panel.id,
+      dabs: stage.dabs(kept, kept),
+    }
+
     easel.paint(stage, kept)
     layer = easel.panel.peel(edit pool, edit ground, proof_only(subject))
     drafts = [
-      Draft { layer: Layer(proof_only(Subject { ..subject, name: 3 * at + 1 })) },
-      Draft { layer: Layer(proof_only(Subject { ..subject, name: 3 * at + 2 })) },
+      Draft { layer: Layer(proof_only(Subject { ..subject, name: first_name(at) + 1 })) },
+      Draft { layer: Layer(proof_only(Subject { ..subject, name: first_name(at) + 2 })) },
     ]
     levels.push(Level { kept, layer, drafts })
   }
@@ -95,7 +104,7 @@ pub fn Sheaf.new(edit easel: Easel, split: [Stage], full: Plan) -> Sheaf fails W
     pool,
     levels,
     scores,
-    trials: List.filled(split.size, [scores; 2]),
+    trials: List.filled(split.size, [scores; most_drafts]),
     panel: proof_only(scene.panel),
     original: proof_only(scene.original),
     split: proof_only(split),
@@ -122,7 +131,7 @@ pub fn Sheaf.weigh(
     invariant every done in 0..at { @levels[done].kept == split[done].iterations(plan) }
 
     if stage.kept(plan) != @levels[at].kept { @adopt(at, stage.kept(plan)) }
-    for d in 0..2 {
+    for d in 0..most_drafts {
       kept = @levels[at].drafts[d].kept else continue
       if not changes.any(change => stage.is_for(change) and change.kept == kept) { @discard(at, d) }
     }
@@ -187,7 +196,7 @@ fn Sheaf.draft(edit self, edit easel: Easel, stage: Stage, at: Size, kept: Count
   proved require @panel == easel.panel.id
   claim easel.panel.id == old easel.panel.id, have_same_counts(@levels, old @levels)
 
-  d = @levels[at].find_draft(none) else panic("a loop has two changes at most")
+  d = @levels[at].find_draft(none) else panic("a loop has more changes than drafts")
   easel.panel.clear()
   easel.paint(stage, kept)
 
@@ -225,11 +234,12 @@ fn Sheaf.adopt(edit self, at: Size, kept: Count) {
       }
     }
 
-    proof swaps_commute(was, at, dabs, other, level.drafts[0].layer.subject.dabs)
-    proof swaps_commute(was, at, dabs, other, level.drafts[1].layer.subject.dabs)
+    [first, second] = level.drafts
+    proof swaps_commute(was, at, dabs, other, first.layer.subject.dabs)
+    proof swaps_commute(was, at, dabs, other, second.layer.subject.dabs)
     if other == at { continue }
-    if level.drafts[0].kept is not none { @trials[other][0].forget(changed, at, proof_only(dabs)) }
-    if level.drafts[1].kept is not none { @trials[other][1].forget(changed, at, proof_only(dabs)) }
+    if first.kept is not none { @trials[other][0].forget(changed, at, proof_only(dabs)) }
+    if second.kept is not none { @trials[other][1].forget(changed, at, proof_only(dabs)) }
   }
 
   edit level = @levels[at]
@@ -240,7 +250,7 @@ fn Sheaf.adopt(edit self, at: Size, kept: Count) {
 
 // Returns the tiles of a draft and of the layer that it would replace.
 fn Sheaf.differing(self, at: Size, d: Size) -> Region {
-  proved require at < @levels.size, d < 2, @levels[at].drafts[d].kept is not none
+  proved require at < @levels.size, d < most_drafts, @levels[at].drafts[d].kept is not none
   claim @scores.scene.can_swap(at, @levels[at].drafts[d].layer.subject.dabs, result)
 
   tiles_of_either(@levels[at].layer, @levels[at].drafts[d].layer)
@@ -277,7 +287,7 @@ inline fn Level.unscored(self, d: Size, scores: Scores, column: Size) -> u64 {
 
 // The rows of a column that need scoring: for each draft, for any, and those where a level matters.
 data Backlog {
-  unscored: [[u64; 2]; most_stages] = [[0; 2]; most_stages],
+  unscored: [[u64; most_drafts]; most_stages] = [[0; most_drafts]; most_stages],
   wanted: u64 = 0,
   relevant: [u64; most_stages] = [0; most_stages],
 }
@@ -285,8 +295,9 @@ data Backlog {
 spec fn Backlog.is_for(self, levels: [Level], column: Size) -> Bool {
   column < columns and every at in 0..most_stages {
     if at < levels.size {
-      @relevant[at] == levels[at].layer.painted[column] | @unscored[at][0] | @unscored[at][1]
-        and every d in 0..2 {
+      [first, second] = @unscored[at]
+      @relevant[at] == levels[at].layer.painted[column] | first | second
+        and every d in 0..most_drafts {
           @unscored[at][d] == 0 or levels[at].drafts[d].kept is not none
         }
     } else {
@@ -347,7 +358,7 @@ inline fn target_at(
 
 // Goes up through the levels, and stacks each unscored draft between those below and above it.
 inline fn score_tile(
-  edit trials: [[Scores; 2]],
+  edit trials: [Trials],
   levels: [Level],
   pool: Pool,
   backlog: Backlog,
@@ -379,7 +390,7 @@ inline fn score_tile(
     proof skips_stages(scene, site, below.dabs, next, at)
     above = masks.clear_first_set_bit(above)
     prove scene.are_left(site, above, at + 1)
-    for d in 0..2 {
+    for d in 0..most_drafts {
       if (backlog.unscored[at][d] >> row) & 1 == 0 { continue }
       draft = levels[at].drafts[d].layer
       spec trial = scene.swapped(at, draft.subject.dabs)

@@ -8,6 +8,7 @@ import ./painter { Painter }
 import ./picture { Damage, Picture }
 import ./program { Change, Plan, Program, change_saves, fewer_is_cheaper }
 import ./scores { Harm }
+import ./sheaf { most_drafts }
 import ./definitions/greedy {
   comes_before, is_greedy, is_preferred, is_tried, one_more_round, plan_after,
 }
@@ -23,8 +24,9 @@ pub data Sitting {
 
 pub data Declined {}
 
-// The shares of a loop's remaining iterations that the painter tries skipping, in quarters.
-const skipped_quarters = [2, 3]
+// The shares of a loop's remaining iterations that the painter tries skipping, in quarters. Each
+// one needs a draft.
+const skipped_quarters: [Int; most_drafts] = [2, 3]
 
 // A change that makes the current plan cheaper by `saved` instructions.
 data Cut { change: Change, saved: Saving }

@@ -3,6 +3,7 @@ import masks
 import ./layers { Channel, PixelIndex, Tile, channel, tile_pixels }
 import ./picture
 import ./rounding { is_near, margin, margin_is_enough, stacked_doubt, stacking_stays_near }
+import ./stages { most_stages }
 import ./definitions/dabs { Dab }
 import ./proofs/glaze { Site, Spot, goes_over, worst_tile }
 
@@ -30,7 +31,7 @@ pub inline fn Stack.bare(site: ProofOnly<Site>) -> Stack {
 }
 
 pub inline fn Stack.under(self, tile: Tile, added: F32, dabs: ProofOnly<List<Dab>>) -> Stack {
-  proved require @height < 16, @site.is_glazed(tile, added, dabs)
+  proved require @height < most_stages, @site.is_glazed(tile, added, dabs)
   claim result.site == @site, identical(result.dabs, @dabs + dabs), result.height == @height + 1
 
   var color = @color
@@ -77,7 +78,7 @@ proof fn spot_stays_near(
   added: F32,
   dabs: [Dab],
 ) {
-  require 0 <= spot.x < picture.width, 0 <= spot.y < picture.height, height < 16
+  require 0 <= spot.x < picture.width, 0 <= spot.y < picture.height, height < most_stages
   require is_near(stacked, doubt, height, spot.level(below)),
     spot.is_glazed(color, clearness, added, dabs)
   claim is_near(

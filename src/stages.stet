@@ -13,6 +13,11 @@ import ./proofs/slicing {
   Source, leaves_needs, reads, ready_across, same_strokes, setup_prepares, stays_ready,
 }
 
+// A program with more stages than this is still painted, but its trials aren't measured in layers.
+// `sheaf` has a bit for each stage in a 16-bit mask, `rounding`'s bounds are for a stack no higher,
+// and a pool could run out of slots.
+pub const most_stages = 16
+
 // A loop, or a run of code between loops that has strokes. A stage's strokes depend on nothing in
 // the plan but its own loop's count, and no iteration uses what another computed.
 pub type Stage {

@@ -1,5 +1,6 @@
 // One panel of a trial painting, as the strokes of each stage. This is a step in the proofs.
 import ../layers { PanelId, Region, columns, rows, tile_pixels }
+import ../stages { most_stages }
 import ../definitions/dabs { Dab }
 import ./glaze { Site, alike_are_as_far, missed_is_alike, site_of, stay_alike }
 import ./tiling { in_row, in_rows }
@@ -115,7 +116,7 @@ pub proof fn same_below(scene: Scene, at: Int, dabs: [Dab], n: Int) {
 
 // The bits are stages from `next` on, and the others from there on miss the site.
 pub spec fn Scene.are_left(self, site: Site, bits: u64, next: Int) -> Bool {
-  0 <= next <= @stages.size <= 16 and every at in 0..64 {
+  0 <= next <= @stages.size <= most_stages and every at in 0..64 {
     if has_bit(bits, at) {
       next <= at < @stages.size
     } else {

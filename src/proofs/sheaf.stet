@@ -13,17 +13,21 @@ spec fn is_layer_of(layer: Layer, stage: Stage, kept: Count, panel: Int) -> Bool
     and identical(layer.subject.dabs, stage.dabs(kept, kept))
 }
 
+// Each level has a run of names to itself: one for its layer, and one for each of its drafts.
+spec fn first_name(at: Int) -> Int { (1 + most_drafts) * at }
+
 // The pool holds its three layers, whose names no others have.
 spec fn Level.is_in(self, pool: Pool, at: Int) -> Bool {
-  (a, b, c) = (@layer.subject.name, @drafts[0].layer.subject.name, @drafts[1].layer.subject.name)
-  3 * at <= min(a, min(b, c))
-    and max(a, max(b, c)) < 3 * at + 3
+  [first, second] = @drafts
+  (a, b, c) = (@layer.subject.name, first.layer.subject.name, second.layer.subject.name)
+  first_name(at) <= min(a, min(b, c))
+    and max(a, max(b, c)) < first_name(at + 1)
     and a != b
     and b != c
     and a != c
     and pool.holds(@layer)
-    and pool.holds(@drafts[0].layer)
-    and pool.holds(@drafts[1].layer)
+    and pool.holds(first.layer)
+    and pool.holds(second.layer)
 }
 
 spec fn is_usable(layer: Layer, pool: Pool, panel: Int) -> Bool {
@@ -37,21 +41,21 @@ spec fn show_scene(levels: [Level], scene: Scene) -> Bool {
 
 spec fn are_usable(levels: [Level], pool: Pool, panel: Int) -> Bool {
   every level in levels {
-    is_usable(level.layer, pool, panel) and every d in 0..2 {
+    is_usable(level.layer, pool, panel) and every d in 0..most_drafts {
       level.drafts[d].kept is none or is_usable(level.drafts[d].layer, pool, panel)
     }
   }
 }
 
 // Each draft's scores are of the scene with that draft swapped in.
-spec fn Level.is_tried_in(self, trials: [Scores; 2], scene: Scene, at: Int) -> Bool {
-  every d in 0..2 {
+spec fn Level.is_tried_in(self, trials: Trials, scene: Scene, at: Int) -> Bool {
+  every d in 0..most_drafts {
     @drafts[d].kept is none
       or identical(trials[d].scene, scene.swapped(at, @drafts[d].layer.subject.dabs))
   }
 }
 
-spec fn are_tried_in(levels: [Level], trials: [[Scores; 2]], scene: Scene) -> Bool {
+spec fn are_tried_in(levels: [Level], trials: [Trials], scene: Scene) -> Bool {
   trials.size == levels.size
     and every at, level in levels { level.is_tried_in(trials[at], scene, at) }
 }

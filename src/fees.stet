@@ -4,13 +4,13 @@ import decimal { Unbounded }
 pub type Dollars = Decimal(2)
 pub type Fee = Dollars where it >= 0
 
+const largest = Dollars.units(Int.max_value())
+
 pub table BadFee | message: LogLine {
   malformed      | "FEE has to be a number with at most 2 decimal places"
   negative       | "FEE: can't be negative"
-  too_large      | "FEE is too large, and can be at most 92233720368547758.07"
+  too_large      | "FEE is too large, and can be at most {largest}"
 }
-
-const largest = Dollars.units(Int.max_value())
 
 // The number is read at any size, since `Dollars.read` doesn't say why one won't fit.
 pub fn parse(text: Str) -> Fee fails BadFee {

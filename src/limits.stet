@@ -54,8 +54,8 @@ pub fn Survey.lowest_fee(edit self, limit: Limit) -> Fee {
 
   claim identical(@program, old @program)
 
-  full_price = fees.cost(@program.price(@program.full_plan()))
-  for cents in 0..=full_price.units {
+  full_fee = fees.cost(@program.full_price())
+  for cents in 0..=full_fee.units {
     if cents == @damages.size { @try_more_fees() }
     if @damages[cents] is some(damage) and is_within(damage, limit) { return Dollars.units(cents) }
   }

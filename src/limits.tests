@@ -53,8 +53,8 @@ fn blots() -> Program {
 
 test "a limit gets the lowest fee that's within it, whatever was asked before" {
   program = blots()
-  full_price = fees.cost(program.price(program.full_plan()))
-  offers = List.filled_by(full_price.units + 1, cents => cents).filter_map(cents => {
+  full_fee = fees.cost(program.full_price())
+  offers = List.filled_by(full_fee.units + 1, cents => cents).filter_map(cents => {
     done = commission(program, Dollars.units(cents)) catch _ { return none }
     (Dollars.units(cents), tightest_limit(done.damage))
   })
@@ -69,5 +69,5 @@ test "a limit gets the lowest fee that's within it, whatever was asked before" {
     expect survey.lowest_fee(limit) == offers.first_where(offer => offer.1 <= limit)?.0
   }
 
-  expect survey.lowest_fee(0) == full_price
+  expect survey.lowest_fee(0) == full_fee
 }

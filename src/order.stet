@@ -40,7 +40,7 @@ pub fn fill(program: Program, offers: [Fee], wanted: [Limit]) -> List<Piece> fai
   }
 
   // Only a fee that's below the cheapest sketch is declined, and it's the first of those.
-  spec cheapest = program.price(program.cheapest_plan())
+  spec cheapest = program.cheapest_price()
   claim fails == offers.any(fee => 1000 * fee.units < cheapest)
   claim if fails Declined { fee: declined } {
     offers.first_where(fee => 1000 * fee.units < cheapest) == declined

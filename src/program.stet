@@ -146,6 +146,18 @@ pub fn Program.price(self, plan: Plan) -> Size {
   total
 }
 
+pub fn Program.full_price(self) -> Size {
+  claim result == @work(@full_plan())
+
+  @price(@full_plan())
+}
+
+pub fn Program.cheapest_price(self) -> Size {
+  claim result == @work(@cheapest_plan())
+
+  @price(@cheapest_plan())
+}
+
 // A plan's price, for claims.
 pub spec fn Program.work(self, plan: Plan) -> Int {
   @code.size + repeated_work(self, plan, @loops.size)

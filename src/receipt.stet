@@ -17,7 +17,7 @@ pub fn words(title: Str, program: Program, pieces: [Piece], is_itemized: Bool) -
 
     if is_itemized { lines.push(itemize(program, piece.sitting)) }
   } else {
-    full = program.price(program.full_plan())
+    full = program.full_price()
     lines.push("{title} (full price ${fees.cost(full)}, {full.with_commas()} instructions)")
     for at, piece in pieces {
       lines.push("{number_and_fee(at + 1, piece)}: {summary(piece, full)}.")
@@ -73,7 +73,7 @@ fn summary(piece: Piece, full: Size) -> Text {
 }
 
 fn caption(title: Str, fee: Fee, program: Program, sitting: Sitting) -> Text {
-  full = program.price(program.full_plan())
+  full = program.full_price()
   ran = sitting.painting.executed
   offer = "{title}, for ${fee} (full price ${fees.cost(full)})"
   if ran == full {
@@ -137,6 +137,6 @@ const bar_width = 20
 const cell_width = 7
 
 pub fn refusal(fee: Fee, program: Program) -> Text {
-  cheapest = fees.cost(program.price(program.cheapest_plan()))
+  cheapest = fees.cost(program.cheapest_price())
   "${fee} is declined, as the cheapest sketch costs ${cheapest}"
 }

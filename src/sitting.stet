@@ -46,16 +46,16 @@ pub fn commission(program: Program, fee: Fee) -> Sitting fails Declined {
   }
 
   // Less than one iteration's worth of a short fee goes unspent.
-  claim if succeeds and 1000 * fee.units < program.price(program.full_plan()) {
+  claim if succeeds and 1000 * fee.units < program.full_price() {
     is_nearly_spent(program, result.plan, 1000 * fee.units)
   }
 
   // A fee is declined exactly when it doesn't cover the cheapest sketch.
-  claim fails == (1000 * fee.units < program.price(program.cheapest_plan()))
+  claim fails == (1000 * fee.units < program.cheapest_price())
 
   // The picture is the one that the plan paints, and paying in full skips nothing.
   claim if succeeds { is_painting(result.painting.picture, program, result.plan) }
-  claim if 1000 * fee.units >= program.price(program.full_plan()) {
+  claim if 1000 * fee.units >= program.full_price() {
     succeeds and result.plan == program.full_plan()
   }
 
@@ -72,15 +72,13 @@ pub fn commission(program: Program, fee: Fee) -> Sitting fails Declined {
   }
 
   // So paying in full gives just what the plain machine paints with nothing skipped.
-  claim if 1000 * fee.units >= program.price(program.full_plan()) {
-    succeeds
-      and result.painting
-        == machine.run(program, program.full_plan(), program.price(program.full_plan()))
+  claim if 1000 * fee.units >= program.full_price() {
+    succeeds and result.painting == machine.run(program, program.full_plan(), program.full_price())
   }
 
   // The machine and the fast painter both give the plan's picture, and there's only one.
   proof one_painting(program, program.full_plan())
-  paint_within(program, fees.covered(fee, program.price(program.full_plan())))
+  paint_within(program, fees.covered(fee, program.full_price()))
 }
 
 spec fn is_nearly_spent(program: Program, plan: Plan, budget: Int) -> Bool {
@@ -94,12 +92,12 @@ fn paint_within(program: Program, budget: Size) -> Sitting fails Declined {
     program.allows(result.plan) and result.painting.executed == program.work(result.plan)
   }
 
-  claim if succeeds and budget < program.price(program.full_plan()) {
+  claim if succeeds and budget < program.full_price() {
     is_nearly_spent(program, result.plan, budget)
   }
 
-  claim fails == (budget < program.price(program.cheapest_plan()))
-  claim if succeeds and budget == program.price(program.full_plan()) { result.changes.is_empty() }
+  claim fails == (budget < program.cheapest_price())
+  claim if succeeds and budget == program.full_price() { result.changes.is_empty() }
 
   claim if succeeds { is_painting(result.painting.picture, program, result.plan) }
   claim if succeeds { result.damage == damage_of(program, result.plan) }
@@ -109,7 +107,7 @@ fn paint_within(program: Program, budget: Size) -> Sitting fails Declined {
     is_painting(result.painting.picture, program, program.full_plan())
   }
 
-  if budget < program.price(program.cheapest_plan()) { fail Declined {} }
+  if budget < program.cheapest_price() { fail Declined {} }
 
   var plan = program.full_plan(), trial_count: Size = 0
   if program.price(plan) <= budget {
@@ -165,7 +163,7 @@ fn paint_in_full(program: Program) -> Painting {
   claim is_painting(result.picture, program, program.full_plan())
 
   var painter = Painter(program)
-  painter.run(program.full_plan(), program.price(program.full_plan())) catch _ { never }
+  painter.run(program.full_plan(), program.full_price()) catch _ { never }
 }
 
 // Chooses by the ranges if they single out a cut, and otherwise by a run-off.

@@ -28,9 +28,7 @@ const faint = Row { count: 12, fewest: 2, gray: 210, padding: 0 }
 // Returns the plan for a budget that's this many instructions short of the full price.
 fn kept_when_short(rows: List<Row>, shortfall: Int) -> List<Count> {
   program = program_of(rows)
-  sitting = paint_within(program, program.price(program.full_plan()) - shortfall) catch _ {
-    return []
-  }
+  sitting = paint_within(program, program.full_price() - shortfall) catch _ { return [] }
 
   sitting.plan.kept
 }
@@ -56,7 +54,7 @@ test "a tie within a loop goes to the smaller cut" {
   })
 
   // No cut does harm. Halving goes by 8, 4 and 2 to 1, where quartering would take four trials.
-  expect paint_within(program, program.price(program.cheapest_plan())).trial_count == 7
+  expect paint_within(program, program.cheapest_price()).trial_count == 7
 }
 
 test gentlest {

@@ -74,7 +74,7 @@ fn main() -> u8 {
   wanted = options.within.map(text => limits.parse(text)) catch e { return refuse(e.message) }
   program = portrait.program_for(options.cat)
   pieces = order.fill(program, offers, wanted) catch e {
-    return io.report(1, "catpainter: {system.unquoted_line(receipt.refusal(e.fee, program))}")
+    return io.report(1, "catpainter: {system.unquoted_line(receipt.declined(e.fee, program))}")
   }
 
   words = receipt.words(options.cat.title, program, pieces, options.itemize)

@@ -8,25 +8,62 @@ import ./sitting { Sitting }
 
 // Returns all that follows the last row of pictures.
 pub fn words(title: Str, program: Program, pieces: [Piece], is_itemized: Bool) -> Text {
-  var lines = List<Text>()
-  if pieces is [piece] {
-    lines.push(caption(title, piece.fee, program, piece.sitting))
-    if piece.limit is some(limit) {
-      lines.push("This is the cheapest cat within {limit}% damage.")
-    }
+  match pieces {
+    [piece] => words_for_one(title, program, piece, is_itemized)
+    else => words_for_several(title, program, pieces, is_itemized)
+  }
+}
 
-    if is_itemized { lines.push(itemize(program, piece.sitting)) }
-  } else {
-    full = program.full_price()
-    lines.push("{title} (full price ${fees.cost(full)}, {full.with_commas()} instructions)")
-    for at, piece in pieces {
-      lines.push("{number_and_fee(at + 1, piece)}: {summary(piece, full)}.")
-    }
-
-    if is_itemized { lines.push(tabulate(program, pieces)) }
+fn words_for_one(title: Str, program: Program, piece: Piece, is_itemized: Bool) -> Text {
+  var lines: List<Text> = [caption(title, piece.fee, program, piece.sitting)]
+  if piece.limit is some(limit) {
+    lines.push("This is the cheapest cat within {limit}% damage.")
   }
 
+  if is_itemized { lines.push(loop_bars(program, piece.sitting)) }
   lines.join("\n")
+}
+
+fn words_for_several(title: Str, program: Program, pieces: [Piece], is_itemized: Bool) -> Text {
+  full = program.full_price()
+  heading = "{title} (full price ${fees.cost(full)}, {full.with_commas()} instructions)"
+  var lines: List<Text> = [heading]
+  for at, piece in pieces {
+    lines.push("{number_and_fee(at + 1, piece)}: {summary(program, piece)}.")
+  }
+
+  if is_itemized { lines.push(loop_table(program, pieces)) }
+  lines.join("\n")
+}
+
+// Returns the two lines under a lone picture.
+fn caption(title: Str, fee: Fee, program: Program, sitting: Sitting) -> Text {
+  full = program.full_price()
+  offer = "{title}, for ${fee} (full price ${fees.cost(full)})"
+  if is_paid_in_full(program, sitting) {
+    return "{offer}\nPaid in full: all {full.with_commas()} instructions."
+  }
+
+  ran = sitting.painting.executed
+  damage = damage_text(sitting.damage)
+  trials = sitting.trial_count.with_noun("trial painting", "trial paintings")
+  "{offer}\n{ran.with_commas()} of {full.with_commas()} instructions, {damage} damage, {trials}."
+}
+
+// Returns what the list says of one of several pictures.
+fn summary(program: Program, piece: Piece) -> Text {
+  ran = piece.sitting.painting.executed
+  work = if is_paid_in_full(program, piece.sitting) {
+    "paid in full"
+  } else {
+    "{ran.with_commas()} instructions, {damage_text(piece.sitting.damage)} damage"
+  }
+
+  if piece.limit is some(limit) { "{work}, the cheapest within {limit}%" } else { work }
+}
+
+fn is_paid_in_full(program: Program, sitting: Sitting) -> Bool {
+  sitting.painting.executed == program.full_price()
 }
 
 // Returns the line under a row of pictures of this width, which are numbered from `first`.
@@ -61,30 +98,6 @@ fn label(number: Int, piece: Piece, width: Width) -> Text {
 
 fn number_and_fee(number: Int, piece: Piece) -> Text { "{number}. ${piece.fee}" }
 
-fn summary(piece: Piece, full: Size) -> Text {
-  ran = piece.sitting.painting.executed
-  work = if ran == full {
-    "paid in full"
-  } else {
-    "{ran.with_commas()} instructions, {damage_text(piece.sitting.damage)} damage"
-  }
-
-  if piece.limit is some(limit) { "{work}, the cheapest within {limit}%" } else { work }
-}
-
-fn caption(title: Str, fee: Fee, program: Program, sitting: Sitting) -> Text {
-  full = program.full_price()
-  ran = sitting.painting.executed
-  offer = "{title}, for ${fee} (full price ${fees.cost(full)})"
-  if ran == full {
-    return "{offer}\nPaid in full: all {full.with_commas()} instructions."
-  }
-
-  damage = damage_text(sitting.damage)
-  trials = sitting.trial_count.with_noun("trial painting", "trial paintings")
-  "{offer}\n{ran.with_commas()} of {full.with_commas()} instructions, {damage} damage, {trials}."
-}
-
 fn damage_text(damage: Damage) -> Text {
   // However slight the damage, it isn't called none.
   claim if damage > 0 { result != "0.0%" }
@@ -101,8 +114,8 @@ fn brief_damage_text(damage: Damage) -> Text {
   if damage > 0 and percent == 0 { "<1%" } else { "{percent}%" }
 }
 
-// Returns a line for each loop, with the iterations that were run.
-fn itemize(program: Program, sitting: Sitting) -> Text {
+// Returns a line for each loop, with a bar for the share of its iterations that were run.
+fn loop_bars(program: Program, sitting: Sitting) -> Text {
   var lines = List<Text>()
   for id, each in program.loops {
     kept = sitting.plan.kept[id]
@@ -117,7 +130,7 @@ fn itemize(program: Program, sitting: Sitting) -> Text {
 }
 
 // Returns a line for each loop, with a column for the iterations that each piece ran.
-fn tabulate(program: Program, pieces: [Piece]) -> Text {
+fn loop_table(program: Program, pieces: [Piece]) -> Text {
   numbers = List.filled_by(pieces.size, at => "{at + 1}.")
   var lines: List<Text> = [table_row("", numbers)]
   for id, each in program.loops {
@@ -136,7 +149,8 @@ const name_width = 9
 const bar_width = 20
 const cell_width = 7
 
-pub fn refusal(fee: Fee, program: Program) -> Text {
+// Returns the message for a fee that's below the cheapest sketch.
+pub fn declined(fee: Fee, program: Program) -> Text {
   cheapest = fees.cost(program.cheapest_price())
   "${fee} is declined, as the cheapest sketch costs ${cheapest}"
 }

@@ -24,7 +24,7 @@ test "a cut-price receipt" {
 
   expect caption("Tom", 0.05, program, sitting)
     == "Tom, for $0.05 (full price $0.21)\n4,998 of 20,010 instructions, 20.0% damage, 7 trial paintings."
-  expect itemize(program, sitting)
+  expect loop_bars(program, sitting)
     == "fur       #####...............    499 of 2,000\neyes      ####################      4 of 4"
 }
 

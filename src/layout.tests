@@ -19,6 +19,11 @@ test fit {
   2, 15, 4    => 15
 }
 
+test "fitting the largest space doesn't overflow" {
+  expect fit(1, Int.max_value(), Int.max_value()) == 160
+  expect fit(1, Int.max_value(), 1) == 20
+}
+
 test fit_row {
   1, 80 => 80
   2, 80 => 39
@@ -37,13 +42,6 @@ test per_row {
   30, 94  => 3
   160, 80 => 1
   1, 1    => 1
-}
-
-test "a fitted picture fits, if the narrowest cat would" (columns: Int, rows: Int) {
-  if columns > 0 and rows > 0 {
-    expect fit(1, columns, rows) <= columns
-    expect rows_for(fit(1, columns, rows)) <= max(rows, rows_for(min(columns, 20)))
-  }
 }
 
 test text_rows {

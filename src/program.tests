@@ -1,15 +1,7 @@
-// Each loop is given by its begin, its start and its size.
-fn is_accepted(code: List<Instruction>, layout: List<(Int, Int, Int)>) -> Bool {
-  loops = layout.map(((begin, start, size)) => Loop {
-    name: "loop",
-    count: 9,
-    fewest: 1,
-    begin,
-    start,
-    size,
-  })
+import ./bytecode { Places }
 
-  Program.of(code, loops) is not none
+fn is_accepted(code: List<Instruction>, places: Places) -> Bool {
+  bytecode.program(code, places) is not none
 }
 
 test is_accepted {

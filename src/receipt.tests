@@ -13,25 +13,28 @@ fn fur_and_eyes() -> Program {
   })
 }
 
+// A sitting of `fur_and_eyes` that kept this much of the fur, and all of the eyes.
+fn sitting_of(fur: Count, damage: Damage) -> Sitting {
+  plan = Plan { kept: [fur, 4] }
+  painting = Painting { picture: Canvas().dry(), executed: fur_and_eyes().price(plan) }
+  Sitting { painting, plan, damage, trial_count: 7 }
+}
+
+fn piece_of(fee: Fee, limit: Limit?, fur: Count, damage: Damage) -> Piece {
+  Piece { fee, limit, sitting: sitting_of(fur, damage) }
+}
+
 test "a cut-price receipt" {
   program = fur_and_eyes()
-  sitting = Sitting {
-    painting: Painting { picture: Canvas().dry(), executed: 4998 },
-    plan: Plan { kept: [499, 4] },
-    damage: 61_440 * 51 * 51,
-    trial_count: 7,
-  }
+  var sitting = sitting_of(499, 61_440 * 51 * 51)
+
+  // The caption gives what ran, and not the plan's price of 5,000.
+  sitting.painting.executed = 4998
 
   expect caption("Tom", 0.05, program, sitting)
     == "Tom, for $0.05 (full price $0.21)\n4,998 of 20,010 instructions, 20.0% damage, 7 trial paintings."
   expect loop_bars(program, sitting)
     == "fur       #####...............    499 of 2,000\neyes      ####################      4 of 4"
-}
-
-fn piece_of(fee: Fee, limit: Limit?, fur: Count, damage: Damage) -> Piece {
-  plan = Plan { kept: [fur, 4] }
-  painting = Painting { picture: Canvas().dry(), executed: fur_and_eyes().price(plan) }
-  Piece { fee, limit, sitting: Sitting { painting, plan, damage, trial_count: 7 } }
 }
 
 test "a lone limit has a third line, even when it's paid in full" {
@@ -100,14 +103,8 @@ test second_label {
 
 // Returns what the caption of a cut-price sitting says of its damage.
 fn stated_damage(damage: Damage) -> Text {
-  program = builder.build((edit studio) => {
-    studio.repeat("fur", 2, 1, (edit b, _) => { _ = b.noise() })
-  })
-
-  plan = program.cheapest_plan()
-  painting = Painting { picture: Canvas().dry(), executed: program.price(plan) }
-  words = caption("Tom", 0.01, program, Sitting { painting, plan, damage, trial_count: 1 })
-  words.split_text(", ").first_where(part => part.ends_with(" damage")) else panic("it's not said")
+  text = caption("Tom", 0.01, fur_and_eyes(), sitting_of(1, damage))
+  text.split_text(", ").first_where(part => part.ends_with(" damage")) else panic("it's not said")
 }
 
 // An error of 0.05% in every channel would be a damage of 998.8.

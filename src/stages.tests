@@ -1,19 +1,9 @@
+import ./bytecode { Places }
 import ./cats { Cat }
 import ./portrait
-import ./program { Loop }
 
-// Makes a program whose loops have these begins, starts and sizes.
-fn program_of(code: List<Instruction>, layout: List<(Int, Int, Int)>) -> Program {
-  loops = layout.map(((begin, start, size)) => Loop {
-    name: "loop",
-    count: 9,
-    fewest: 1,
-    begin,
-    start,
-    size,
-  })
-
-  Program.of(code, loops) else panic("a loop is misplaced")
+fn program_of(code: List<Instruction>, places: Places) -> Program {
+  bytecode.program(code, places) else panic("a loop is misplaced")
 }
 
 test "a stage gets just the earlier instructions that it relies on" {
@@ -44,8 +34,8 @@ test "each cat is its nine loops and its pupils" {
   expect stages.map(stage => stage.loop_id) == [0, 1, 2, 3, 4, 5, 6, none, 7, 8]
 }
 
-fn can_split(code: List<Instruction>, layout: List<(Int, Int, Int)>) -> Bool {
-  split(program_of(code, layout)) is not none
+fn can_split(code: List<Instruction>, places: Places) -> Bool {
+  split(program_of(code, places)) is not none
 }
 
 test can_split {

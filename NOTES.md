@@ -14,7 +14,6 @@
 11. When my fee or limit is refused, the reason given is true of it.
 
 ## Other rules
-- A fee has no `$`, and paying over the full price buys nothing more.
 - A fee or a limit is read by its value, so `5.00` and `5e0000` are both 5.
 - Any other mistake in a command line is reported before a bad fee, and a bad fee before a bad limit. A number that's out of range is refused for that, even if it has too many decimal places too. Text that isn't a number gets the message about decimal places.
 - Every instruction costs the same, including a stroke, however big the brush.
